@@ -55,6 +55,14 @@ pub fn Election.ranking(self, voter: Point) -> List<Candidate> {
   @candidates.sorted_by(candidate => (voter.squared_distance(candidate.at), Int(candidate.name)))
 }
 
+pub fn Election.rivals_below(self, voter: Point, candidate: Candidate) -> Int {
+  @candidates.count(rival => prefers(voter, candidate, rival))
+}
+
+pub fn Election.approves(self, voter: Point, candidate: Candidate) -> Bool {
+  voter.squared_distance(candidate.at) <= @reach * @reach
+}
+
 // The same voters, after one candidate has withdrawn.
 pub fn Election.without(self, name: Name) -> Election {
   require @candidates.size >= 2
