@@ -26,6 +26,10 @@ pub data Election { voters: List<Point>, candidates: List<Candidate>, reach: Rea
     every earlier in 0..later { candidates[earlier].name.is_before(candidates[later].name) }
   }
 
+pub fn Election.is_standing(self, name: Name) -> Bool {
+  @candidates.any(candidate => candidate.name == name)
+}
+
 // A voter prefers the nearer of two candidates, and goes by the alphabet if neither is nearer.
 pub fn prefers(voter: Point, one: Candidate, other: Candidate) -> Bool {
   (to_one, to_other) = (voter.squared_distance(one.at), voter.squared_distance(other.at))
