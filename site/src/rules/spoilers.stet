@@ -1,0 +1,35 @@
+// Spoilers: losers whose withdrawal would change the result.
+import ./election { Election, Name }
+import ./method { Method }
+
+// Only this file can make one, so the essay can't name a spoiler that no recount has found.
+pub type Spoiler { pub readonly key name: Name, pub readonly winner_without: Name }
+
+pub fn find(method: Method, election: Election) -> List<Spoiler> {
+  spec elected = method.winner(election)
+
+  // Nobody is called a spoiler unless they stood, they lost, and a recount came out differently.
+  claim every spoiler in result {
+    election.is_standing(spoiler.name)
+      and spoiler.name != elected
+      and spoiler.winner_without == method.winner(election.without(spoiler.name))
+      and spoiler.winner_without != elected
+  }
+
+  // Nobody like that is missed.
+  claim every loser in election.candidates {
+    if loser.name != elected and method.winner(election.without(loser.name)) != elected {
+      any spoiler in result { spoiler.name == loser.name }
+    }
+  }
+
+  winner = method.winner(election)
+  var found = List<Spoiler>()
+  for candidate in election.candidates {
+    if candidate.name == winner { continue }
+    winner_without = method.winner(election.without(candidate.name))
+    if winner_without != winner { found.push(Spoiler { name: candidate.name, winner_without }) }
+  }
+
+  found
+}
