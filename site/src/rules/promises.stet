@@ -1,0 +1,71 @@
+// What the essay tells its reader will hold wherever the candidates are dragged. These are worded
+// without the counting rules, so a slip in one of those would break a proof here.
+import ./count { Count, everyone_votes_once, first_choices }
+import ./election { Candidate, Election, prefers }
+import ./matches
+import ./method { Method }
+
+pub proof fn a_majority_gets_its_favorite(election: Election, liked: Candidate) {
+  require election.candidates.has(liked)
+  require election.voters.count(voter => election.favorite(voter) == liked) * 2
+    > election.voters.size
+  claim Method.plurality.winner(election) == liked.name
+  claim Method.runoff.winner(election) == liked.name
+
+  // Two majorities would have a voter in common.
+  prove every rival in election.candidates {
+    rival == liked or first_choices(election).total(rival) < first_choices(election).total(liked)
+  } by {
+    counts_overlap(
+      election.voters,
+      voter => election.favorite(voter) == liked,
+      voter => election.favorite(voter) == rival,
+    )
+  }
+}
+
+pub proof fn whoever_beats_every_rival_wins(election: Election, champion: Candidate) {
+  require election.candidates.has(champion)
+  require every rival in election.candidates {
+    rival == champion or matches.beats(election, champion, rival)
+  }
+
+  claim Method.head_to_head.winner(election) == champion.name
+
+  prove every rival in election.candidates {
+    rival == champion or matches.wins(election, rival) < matches.wins(election, champion)
+  } by {
+    if rival != champion {
+      matches.everyone_takes_a_side(election, champion, rival)
+      fewer_pass(
+        election.candidates,
+        it => matches.beats(election, rival, it),
+        it => matches.beats(election, champion, it),
+      )
+    }
+  }
+}
+
+pub proof fn approval_has_no_spoilers(election: Election, loser: Candidate) {
+  require election.candidates.size >= 2 and loser.name != Method.approval.winner(election)
+  claim Method.approval.winner(election.without(loser.name)) == Method.approval.winner(election)
+}
+
+// If whatever passes a strict test also passes a loose one, then no more pass the strict one, and
+// fewer do if the two ever differ.
+proof fn fewer_pass(
+  items: [Candidate],
+  strict: fn(Candidate) -> Bool,
+  loose: fn(Candidate) -> Bool,
+) {
+  require every item in items {
+    if strict(item) { loose(item) }
+  }
+
+  claim items.count(strict) <= items.count(loose)
+  claim if any item in items { loose(item) and not strict(item) } {
+    items.count(strict) < items.count(loose)
+  }
+
+  if items.size > 0 { fewer_pass(items[1..], strict, loose) }
+}
