@@ -17,3 +17,10 @@ pub fn Point.squared_distance(self, other: Point) -> Int {
 }
 
 expect Point(1, 6).squared_distance(Point(4, 2)) == 25
+
+// The place on the map that's nearest to a point which may be off it.
+pub fn nearest(x: F64, y: F64) -> Point {
+  Point(x.round().to_int_clamped(0, width), y.round().to_int_clamped(0, height))
+}
+
+expect nearest(-3.0, 12.6) == Point(0, 13) and nearest(400.0, 90.0) == Point(100, 80)

@@ -1,0 +1,104 @@
+// The opinion map, and the candidates that are dragged across it.
+import ../rules/club
+import ../rules/election { Candidate, Name }
+import ../rules/lineup { Lineup }
+import ../rules/point
+
+// A drag that's under way. The offsets are from the token's middle to the pointer, in pixels.
+data Grip { start: Candidate, pointer: Int, offset_x: F64, offset_y: F64 }
+
+pub view OpinionMap(edit lineup: Lineup) {
+  var grip: Grip? = none
+
+  fn pick_up(candidate: Candidate, event: PointerEvent) {
+    if event.button != 0 or @grip is not none { return }
+    @grip = Grip {
+      start: candidate,
+      pointer: event.id,
+      offset_x: event.x - event.width / 2.0,
+      offset_y: event.y - event.height / 2.0,
+    }
+  }
+
+  fn drag(event: PointerEvent) {
+    held = @grip else return
+    if held.pointer != event.id { return }
+    scale = F64(point.width) / event.width
+    to = point.nearest((event.x - held.offset_x) * scale, (event.y - held.offset_y) * scale)
+    @lineup.move(held.start.name, to)
+  }
+
+  fn put_back() {
+    held = @grip.take() else return
+    @lineup.move(held.start.name, held.start.at)
+  }
+
+  fn nudge(candidate: Candidate, event: KeyEvent) {
+    (across, down) = direction_of(event.key) else return
+    event.prevent_default()
+    paces = if event.shift { 5 } else { 1 }
+    to = point.nearest(F64(candidate.at.x + across * paces), F64(candidate.at.y + down * paces))
+    @lineup.move(candidate.name, to)
+  }
+
+  <figure class="opinion-map">
+    <div
+      class="sheet"
+      on.pointermove={drag(event)}
+      on.pointerup={if @grip?.pointer == event.id { @grip = none }}
+      on.pointercancel={if @grip?.pointer == event.id { put_back() }}
+      on.keydown.escape={put_back()}
+    >
+      <svg
+        viewBox="0 0 {point.width} {point.height}"
+        role="img"
+        aria-label="A map of the opinions of {club.members.size} members"
+      >
+        <Grid/>
+        for member in club.members {
+          <circle class="member" cx={member.at.x} cy={member.at.y} r="1.7"/>
+        }
+      </svg>
+      for candidate in @lineup.candidates {
+        <Token
+          candidate={candidate}
+          class.held={@grip?.start.name == candidate.name}
+          aria-label="Move {candidate.name.label}"
+          on.pointerdown={pick_up(candidate, event)}
+          on.pointermove={}
+          on.keydown={nudge(candidate, event)}
+        />
+      }
+    </div>
+  </figure>
+}
+
+table direction_of(key: Str) -> (Int, Int)? {
+  "ArrowLeft"  => (-1, 0)
+  "ArrowRight" => (1, 0)
+  "ArrowUp"    => (0, -1)
+  "ArrowDown"  => (0, 1)
+  else         => none
+}
+
+view Token(candidate: Candidate, ...button) {
+  <button
+    ...
+    class="plain token {candidate.name.name}"
+    style.left="{F64(candidate.at.x) * 100.0 / F64(point.width)}%"
+    style.top="{F64(candidate.at.y) * 100.0 / F64(point.height)}%"
+  >
+    {candidate.name.label}
+  </button>
+}
+
+view Grid() {
+  <g class="grid">
+    for x in 10..point.width by 10 { <line x1={x} x2={x} y2={point.height}/> }
+    for y in 10..point.height by 10 { <line y1={y} y2={y} x2={point.width}/> }
+    <text transform="translate(50 3)">"Warm inns"</text>
+    <text transform="translate(50 77)">"Wild camping"</text>
+    <text transform="translate(3 40) rotate(-90)">"Gentle strolls"</text>
+    <text transform="translate(97 40) rotate(90)">"Hard climbs"</text>
+  </g>
+}

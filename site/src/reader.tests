@@ -1,0 +1,36 @@
+// What a reader does and sees in one section of the page, which is named by its id.
+import test_tabs { BrowserTab, css }
+
+pub data Section { tab: BrowserTab, id: Text }
+
+pub fn Section.find(self, selector: Str) -> Text { css("#{@id} {selector}") }
+
+pub fn Section.texts(self, selector: Str) -> List<Text> { @tab.texts(@find(selector)) }
+
+pub fn Section.count(self, selector: Str) -> Int { @tab.count(@find(selector)) }
+
+pub fn Section.attribute(self, selector: Str, name: Str) -> Text {
+  @tab.attribute(@find(selector), name) else panic("the element has no such attribute")
+}
+
+pub fn Section.point_at(self, x: Int, y: Int) {
+  @tab.point_at(@find(".sheet > svg"), F64(x), F64(y))
+}
+
+pub fn Section.pick_up(self, name: Str) {
+  @tab.hover(@find(".token.{name}"))
+  @tab.pointer_down()
+}
+
+pub fn Section.drag(self, name: Str, x: Int, y: Int) {
+  @pick_up(name)
+  @point_at(x, y)
+  @tab.pointer_up()
+}
+
+// Where a token is drawn, in the map's own units.
+pub fn Section.place_of(self, name: Str) -> (F64, F64) {
+  style = @attribute(".token.{name}", "style")
+  percents = style.replace("%;", "").words().list().filter_map(word => word.to_float())
+  (percents[0], percents[1] * 80.0 / 100.0)
+}

@@ -1,0 +1,58 @@
+// The club's members. They're the voters in every election on the page, and they never move.
+import ./point { Point }
+
+pub data Member { key name: Text, at: Point }
+
+// There are three loose camps and a few people in between. The number is odd, so that no
+// head-to-head match is ever drawn.
+pub const members: List<Member> = [
+  Member { name: "Farid", at: Point(12, 19) },
+  Member { name: "Fiona", at: Point(14, 37) },
+  Member { name: "Gita", at: Point(16, 25) },
+  Member { name: "Gwen", at: Point(19, 21) },
+  Member { name: "Hamish", at: Point(19, 29) },
+  Member { name: "Hana", at: Point(19, 37) },
+  Member { name: "Idris", at: Point(22, 10) },
+  Member { name: "Ines", at: Point(24, 30) },
+  Member { name: "Ivo", at: Point(25, 15) },
+  Member { name: "Jamal", at: Point(25, 20) },
+  Member { name: "June", at: Point(28, 24) },
+  Member { name: "Kai", at: Point(29, 44) },
+  Member { name: "Kofi", at: Point(33, 13) },
+  Member { name: "Lars", at: Point(33, 29) },
+  Member { name: "Leila", at: Point(39, 19) },
+  Member { name: "Luis", at: Point(41, 62) },
+  Member { name: "Margot", at: Point(43, 55) },
+  Member { name: "Mei", at: Point(45, 50) },
+  Member { name: "Milo", at: Point(46, 70) },
+  Member { name: "Nadia", at: Point(49, 54) },
+  Member { name: "Niamh", at: Point(51, 34) },
+  Member { name: "Noor", at: Point(52, 58) },
+  Member { name: "Olga", at: Point(53, 43) },
+  Member { name: "Omar", at: Point(54, 69) },
+  Member { name: "Otto", at: Point(56, 37) },
+  Member { name: "Pia", at: Point(57, 49) },
+  Member { name: "Priya", at: Point(57, 59) },
+  Member { name: "Quinn", at: Point(59, 66) },
+  Member { name: "Rafa", at: Point(62, 29) },
+  Member { name: "Rosa", at: Point(62, 53) },
+  Member { name: "Ruth", at: Point(63, 17) },
+  Member { name: "Sami", at: Point(64, 48) },
+  Member { name: "Sven", at: Point(67, 58) },
+  Member { name: "Tess", at: Point(71, 29) },
+  Member { name: "Tomas", at: Point(73, 23) },
+  Member { name: "Uma", at: Point(76, 44) },
+  Member { name: "Una", at: Point(77, 34) },
+  Member { name: "Vera", at: Point(78, 19) },
+  Member { name: "Vik", at: Point(78, 29) },
+  Member { name: "Walt", at: Point(80, 14) },
+  Member { name: "Wren", at: Point(81, 43) },
+  Member { name: "Xavi", at: Point(84, 28) },
+  Member { name: "Yara", at: Point(85, 34) },
+  Member { name: "Yusuf", at: Point(87, 22) },
+  Member { name: "Zoe", at: Point(91, 30) },
+]
+
+pub const voters: List<Point> = members.map(member => member.at)
+
+expect voters.size == 45

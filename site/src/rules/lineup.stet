@@ -1,0 +1,63 @@
+// All that a reader can change on one map. The voters aren't part of it.
+import ./club
+import ./election { Candidate, Election, Name, Reach }
+import ./point { Point }
+
+pub const usual_reach = 25
+
+pub type Lineup {
+  pub readonly candidates: List<Candidate>,
+  pub readonly withdrawn: List<Name> = [],
+  pub reach: Reach = usual_reach,
+}
+  claim every i, candidate in @candidates { Int(candidate.name) == i }
+  // Somebody is always left to elect.
+  claim any candidate in @candidates { not @withdrawn.has(candidate.name) }
+
+// The candidates are named in order, from Ada.
+pub fn Lineup.new(places: [Point]) -> Lineup {
+  require 1 <= places.size <= Name.all.size
+
+  Lineup {
+    candidates: List.filled_by(places.size, i => Candidate { name: Name.all[i], at: places[i] }),
+  }
+}
+
+pub fn Lineup.is_standing(self, name: Name) -> Bool { not @withdrawn.has(name) }
+
+pub fn Lineup.election(self) -> Election {
+  claim result.voters == club.voters and result.reach == @reach
+  claim result.candidates == @candidates.filter(it => not @withdrawn.has(it.name))
+
+  Election {
+    voters: club.voters,
+    candidates: @candidates.filter(it => @is_standing(it.name)),
+    reach: @reach,
+  }
+}
+
+pub fn Lineup.move(edit self, name: Name, to: Point) {
+  require Int(name) < @candidates.size
+
+  @candidates[Int(name)].at = to
+}
+
+pub fn Lineup.can_withdraw(self, name: Name) -> Bool {
+  @candidates.any(other => other.name != name and @is_standing(other.name))
+}
+
+// Does nothing if this is the last candidate.
+pub fn Lineup.withdraw(edit self, name: Name) {
+  if @is_standing(name) and @can_withdraw(name) { @withdrawn.push(name) }
+}
+
+pub fn Lineup.bring_back(edit self, name: Name) { @withdrawn.retain(other => other != name) }
+
+test "the last candidate can't withdraw" {
+  var lineup = Lineup([Point(10, 10), Point(50, 50)])
+  lineup.withdraw(:ada)
+  lineup.withdraw(:ben)
+  expect lineup.election().candidates.map(it => it.name) == [:ben]
+  lineup.bring_back(:ada)
+  expect lineup.election().candidates.size == 2
+}
