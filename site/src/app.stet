@@ -1,6 +1,7 @@
 // An essay in which five voting methods count the same voters.
 import site
 import ./map/opinion_map { OpinionMap }
+import ./rules/count { first_choices }
 import ./rules/lineup { Lineup }
 import ./rules/point { Point }
 
@@ -12,7 +13,7 @@ view Page() {
   <main>
     <header id="top">
       <h1>"Same voters, " <em>"different winners"</em></h1>
-      <OpinionMap lineup={edit @lineup}/>
+      <OpinionMap lineup={edit @lineup} count={first_choices(@lineup.election())}/>
     </header>
   </main>
 }

@@ -44,3 +44,28 @@ test "a second finger doesn't disturb a drag, and an interrupted drag is undone"
   page.tab.cancel_touch()
   expect page.place_of("ada") == (32.0, 19.0)
 }
+
+test "each dot has the color of the nearest candidate" {
+  page = top()
+  expect ["ada", "ben", "cleo"].map(name => page.count(".whole.{name}")) == [17, 13, 15]
+}
+
+test "a territory ends halfway to the next candidate" {
+  page = top()
+  page.drag("ada", 20, 40)
+  page.drag("ben", 50, 40)
+  page.drag("cleo", 90, 40)
+  expect page.attribute(".territory.ben", "points") == "35.0,0.0 70.0,0.0 70.0,80.0 35.0,80.0"
+  page.drag("ben", 20, 40)
+  expect page.attribute(".territory.ben", "points") == "" and page.count(".whole.ben") == 0
+}
+
+test "pointing at a member shows their ballot" {
+  page = top()
+  page.point_at(12, 19)
+  expect page.texts("figcaption")
+    == ["Farid’s ranking, in paces: Ada 20.00, Ben 66.71, Cleo 70.21."]
+  expect page.count(".sightline") == 3
+  page.point_at(5, 5)
+  expect page.count(".sightline") == 0
+}

@@ -58,3 +58,28 @@
   cursor: grabbing;
   box-shadow: 0 0 0 2.5px var(--sheet), 0 10px 18px 4px #0005;
 }
+
+.territory { fill: var(--hue); fill-opacity: 0.13; stroke: var(--sheet); stroke-width: 0.5 }
+
+.ring { fill: var(--hue); fill-opacity: 0.09; stroke: var(--hue); stroke-width: 0.22 }
+
+.sightline { stroke: var(--hue); stroke-width: 0.35; stroke-dasharray: 0.9 0.6 }
+
+.member .touch-area { fill: transparent }
+.member:hover .touch-area { stroke: var(--ink); stroke-width: 2.5 }
+.member .blank { fill: light-dark(#cbc2b0, #5a5348) }
+.member .whole { fill: var(--hue) }
+.member .slice { fill: none; stroke: var(--hue); stroke-width: 18; rotate: -90deg }
+.member text { fill: var(--sheet); font-size: 20px }
+
+/* The caption keeps room for two lines, so that nothing jumps as the pointer crosses the map. */
+.opinion-map figcaption {
+  min-height: 2lh;
+  margin-top: 0.7rem;
+  color: var(--faint-ink);
+  font-size: 0.875rem;
+  line-height: 1.35;
+  text-align: center;
+}
+
+.name { color: var(--hue); font-weight: 700 }

@@ -1,17 +1,24 @@
 // The opinion map, and the candidates that are dragged across it.
-import ../rules/club
+import ../rules/club { Member }
+import ../rules/count { Count }
 import ../rules/election { Candidate, Name }
 import ../rules/lineup { Lineup }
 import ../rules/point
+import ../words/ballot
+import ../words/prose { Prose }
+import ./layers
 
 // A drag that's under way. The offsets are from the token's middle to the pointer, in pixels.
 data Grip { start: Candidate, pointer: Int, offset_x: F64, offset_y: F64 }
 
-pub view OpinionMap(edit lineup: Lineup) {
+pub view OpinionMap(edit lineup: Lineup, count: Count?) {
   var grip: Grip? = none
+  var inspected: Member? = none
+  live election = @lineup.election()
 
   fn pick_up(candidate: Candidate, event: PointerEvent) {
     if event.button != 0 or @grip is not none { return }
+    @inspected = none
     @grip = Grip {
       start: candidate,
       pointer: event.id,
@@ -54,9 +61,18 @@ pub view OpinionMap(edit lineup: Lineup) {
         role="img"
         aria-label="A map of the opinions of {club.members.size} members"
       >
-        <Grid/>
+        if count is some(shown) { <layers.Catchments count={shown}/> }
+        <layers.Grid/>
+        if @inspected is some(member) {
+          <layers.Sightlines election={@election} voter={member.at}/>
+        }
         for member in club.members {
-          <circle class="member" cx={member.at.x} cy={member.at.y} r="1.7"/>
+          <layers.Dot
+            voter={member.at}
+            count={count}
+            on.pointerenter={@inspected = member}
+            on.pointerleave={if not event.touch { @inspected = none }}
+          />
         }
       </svg>
       for candidate in @lineup.candidates {
@@ -70,6 +86,14 @@ pub view OpinionMap(edit lineup: Lineup) {
         />
       }
     </div>
+    <figcaption>
+      if @inspected is some(member) {
+        <Prose text={ballot.ranking(@election, member)}/>
+        if count?.marking == :approval { " " <Prose text={ballot.approvals(@election, member)}/> }
+      } else {
+        "Drag a candidate, or point at a member to read their ballot."
+      }
+    </figcaption>
   </figure>
 }
 
@@ -90,15 +114,4 @@ view Token(candidate: Candidate, ...button) {
   >
     {candidate.name.label}
   </button>
-}
-
-view Grid() {
-  <g class="grid">
-    for x in 10..point.width by 10 { <line x1={x} x2={x} y2={point.height}/> }
-    for y in 10..point.height by 10 { <line y1={y} y2={y} x2={point.width}/> }
-    <text transform="translate(50 3)">"Warm inns"</text>
-    <text transform="translate(50 77)">"Wild camping"</text>
-    <text transform="translate(3 40) rotate(-90)">"Gentle strolls"</text>
-    <text transform="translate(97 40) rotate(90)">"Hard climbs"</text>
-  </g>
 }

@@ -1,0 +1,81 @@
+// The drawings that make up a map, from the bottom to the top.
+import ../rules/count { Count }
+import ../rules/election { Election }
+import ../rules/point { Point }
+import ./territory
+
+pub view Grid() {
+  <g class="grid">
+    for x in 10..point.width by 10 { <line x1={x} x2={x} y2={point.height}/> }
+    for y in 10..point.height by 10 { <line y1={y} y2={y} x2={point.width}/> }
+    <text transform="translate(50 3)">"Warm inns"</text>
+    <text transform="translate(50 77)">"Wild camping"</text>
+    <text transform="translate(3 40) rotate(-90)">"Gentle strolls"</text>
+    <text transform="translate(97 40) rotate(90)">"Hard climbs"</text>
+  </g>
+}
+
+// Shades the ground that each candidate's votes come from.
+pub view Catchments(count: Count) {
+  for candidate in count.election.candidates {
+    match count.marking {
+      :first_choice => {
+        corners = territory.corners(count.election, candidate)
+        <polygon
+          class="territory {candidate.name.name}"
+          points={corners.map(((x, y)) => "{x.to_fixed(1)},{y.to_fixed(1)}").join(" ")}
+        />
+      }
+      :approval => <circle
+        class="ring {candidate.name.name}"
+        cx={candidate.at.x}
+        cy={candidate.at.y}
+        r={count.election.reach}
+      />
+      :points => {}
+    }
+  }
+}
+
+// Joins one voter to each candidate.
+pub view Sightlines(election: Election, voter: Point) {
+  for candidate in election.candidates {
+    <line
+      class="sightline {candidate.name.name}"
+      x1={voter.x}
+      y1={voter.y}
+      x2={candidate.at.x}
+      y2={candidate.at.y}
+    />
+  }
+}
+
+// A voter's dot is a pie, shared among the candidates as that voter's marks are.
+pub view Dot(voter: Point, count: Count?, ...g) {
+  <g ... class="member" transform="translate({voter.x} {voter.y}) scale(0.1)">
+    <circle class="touch-area" r="26"/>
+    <circle class="blank" r="18"/>
+    if count is some(shown) { <Slices voter={voter} count={shown}/> }
+  </g>
+}
+
+view Slices(voter: Point, count: Count) {
+  live shares =
+    count.election.candidates.map(it => (it.name, count.marks(voter, it))).filter(it => it.1 > 0)
+  live whole = @shares.sum(share => share.1)
+
+  for i, (name, marks) in @shares key name {
+    if marks == @whole {
+      <circle class="whole {name.name}" r="18"/>
+      <text>{name.label.first_bytes(1)}</text>
+    } else {
+      <circle
+        class="slice {name.name}"
+        r="9"
+        pathLength={@whole}
+        stroke-dasharray="{marks} {@whole}"
+        stroke-dashoffset={-@shares[..i].sum(share => share.1)}
+      />
+    }
+  }
+}
