@@ -30,6 +30,10 @@ pub fn Election.is_standing(self, name: Name) -> Bool {
   @candidates.any(candidate => candidate.name == name)
 }
 
+pub fn Election.candidate(self, name: Name) -> Candidate {
+  @candidates.first_where(it => it.name == name) else panic("that candidate isn't standing")
+}
+
 // A voter prefers the nearer of two candidates, and goes by the alphabet if neither is nearer.
 pub fn prefers(voter: Point, one: Candidate, other: Candidate) -> Bool {
   (to_one, to_other) = (voter.squared_distance(one.at), voter.squared_distance(other.at))

@@ -1,5 +1,6 @@
 // Small pieces of English that the essay's sentences are built from.
 import ../rules/election { Name }
+import ../rules/method { Method }
 
 pub fn listed(items: [Text]) -> Text {
   if items.size <= 1 { return items.join("") }
@@ -23,3 +24,25 @@ pub fn pieces(sentence: Str) -> List<Piece> {
 }
 
 expect pieces("Ben beats Ada.") == [:name(:ben), :words(" beats "), :name(:ada), :words(".")]
+
+pub table title(method: Method) -> Str {
+  :plurality    => "Plurality"
+  :runoff       => "Runoff"
+  :points       => "Points"
+  :approval     => "Approval"
+  :head_to_head => "Head-to-head"
+}
+
+// A total in whatever the method counts.
+pub fn amount(method: Method, total: Int) -> Text {
+  match method {
+    :plurality | :runoff => votes(total)
+    :points => total.with_noun("point", "points")
+    :approval => total.with_noun("approval", "approvals")
+    :head_to_head => total.with_noun("win", "wins")
+  }
+}
+
+pub fn votes(total: Int) -> Text { total.with_noun("vote", "votes") }
+
+pub fn members(total: Int) -> Text { total.with_noun("member", "members") }

@@ -1,0 +1,101 @@
+// Tells how one method arrived at its winner.
+import ../rules/count { first_choices }
+import ../rules/election { Candidate, Election }
+import ../rules/matches
+import ../rules/method { Method }
+import ../rules/runoff
+import ../rules/tally { Score }
+import ./phrases { amount, listed, votes }
+
+pub fn verdict(method: Method, election: Election) -> Text {
+  winner = method.tally(election).leader()
+  if election.candidates.size == 1 { return "{winner.name.label} wins unopposed." }
+
+  match method {
+    :plurality => by_plurality(election, winner)
+    :runoff => by_runoff(election, winner)
+    :points => by_points(election, winner)
+    :approval => by_approval(election, winner)
+    :head_to_head => by_matches(election, winner)
+  }
+}
+
+fn by_plurality(election: Election, winner: Score) -> Text {
+  others = election.voters.size - winner.total
+  start = "{winner.name.label} wins with {winner.total} of the {election.voters.size} votes"
+  if winner.total > others { return "{start}, an outright majority." }
+  "{start}, although {others} members wanted someone else."
+}
+
+fn by_runoff(election: Election, winner: Score) -> Text {
+  rounds = runoff.rounds(election)
+  start = "{winner.name.label} wins with {winner.total} of the {election.voters.size} votes"
+  if rounds.size == 1 {
+    return "{start} at the first count, so nobody has to be dropped."
+  }
+
+  drops = List.filled_by(rounds.size - 1, i => transfer(i + 1, rounds[i], rounds[i + 1]))
+  "{drops.join(" ")} {start} in round {rounds.size}."
+}
+
+fn transfer(number: Int, round: Election, next: Election) -> Text {
+  before = first_choices(round).tally()
+  gains = first_choices(next).tally().scores.filter_map(score => {
+    gain = score.total - before.total_of(score.name)
+    if gain > 0 { some("{votes(gain)} to {score.name.label}") } else { none }
+  })
+
+  start = "Round {number} drops {runoff.dropped_after(round).label}"
+  if gains.is_empty() {
+    "{start}, who has no votes to pass on."
+  } else {
+    "{start}, passing {listed(gains)}."
+  }
+}
+
+const place_names: List<Text> = ["first", "second", "third", "fourth"]
+
+fn by_points(election: Election, winner: Score) -> Text {
+  most = election.candidates.size - 1
+  var sums = List<Text>()
+  for place in 0..most {
+    times = election.voters.count(voter => election.ranking(voter)[place].name == winner.name)
+    if times > 0 {
+      sums.push("{times} × {most - place} for coming {place_names[place]}")
+    }
+  }
+
+  "{winner.name.label} wins with {amount(:points, winner.total)}: {listed(sums)}."
+}
+
+fn by_approval(election: Election, winner: Score) -> Text {
+  start = "{winner.name.label} wins with the approval of {winner.total} of the {election.voters.size} members."
+  blanks =
+    election.voters.count(voter => not election.candidates.any(it => election.approves(voter, it)))
+  if blanks == 0 { return start }
+  "{start} With nobody inside {election.reach} paces, {phrases.members(blanks)} left the ballot blank."
+}
+
+fn by_matches(election: Election, winner: Score) -> Text {
+  rivals = election.without(winner.name).candidates
+  if winner.total == rivals.size {
+    champion = election.candidate(winner.name)
+    results =
+      rivals.map(rival => "{match_score(election, champion, rival)} against {rival.name.label}")
+    return "{winner.name.label} wins every match: {listed(results)}."
+  }
+
+  end = "{winner.name.label} is elected with {amount(:head_to_head, winner.total)} out of {rivals.size}."
+  (a, b, c) = matches.circle(election) else return end
+  steps = [(a, b), (b, c), (c, a)].map(
+    ((
+      one,
+      other,
+    )) => "{one.name.label} beats {other.name.label} {match_score(election, one, other)}"
+  )
+  "Nobody beats everybody, because the majorities run in a circle: {listed(steps)}. {end}"
+}
+
+pub fn match_score(election: Election, one: Candidate, other: Candidate) -> Text {
+  "{matches.support(election, one, other)}–{matches.support(election, other, one)}"
+}
