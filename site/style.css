@@ -1,5 +1,7 @@
 @import "stet/look";
+@import "./styles/essay.css";
 @import "./styles/map.css";
+@import "./styles/bench.css";
 
 @palette { color: #7a5c2e; gray: warm; buttons: ink }
 
@@ -13,17 +15,23 @@
   --rule: light-dark(#dcd3c0, #3e3931);
 }
 
-/* Whatever belongs to a candidate has their name as a class, and draws itself in --hue. */
+/* Whatever belongs to a candidate has their name as a class. It's filled with --hue, and lettered
+   in --on-hue. Their name in a sentence is in --hue-text, which is dark enough to read. */
+.ada, .ben, .cleo, .dev, .esme { --hue-text: var(--hue); --on-hue: var(--sheet) }
 .ada { --hue: light-dark(#c23b22, #ff8a70) }
 .ben { --hue: light-dark(#1c66b5, #74b4ff) }
-.cleo { --hue: light-dark(#96690a, #ecc04f) }
+.cleo { --hue: light-dark(#eaa514, #ecc04f); --hue-text: light-dark(#946200, #ecc04f); --on-hue: #26211a }
 .dev { --hue: light-dark(#0c7b62, #4fd1ad) }
 .esme { --hue: light-dark(#9440ab, #dc9af0) }
 
-body {
+html, body {
   background: var(--paper);
   color: var(--ink);
+  /* The prose changes length during a drag, and the page mustn't scroll to follow it. */
+  overflow-anchor: none;
 }
+
+:where(h1, h2, h3, h4, p) { margin: 0 }
 
 main {
   max-width: 76rem;

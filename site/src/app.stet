@@ -1,19 +1,21 @@
 // An essay in which five voting methods count the same voters.
 import site
+import ./essay/chapter { Chapter }
+import ./essay/setups
 import ./map/opinion_map { OpinionMap }
 import ./rules/count { first_choices }
-import ./rules/lineup { Lineup }
-import ./rules/point { Point }
+import ./rules/method { Method }
 
 const config = site.Config { base: "./" }
 
 view Page() {
-  var lineup = Lineup([Point(32, 19), Point(63, 62), Point(75, 50)])
+  var lineup = setups.opening()
 
   <main>
     <header id="top">
       <h1>"Same voters, " <em>"different winners"</em></h1>
       <OpinionMap lineup={edit @lineup} count={first_choices(@lineup.election())}/>
     </header>
+    for method in Method.all { <Chapter method={method}/> }
   </main>
 }

@@ -1,5 +1,5 @@
 // What a reader does and sees in one section of the page, which is named by its id.
-import test_tabs { BrowserTab, css }
+import test_tabs { BrowserTab, css, open_tab }
 
 pub data Section { tab: BrowserTab, id: Text }
 
@@ -11,6 +11,15 @@ pub fn Section.count(self, selector: Str) -> Int { @tab.count(@find(selector)) }
 
 pub fn Section.attribute(self, selector: Str, name: Str) -> Text {
   @tab.attribute(@find(selector), name) else panic("the element has no such attribute")
+}
+
+pub fn Section.click(self, selector: Str) { @tab.click(@find(selector)) }
+
+// Opens a chapter, and skips its guess.
+pub fn counted(id: Str) -> Section {
+  chapter = Section { tab: open_tab("/"), id }
+  chapter.click(".skip")
+  chapter
 }
 
 pub fn Section.point_at(self, x: Int, y: Int) {

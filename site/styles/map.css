@@ -1,5 +1,5 @@
 /* The whole map has to fit in the window, or a drag couldn't cross it. */
-.opinion-map { max-width: max(20rem, (100svh - 13rem) * 1.25); margin: 0 auto }
+.opinion-map { width: 100%; max-width: max(20rem, (100svh - 13rem) * 1.25); margin: 0 auto }
 
 .sheet {
   position: relative;
@@ -43,7 +43,7 @@
   translate: -50% -50%;
   border-radius: 50%;
   background: var(--hue);
-  color: var(--sheet);
+  color: var(--on-hue);
   box-shadow: 0 0 0 2.5px var(--sheet), 0 4px 9px 2px #0005;
   font-size: calc(var(--size) * 0.3);
   font-weight: 700;
@@ -52,6 +52,19 @@
 }
 
 .token:focus-visible { outline: 2px solid var(--ink); outline-offset: 4px }
+
+.still .token { cursor: pointer; touch-action: auto }
+
+.token.sitting-out {
+  background: var(--sheet);
+  color: var(--hue-text);
+  box-shadow: 0 0 0 2px var(--hue), 0 3px 7px 2px #0003;
+}
+
+.crown { position: absolute; inset: -50% 20% auto; color: light-dark(#26211a, #ffd95e); pointer-events: none }
+.crown svg { display: block; width: 100%; height: auto; fill: #ffd95e; stroke-width: 1.5 }
+
+.arrow { fill: var(--hue); stroke: var(--sheet); stroke-width: 0.15; pointer-events: none }
 
 .token.held {
   z-index: 2;
@@ -70,7 +83,7 @@
 .member .blank { fill: light-dark(#cbc2b0, #5a5348) }
 .member .whole { fill: var(--hue) }
 .member .slice { fill: none; stroke: var(--hue); stroke-width: 18; rotate: -90deg }
-.member text { fill: var(--sheet); font-size: 20px }
+.member text { fill: var(--on-hue); font-size: 20px }
 
 /* The caption keeps room for two lines, so that nothing jumps as the pointer crosses the map. */
 .opinion-map figcaption {
@@ -82,4 +95,4 @@
   text-align: center;
 }
 
-.name { color: var(--hue); font-weight: 700 }
+.name { color: var(--hue-text); font-weight: 700 }

@@ -1,6 +1,7 @@
 // The drawings that make up a map, from the bottom to the top.
 import ../rules/count { Count }
 import ../rules/election { Election }
+import ../rules/matches
 import ../rules/point { Point }
 import ./territory
 
@@ -67,7 +68,7 @@ view Slices(voter: Point, count: Count) {
   for i, (name, marks) in @shares key name {
     if marks == @whole {
       <circle class="whole {name.name}" r="18"/>
-      <text>{name.label.first_bytes(1)}</text>
+      <text class="{name.name}">{name.label.first_bytes(1)}</text>
     } else {
       <circle
         class="slice {name.name}"
@@ -75,6 +76,23 @@ view Slices(voter: Point, count: Count) {
         pathLength={@whole}
         stroke-dasharray="{marks} {@whole}"
         stroke-dashoffset={-@shares[..i].sum(share => share.1)}
+      />
+    }
+  }
+}
+
+// An arrow from the winner of each match to its loser.
+pub view Arrows(election: Election) {
+  for winner in election.candidates {
+    for loser in election.candidates if matches.beats(election, winner, loser) {
+      // An arrow stops short of the loser's token, and is left out if the two tokens touch.
+      tip = F64(winner.at.squared_distance(loser.at)).sqrt() - 4.8
+      if tip < 5.0 { continue }
+      radians = F64(loser.at.y - winner.at.y).atan2(F64(loser.at.x - winner.at.x))
+      <path
+        class="arrow {winner.name.name} to-{loser.name.name}"
+        transform="translate({winner.at.x} {winner.at.y}) rotate({radians.to_degrees().to_fixed(1)})"
+        d="M 0 -0.3 H {tip - 2.6} v -1 L {tip} 0 l -2.6 1.3 v -1 H 0 Z"
       />
     }
   }

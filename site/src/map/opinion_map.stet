@@ -1,4 +1,5 @@
 // The opinion map, and the candidates that are dragged across it.
+import icons { Icon }
 import ../rules/club { Member }
 import ../rules/count { Count }
 import ../rules/election { Candidate, Name }
@@ -11,7 +12,8 @@ import ./layers
 // A drag that's under way. The offsets are from the token's middle to the pointer, in pixels.
 data Grip { start: Candidate, pointer: Int, offset_x: F64, offset_y: F64 }
 
-pub view OpinionMap(edit lineup: Lineup, count: Count?) {
+// The children are drawn over the members, and under the candidates.
+pub view OpinionMap(edit lineup: Lineup, count: Count?, crowned: Name? = none, children: view()) {
   var grip: Grip? = none
   var inspected: Member? = none
   live election = @lineup.election()
@@ -56,11 +58,7 @@ pub view OpinionMap(edit lineup: Lineup, count: Count?) {
       on.pointercancel={if @grip?.pointer == event.id { put_back() }}
       on.keydown.escape={put_back()}
     >
-      <svg
-        viewBox="0 0 {point.width} {point.height}"
-        role="img"
-        aria-label="A map of the opinions of {club.members.size} members"
-      >
+      <Ground>
         if count is some(shown) { <layers.Catchments count={shown}/> }
         <layers.Grid/>
         if @inspected is some(member) {
@@ -74,10 +72,15 @@ pub view OpinionMap(edit lineup: Lineup, count: Count?) {
             on.pointerleave={if not event.touch { @inspected = none }}
           />
         }
-      </svg>
+        children()
+      </Ground>
       for candidate in @lineup.candidates {
         <Token
           candidate={candidate}
+          is_crowned={crowned == candidate.name}
+          class.sitting-out={
+            count is some(shown) and not shown.election.is_standing(candidate.name)
+          }
           class.held={@grip?.start.name == candidate.name}
           aria-label="Move {candidate.name.label}"
           on.pointerdown={pick_up(candidate, event)}
@@ -97,6 +100,36 @@ pub view OpinionMap(edit lineup: Lineup, count: Count?) {
   </figure>
 }
 
+// The map before a guess. It gives nothing away, and its candidates are picked and not dragged.
+pub view StillMap(lineup: Lineup, on.pick: Name) {
+  <figure class="opinion-map still">
+    <div class="sheet">
+      <Ground>
+        <layers.Grid/>
+        for member in club.members { <layers.Dot voter={member.at} count={none}/> }
+      </Ground>
+      for candidate in lineup.candidates {
+        <Token
+          candidate={candidate}
+          aria-label="Guess {candidate.name.label}"
+          on.click={on.pick(candidate.name)}
+        />
+      }
+    </div>
+    <figcaption>"Guess the winner, and then the candidates are yours to move."</figcaption>
+  </figure>
+}
+
+view Ground(children: view()) {
+  <svg
+    viewBox="0 0 {point.width} {point.height}"
+    role="img"
+    aria-label="A map of the opinions of {club.members.size} members"
+  >
+    children()
+  </svg>
+}
+
 table direction_of(key: Str) -> (Int, Int)? {
   "ArrowLeft"  => (-1, 0)
   "ArrowRight" => (1, 0)
@@ -105,13 +138,14 @@ table direction_of(key: Str) -> (Int, Int)? {
   else         => none
 }
 
-view Token(candidate: Candidate, ...button) {
+view Token(candidate: Candidate, is_crowned: Bool = false, ...button) {
   <button
     ...
     class="plain token {candidate.name.name}"
     style.left="{F64(candidate.at.x) * 100.0 / F64(point.width)}%"
     style.top="{F64(candidate.at.y) * 100.0 / F64(point.height)}%"
   >
+    if is_crowned { <span class="crown"><Icon name={icons.crown}/></span> }
     {candidate.name.label}
   </button>
 }

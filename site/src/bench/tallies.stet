@@ -1,0 +1,62 @@
+// The totals, drawn as bars.
+import ../rules/count { Count }
+import ../rules/election { Election }
+import ../rules/method { Method }
+import ../words/phrases
+
+pub view Bars(method: Method, election: Election) {
+  live full = max(1, highest_possible(method, election))
+
+  <ul class="bars" aria-label="Totals">
+    for score in method.tally(election).scores {
+      <li class="{score.name.name}">
+        <b class="name">{score.name.label}</b>
+        <span class="track">
+          <span class="fill" style.width="{F64(score.total * 100) / F64(@full)}%"></span>
+        </span>
+        <span class="total">{phrases.amount(method, score.total)}</span>
+      </li>
+    }
+  </ul>
+}
+
+fn highest_possible(method: Method, election: Election) -> Int {
+  rivals = election.candidates.size - 1
+  match method {
+    :points => election.voters.size * rivals
+    :head_to_head => rivals
+    else => election.voters.size
+  }
+}
+
+// How the club divides in each round or match. Pressing one puts it on the map.
+pub view Splits(method: Method, counts: [Count], showing: Int, on.choose: Int) {
+  if counts.is_empty() { return }
+  <div class="splits" class.matches={method == :head_to_head}>
+    for i, count in counts key i {
+      totals = count.tally()
+      <button class="plain" aria-pressed={i == showing} on.click={on.choose(i)}>
+        <span class="figures">
+          if method == :runoff { <span class="round">"Round {i + 1} "</span> }
+          for score in totals.scores {
+            <span class="name {score.name.name}" class.behind={score != totals.leader()}>
+              "{score.name.label} {score.total} "
+            </span>
+          }
+        </span>
+        <span class="shares">
+          for score in totals.scores {
+            <span class="{score.name.name}" style.flex-grow={score.total}></span>
+          }
+        </span>
+      </button>
+    }
+    <small>
+      if method == :runoff {
+        "Pick a round to see it on the map. The notch marks half of the club."
+      } else {
+        "Pick a match to see it on the map. Arrows point from winner to loser."
+      }
+    </small>
+  </div>
+}

@@ -1,0 +1,60 @@
+// A chapter introduces one method, asks for a guess, and then hands the reader the map.
+import ../bench/bench { Bench }
+import ../map/opinion_map { StillMap }
+import ../rules/election { Name }
+import ../rules/lineup { Lineup }
+import ../rules/method { Method }
+import ../words/phrases
+import ../words/prose { Prose }
+import ./guesses { Guess }
+import ./introductions { Introduction }
+import ./setups
+
+pub view Chapter(method: Method) {
+  var lineup = setups.introducing(method)
+
+  <section class="chapter" id={method.name}>
+    <div class="essay">
+      <p class="kicker">"{Int(method) + 1} · {phrases.title(method)}"</p>
+      <h2>{introductions.headline(method)}</h2>
+      <Introduction method={method}/>
+    </div>
+    // This takes the focus when the question's buttons go.
+    <div class="exhibit" tabindex="-1">
+      if guesses.made.get(method) is some(guess) {
+        <Bench method={method} lineup={edit @lineup}>
+          if guess is :chose(name) and @lineup == setups.introducing(method) {
+            <Feedback guessed={name} is_right={name == guesses.answer(method)}/>
+          }
+        </Bench>
+      } else {
+        <Question method={method} lineup={@lineup} on.guess={guesses.record(method, value)}/>
+      }
+    </div>
+  </section>
+}
+
+view Question(method: Method, lineup: Lineup, on.guess: Guess) {
+  <div class="bench">
+    <StillMap lineup={lineup} on.pick={on.guess(:chose(value))}/>
+    <div class="question">
+      <p class="kicker">"Your guess"</p>
+      <h3>"Who will win?"</h3>
+      <p>{introductions.clue(method)}</p>
+      <div class="choices">
+        for candidate in lineup.candidates {
+          <button class="choice {candidate.name.name}" on.click={on.guess(:chose(candidate.name))}>
+            {candidate.name.label}
+          </button>
+        }
+      </div>
+      <button class="link skip" on.click={on.guess(:skipped)}>"Just count the votes"</button>
+    </div>
+  </div>
+}
+
+view Feedback(guessed: Name, is_right: Bool) {
+  <p class="feedback">
+    <Prose text="You guessed {guessed.label}, {if is_right { "and you’re right." } else { "but the count says otherwise." }}"/>
+  </p>
+}

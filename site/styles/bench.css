@@ -1,0 +1,51 @@
+.bench { display: grid; grid-template-columns: minmax(0, 1fr); gap: 1rem 3rem }
+
+@media (width >= 56rem) {
+  .bench { grid-template-columns: minmax(0, 4fr) minmax(0, 3fr) }
+  .pinned { position: sticky; top: 1.5rem }
+}
+
+.findings { display: grid; grid-template-columns: minmax(0, 1fr); gap: 1rem; align-content: start }
+.findings h3 { font: 700 2rem / 1.15 var(--font-serif) }
+.findings p { font: 1.08rem / 1.45 var(--font-serif) }
+.findings .feedback { margin-bottom: 0.2rem; font-style: italic }
+
+.bars { display: grid; grid-template-columns: 3rem 1fr auto; gap: 0.45rem 0.6rem; margin: 0; padding: 0 }
+.bars li { display: grid; grid-column: 1 / -1; grid-template-columns: subgrid; align-items: center; margin: 0 }
+.bars .track { height: 1.1rem; border-radius: 3px; background: color-mix(in srgb, var(--rule) 55%, transparent) }
+.bars .fill { display: block; height: 100%; border-radius: 3px; background: var(--hue) }
+.bars .total { min-width: 4rem; font-variant-numeric: tabular-nums; text-align: right }
+
+.splits { display: grid; gap: 0.2rem; margin-inline: -0.6rem }
+.splits.matches { grid-template-columns: repeat(auto-fill, minmax(9.3rem, 1fr)) }
+.splits button { display: grid; grid-template-columns: 1fr; gap: 0.25rem; padding: 0.4rem 0.6rem 0.6rem; border-radius: 7px }
+.splits button:hover { background: var(--sheet) }
+.splits [aria-pressed="true"] { background: var(--sheet); box-shadow: inset 0 0 0 1.5px var(--faint-ink) }
+.splits small { grid-column: 1 / -1; padding: 0.2rem 0.6rem 0; color: var(--faint-ink) }
+
+.figures { display: flex; flex-wrap: wrap; justify-content: space-between; gap: 0 0.7rem; font-size: 0.875rem }
+.figures .round { margin-right: auto; color: var(--faint-ink) }
+.figures .behind { font-weight: 400 }
+
+.shares { position: relative; display: flex; height: 0.6rem }
+.shares span { background: var(--hue) }
+.shares::after { content: ""; position: absolute; inset: -3px calc(50% - 1px); background: var(--ink) }
+
+@media (prefers-reduced-motion: no-preference) {
+  .bars .fill { transition: width 0.2s }
+  .shares span { transition: flex-grow 0.2s }
+}
+
+.reach { grid-template-columns: 8rem 1fr; align-items: center }
+
+.tag {
+  padding: 0.15em 0.5em;
+  border-radius: 4px;
+  background: var(--ink);
+  color: var(--paper);
+  font: 700 0.7rem var(--font-sans);
+  letter-spacing: 0.06em;
+  text-transform: uppercase;
+  vertical-align: 0.12em;
+  white-space: nowrap;
+}
