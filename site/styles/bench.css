@@ -49,3 +49,25 @@
   vertical-align: 0.12em;
   white-space: nowrap;
 }
+
+.token .tag { position: absolute; top: 92%; left: 50%; translate: -50%; font-size: max(0.5rem, 1.5cqw); pointer-events: none }
+
+.finding { display: grid; gap: 0.5rem; padding-top: 0.9rem; border-top: 1px solid var(--rule); outline: none }
+.finding .link { font: 0.875rem var(--font-sans) }
+
+.controls { display: flex; flex-wrap: wrap; align-items: center; justify-content: space-between; gap: 0.3rem }
+
+.chips { display: flex; flex-wrap: wrap; align-items: center; gap: 0.3rem 0.8rem; font-size: 0.875rem }
+.chips > span { color: var(--faint-ink) }
+
+.chips label {
+  --primary: var(--hue-text);
+  display: flex;
+  align-items: center;
+  gap: 0.3rem;
+  min-height: 2rem;
+  color: var(--hue-text);
+  font-weight: 700;
+}
+
+.chips input { margin: 0; accent-color: var(--hue-text) }

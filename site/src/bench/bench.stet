@@ -3,11 +3,13 @@ import ../map/layers
 import ../map/opinion_map { OpinionMap }
 import ../rules/lineup { Lineup }
 import ../rules/method { Method }
+import ../rules/spoilers
 import ../words/prose { Prose }
 import ./commentary
+import ./controls { Controls }
 import ./tallies
 
-pub view Bench(method: Method, edit lineup: Lineup, children: view()) {
+pub view Bench(method: Method, edit lineup: Lineup, start: Lineup, children: view()) {
   var chosen = 0
   live election = @lineup.election()
   live winner = method.winner(@election)
@@ -17,13 +19,17 @@ pub view Bench(method: Method, edit lineup: Lineup, children: view()) {
   live showing = max(0, min(@chosen, @counts.size - 1))
 
   <div class="bench">
-    <div class="map-column">
-      <div class="pinned">
-        <OpinionMap lineup={edit @lineup} count={@counts.get(@showing)} crowned={@winner}>
-          if method == :head_to_head { <layers.Arrows election={@election}/> }
-        </OpinionMap>
-      </div>
-    </div>
+    <Pinned>
+      <OpinionMap
+        lineup={edit @lineup}
+        count={@counts.get(@showing)}
+        crowned={@winner}
+        spoilers={spoilers.find(method, @election)}
+      >
+        if method == :head_to_head { <layers.Arrows election={@election}/> }
+      </OpinionMap>
+      <Controls lineup={edit @lineup} start={start}/>
+    </Pinned>
     <div class="findings">
       <header>
         children()
@@ -45,6 +51,22 @@ pub view Bench(method: Method, edit lineup: Lineup, children: view()) {
         </label>
       }
       <commentary.Verdict method={method} election={@election}/>
+      <commentary.Spoilers method={method} lineup={edit @lineup}/>
     </div>
+  </div>
+}
+
+// Keeps the map in view while the prose beside it scrolls. The column holds its height during a
+// drag, since otherwise the map would slide under the pointer as the prose grew and shrank.
+view Pinned(children: view()) {
+  var held_height: F64? = none
+
+  <div
+    style.height={if @held_height is some(height) { "{height}px" }}
+    on.pointerdown={if event.button == 0 { @held_height = event.height }}
+    on.pointerup={@held_height = none}
+    on.pointerleave={@held_height = none}
+  >
+    <div class="pinned">children()</div>
   </div>
 }

@@ -11,7 +11,8 @@ import ./introductions { Introduction }
 import ./setups
 
 pub view Chapter(method: Method) {
-  var lineup = setups.introducing(method)
+  live start = setups.introducing(method)
+  var lineup = @start
 
   <section class="chapter" id={method.name}>
     <div class="essay">
@@ -22,9 +23,13 @@ pub view Chapter(method: Method) {
     // This takes the focus when the question's buttons go.
     <div class="exhibit" tabindex="-1">
       if guesses.made.get(method) is some(guess) {
-        <Bench method={method} lineup={edit @lineup}>
-          if guess is :chose(name) and @lineup == setups.introducing(method) {
-            <Feedback guessed={name} is_right={name == guesses.answer(method)}/>
+        <Bench method={method} lineup={edit @lineup} start={@start}>
+          if guess is :chose(name) {
+            <Feedback
+              guessed={name}
+              answer={guesses.answer(method)}
+              is_untouched={@lineup == @start}
+            />
           }
         </Bench>
       } else {
@@ -53,8 +58,13 @@ view Question(method: Method, lineup: Lineup, on.guess: Guess) {
   </div>
 }
 
-view Feedback(guessed: Name, is_right: Bool) {
-  <p class="feedback">
-    <Prose text="You guessed {guessed.label}, {if is_right { "and you’re right." } else { "but the count says otherwise." }}"/>
-  </p>
+view Feedback(guessed: Name, answer: Name, is_untouched: Bool) {
+  live outcome = match (guessed == answer, is_untouched) {
+    (true, true) => "and you’re right"
+    (true, false) => "which was right for the first lineup"
+    (false, true) => "but the count says otherwise"
+    (false, false) => "but {answer.label} won in the first lineup"
+  }
+
+  <p class="feedback"><Prose text="You guessed {guessed.label}, {@outcome}."/></p>
 }

@@ -20,8 +20,8 @@ test "a guess can be made on the map, and is only judged against the first lineu
   page = Section { tab: open_tab("/"), id: "points" }
   page.click(".token.dev")
   expect page.texts(".feedback") == ["You guessed Dev, and you’re right."]
-  page.tab.press_in(page.find(".token.dev"), "left")
-  expect page.count(".feedback") == 0
+  page.click(".standing .dev input")
+  expect page.texts(".feedback") == ["You guessed Dev, which was right for the first lineup."]
 }
 
 test "plurality's totals and words follow a drag before it ends" {

@@ -5,6 +5,7 @@ import ../rules/count { Count }
 import ../rules/election { Candidate, Name }
 import ../rules/lineup { Lineup }
 import ../rules/point
+import ../rules/spoilers { Spoiler }
 import ../words/ballot
 import ../words/prose { Prose }
 import ./layers
@@ -13,7 +14,13 @@ import ./layers
 data Grip { start: Candidate, pointer: Int, offset_x: F64, offset_y: F64 }
 
 // The children are drawn over the members, and under the candidates.
-pub view OpinionMap(edit lineup: Lineup, count: Count?, crowned: Name? = none, children: view()) {
+pub view OpinionMap(
+  edit lineup: Lineup,
+  count: Count?,
+  crowned: Name? = none,
+  spoilers: [Spoiler] = [],
+  children: view(),
+) {
   var grip: Grip? = none
   var inspected: Member? = none
   live election = @lineup.election()
@@ -74,10 +81,11 @@ pub view OpinionMap(edit lineup: Lineup, count: Count?, crowned: Name? = none, c
         }
         children()
       </Ground>
-      for candidate in @lineup.candidates {
+      for candidate in @election.candidates {
         <Token
           candidate={candidate}
           is_crowned={crowned == candidate.name}
+          is_spoiler={spoilers.any(it => it.name == candidate.name)}
           class.sitting-out={
             count is some(shown) and not shown.election.is_standing(candidate.name)
           }
@@ -138,7 +146,7 @@ table direction_of(key: Str) -> (Int, Int)? {
   else         => none
 }
 
-view Token(candidate: Candidate, is_crowned: Bool = false, ...button) {
+view Token(candidate: Candidate, is_crowned: Bool = false, is_spoiler: Bool = false, ...button) {
   <button
     ...
     class="plain token {candidate.name.name}"
@@ -147,5 +155,6 @@ view Token(candidate: Candidate, is_crowned: Bool = false, ...button) {
   >
     if is_crowned { <span class="crown"><Icon name={icons.crown}/></span> }
     {candidate.name.label}
+    if is_spoiler { <span class="tag">"Spoiler"</span> }
   </button>
 }

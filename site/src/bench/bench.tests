@@ -1,0 +1,45 @@
+import test_tabs
+import ../reader { counted }
+
+with test_tabs
+
+test "a spoiler is named, and withdrawing her gives the recount that was promised" {
+  page = counted("plurality")
+  expect page.texts(".spoiler") == [
+    "Cleo is a spoiler. Recount without Cleo, and Ben wins instead of Ada, with 24 votes to Ada’s 21. Withdraw Cleo",
+  ]
+  expect page.count(".token .tag") == 1 and page.count(".token.cleo .tag") == 1
+  page.tab.click("Withdraw Cleo")
+  expect page.texts(".total") == ["21 votes", "24 votes"] and page.count(".token.cleo") == 0
+  expect page.count(".spoiler") == 0
+  page.tab.click("Bring Cleo back")
+  expect page.texts("h3") == ["Ada is president"] and page.tab.is_disabled(page.find(".reset"))
+}
+
+test "any chapter can be cut down to one candidate, who can't withdraw, and then reset" {
+  for method in Method.all {
+    page = counted(method.name)
+    names = ["ada", "cleo", "dev"].filter(name => page.count(".token.{name}") == 1)
+    for name in names { page.click(".standing .{name} input") }
+    expect page.texts(".verdict") == ["Ben wins unopposed."]
+    expect page.tab.is_disabled(page.find(".standing .ben input"))
+    page.click(".reset")
+    expect page.count(".token") == names.size + 1
+  }
+}
+
+test "the map falls back to the last round when the chosen one is no longer held" {
+  page = counted("runoff")
+  page.click(".splits button:nth-child(3)")
+  page.click(".standing .cleo input")
+  expect page.texts(".splits [aria-pressed=true]") == ["Round 2 Ada 20 Ben 25"]
+}
+
+test "two candidates on the same spot tie on every ballot, and the page says so" {
+  page = counted("plurality")
+  page.drag("cleo", 70, 36)
+  expect page.texts(".total") == ["21 votes", "24 votes", "0 votes"]
+  expect page.texts(".tie") == [
+    "Tied ballot 45 members are each exactly as near to one candidate as to another. The club’s rule favors the name that comes earlier in the alphabet, so that one is ranked higher.",
+  ]
+}

@@ -1,0 +1,26 @@
+// The controls under a map.
+import icons { Icon }
+import ../rules/lineup { Lineup }
+
+pub view Controls(edit lineup: Lineup, start: Lineup) {
+  <div class="controls">
+    <div class="chips standing" role="group" aria-label="Who is standing">
+      <span>"Standing"</span>
+      for candidate in @lineup.candidates {
+        name = candidate.name
+        <label class="{name.name}">
+          <input
+            type="checkbox"
+            checked={@lineup.is_standing(name)}
+            disabled={not @lineup.can_withdraw(name)}
+            on.change={if checked { @lineup.bring_back(name) } else { @lineup.withdraw(name) }}
+          />
+          {name.label}
+        </label>
+      }
+    </div>
+    <button class="ghost small reset" disabled={@lineup == start} on.click={@lineup = start}>
+      <Icon name={icons.rotate_ccw}/> "Reset"
+    </button>
+  </div>
+}

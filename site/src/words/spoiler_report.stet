@@ -1,0 +1,27 @@
+// Says what the recounts found.
+import ../rules/election { Election }
+import ../rules/method { Method }
+import ../rules/spoilers { Spoiler }
+import ./phrases { amount }
+import ./tie_notices
+
+pub fn found(method: Method, election: Election, spoiler: Spoiler) -> Text {
+  recount = election.without(spoiler.name)
+  totals = method.tally(recount)
+  second = totals.runner_up() else panic("a recount has both the old winner and the new one")
+  name = spoiler.name.label
+  finding = "{name} is a spoiler. Recount without {name}, and {spoiler.winner_without.label} wins "
+    + "instead of {method.winner(election).label}, with {amount(method, totals.leader().total)} "
+    + "to {second.name.label}’s {second.total}."
+  ties = tie_notices.in_count(method, recount).map(notice => " In that recount, {notice}")
+  finding + ties.join("")
+}
+
+pub fn none_found(method: Method, election: Election) -> Text {
+  winner = method.winner(election).label
+  match election.candidates.size {
+    1 => "With nobody else standing, there’s nobody to spoil it."
+    2 => "It takes three to have a spoiler. If the loser withdrew, only {winner} would be left."
+    else => "Nobody is a spoiler. Recount without each loser in turn, and {winner} still wins."
+  }
+}
