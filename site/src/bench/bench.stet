@@ -9,7 +9,13 @@ import ./commentary
 import ./controls { Controls }
 import ./tallies
 
-pub view Bench(method: Method, edit lineup: Lineup, start: Lineup, children: view()) {
+pub view Bench(
+  method: Method,
+  compared: [Method],
+  edit lineup: Lineup,
+  start: Lineup,
+  children: view(),
+) {
   var chosen = 0
   live election = @lineup.election()
   live winner = method.winner(@election)
@@ -52,6 +58,7 @@ pub view Bench(method: Method, edit lineup: Lineup, start: Lineup, children: vie
       }
       <commentary.Verdict method={method} election={@election}/>
       <commentary.Spoilers method={method} lineup={edit @lineup}/>
+      <commentary.Comparison method={method} others={compared} election={@election}/>
     </div>
   </div>
 }

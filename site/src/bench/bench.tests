@@ -43,3 +43,21 @@ test "two candidates on the same spot tie on every ballot, and the page says so"
     "Tied ballot 45 members are each exactly as near to one candidate as to another. The club’s rule favors the name that comes earlier in the alphabet, so that one is ranked higher.",
   ]
 }
+
+test "a chapter explains its disagreements with the methods before it, until they agree" {
+  page = counted("runoff")
+  expect page.texts(".comparison p") == [
+    "Plurality would elect Ada. Plurality reads only first choices, where Ada has 16 and Ben has 14. "
+      + "In the runoff, the ballots that are passed on add 11 votes for Ben and 4 for Ada, so it ends 25 to 20.",
+  ]
+  page.click(".standing .dev input")
+  expect page.texts(".comparison p") == ["Plurality would elect Ben too."]
+}
+
+test "methods that elect the same rival share a paragraph" {
+  expect counted("head_to_head").texts(".disagreement strong") == [
+    "Points would elect Ada.",
+    "Plurality and approval would elect Cleo.",
+    "Runoff would elect Dev.",
+  ]
+}

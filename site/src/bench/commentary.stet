@@ -1,8 +1,11 @@
 // The prose that rewrites itself as the candidates move.
+import ../rules/camps
 import ../rules/election { Election }
 import ../rules/lineup { Lineup }
 import ../rules/method { Method }
 import ../rules/spoilers
+import ../words/disagreement
+import ../words/phrases
 import ../words/prose { Prose }
 import ../words/spoiler_report
 import ../words/tie_notices
@@ -11,7 +14,7 @@ import ../words/verdict { verdict }
 pub view Verdict(method: Method, election: Election) {
   <p class="verdict"><Prose text={verdict(method, election)}/></p>
   for notice in tie_notices.in_count(method, election) { <TieNotice label="Tie" text={notice}/> }
-  if method != :approval and tie_notices.on_ballots(election) is some(notice) {
+  if tie_notices.on_ballots(election) is some(notice) {
     <TieNotice label="Tied ballot" text={notice}/>
   }
 }
@@ -44,4 +47,35 @@ pub view Spoilers(method: Method, edit lineup: Lineup) {
       <p><Prose text={spoiler_report.none_found(method, @election)}/></p>
     }
   </div>
+}
+
+// What the other methods make of the same ballots.
+pub view Comparison(method: Method, others: [Method], election: Election) {
+  live winner = method.winner(election)
+  live allies = camps.electing(@winner, others, election)
+
+  if others.is_empty() { return }
+  <div class="finding comparison">
+    <h4>"The same voters, counted another way"</h4>
+    for camp in camps.against(method, others, election) {
+      <p class="disagreement">
+        <strong>
+          <Prose text="{phrases.titles(camp.methods)} would elect {camp.winner.label}. "/>
+        </strong>
+        <Prose text={disagreement.explain(method, camp, election)}/>
+      </p>
+    }
+    if not @allies.is_empty() {
+      <p><Prose text="{phrases.titles(@allies)} would elect {@winner.label} too."/></p>
+    }
+    <Ties methods={others} election={election}/>
+  </div>
+}
+
+pub view Ties(methods: [Method], election: Election) {
+  for method in methods {
+    for notice in tie_notices.in_count(method, election) {
+      <TieNotice label="{phrases.title(method)} tie" text={notice}/>
+    }
+  }
 }

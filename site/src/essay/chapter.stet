@@ -23,7 +23,12 @@ pub view Chapter(method: Method) {
     // This takes the focus when the question's buttons go.
     <div class="exhibit" tabindex="-1">
       if guesses.made.get(method) is some(guess) {
-        <Bench method={method} lineup={edit @lineup} start={@start}>
+        <Bench
+          method={method}
+          compared={Method.all[..Int(method)]}
+          lineup={edit @lineup}
+          start={@start}
+        >
           if guess is :chose(name) {
             <Feedback
               guessed={name}

@@ -46,3 +46,10 @@ pub fn amount(method: Method, total: Int) -> Text {
 pub fn votes(total: Int) -> Text { total.with_noun("vote", "votes") }
 
 pub fn members(total: Int) -> Text { total.with_noun("member", "members") }
+
+// Names some methods, to begin a sentence.
+pub fn titles(methods: [Method]) -> Text {
+  listed(methods.map(it => if it == methods[0] { "{title(it)}" } else { title(it).lower_ascii() }))
+}
+
+expect titles([:plurality, :head_to_head]) == "Plurality and head-to-head"

@@ -1,0 +1,60 @@
+import ../rules/camps
+import ../rules/election { Name }
+import ../rules/lineup { Lineup }
+import ../rules/point { Point }
+import ../rules/samples { Spot, from_spots, on_a_line }
+import ../rules/spoilers
+import ./spoiler_report
+
+fn case_against(loser: Name, method: Method, election: Election) -> Text {
+  case_for(method, election, election.candidate(method.winner(election)), election.candidate(loser))
+}
+
+test "each method gives its reason for passing over another's winner" {
+  election = on_a_line([(10, 4), (60, 2), (80, 3)], [10, 50, 80])
+  expect case_against(:ben, :plurality, election).ends_with("where Ada has 4 and Ben has 2.")
+  expect case_against(:ben, :runoff, election)
+    .starts_with("The runoff drops Ben in round 1, on 2 votes")
+  expect case_against(:ada, :runoff, election)
+    .ends_with("add 2 votes for Cleo and 0 for Ada, so it ends 5 to 4.")
+  expect case_against(:cleo, :points, election)
+    .ends_with("bring Ben 7 and Cleo 2, so it ends 11 to 8.")
+  expect case_against(:ben, :approval, election).ends_with(
+    "Cleo 5 ticks to Ben’s 2. Of the 6 who would rather have Ben, 6 ticked both or neither."
+  )
+  expect case_against(:cleo, :head_to_head, election).ends_with("Ben beats Cleo 6–3.")
+}
+
+test "points can overrule a majority" {
+  election = on_a_line([(10, 3), (60, 2)], [10, 50, 80])
+  expect case_against(:ada, :points, election)
+    .ends_with("Ben gains 4 on Ada from 2 members, and Ada gains 3 on Ben from 3 members.")
+  expect case_against(:ben, :runoff, election).contains("Ada starts with 3 votes")
+}
+
+test "a winner who lost the match between the two isn't said to have won it" {
+  election = Lineup([Point(44, 26), Point(39, 40), Point(71, 50)]).election()
+  expect case_against(:cleo, :head_to_head, election)
+    == "Head-to-head, Ada against Cleo goes 21–24, but every match counts, and Ada wins 1 to "
+      + "Cleo’s 1. That leaves them level, so the alphabet decides."
+}
+
+test "there are words for any election" (
+  voters: List<Spot>,
+  cleo: Spot,
+  others: (Spot?, Spot?, Spot?, Spot?),
+) {
+  election = from_spots(voters, cleo, others)
+  for method in Method.all {
+    winner = method.winner(election).label
+    expect verdict.verdict(method, election).contains(winner)
+    for spoiler in spoilers.find(method, election) {
+      expect spoiler_report.found(method, election, spoiler).contains("instead of {winner}")
+    }
+
+    for camp in camps.against(method, Method.all, election) {
+      words = explain(method, camp, election)
+      expect words.contains(winner) and words.contains(camp.winner.label)
+    }
+  }
+}
