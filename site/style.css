@@ -13,6 +13,8 @@
   --ink: light-dark(#26211a, #efe8da);
   --faint-ink: light-dark(#6a6152, #b0a796);
   --rule: light-dark(#dcd3c0, #3e3931);
+  --background: light-dark(#fffdf7, #23201c);
+  --secondary: light-dark(#ebe3d1, #36312a);
 }
 
 /* Whatever belongs to a candidate has their name as a class. It's filled with --hue, and lettered

@@ -61,7 +61,6 @@
 .chips > span { color: var(--faint-ink) }
 
 .chips label {
-  --primary: var(--hue-text);
   display: flex;
   align-items: center;
   gap: 0.3rem;
@@ -70,4 +69,15 @@
   font-weight: 700;
 }
 
-.chips input { margin: 0; accent-color: var(--hue-text) }
+.chips input { margin: 0 }
+.chips input:checked { border-color: var(--hue); background-color: var(--hue) }
+
+.findings > header, .worksheet > header { display: flex; flex-wrap: wrap; align-items: center; justify-content: space-between; gap: 0.2rem 1rem }
+.findings > header > p { width: 100% }
+
+.worksheet { width: 54rem; max-width: calc(100vw - 1rem); background: var(--sheet) }
+.worksheet > * + * { margin-top: 0.8rem }
+.worksheet h3 { font: 700 1.4rem var(--font-serif) }
+.worksheet .ballot { white-space: nowrap }
+.worksheet .ballot small { display: block; color: var(--faint-ink); white-space: normal }
+.worksheet tr:has(small:empty) td { border-top: 2px solid var(--ink); font-weight: 700 }

@@ -1,13 +1,17 @@
 // A map to experiment on, and beside it the count and the words that follow it.
+import icons { Icon }
+import widgets/dialog
 import ../map/layers
 import ../map/opinion_map { OpinionMap }
 import ../rules/lineup { Lineup }
 import ../rules/method { Method }
 import ../rules/spoilers
+import ../words/phrases
 import ../words/prose { Prose }
 import ./commentary
 import ./controls { Controls }
 import ./tallies
+import ./worksheet { Worksheet }
 
 pub view Bench(
   method: Method,
@@ -17,6 +21,7 @@ pub view Bench(
   children: view(),
 ) {
   var chosen = 0
+  var is_checking = false
   live election = @lineup.election()
   live winner = method.winner(@election)
   live counts = method.counts(@election)
@@ -40,16 +45,17 @@ pub view Bench(
       <header>
         children()
         <h3 aria-live="polite"><Prose text="{@winner.label} is president"/></h3>
+        <button class="small check" disabled={@counts.is_empty()} on.click={@is_checking = true}>
+          <Icon name={icons.tally_5}/> "Check by hand"
+        </button>
       </header>
       if method != :runoff { <tallies.Bars method={method} election={@election}/> }
-      if method is :runoff | :head_to_head {
-        <tallies.Splits
-          method={method}
-          counts={@counts}
-          showing={@showing}
-          on.choose={@chosen = value}
-        />
-      }
+      <tallies.Splits
+        method={method}
+        counts={@counts}
+        showing={@showing}
+        on.choose={@chosen = value}
+      />
       if method == :approval {
         <label class="reach">
           <span>"Reach: {@lineup.reach} paces"</span>
@@ -61,6 +67,21 @@ pub view Bench(
       <commentary.Comparison method={method} others={compared} election={@election}/>
     </div>
   </div>
+  if @is_checking and @counts.get(@showing) is some(count) {
+    <dialog.Dialog class="worksheet" aria-label="Check by hand" on.close={@is_checking = false}>
+      <header>
+        <h3>"{phrases.title(method)}, counted by hand"</h3>
+        <button on.click={@is_checking = false}>"Close"</button>
+      </header>
+      <tallies.Splits
+        method={method}
+        counts={@counts}
+        showing={@showing}
+        on.choose={@chosen = value}
+      />
+      <Worksheet election={@election} count={count}/>
+    </dialog.Dialog>
+  }
 }
 
 // Keeps the map in view while the prose beside it scrolls. The column holds its height during a

@@ -1,5 +1,5 @@
-import test_tabs
-import ../reader { counted }
+import test_tabs { open_tab }
+import ../reader { Section, counted }
 
 with test_tabs
 
@@ -17,8 +17,11 @@ test "a spoiler is named, and withdrawing her gives the recount that was promise
 }
 
 test "any chapter can be cut down to one candidate, who can't withdraw, and then reset" {
+  set_time_limit(120s)
+  tab = open_tab("/")
   for method in Method.all {
-    page = counted(method.name)
+    page = Section { tab, id: method.name }
+    page.click(".skip")
     names = ["ada", "cleo", "dev"].filter(name => page.count(".token.{name}") == 1)
     for name in names { page.click(".standing .{name} input") }
     expect page.texts(".verdict") == ["Ben wins unopposed."]

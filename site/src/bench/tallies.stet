@@ -31,7 +31,7 @@ fn highest_possible(method: Method, election: Election) -> Int {
 
 // How the club divides in each round or match. Pressing one puts it on the map.
 pub view Splits(method: Method, counts: [Count], showing: Int, on.choose: Int) {
-  if counts.is_empty() { return }
+  if counts.is_empty() or method is not :runoff | :head_to_head { return }
   <div class="splits" class.matches={method == :head_to_head}>
     for i, count in counts key i {
       totals = count.tally()
@@ -53,9 +53,9 @@ pub view Splits(method: Method, counts: [Count], showing: Int, on.choose: Int) {
     }
     <small>
       if method == :runoff {
-        "Pick a round to see it on the map. The notch marks half of the club."
+        "Pick a round to see its votes. The notch marks half of the club."
       } else {
-        "Pick a match to see it on the map. Arrows point from winner to loser."
+        "Pick a match to see its votes. The map’s arrows point at the losers."
       }
     </small>
   </div>

@@ -20,14 +20,24 @@ pub fn against(method: Method, others: [Method], election: Election) -> List<Cam
       and every it in camp.methods { it.winner(election) == camp.winner }
   }
 
+  // No disagreement is left out.
   claim every other in others {
-    other.winner(election) == method.winner(election)
-      or any camp in result { camp.methods.has(other) }
+    if other.winner(election) returns theirs {
+      theirs == method.winner(election) or any camp in result { camp.methods.has(other) }
+    }
   }
 
   elected = method.winner(election)
   var found = List<Camp>()
-  for candidate in election.candidates {
+  for at, candidate in election.candidates {
+    invariant every other in others {
+      if other.winner(election) returns theirs {
+        if theirs != elected and election.candidates[..at].any(it => it.name == theirs) {
+          any camp in found { camp.methods.has(other) }
+        }
+      }
+    }
+
     if candidate.name == elected { continue }
     methods = electing(candidate.name, others, election)
     if not methods.is_empty() { found.push(Camp { winner: candidate.name, methods }) }

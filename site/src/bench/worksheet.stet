@@ -1,0 +1,91 @@
+// The ballots behind a count, laid out so that a reader can add them up.
+import fields
+import extra/data_table { Column }
+import ../rules/count { Count, Marking }
+import ../rules/election { Election }
+import ../rules/piles { Pile }
+import ../words/prose { Prose }
+
+data Line { ballot: Text, who: Text = "", size: Int, cells: List<Text> }
+Line is fields.Fields
+
+// `election` has everyone who's on the ballot, and `count` may be among only some of them.
+pub view Worksheet(election: Election, count: Count) {
+  live lines =
+    piles.sort(election, count.marking).map(pile => line_of(pile, count)) + [total_of(count)]
+  live columns = columns_of(count)
+
+  // There's room for a pile for each member, and for the total.
+  live one_page = data_table.Query { page_size: election.voters.size + 1 }
+  live table = data_table.table(@lines, line => line.ballot, @columns, @one_page)
+
+  <p>{instructions(count.marking)}</p>
+  <data_table.Table table={@table} label="Piles of ballots" cards={false}>
+    view cell(line, field) {
+      match field {
+        "ballot" => <span class="ballot">
+          <Prose text={line.ballot}/> <small>{line.who}</small>
+        </span>
+        "size" => "{line.size}"
+        else => "{cell_of(line, count, field)}"
+      }
+    }
+  </data_table.Table>
+}
+
+table instructions(marking: Marking) -> Str {
+  :first_choice => "Identical ballots share a row. Each goes to its highest name that has a column."
+  :points       => "Identical ballots share a row. Each gives a name one point for every name after it."
+  :approval     => "Identical ballots share a row. Each counts once for every name that it ticks."
+}
+
+fn columns_of(count: Count) -> List<Column> {
+  var columns: List<Column> = [
+    data_table.column("ballot", "Ballot", sortable: false, cell_class: "wrap"),
+    data_table.column("size", "Members", sortable: false),
+  ]
+  for candidate in count.election.candidates {
+    columns.push(
+      data_table.column(candidate.name.name, candidate.name.label, numeric: true, has_data: false)
+    )
+  }
+
+  columns
+}
+
+fn line_of(pile: Pile, count: Count) -> Line {
+  size = pile.members.size
+  names = pile.ballot
+    .map(name => "{name.label}")
+    .join(if count.marking == :approval { " + " } else { " › " })
+  cells = pile.marks(count).map(marks => {
+    if marks == 0 {
+      "–"
+    } else if count.marking == :points {
+      "{size} × {marks / size} = {marks}"
+    } else {
+      "{marks}"
+    }
+  })
+
+  Line {
+    ballot: if names.is_empty() { "Blank" } else { names },
+    who: pile.members.map(it => it.name).join(", "),
+    size,
+    cells,
+  }
+}
+
+fn total_of(count: Count) -> Line {
+  Line {
+    ballot: "Total",
+    size: count.election.voters.size,
+    cells: count.tally().scores.map(it => "{it.total}"),
+  }
+}
+
+fn cell_of(line: Line, count: Count, field: Str) -> Text {
+  column = count.election.candidates.find_where(it => it.name.name == field)
+    else panic("only a candidate has such a column")
+  line.cells[column]
+}
