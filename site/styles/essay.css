@@ -36,3 +36,18 @@
 }
 
 .choice:hover { box-shadow: 0 0 0 2px var(--paper), 0 0 0 4px var(--hue) }
+
+.puzzle {
+  display: flex;
+  gap: 0.7rem;
+  margin-top: 0.6rem;
+  padding: 0.75rem 1rem;
+  border: 1.5px dashed color-mix(in srgb, var(--faint-ink) 60%, transparent);
+  border-radius: 10px;
+  outline: none;
+  font: 1.08rem / 1.4 var(--font-serif);
+}
+
+.puzzle > svg { flex: none; margin-top: 0.15em }
+.puzzle .link { font: 0.875rem var(--font-sans) }
+.puzzle.solved { border: 1.5px solid var(--ink); background: light-dark(#fff3c4, #3a321a) }

@@ -96,3 +96,7 @@
 }
 
 .name { color: var(--hue-text); font-weight: 700 }
+
+@media (prefers-reduced-motion: no-preference) {
+  .token:not(.held) { transition: left 0.25s, top 0.25s }
+}

@@ -18,7 +18,8 @@ pub view Bench(
   compared: [Method],
   edit lineup: Lineup,
   start: Lineup,
-  children: view(),
+  above_result: view(),
+  below_map: view(),
 ) {
   var chosen = 0
   var is_checking = false
@@ -40,10 +41,11 @@ pub view Bench(
         if method == :head_to_head { <layers.Arrows election={@election}/> }
       </OpinionMap>
       <Controls lineup={edit @lineup} start={start}/>
+      below_map()
     </Pinned>
     <div class="findings">
       <header>
-        children()
+        above_result()
         <h3 aria-live="polite"><Prose text="{@winner.label} is president"/></h3>
         <button class="small check" disabled={@counts.is_empty()} on.click={@is_checking = true}>
           <Icon name={icons.tally_5}/> "Check by hand"

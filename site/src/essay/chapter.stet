@@ -8,6 +8,7 @@ import ../words/phrases
 import ../words/prose { Prose }
 import ./guesses { Guess }
 import ./introductions { Introduction }
+import ./puzzle_card { PuzzleCard }
 import ./setups
 
 pub view Chapter(method: Method) {
@@ -29,13 +30,16 @@ pub view Chapter(method: Method) {
           lineup={edit @lineup}
           start={@start}
         >
-          if guess is :chose(name) {
-            <Feedback
-              guessed={name}
-              answer={guesses.answer(method)}
-              is_untouched={@lineup == @start}
-            />
+          view above_result() {
+            if guess is :chose(name) {
+              <Feedback
+                guessed={name}
+                answer={guesses.answer(method)}
+                is_untouched={@lineup == @start}
+              />
+            }
           }
+          view below_map() { <PuzzleCard method={method} lineup={edit @lineup}/> }
         </Bench>
       } else {
         <Question method={method} lineup={@lineup} on.guess={guesses.record(method, value)}/>
