@@ -1,5 +1,6 @@
 @import "stet/look";
 @import "./styles/essay.css";
+@import "./styles/opening.css";
 @import "./styles/map.css";
 @import "./styles/bench.css";
 

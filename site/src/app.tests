@@ -69,3 +69,32 @@ test "pointing at a member shows their ballot" {
   page.point_at(5, 5)
   expect page.count(".sightline") == 0
 }
+
+test "the first screen shows every winner, every disagreement and any tie" {
+  page = top()
+  expect page.texts(".outcome b") == ["Ada", "Cleo", "Ben", "Cleo", "Ben"]
+  page.click("summary")
+  expect page.texts(".disagreement strong") == [
+    "Plurality against runoff.",
+    "Plurality against points.",
+    "Runoff against points.",
+    "Plurality against approval.",
+    "Points against approval.",
+    "Plurality against head-to-head.",
+    "Runoff and approval against head-to-head.",
+  ]
+  page.drag("ada", 66, 23)
+  page.drag("ben", 41, 27)
+  page.drag("cleo", 71, 48)
+  expect page.texts(".outcome")[4] == "Head-to-head Ada 1 win, tied"
+  expect page.texts(".tie .tag") == ["Head-to-head tie"]
+}
+
+test "the closing words score the guesses that were made, and not those that were skipped" {
+  page = Section { tab: open_tab("/"), id: "closing" }
+  expect page.count(".score") == 0
+  Section { ..page, id: "plurality" }.click(".choice.ada")
+  Section { ..page, id: "runoff" }.click(".choice.ada")
+  Section { ..page, id: "points" }.click(".skip")
+  expect page.texts(".score")[0].starts_with("You called 1 of 2 elections correctly,")
+}

@@ -15,6 +15,8 @@ pub fn Section.attribute(self, selector: Str, name: Str) -> Text {
 
 pub fn Section.click(self, selector: Str) { @tab.click(@find(selector)) }
 
+pub fn Section.press(self, button: Str) { @tab.click(css("#{@id} button", text: button)) }
+
 // Opens a chapter, and skips its guess.
 pub fn counted(id: Str) -> Section {
   chapter = Section { tab: open_tab("/"), id }

@@ -9,10 +9,10 @@ test "a spoiler is named, and withdrawing her gives the recount that was promise
     "Cleo is a spoiler. Recount without Cleo, and Ben wins instead of Ada, with 24 votes to Ada’s 21. Withdraw Cleo",
   ]
   expect page.count(".token .tag") == 1 and page.count(".token.cleo .tag") == 1
-  page.tab.click("Withdraw Cleo")
+  page.press("Withdraw Cleo")
   expect page.texts(".total") == ["21 votes", "24 votes"] and page.count(".token.cleo") == 0
   expect page.count(".spoiler") == 0
-  page.tab.click("Bring Cleo back")
+  page.press("Bring Cleo back")
   expect page.texts("h3") == ["Ada is president"] and page.tab.is_disabled(page.find(".reset"))
 }
 

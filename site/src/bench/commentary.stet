@@ -14,6 +14,10 @@ import ../words/verdict { verdict }
 pub view Verdict(method: Method, election: Election) {
   <p class="verdict"><Prose text={verdict(method, election)}/></p>
   for notice in tie_notices.in_count(method, election) { <TieNotice label="Tie" text={notice}/> }
+  <TiedBallots election={election}/>
+}
+
+pub view TiedBallots(election: Election) {
   if tie_notices.on_ballots(election) is some(notice) {
     <TieNotice label="Tied ballot" text={notice}/>
   }
@@ -70,6 +74,24 @@ pub view Comparison(method: Method, others: [Method], election: Election) {
     }
     <Ties methods={others} election={election}/>
   </div>
+}
+
+// Each method is set against those before it, so every pair comes up once.
+pub view EveryDisagreement(election: Election) {
+  <details>
+    <summary>"Why do they disagree?"</summary>
+    for i, method in Method.all key i {
+      for camp in camps.against(method, Method.all[..i], election) {
+        <p class="disagreement">
+          <strong>
+            "{phrases.titles(camp.methods)} against {phrases.title(method).lower_ascii()}. "
+          </strong>
+          <Prose text={disagreement.explain(method, camp, election)}/>
+        </p>
+      }
+    }
+    if camps.against(:plurality, Method.all, election).is_empty() { <p>"Just now, they don’t."</p> }
+  </details>
 }
 
 pub view Ties(methods: [Method], election: Election) {

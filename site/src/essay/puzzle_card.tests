@@ -5,9 +5,9 @@ with test_tabs
 
 test "a puzzle is solved only on its own terms" {
   page = counted("plurality")
-  page.tab.click("Withdraw Cleo")
+  page.press("Withdraw Cleo")
   expect page.texts("h3") == ["Ben is president"] and page.count(".solved") == 0
-  page.tab.click("Bring Cleo back")
+  page.press("Bring Cleo back")
   page.drag("cleo", 90, 55)
   expect page.count(".solved") == 1
   page.tab.press_in(page.find(".token.ada"), "left")

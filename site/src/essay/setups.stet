@@ -14,6 +14,11 @@ pub table introducing(method: Method) -> Lineup {
   :head_to_head => Lineup([Point(38, 53), Point(58, 25), Point(30, 36), Point(78, 49)])
 }
 
+// Each method elects a different one of these.
+pub fn finale() -> Lineup {
+  Lineup([Point(68, 11), Point(82, 62), Point(18, 44), Point(10, 25), Point(26, 61)])
+}
+
 test "each chapter opens on a new winner, with no tie to explain" {
   for i, method in Method.all {
     election = introducing(method).election()

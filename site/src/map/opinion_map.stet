@@ -1,7 +1,7 @@
 // The opinion map, and the candidates that are dragged across it.
 import icons { Icon }
 import ../rules/club { Member }
-import ../rules/count { Count }
+import ../rules/count { Count, Marking }
 import ../rules/election { Candidate, Name }
 import ../rules/lineup { Lineup }
 import ../rules/point
@@ -102,6 +102,7 @@ pub view OpinionMap(
         <Prose text={ballot.ranking(@election, member)}/>
         if count?.marking == :approval { " " <Prose text={ballot.approvals(@election, member)}/> }
       } else {
+        if count is some(shown) { "{legend(shown.marking)} " }
         "Drag a candidate, or point at a member to read their ballot."
       }
     </figcaption>
@@ -136,6 +137,12 @@ view Ground(children: view()) {
   >
     children()
   </svg>
+}
+
+table legend(marking: Marking) -> Str {
+  :first_choice => "Each dot shows who gets its vote."
+  :points       => "Each dot is sliced by the points it gives."
+  :approval     => "Each dot ticks every ring that it’s in."
 }
 
 table direction_of(key: Str) -> (Int, Int)? {

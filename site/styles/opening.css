@@ -1,0 +1,53 @@
+.opening { display: grid; grid-template-columns: minmax(0, 1fr); gap: 1.2rem 3rem; padding-block: clamp(1.5rem, 8vh, 5rem) 3rem }
+.opening hgroup { display: grid; gap: 1rem }
+.opening h1 { font-size: clamp(2.4rem, 5.2vw, 4.2rem); line-height: 1 }
+.opening h1 em { display: block; font-weight: 400 }
+.opening .standfirst { color: var(--ink); font: clamp(1.1rem, 1.8vw, 1.35rem) / 1.45 var(--font-serif) }
+
+.opening details p { margin-top: 0.6rem }
+
+@media (width >= 56rem) {
+  .opening { grid-template: auto 1fr / minmax(0, 6fr) minmax(0, 7fr); row-gap: 2rem }
+  .opening hgroup { padding-top: 1rem }
+  .opening .opinion-map { grid-area: 1 / 2 / 3 }
+}
+
+.outcomes {
+  display: grid;
+  grid-template-columns: repeat(5, minmax(0, 1fr));
+  gap: min(0.4rem, 0.8vw);
+  container-type: inline-size;
+  width: 100%;
+}
+
+.outcomes > a { text-decoration: none }
+
+.outcome {
+  display: grid;
+  align-content: start;
+  width: 100%;
+  padding-block: 0.6rem;
+  border-radius: 8px;
+  background: var(--hue);
+  color: var(--on-hue);
+  font: 400 clamp(0.62rem, 2.4cqw, 0.875rem) / 1.4 var(--font-sans);
+  text-align: center;
+  transition: background-color 0.2s;
+}
+
+/* A tile never wraps, since a taller row would push the map below it in the middle of a drag. */
+.outcome > * { overflow: hidden; text-overflow: ellipsis; white-space: nowrap }
+.outcome b { font: 700 clamp(1.25rem, 5.5cqw, 1.7rem) / 1.25 var(--font-serif) }
+
+.spread { margin-bottom: 0.7rem; font: italic 1.5rem var(--font-serif); text-align: center }
+
+.outcomes[role="tablist"] { margin-bottom: 1.2rem; padding: 0; border: 0; box-shadow: none; overflow: visible }
+.outcomes [role="tab"] { height: auto; margin: 0; padding: 0; border: 0; border-radius: 8px; box-shadow: none }
+
+.outcomes [aria-selected="false"] .outcome {
+  background: color-mix(in srgb, var(--hue) 13%, var(--sheet));
+  color: var(--ink);
+}
+
+.outcomes [aria-selected="false"] b { color: var(--hue-text) }
+.outcomes > :hover .outcome { box-shadow: 0 0 0 2px var(--hue) }
