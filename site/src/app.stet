@@ -1,5 +1,6 @@
 // An essay in which five voting methods count the same voters.
 import site
+import widgets/toasts
 import ./essay/chapter { Chapter }
 import ./essay/closing { Closing }
 import ./essay/finale { Finale }
@@ -15,4 +16,5 @@ view Page() {
     <Finale/>
     <Closing/>
   </main>
+  <toasts.ToastList/>
 }

@@ -1,8 +1,13 @@
 // The last map, where all five methods count at once.
+import browser
+import icons { Icon }
+import router
 import widgets/tabs
+import widgets/toasts
 import ../bench/bench { Bench }
 import ../rules/election { Name }
 import ../rules/lineup { Lineup }
+import ../rules/map_code
 import ../rules/method { Method }
 import ./outcome { Outcome }
 import ./setups
@@ -10,6 +15,15 @@ import ./setups
 pub view Finale() {
   var lineup = setups.finale()
   var method = Method.plurality
+
+  task open_shared_map {
+    code = router.query("map") else return
+    if map_code.parse(code) is some(shared) {
+      @lineup = shared
+    } else {
+      toasts.show("That link’s map couldn’t be read, so here is the usual one.", kind: :warning)
+    }
+  }
 
   <section class="chapter" id="all">
     <div class="essay">
@@ -37,10 +51,27 @@ pub view Finale() {
           compared={Method.all.filter(it => it != @method)}
           lineup={edit @lineup}
           start={setups.finale()}
-        />
+        >
+          view below_map() {
+            <button class="small share" on.click={copy_link(@lineup)}>
+              <Icon name={icons.link}/> "Copy a link to this map"
+            </button>
+          }
+        </Bench>
       </tabs.Panel>
     </div>
   </section>
+}
+
+action copy_link(lineup: Lineup) {
+  skip if running
+
+  link = "{window.origin}{window.location.pathname}?map={map_code.write(lineup)}#all"
+  if await Clipboard.write(link) {
+    toasts.show("The link is copied.", kind: :success)
+  } else {
+    toasts.show("This browser wouldn’t copy it. The link is {link}", duration: 0s)
+  }
 }
 
 fn spread(lineup: Lineup) -> Text {

@@ -27,3 +27,23 @@ test "each method's tab explains its disagreement with all four others" {
     expect page.count(".disagreement") == 4 and page.count(".member") == 45
   }
 }
+
+test "a copied link opens the same map" {
+  page = finale("/")
+  page.tab.press_in(page.find(".token.ada"), "shift+down")
+  page.click(".standing .cleo input")
+  page.click(".share")
+  (_, query) = (page.tab.copied() else "").cut('?')
+  expect query == "map=25_68.16_82.62_18.44.out_10.25_26.61#all"
+
+  friend = finale("/?{query else ""}")
+  expect friend.place_of("ada") == (68.0, 16.0) and friend.count(".token") == 4
+  expect friend.texts(".outcome") == page.texts(".outcome")
+  expect friend.tab.bounding_box(friend.find("h2")).y < 400.0
+}
+
+test "a damaged link says so, and shows the usual map" {
+  page = finale("/?map=25_68.11_82")
+  expect page.tab.is_visible("That link’s map couldn’t be read, so here is the usual one.")
+  expect page.texts(".spread") == ["5 different winners"]
+}
