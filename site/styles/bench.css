@@ -81,3 +81,8 @@
 .worksheet .ballot { white-space: nowrap }
 .worksheet .ballot small { display: block; color: var(--faint-ink); white-space: normal }
 .worksheet tr:has(small:empty) td { border-top: 2px solid var(--ink); font-weight: 700 }
+
+.scouting { column-gap: 0.35rem }
+.scouting [aria-pressed="true"] { background: var(--hue); color: var(--on-hue) }
+
+.share { margin-top: 0.7rem }

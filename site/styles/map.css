@@ -100,3 +100,7 @@
 @media (prefers-reduced-motion: no-preference) {
   .token:not(.held) { transition: left 0.25s, top 0.25s }
 }
+
+.winning-ground { fill: var(--hue); fill-opacity: 0.33; shape-rendering: crispEdges }
+.sheet:has(.winning-ground, .map-note) :is(.territory, .ring) { fill-opacity: 0 }
+.map-note { fill: var(--ink); font-size: 2.8px }

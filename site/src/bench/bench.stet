@@ -3,13 +3,15 @@ import icons { Icon }
 import widgets/dialog
 import ../map/layers
 import ../map/opinion_map { OpinionMap }
+import ../map/winning_ground { WinningGround }
+import ../rules/election { Name }
 import ../rules/lineup { Lineup }
 import ../rules/method { Method }
 import ../rules/spoilers
 import ../words/phrases
 import ../words/prose { Prose }
 import ./commentary
-import ./controls { Controls }
+import ./controls { Controls, Scouting }
 import ./tallies
 import ./worksheet { Worksheet }
 
@@ -22,6 +24,7 @@ pub view Bench(
   below_map: view(),
 ) {
   var chosen = 0
+  var scouted: Name? = none
   var is_checking = false
   live election = @lineup.election()
   live winner = method.winner(@election)
@@ -38,10 +41,20 @@ pub view Bench(
         crowned={@winner}
         spoilers={spoilers.find(method, @election)}
       >
-        if method == :head_to_head { <layers.Arrows election={@election}/> }
+        view under_members() {
+          if @scouted is some(name) and @election.is_standing(name) {
+            <WinningGround method={method} lineup={@lineup} name={name}/>
+          }
+        }
+        view over_members() {
+          if method == :head_to_head { <layers.Arrows election={@election}/> }
+        }
       </OpinionMap>
-      <Controls lineup={edit @lineup} start={start}/>
-      below_map()
+      <div class="tools">
+        <Controls lineup={edit @lineup} start={start}/>
+        <Scouting election={@election} scouted={edit @scouted}/>
+        below_map()
+      </div>
     </Pinned>
     <div class="findings">
       <header>

@@ -1,5 +1,6 @@
 // The controls under a map.
 import icons { Icon }
+import ../rules/election { Election, Name }
 import ../rules/lineup { Lineup }
 
 pub view Controls(edit lineup: Lineup, start: Lineup) {
@@ -22,5 +23,22 @@ pub view Controls(edit lineup: Lineup, start: Lineup) {
     <button class="ghost small reset" disabled={@lineup == start} on.click={@lineup = start}>
       <Icon name={icons.rotate_ccw}/> "Reset"
     </button>
+  </div>
+}
+
+// Picks whose winning ground is shaded. Pressing the same name again clears it.
+pub view Scouting(election: Election, edit scouted: Name?) {
+  <div class="chips scouting" role="group" aria-label="Shade where a candidate would win">
+    <span>"Shade the winning spots for"</span>
+    for candidate in election.candidates {
+      name = candidate.name
+      <button
+        class="small {name.name}"
+        aria-pressed={@scouted == name}
+        on.click={@scouted = if @scouted == name { none } else { name }}
+      >
+        {name.label}
+      </button>
+    }
   </div>
 }

@@ -13,13 +13,13 @@ import ./layers
 // A drag that's under way. The offsets are from the token's middle to the pointer, in pixels.
 data Grip { start: Candidate, pointer: Int, offset_x: F64, offset_y: F64 }
 
-// The children are drawn over the members, and under the candidates.
 pub view OpinionMap(
   edit lineup: Lineup,
   count: Count?,
   crowned: Name? = none,
   spoilers: [Spoiler] = [],
-  children: view(),
+  under_members: view(),
+  over_members: view(),
 ) {
   var grip: Grip? = none
   var inspected: Member? = none
@@ -67,6 +67,7 @@ pub view OpinionMap(
     >
       <Ground>
         if count is some(shown) { <layers.Catchments count={shown}/> }
+        under_members()
         <layers.Grid/>
         if @inspected is some(member) {
           <layers.Sightlines election={@election} voter={member.at}/>
@@ -79,7 +80,7 @@ pub view OpinionMap(
             on.pointerleave={if not event.touch { @inspected = none }}
           />
         }
-        children()
+        over_members()
       </Ground>
       for candidate in @election.candidates {
         <Token
