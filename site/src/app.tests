@@ -1,4 +1,4 @@
-import test_tabs { open_tab }
+import test_tabs { css, open_tab }
 import ./reader { Section }
 
 with test_tabs
@@ -97,4 +97,19 @@ test "the closing words score the guesses that were made, and not those that wer
   Section { ..page, id: "runoff" }.click(".choice.ada")
   Section { ..page, id: "points" }.click(".skip")
   expect page.texts(".score")[0].starts_with("You called 1 of 2 elections correctly,")
+}
+
+test "the page fits a phone, even with a candidate at the map's edge" {
+  set_time_limit(120s)
+  page = top()
+  page.tab.resize(360, 740)
+  page.drag("ben", 100, 40)
+  for method in Method.all { Section { ..page, id: method.name }.click(".skip") }
+  expect not page.tab.overflows_horizontally(css("html"))
+  expect not page.tab.overflows_horizontally(css(".outcome > *"))
+}
+
+test "clicking about at random breaks nothing" {
+  set_time_limit(120s)
+  open_tab("/").run_random_steps(60)
 }

@@ -1,12 +1,34 @@
-.bench { display: grid; grid-template-columns: minmax(0, 1fr); gap: 1rem 3rem }
+.bench { display: flex; flex-direction: column; gap: 0.6rem 3rem; min-height: var(--held-height) }
 
 @media (width >= 56rem) {
-  .bench { grid-template-columns: minmax(0, 4fr) minmax(0, 3fr) }
+  .bench { display: grid; grid-template-columns: minmax(0, 4fr) minmax(0, 3fr) }
+  .map-column { height: var(--held-height) }
   .pinned { position: sticky; top: 1.5rem }
 }
 
+/* On a narrow screen the count comes straight after the map, and scrolls under it. */
+@media (width < 56rem) {
+  .map-column, .pinned { display: contents }
+  .tools { order: 1 }
+}
+
+@media (width < 56rem) and (height >= 40rem) {
+  .pinned .opinion-map {
+    position: sticky;
+    top: 0;
+    z-index: 3;
+    width: auto;
+    max-width: none;
+    margin: -0.5rem -1rem 0;
+    padding: 0.5rem 1rem 0.3rem;
+    background: var(--paper);
+  }
+
+  .bench .sheet { max-width: 56svh; margin-inline: auto }
+}
+
 .findings { display: grid; grid-template-columns: minmax(0, 1fr); gap: 1rem; align-content: start }
-.findings h3 { font: 700 2rem / 1.15 var(--font-serif) }
+.findings h3 { font: 700 clamp(1.45rem, 3vw, 2rem) / 1.15 var(--font-serif) }
 .findings p { font: 1.08rem / 1.45 var(--font-serif) }
 .findings .feedback { margin-bottom: 0.2rem; font-style: italic }
 
@@ -81,6 +103,13 @@
 .worksheet .ballot { white-space: nowrap }
 .worksheet .ballot small { display: block; color: var(--faint-ink); white-space: normal }
 .worksheet tr:has(small:empty) td { border-top: 2px solid var(--ink); font-weight: 700 }
+
+@media (width < 40rem) {
+  .worksheet { padding-inline: 0.9rem }
+  .worksheet :is(th, td) { min-width: 0; padding-inline: 0.25rem; font-size: 0.75rem; white-space: normal }
+  .worksheet .ballot { white-space: normal }
+  .worksheet .ballot small { display: none }
+}
 
 .scouting { column-gap: 0.35rem }
 .scouting [aria-pressed="true"] { background: var(--hue); color: var(--on-hue) }

@@ -90,7 +90,7 @@
   min-height: 2lh;
   margin-top: 0.7rem;
   color: var(--faint-ink);
-  font-size: 0.875rem;
+  font-size: clamp(0.75rem, 3vw, 0.875rem);
   line-height: 1.35;
   text-align: center;
 }

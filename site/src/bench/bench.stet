@@ -4,7 +4,8 @@ import widgets/dialog
 import ../map/layers
 import ../map/opinion_map { OpinionMap }
 import ../map/winning_ground { WinningGround }
-import ../rules/election { Name }
+import ../rules/count { Count }
+import ../rules/election { Election, Name }
 import ../rules/lineup { Lineup }
 import ../rules/method { Method }
 import ../rules/spoilers
@@ -25,44 +26,40 @@ pub view Bench(
 ) {
   var chosen = 0
   var scouted: Name? = none
-  var is_checking = false
   live election = @lineup.election()
-  live winner = method.winner(@election)
   live counts = method.counts(@election)
 
   // A drag can end a runoff before the round that was chosen.
   live showing = max(0, min(@chosen, @counts.size - 1))
 
-  <div class="bench">
-    <Pinned>
-      <OpinionMap
-        lineup={edit @lineup}
-        count={@counts.get(@showing)}
-        crowned={@winner}
-        spoilers={spoilers.find(method, @election)}
-      >
-        view under_members() {
-          if @scouted is some(name) and @election.is_standing(name) {
-            <WinningGround method={method} lineup={@lineup} name={name}/>
-          }
-        }
-        view over_members() {
-          if method == :head_to_head { <layers.Arrows election={@election}/> }
-        }
-      </OpinionMap>
-      <div class="tools">
-        <Controls lineup={edit @lineup} start={start}/>
-        <Scouting election={@election} scouted={edit @scouted}/>
-        below_map()
+  <Steady>
+    <div class="map-column">
+      <div class="pinned">
+        <CountedMap
+          method={method}
+          lineup={edit @lineup}
+          count={@counts.get(@showing)}
+          scouted={@scouted}
+        />
+        <div class="tools">
+          <Controls lineup={edit @lineup} start={start}/>
+          <Scouting election={@election} scouted={edit @scouted}/>
+          below_map()
+        </div>
       </div>
-    </Pinned>
+    </div>
     <div class="findings">
       <header>
         above_result()
-        <h3 aria-live="polite"><Prose text="{@winner.label} is president"/></h3>
-        <button class="small check" disabled={@counts.is_empty()} on.click={@is_checking = true}>
-          <Icon name={icons.tally_5}/> "Check by hand"
-        </button>
+        <h3 aria-live="polite"><Prose text="{method.winner(@election).label} is president"/></h3>
+        <CheckByHand method={method} election={@election} count={@counts.get(@showing)}>
+          <tallies.Splits
+            method={method}
+            counts={@counts}
+            showing={@showing}
+            on.choose={@chosen = value}
+          />
+        </CheckByHand>
       </header>
       if method != :runoff { <tallies.Bars method={method} election={@election}/> }
       <tallies.Splits
@@ -81,35 +78,60 @@ pub view Bench(
       <commentary.Spoilers method={method} lineup={edit @lineup}/>
       <commentary.Comparison method={method} others={compared} election={@election}/>
     </div>
-  </div>
-  if @is_checking and @counts.get(@showing) is some(count) {
-    <dialog.Dialog class="worksheet" aria-label="Check by hand" on.close={@is_checking = false}>
+  </Steady>
+}
+
+view CountedMap(method: Method, edit lineup: Lineup, count: Count?, scouted: Name?) {
+  live election = @lineup.election()
+
+  <OpinionMap
+    lineup={edit @lineup}
+    count={count}
+    crowned={method.winner(@election)}
+    spoilers={spoilers.find(method, @election)}
+  >
+    view under_members() {
+      if scouted is some(name) and @election.is_standing(name) {
+        <WinningGround method={method} lineup={@lineup} name={name}/>
+      }
+    }
+    view over_members() {
+      if method == :head_to_head { <layers.Arrows election={@election}/> }
+    }
+  </OpinionMap>
+}
+
+// The children let the reader pick another round or match without leaving the dialog.
+view CheckByHand(method: Method, election: Election, count: Count?, children: view()) {
+  var is_open = false
+
+  <button class="small check" disabled={count is none} on.click={@is_open = true}>
+    <Icon name={icons.tally_5}/> "Check by hand"
+  </button>
+  if @is_open and count is some(shown) {
+    <dialog.Dialog class="worksheet" aria-label="Check by hand" on.close={@is_open = false}>
       <header>
         <h3>"{phrases.title(method)}, counted by hand"</h3>
-        <button on.click={@is_checking = false}>"Close"</button>
+        <button on.click={@is_open = false}>"Close"</button>
       </header>
-      <tallies.Splits
-        method={method}
-        counts={@counts}
-        showing={@showing}
-        on.choose={@chosen = value}
-      />
-      <Worksheet election={@election} count={count}/>
+      children()
+      <Worksheet election={election} count={shown}/>
     </dialog.Dialog>
   }
 }
 
-// Keeps the map in view while the prose beside it scrolls. The column holds its height during a
-// drag, since otherwise the map would slide under the pointer as the prose grew and shrank.
-view Pinned(children: view()) {
+// The map is pinned while the prose scrolls. So the bench holds its height during a drag, or the
+// map would slide under the pointer as the prose grew and shrank.
+view Steady(children: view()) {
   var held_height: F64? = none
 
   <div
-    style.height={if @held_height is some(height) { "{height}px" }}
+    class="bench"
+    style.--held-height={if @held_height is some(height) { "{height}px" }}
     on.pointerdown={if event.button == 0 { @held_height = event.height }}
     on.pointerup={@held_height = none}
-    on.pointerleave={@held_height = none}
+    on.pointercancel={@held_height = none}
   >
-    <div class="pinned">children()</div>
+    children()
   </div>
 }

@@ -47,3 +47,13 @@ test "a damaged link says so, and shows the usual map" {
   expect page.tab.is_visible("That link’s map couldn’t be read, so here is the usual one.")
   expect page.texts(".spread") == ["5 different winners"]
 }
+
+test "the map holds still during a drag, while the prose beside it shrinks" {
+  page = finale("/")
+  page.tab.hover(page.find(".disagreement:last-of-type"))
+  page.pick_up("esme")
+  before = page.tab.bounding_box(page.find(".sheet"))
+  page.point_at(34, 48)
+  expect page.count(".disagreement") == 0
+  expect page.tab.bounding_box(page.find(".sheet")) == before
+}

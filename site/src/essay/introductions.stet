@@ -45,11 +45,11 @@ pub view Introduction(method: Method) {
       </p>
     }
     :approval => {
-      <Remark speaker="Mei, who books the minibus">
+      <Remark speaker="Gwen, who books the minibus">
         "I don’t need my favorite. I need someone who won’t make me camp in February."
       </Remark>
       <p>
-        "Mei would do away with ranking. Members tick as many names as they like, and the most ticks wins. Ours tick every candidate within their reach, which starts at 25 paces, and leave the ballot blank if nobody is that close. Like-minded candidates can now share their supporters, and don’t have to split them."
+        "Gwen would do away with ranking. Members tick as many names as they like, and the most ticks wins. Ours tick every candidate within their reach, which starts at 25 paces, and leave the ballot blank if nobody is that close. Like-minded candidates can now share their supporters, and don’t have to split them."
       </p>
     }
     :head_to_head => {
