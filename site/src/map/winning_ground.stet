@@ -1,40 +1,38 @@
-import worker
 import ../rules/election { Name }
 import ../rules/lineup { Lineup }
 import ../rules/method { Method }
 import ../rules/point { Point }
 import ../rules/prospects { Strip }
 
+const rows_a_frame = 2
+
 // Shades everywhere that one candidate would win, if the others stayed where they are.
 pub view WinningGround(method: Method, lineup: Lineup, name: Name) {
-  var strips: List<Strip>? = none
+  var strips = List<Strip>()
+  var is_finished = false
   live rivals = with_parked(lineup, name)
 
+  // This is some 8,000 elections, so it sweeps down the map and lets the page draw as it goes.
   task search {
     restart on method, @rivals, name
 
-    @strips = none
+    @strips = []
+    @is_finished = false
+    for y in 0..=point.height {
+      if y % rows_a_frame == 0 { _ = await Window.next_frame() }
+      @strips.append(prospects.in_row(method, @rivals, name, y))
+    }
 
-    // This is some 8,000 elections, so it waits for a pause in a rival's drag.
-    await sleep(100ms)
-    @strips = await find_in_worker(method, @rivals, name)
+    @is_finished = true
   }
 
-  match @strips {
-    none => <text class="map-note" x="50" y="73">"Trying every spot…"</text>
-    some([]) => <text class="map-note" x="50" y="73">"{name.label} can’t win from anywhere."</text>
-    some(found) => <path
-      class="winning-ground {name.name}"
-      transform="translate(-0.5 -0.5)"
-      d={outline(found)}
-    />
+  if not @strips.is_empty() {
+    <path class="winning-ground {name.name}" transform="translate(-0.5 -0.5)" d={outline(@strips)}/>
+  } else {
+    <text class="map-note" x="50" y="73">
+      if @is_finished { "{name.label} can’t win from anywhere." } else { "Trying every spot…" }
+    </text>
   }
-}
-
-// If the worker can't be loaded, the page does the work itself.
-fn find_in_worker(method: Method, take lineup: Lineup, name: Name) -> List<Strip> {
-  found = await worker.run(() => prospects.find(method, lineup, name))
-  found else prospects.find(method, lineup, name)
 }
 
 // The answer doesn't depend on where this candidate is now, so dragging them needs no new search.

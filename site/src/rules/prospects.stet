@@ -7,14 +7,7 @@ import ./point { Down, Point }
 // Winning places that are side by side in one row of the map.
 pub data Strip { x: Int, y: Int, length: Int }
 
-pub fn find(method: Method, lineup: Lineup, name: Name) -> List<Strip> {
-  var strips = List<Strip>()
-  for y in 0..=point.height { strips.append(in_row(method, lineup, name, y)) }
-
-  strips
-}
-
-fn in_row(method: Method, take lineup: Lineup, name: Name, y: Down) -> List<Strip> {
+pub fn in_row(method: Method, take lineup: Lineup, name: Name, y: Down) -> List<Strip> {
   var strips = List<Strip>(), was_winning = false
   for x in 0..=point.width {
     lineup.move(name, Point(x, y))
