@@ -21,6 +21,7 @@
     max-width: none;
     margin: -0.5rem -1rem 0;
     padding: 0.5rem 1rem 0.3rem;
+    border-bottom: 1px solid var(--rule);
     background: var(--paper);
   }
 
@@ -105,6 +106,9 @@
 .worksheet tr:has(small:empty) td { border-top: 2px solid var(--ink); font-weight: 700 }
 
 @media (width < 40rem) {
+  .controls { align-items: end; margin-block: 0.6rem }
+  .chips > span { width: 100% }
+  .standing { flex: 1 }
   .worksheet { padding-inline: 0.9rem }
   .worksheet :is(th, td) { min-width: 0; padding-inline: 0.25rem; font-size: 0.75rem; white-space: normal }
   .worksheet .ballot { white-space: normal }
