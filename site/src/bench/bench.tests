@@ -64,3 +64,14 @@ test "methods that elect the same rival share a paragraph" {
     "Runoff would elect Dev.",
   ]
 }
+
+test "a candidate who withdraws in the middle of a drag is let go of" {
+  page = counted("plurality")
+  page.tab.resize(1280, 2400)
+  page.pick_up("cleo")
+  page.point_at(-3, 40)
+  page.tab.press_in(page.find(".standing .cleo input"), "space")
+  page.tab.pointer_up()
+  page.drag("ada", 50, 20)
+  expect page.place_of("ada") == (50.0, 20.0)
+}

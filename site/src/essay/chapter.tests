@@ -41,6 +41,8 @@ test "each round of a runoff can be put on the map" {
     "Round 2 Ada 17 Ben 18 Dev 10",
     "Round 3 Ada 20 Ben 25",
   ]
+  expect page.attribute(".splits button:first-child .shares .dev", "style") == "flex-grow: 10;"
+  expect page.texts(".figures .name:not(.behind)") == ["Ada 16", "Ben 18", "Ben 25"]
   expect page.count(".whole.ben") == 14
   page.click(".splits button:nth-child(3)")
   expect page.count(".whole.ben") == 25 and page.texts(".sitting-out") == ["Cleo", "Dev"]
@@ -49,10 +51,12 @@ test "each round of a runoff can be put on the map" {
 test "points are shown as totals, and as slices of each member's dot" {
   page = counted("points")
   expect page.texts(".total") == ["57 points", "63 points", "63 points", "87 points"]
+  expect page.attribute(".dev .fill", "style").starts_with("width: 64.4")
   farid = ".member[transform^='translate(12 19)']"
   expect ["ada", "dev", "cleo"].map(
     name => page.attribute("{farid} .slice.{name}", "stroke-dasharray")
   ) == ["3 6", "2 6", "1 6"]
+  expect page.attribute("{farid} .slice.dev", "stroke-dashoffset") == "-4"
 }
 
 test "approval's rings and totals follow the reach" {
@@ -60,7 +64,9 @@ test "approval's rings and totals follow the reach" {
   expect page.texts(".total") == ["14 approvals", "15 approvals", "18 approvals"]
   expect page.count(".tie") == 0
   page.tab.type(page.find(".reach input"), "30")
-  expect page.attribute(".ring.ben", "r") == "30"
+  expect ["cx", "cy", "r"].map(name => page.attribute(".ring.ben", name)) == ["72", "54", "30"]
+  page.point_at(33, 29)
+  expect page.texts("figcaption")[0].ends_with("Approves of Ada and Cleo.")
   expect page.texts(".total") == ["24 approvals", "22 approvals", "24 approvals"]
   expect page.texts(".tie") == [
     "Tie Ada and Cleo tie for first, with 24 approvals each. The club’s rule favors the name that comes earlier in the alphabet, so Ada wins.",

@@ -25,6 +25,13 @@ pub view OpinionMap(
   var inspected: Member? = none
   live election = @lineup.election()
 
+  // A token that's withdrawn while it's held never hears that it was let go.
+  task release_withdrawn {
+    restart on @lineup.withdrawn
+
+    @grip = none
+  }
+
   fn pick_up(candidate: Candidate, event: PointerEvent) {
     if event.button != 0 or @grip is not none { return }
     @inspected = none

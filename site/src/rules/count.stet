@@ -44,11 +44,6 @@ pub proof fn everyone_votes_once(election: Election) {
   claim election.candidates.sum(it => first_choices(election).total(it)) == election.voters.size
 
   candidates = election.candidates
-  prove every voter in election.voters {
-    candidates.sum(it => Int(election.favorite(voter) == it)) == 1
-  } by {
-    is_listed_once(election, election.favorite(voter), candidates.size)
-  }
 
   // Adding the marks up by candidate gives the same answer as adding them up by voter.
   sum_by_rows_or_columns(
@@ -58,13 +53,4 @@ pub proof fn everyone_votes_once(election: Election) {
     it => first_choices(election).total(it),
     _ => 1,
   )
-}
-
-proof fn is_listed_once(election: Election, candidate: Candidate, end: Int) {
-  require 0 <= end <= election.candidates.size
-
-  spec listed = election.candidates[..end]
-  claim listed.sum(it => Int(candidate == it)) == Int(listed.has(candidate))
-
-  if end > 0 { is_listed_once(election, candidate, end - 1) }
 }
