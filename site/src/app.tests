@@ -66,6 +66,8 @@ test "pointing at a member shows their ballot" {
   expect page.texts("figcaption")
     == ["Farid’s ranking, in paces: Ada 20.00, Ben 66.71, Cleo 70.21."]
   expect page.count(".sightline") == 3
+  ends = ["x1", "y1", "x2", "y2"].map(name => page.attribute(".sightline.cleo", name))
+  expect ends == ["12", "19", "75", "50"]
   page.point_at(5, 5)
   expect page.count(".sightline") == 0
 }

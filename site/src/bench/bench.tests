@@ -75,3 +75,13 @@ test "a candidate who withdraws in the middle of a drag is let go of" {
   page.drag("ada", 50, 20)
   expect page.place_of("ada") == (50.0, 20.0)
 }
+
+test "the page says so when the recounts find no spoiler" {
+  expect counted("points").texts(".spoilers p")
+    == ["Nobody is a spoiler. Recount without each loser in turn, and Dev still wins."]
+}
+
+test "a tie in a method that's being compared is announced too" {
+  page = Section { tab: open_tab("/?map=25_66.23_41.27_71.48_0.0.out_0.0.out"), id: "all" }
+  expect page.texts(".comparison .tie .tag") == ["Head-to-head tie"]
+}

@@ -18,6 +18,7 @@ test "the worksheet follows the round that's picked" {
   expect page.texts("tbody tr").last() == "Total 45 16 14 5 10"
   page.click("dialog .splits button:nth-child(3)")
   expect page.texts("th") == ["Ballot", "Members", "Ada", "Ben"]
+  expect page.texts("td")[0].starts_with("Ada › Cleo › Ben › Dev")
   expect page.texts("tbody tr").last() == "Total 45 20 25"
 }
 
