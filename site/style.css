@@ -15,7 +15,7 @@
   --faint-ink: light-dark(#6a6152, #b0a796);
   --rule: light-dark(#dcd3c0, #3e3931);
   --background: light-dark(#fffdf7, #23201c);
-  --secondary: light-dark(#efe8d7, #36312a);
+  --secondary: light-dark(#efe8d7, #302b25);
 }
 
 /* Whatever belongs to a candidate has their name as a class. It's filled with --hue, and lettered
