@@ -50,6 +50,9 @@ pub view Spoilers(method: Method, edit lineup: Lineup) {
     if @found.is_empty() {
       <p><Prose text={spoiler_report.none_found(method, @election)}/></p>
     }
+    for notice in spoiler_report.ties_in_other_recounts(method, @election) {
+      <TieNotice label="Recount tie" text={notice}/>
+    }
   </div>
 }
 

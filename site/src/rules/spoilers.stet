@@ -33,3 +33,15 @@ pub fn find(method: Method, election: Election) -> List<Spoiler> {
 
   found
 }
+
+// The losers who aren't spoilers.
+pub fn cleared(method: Method, election: Election) -> List<Name> {
+  winner = method.winner(election)
+  var names = List<Name>()
+  for candidate in election.candidates {
+    if candidate.name == winner { continue }
+    if method.winner(election.without(candidate.name)) == winner { names.push(candidate.name) }
+  }
+
+  names
+}

@@ -9,6 +9,9 @@ import ./tally { Score, Tally }
 // `picked` wins a tie for first, or is dropped after a tie for last.
 pub data Tie { names: List<Name>, total: Int, picked: Name }
 
+// A tie that a count had to settle. Rounds are numbered from 1.
+pub type Ruling = elects(Tie) | drops(tie: Tie, round: Int)
+
 fn tie_with(tally: Tally, picked: Score) -> Tie? {
   claim (result is not none) == is_shared(tally, picked)
   claim if result is some(tie) {
@@ -42,6 +45,23 @@ pub fn for_last(round: Election) -> Tie? {
 
   totals = first_choices(round).tally()
   tie_with(totals, totals.trailer())
+}
+
+// The ties on the way to a method's winner, in the order that they come up.
+pub fn in_count(method: Method, election: Election) -> List<Ruling> {
+  var rulings = if method == :runoff { in_rounds(runoff.rounds(election)) } else { List<Ruling>() }
+  if for_first(method, election) is some(tie) { rulings.push(:elects(tie)) }
+  rulings
+}
+
+// Nobody is dropped after the last round.
+fn in_rounds(rounds: [Election]) -> List<Ruling> {
+  var rulings = List<Ruling>()
+  for number in 1..rounds.size {
+    if for_last(rounds[number - 1]) is some(tie) { rulings.push(:drops(tie, number)) }
+  }
+
+  rulings
 }
 
 // Whether this voter is exactly as near to one candidate as to another.

@@ -25,3 +25,15 @@ pub fn none_found(method: Method, election: Election) -> Text {
     else => "Nobody is a spoiler. Recount without each loser in turn, and {winner} still wins."
   }
 }
+
+// The alphabet can clear a loser as well as make a spoiler. A spoiler's ties are in their report.
+pub fn ties_in_other_recounts(method: Method, election: Election) -> List<Text> {
+  var notices = List<Text>()
+  for name in spoilers.cleared(method, election) {
+    for notice in tie_notices.in_count(method, election.without(name)) {
+      notices.push("Without {name.label}, {notice}")
+    }
+  }
+
+  notices
+}
