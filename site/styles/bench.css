@@ -116,6 +116,7 @@
 }
 
 .scouting { column-gap: 0.35rem }
+.scouting small { width: 100%; color: var(--faint-ink) }
 .scouting [aria-pressed="true"] { background: var(--hue); color: var(--on-hue) }
 
 .share { margin-top: 0.7rem }

@@ -93,3 +93,9 @@ test "a tie that keeps a loser from being a spoiler is announced" {
     "Recount tie Without Dev, Ada and Cleo tie for first, with 17 votes each. The club’s rule favors the name that comes earlier in the alphabet, so Ada wins.",
   ]
 }
+
+test "the alphabet doesn't pick a leader in a round that elects nobody" {
+  page = Section { tab: open_tab("/?map=25_57.16_50.12_26.44_14.38.out_26.67"), id: "all" }
+  page.click("[role=tab]:nth-child(2)")
+  expect page.texts(".splits button:first-child .name:not(.behind)") == ["Ada 17", "Cleo 17"]
+}

@@ -2,6 +2,7 @@
 import icons { Icon }
 import ../rules/election { Election, Name }
 import ../rules/lineup { Lineup }
+import ../words/tie_notices
 
 pub view Controls(edit lineup: Lineup, start: Lineup) {
   <div class="controls">
@@ -39,6 +40,9 @@ pub view Scouting(election: Election, edit scouted: Name?) {
       >
         {name.label}
       </button>
+    }
+    if @scouted is some(name) and election.is_standing(name) {
+      <small>{tie_notices.in_shading}</small>
     }
   </div>
 }

@@ -39,7 +39,7 @@ pub view Splits(method: Method, counts: [Count], showing: Int, on.choose: Int) {
         <span class="figures">
           if method == :runoff { <span class="round">"Round {i + 1} "</span> }
           for score in totals.scores {
-            <span class="name {score.name.name}" class.behind={score != totals.leader()}>
+            <span class="name {score.name.name}" class.behind={score.total < totals.leader().total}>
               "{score.name.label} {score.total} "
             </span>
           }
