@@ -4,13 +4,20 @@ import ../rules/election { Election }
 import ./phrases
 
 pub fn ranking(election: Election, member: Member) -> Text {
-  places = election.ranking(member.at).map(candidate => {
-    paces = F64(member.at.squared_distance(candidate.at)).sqrt()
-    "{candidate.name.label} {paces.to_fixed(2)}"
-  })
-
+  ranked = election.ranking(member.at)
+  decimals = decimals_for(ranked.map(it => member.at.squared_distance(it.at)))
+  places = ranked.map(it => "{it.name.label} {paces(member.at.squared_distance(it.at), decimals)}")
   "{member.name}’s ranking, in paces: {places.join(", ")}."
 }
+
+// Two distances may look equal only if they tie. A third decimal is enough anywhere on the map.
+fn decimals_for(squares: [Int]) -> Int {
+  looks_tied =
+    squares.any(one => squares.any(other => one != other and paces(one, 2) == paces(other, 2)))
+  if looks_tied { 3 } else { 2 }
+}
+
+fn paces(square: Int, decimals: Int) -> Text { F64(square).sqrt().to_fixed(decimals) }
 
 pub fn approvals(election: Election, member: Member) -> Text {
   approved = election.candidates.filter(it => election.approves(member.at, it)).map(it => it.name)
