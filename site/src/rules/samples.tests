@@ -1,5 +1,7 @@
-// Small elections for the tests of the rules.
+// Elections for the tests of the rules and the words.
+import random
 import ./election { Candidate, Election, Name, Reach }
+import ./lineup { Lineup }
 import ./point { Across, Point }
 
 // Puts everyone on one line, where a count is easy to do by hand. Each crowd is a place and the
@@ -32,3 +34,26 @@ pub fn from_spots(voters: [Spot], cleo: Spot, others: (Spot?, Spot?, Spot?, Spot
 }
 
 fn point_of(spot: Spot) -> Point { Point(spot.0 * 15, spot.1 * 15) }
+
+// Maps that a reader could make, and the same ones on every run. Half of them crowd the candidates
+// into the middle of the club, where counts are close and majorities can run in a circle.
+pub fn club_maps(size: Size) -> List<Lineup> {
+  var dice = random.new(45), maps = List<Lineup>()
+  for i in 0..size {
+    margin = if i % 2 == 0 { 0 } else { 25 }
+    var lineup = Lineup(
+      List.filled_by(
+        5,
+        _ => Point(dice.between(margin, 100 - margin), dice.between(margin, 80 - margin)),
+      )
+    )
+    lineup.reach = dice.between(10, 60)
+    for name in Name.all {
+      if dice.below(5) == 0 { lineup.withdraw(name) }
+    }
+
+    maps.push(lineup)
+  }
+
+  maps
+}
