@@ -90,7 +90,7 @@ test "a tie that keeps a loser from being a spoiler is announced" {
   page = Section { tab: open_tab("/?map=25_57.16_50.12_26.44_14.38_26.67"), id: "all" }
   expect page.texts(".spoilers p") == [
     "Nobody is a spoiler. Recount without each loser in turn, and Ada still wins.",
-    "Recount tie Without Dev, Ada and Cleo tie for first, with 17 votes each. The club’s rule favors the name that comes earlier in the alphabet, so Ada wins.",
+    "Recount tie If Dev withdraws, Ada and Cleo tie for first, with 17 votes each. The club’s rule favors the name that comes earlier in the alphabet, so Ada wins.",
   ]
 }
 

@@ -70,7 +70,7 @@ test "approval's rings and totals follow the reach" {
   expect page.texts(".total") == ["24 approvals", "22 approvals", "24 approvals"]
   expect page.texts(".tie") == [
     "Tie Ada and Cleo tie for first, with 24 approvals each. The club’s rule favors the name that comes earlier in the alphabet, so Ada wins.",
-    "Recount tie Without Ben, Ada and Cleo tie for first, with 24 approvals each. The club’s rule favors the name that comes earlier in the alphabet, so Ada wins.",
+    "Recount tie If Ben withdraws, Ada and Cleo tie for first, with 24 approvals each. The club’s rule favors the name that comes earlier in the alphabet, so Ada wins.",
   ]
 }
 

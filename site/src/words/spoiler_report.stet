@@ -31,7 +31,7 @@ pub fn ties_in_other_recounts(method: Method, election: Election) -> List<Text> 
   var notices = List<Text>()
   for name in spoilers.cleared(method, election) {
     for notice in tie_notices.in_count(method, election.without(name)) {
-      notices.push("Without {name.label}, {notice}")
+      notices.push("If {name.label} withdraws, {notice}")
     }
   }
 

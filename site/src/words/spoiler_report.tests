@@ -16,12 +16,14 @@ test "a tie that clears one loser is announced, though another is a spoiler" {
   expect spoilers.find(:plurality, election).map(it => it.name) == [:cleo]
   notices = ties_in_other_recounts(:plurality, election)
   expect notices.size == 1
-  expect notices[0].starts_with("Without Ben, Ada and Cleo tie for first, with 4 votes each.")
+  expect notices[0].starts_with("If Ben withdraws, Ada and Cleo tie for first, with 4 votes each.")
 }
 
 test "a tie for last in a runoff's recount is announced, though the winner is the same" {
   election = on_a_line([(10, 4), (50, 4), (80, 5), (100, 1)], [10, 50, 80, 100])
   expect ties_in_other_recounts(:runoff, election).any(
-    it => it.starts_with("Without Dev, Ada and Ben tie for last in round 1, with 4 votes each.")
+    it => it.starts_with(
+      "If Dev withdraws, Ada and Ben tie for last in round 1, with 4 votes each."
+    )
   )
 }
