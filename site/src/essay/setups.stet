@@ -2,6 +2,7 @@
 import ../rules/lineup { Lineup }
 import ../rules/method { Method }
 import ../rules/point { Point }
+import ../rules/ties
 
 pub fn opening() -> Lineup { Lineup([Point(32, 19), Point(63, 62), Point(75, 50)]) }
 
@@ -25,5 +26,9 @@ test "each chapter opens on a new winner, with no tie to explain" {
     for earlier in Method.all[..i] { expect earlier.winner(election) != method.winner(election) }
     totals = method.tally(election)
     expect totals.names_on(totals.leader().total).size == 1
+
+    // A guess is still judged by this lineup once it has left the screen, along with its notices.
+    expect ties.in_count(method, election).is_empty()
+    expect not election.voters.any(voter => ties.is_torn(election, voter))
   }
 }

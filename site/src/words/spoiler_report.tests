@@ -1,5 +1,7 @@
-import ../rules/samples { on_a_line }
+import ../rules/samples { Spot, club_maps, from_spots, on_a_line }
 import ../rules/spoilers
+import ../rules/teller { Teller, alphabet }
+import ./minutes
 
 test "a recount that's settled by the alphabet says so" {
   election = on_a_line([(10, 3), (90, 4), (30, 1)], [10, 90, 30])
@@ -26,4 +28,51 @@ test "a tie for last in a runoff's recount is announced, though the winner is th
       "If Dev withdraws, Ada and Ben tie for last in round 1, with 4 votes each."
     )
   )
+}
+
+fn check_reports(election: Election) {
+  by_hand = Teller(election)
+  contrary = Teller { ..by_hand, favored: alphabet.reversed() }
+  for method in Method.all {
+    reports = spoilers.find(method, election).map(it => found(method, election, it))
+    notices = ties_in_other_recounts(method, election)
+    expect reports
+      == by_hand.spoilers(method).map(it => minutes.spoiler_report(by_hand, method, it.0))
+    expect notices == minutes.ties_in_other_recounts(by_hand, method)
+
+    // If the opposite tie rule would change a recount's winner, its words give the rule.
+    for loser in by_hand.rivals(method.winner(election)) {
+      if contrary.without(loser).winner(method) == by_hand.without(loser).winner(method) {
+        continue
+      }
+
+      expect (reports + notices).any(
+        it => (it.strip_prefix("If ") else it).starts_with(loser.label) and it.contains("alphabet")
+      )
+    }
+  }
+}
+
+test "every figure and tie in a recount is the teller's" (
+  voters: List<Spot>,
+  cleo: Spot,
+  others: (Spot?, Spot?, Spot?, Spot?),
+) {
+  check_reports(from_spots(voters, cleo, others))
+}
+
+test "every figure and tie in a recount is the teller's, on the club's maps" {
+  for map in club_maps(200) { check_reports(map.election()) }
+}
+
+test "finding no spoiler is worded by how many are standing" {
+  three = on_a_line([(50, 3)], [10, 50, 80])
+  expect [three, three.without(:ada), three.without(:ada).without(:cleo)].map(
+    it => none_found(:points, it)
+  )
+    == [
+      "Nobody is a spoiler. Recount without each loser in turn, and Ben still wins.",
+      "It takes three to have a spoiler. If the loser withdrew, only Ben would be left.",
+      "With nobody else standing, there’s nobody to spoil it.",
+    ]
 }

@@ -1,6 +1,8 @@
 import ../rules/lineup { Lineup }
 import ../rules/point { Across, Point }
-import ../rules/samples { on_a_line }
+import ../rules/samples { Spot, club_maps, from_spots, on_a_line }
+import ../rules/teller { Teller, alphabet }
+import ./minutes
 
 test "a tie for last is announced only if somebody is dropped by it" {
   expect in_count(:runoff, on_a_line([(10, 2), (50, 2), (80, 3)], [10, 50, 80]))
@@ -22,4 +24,49 @@ test "members who are exactly between two candidates are named" {
   expect notice_between(10, 14).starts_with("Farid is exactly")
   expect notice_between(10, 28).starts_with("Gwen, Hamish and Hana are each")
   expect notice_between(10, 15) == ""
+}
+
+fn check_notices(election: Election) {
+  by_hand = Teller(election)
+  contrary = Teller { ..by_hand, favored: alphabet.reversed() }
+  for method in Method.all {
+    notices = in_count(method, election)
+    expect notices == minutes.ties(by_hand, method)
+
+    // This takes no view of where ties arise. With none announced, the rule can't have mattered.
+    if notices.is_empty() { expect contrary.winner(method) == method.winner(election) }
+  }
+}
+
+test "every tie on the way to a winner is announced" (
+  voters: List<Spot>,
+  cleo: Spot,
+  others: (Spot?, Spot?, Spot?, Spot?),
+) {
+  check_notices(from_spots(voters, cleo, others))
+}
+
+test "every tie on the way to a winner is announced, on the club's maps" {
+  for map in club_maps(200) { check_notices(map.election()) }
+}
+
+test "the tied ballots are just those that the opposite rule would change" {
+  for map in club_maps(200) {
+    election = map.election()
+    (usual, contrary) = (Teller(election), Teller(election, on_ballots: alphabet.reversed()))
+    var changed = List<Text>()
+    for i, member in club.members {
+      if usual.papers[i].order != contrary.papers[i].order { changed.push(member.name) }
+    }
+
+    (who, _) = (on_ballots(election) else "").cut_text(" exactly as near")
+    expect who == match changed {
+      [] => ""
+      [a] => "{a} is"
+      [a, b] => "{a} and {b} are each"
+      [a, b, c] => "{a}, {b} and {c} are each"
+      [a, b, c, d] => "{a}, {b}, {c} and {d} are each"
+      else => "{changed.size} members are each"
+    }
+  }
 }
