@@ -20,6 +20,93 @@ fn series(items: [Text]) -> Text {
   }
 }
 
+fn scoreline(teller: Teller, one: Name, other: Name) -> Text {
+  "{teller.ranking_above(one, other)}–{teller.ranking_above(other, one)}"
+}
+
+pub fn verdict(teller: Teller, method: Method, reach: Int) -> Text {
+  winner = teller.winner(method)
+  if teller.standing.size == 1 { return "{winner.label} wins unopposed." }
+
+  (total, cast) = (teller.final_count(method).score(method, winner), teller.papers.size)
+  share = "{winner.label} wins with {total} of the {cast} votes"
+  match method {
+    :plurality if total > cast / 2 => "{share}, an outright majority."
+    :plurality => {
+      others = teller.papers.count(it => it.order[0] != winner)
+      "{share}, although {counted(others, "member")} wanted someone else."
+    }
+    :runoff => {
+      rounds = teller.rounds()
+      if rounds.size == 1 {
+        return "{share} at the first count, so nobody has to be dropped."
+      }
+
+      drops = List.filled_by(rounds.size - 1, i => "Round {i + 1} drops {transfer(rounds[i])}. ")
+      "{drops.join("")}{share} in round {rounds.size}."
+    }
+    :points => "{winner.label} wins with {counted(total, "point")}: {places_won(teller, winner)}."
+    :approval => {
+      start = "{winner.label} wins with the approval of {total} of the {cast} members."
+      blanks = teller.papers.count(it => it.ticked.is_empty())
+      if blanks == 0 { return start }
+      "{start} With nobody inside {reach} paces, {counted(blanks, "member")} left the ballot blank."
+    }
+    :head_to_head => tournament(teller, winner)
+  }
+}
+
+// She picks up the dropped candidate's papers, and reads their second lines.
+fn transfer(round: Teller) -> Text {
+  dropped = round.last()
+  passed = round.papers.filter(it => it.order[0] == dropped).map(it => it.order[1])
+  if passed.is_empty() { return "{dropped.label}, who has no votes to pass on" }
+  gains = round.standing
+    .filter(name => passed.has(name))
+    .map(name => "{counted(passed.count(it => it == name), "vote")} to {name.label}")
+  "{dropped.label}, passing {series(gains)}"
+}
+
+fn places_won(teller: Teller, name: Name) -> Text {
+  var sums = List<Text>()
+  for line, place in ["first", "second", "third", "fourth"] {
+    papers = teller.papers.filter(it => it.order.get(line) == name and it.points(name) > 0)
+    if papers.first() is some(paper) {
+      sums.push("{papers.size} × {paper.points(name)} for coming {place}")
+    }
+  }
+
+  series(sums)
+}
+
+fn tournament(teller: Teller, winner: Name) -> Text {
+  rivals = teller.rivals(winner)
+  if rivals.all(it => teller.beats(winner, it)) {
+    results = rivals.map(it => "{scoreline(teller, winner, it)} against {it.label}")
+    return "{winner.label} wins every match: {series(results)}."
+  }
+
+  wins = counted(teller.score(:head_to_head, winner), "win")
+  "{circle(teller)}{winner.label} is elected with {wins} out of {rivals.size}."
+}
+
+fn circle(teller: Teller) -> Text {
+  for a in teller.standing {
+    for b in teller.standing.filter(it => teller.beats(a, it)) {
+      c = teller.standing.first_where(it => teller.beats(b, it) and teller.beats(it, a))
+        else continue
+      steps = series([defeat(teller, a, b), defeat(teller, b, c), defeat(teller, c, a)])
+      return "Nobody beats everybody, because the majorities run in a circle: {steps}. "
+    }
+  }
+
+  ""
+}
+
+fn defeat(teller: Teller, winner: Name, loser: Name) -> Text {
+  "{winner.label} beats {loser.label} {scoreline(teller, winner, loser)}"
+}
+
 pub fn ties(teller: Teller, method: Method) -> List<Text> {
   rule = "The club’s rule favors the name that comes earlier in the alphabet"
   rounds: List<Teller> = if method == :runoff { teller.rounds() } else { [teller] }

@@ -24,7 +24,7 @@ fn by_plurality(election: Election, winner: Score) -> Text {
   others = election.voters.size - winner.total
   start = "{winner.name.label} wins with {winner.total} of the {election.voters.size} votes"
   if winner.total > others { return "{start}, an outright majority." }
-  "{start}, although {others} members wanted someone else."
+  "{start}, although {phrases.members(others)} wanted someone else."
 }
 
 fn by_runoff(election: Election, winner: Score) -> Text {

@@ -1,4 +1,6 @@
-import ../rules/samples { on_a_line }
+import ../rules/samples { Spot, club_maps, from_spots, on_a_line }
+import ../rules/teller { Teller }
+import ./minutes
 
 test "each method tells its own story of the same nine voters" {
   election = on_a_line([(10, 4), (60, 2), (80, 3)], [10, 50, 80])
@@ -17,4 +19,33 @@ test "a majority, a blank ballot and a lone candidate each get their own words" 
   expect verdict(:runoff, election).ends_with("at the first count, so nobody has to be dropped.")
   expect verdict(:approval, election).ends_with("inside 20 paces, 1 member left the ballot blank.")
   expect verdict(:points, election.without(:ada)) == "Ben wins unopposed."
+}
+
+expect verdict(:plurality, on_a_line([(10, 1), (50, 1)], [10, 50])).contains("1 member wanted")
+
+fn checked_verdicts(election: Election) -> List<Text> {
+  by_hand = Teller(election)
+  said = Method.all.map(method => verdict(method, election))
+  for i, method in Method.all {
+    expect said[i] == minutes.verdict(by_hand, method, election.reach)
+  }
+
+  said
+}
+
+test "every figure in a verdict is the teller's" (
+  voters: List<Spot>,
+  cleo: Spot,
+  others: (Spot?, Spot?, Spot?, Spot?),
+) {
+  _ = checked_verdicts(from_spots(voters, cleo, others))
+}
+
+test "every kind of verdict comes up on the club's maps, with the teller's figures" {
+  said = club_maps(200).flat_map(map => checked_verdicts(map.election()))
+  kinds = [
+    "unopposed", "outright", "although", "first count", "passing", "no votes to pass", "round 4",
+    "coming fourth", "blank", "every match", "circle",
+  ]
+  expect kinds.filter(kind => not said.any(it => it.contains(kind))) == []
 }
