@@ -44,7 +44,7 @@ fn by_runoff(election: Election, winner: Candidate, loser: Candidate) -> Text {
   }
 
   (first, last) = (first_choices(election), first_choices(runoff.last_round(election)))
-  if rounds.size == 1 {
+  if runoff.has_majority(election) {
     return "The runoff never gets to second choices, since {winner.name.label} starts with "
       + "{votes(first.total(winner))}, which is more than half."
   }

@@ -2,8 +2,10 @@ import ../rules/camps
 import ../rules/election { Name }
 import ../rules/lineup { Lineup }
 import ../rules/point { Point }
-import ../rules/samples { Spot, from_spots, on_a_line }
+import ../rules/samples { Spot, club_maps, from_spots, on_a_line }
 import ../rules/spoilers
+import ../rules/teller { Teller }
+import ./minutes
 import ./spoiler_report
 
 fn case_against(loser: Name, method: Method, election: Election) -> Text {
@@ -39,6 +41,11 @@ test "a winner who lost the match between the two isn't said to have won it" {
       + "Cleo’s 1. That leaves them level, so the alphabet decides."
 }
 
+test "exactly half isn't called more than half" {
+  expect case_against(:ben, :runoff, on_a_line([(25, 1), (60, 1)], [0, 60]))
+    .ends_with("so it ends 1 to 1. That leaves them level, so the alphabet decides.")
+}
+
 test "there are words for any election" (
   voters: List<Spot>,
   cleo: Spot,
@@ -57,4 +64,36 @@ test "there are words for any election" (
       expect words.contains(winner) and words.contains(camp.winner.label)
     }
   }
+}
+
+fn checked_explanations(election: Election) -> List<Text> {
+  by_hand = Teller(election)
+  var said = List<Text>()
+  for method in Method.all {
+    for camp in camps.against(method, Method.all, election) {
+      theirs = camp.methods.map(other => minutes.reason(by_hand, other, by_hand.winner(method)))
+      words = explain(method, camp, election)
+      expect words == "{theirs.join(" ")} {minutes.reason(by_hand, method, camp.winner)}"
+      said.push(words)
+    }
+  }
+
+  said
+}
+
+test "every figure in an explanation is the teller's" (
+  voters: List<Spot>,
+  cleo: Spot,
+  others: (Spot?, Spot?, Spot?, Spot?),
+) {
+  _ = checked_explanations(from_spots(voters, cleo, others))
+}
+
+test "every kind of explanation comes up on the club's maps, with the teller's figures" {
+  said = club_maps(200).flat_map(map => checked_explanations(map.election()))
+  kinds = [
+    "only first choices", "runoff drops", "more than half", "passed on", "how far apart",
+    "lower places", "both or neither", "draw votes away", "every match counts", "alphabet decides",
+  ]
+  expect kinds.filter(kind => not said.any(it => it.contains(kind))) == []
 }

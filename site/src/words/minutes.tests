@@ -147,3 +147,73 @@ pub fn ties_in_other_recounts(teller: Teller, method: Method) -> List<Text> {
       loser => ties(teller.without(loser), method).map(it => "If {loser.label} withdraws, {it}")
     )
 }
+
+// Why a method's winner is ahead of `loser`.
+pub fn reason(teller: Teller, method: Method, loser: Name) -> Text {
+  winner = teller.winner(method)
+  (ours, theirs) = (teller.score(method, winner), teller.score(method, loser))
+  words = match method {
+    :plurality => "Plurality reads only first choices, where {winner.label} has {ours} and {loser.label} has {theirs}."
+    :runoff => runoff_reason(teller, winner, loser)
+    :points => points_reason(teller, winner, loser)
+    :approval => "Approval asks who is near enough, not who is nearer, and gives {winner.label} "
+      + "{counted(ours, "tick")} to {loser.label}’s {theirs}.{unheard(teller, winner, loser)}"
+    :head_to_head if ours > theirs and teller.beats(winner, loser) =>
+      "Head-to-head, with nobody else to draw votes away, {defeat(teller, winner, loser)}."
+    :head_to_head =>
+      "Head-to-head, {winner.label} against {loser.label} goes {scoreline(teller, winner, loser)}, "
+        + "but every match counts, and {winner.label} wins {ours} to {loser.label}’s {theirs}."
+  }
+
+  last = teller.final_count(method)
+  is_level = last.standing.has(loser) and last.score(method, loser) == last.score(method, winner)
+  if is_level { "{words} That leaves them level, so the alphabet decides." } else { words }
+}
+
+fn runoff_reason(teller: Teller, winner: Name, loser: Name) -> Text {
+  if teller.votes(winner) > teller.papers.size / 2 {
+    return "The runoff never gets to second choices, since {winner.label} starts with "
+      + "{counted(teller.votes(winner), "vote")}, which is more than half."
+  }
+
+  rounds = teller.rounds()
+  var passed = List<Name>()
+  for i, round in rounds[..rounds.size - 1] {
+    dropped = round.last()
+    if dropped == loser {
+      return "The runoff drops {loser.label} in round {i + 1}, on {counted(round.votes(loser), "vote")}, "
+        + "and being a later choice on other ballots is no help after that."
+    }
+
+    passed.append(round.papers.filter(it => it.order[0] == dropped).map(it => it.order[1]))
+  }
+
+  (ours, theirs) = (passed.count(it => it == winner), passed.count(it => it == loser))
+  "In the runoff, the ballots that are passed on add {counted(ours, "vote")} for {winner.label} and "
+    + "{theirs} for {loser.label}, so it ends {teller.votes(winner) + ours} to {teller.votes(loser) + theirs}."
+}
+
+fn points_reason(teller: Teller, winner: Name, loser: Name) -> Text {
+  if teller.votes(winner) > teller.votes(loser) or teller.beats(loser, winner) {
+    return "Points weigh how far apart two names are on each ballot: "
+      + "{gain(teller, winner, loser)}, and {gain(teller, loser, winner)}."
+  }
+
+  lower = [winner, loser].map(
+    name => teller.papers.filter(it => it.order[0] != name).sum(it => it.points(name))
+  )
+  "Points reward the lower places too, which bring {winner.label} {lower[0]} and {loser.label} "
+    + "{lower[1]}, so it ends {teller.score(:points, winner)} to {teller.score(:points, loser)}."
+}
+
+fn gain(teller: Teller, one: Name, other: Name) -> Text {
+  gaps = teller.papers.map(it => it.points(one) - it.points(other)).filter(gap => gap > 0)
+  "{one.label} gains {gaps.sum()} on {other.label} from {counted(gaps.size, "member")}"
+}
+
+fn unheard(teller: Teller, winner: Name, loser: Name) -> Text {
+  backers = teller.among([winner, loser]).papers.filter(it => it.order[0] == loser)
+  silent = backers.count(it => it.ticked.size != 1)
+  if silent == 0 { return "" }
+  " Of the {backers.size} who would rather have {loser.label}, {silent} ticked both or neither."
+}
