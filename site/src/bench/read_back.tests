@@ -1,0 +1,158 @@
+// Opens maps by their links, and compares what's on the screen with the teller's papers.
+import test_tabs { open_tab }
+import ../reader { Section }
+import ../rules/club
+import ../rules/election { Name }
+import ../rules/lineup { Lineup }
+import ../rules/map_code
+import ../rules/method { Method }
+import ../rules/samples { club_maps }
+import ../rules/teller { Paper, Teller }
+import ../words/minutes
+
+with test_tabs
+
+type Feature = tie_for_first | tie_for_last | spoiler_and_recount_tie | two_spoilers | three_winners
+
+fn has_feature(by_hand: Teller, feature: Feature) -> Bool {
+  match feature {
+    :tie_for_first => minutes.ties(by_hand, :head_to_head).size > 0
+    :tie_for_last => minutes.ties(by_hand, :runoff).size > 0
+    :spoiler_and_recount_tie => Method.all.any(
+      it => by_hand.spoilers(it).size > 0 and minutes.ties_in_other_recounts(by_hand, it).size > 0
+    )
+    :two_spoilers => by_hand.spoilers(:points).size >= 2
+    :three_winners => Set.of(Method.all.map(it => by_hand.winner(it))).size >= 3
+  }
+}
+
+fn map_with(feature: Feature) -> Lineup {
+  club_maps(200).first_where(it => has_feature(Teller(it.election()), feature))
+    else panic("the sample maps have every feature")
+}
+
+test "the screen agrees with the teller, under every method" {
+  set_time_limit(120s)
+  map = map_with(Feature.all[each(0..Feature.all.size)])
+  by_hand = Teller(map.election())
+  page = Section { tab: open_tab("/?map={map_code.write(map)}"), id: "all" }
+  for i, method in Method.all {
+    page.click("[role=tab]:nth-child({i + 1})")
+    expect page.texts(".verdict") == [minutes.verdict(by_hand, method, map.reach)]
+    read_tallies(page, by_hand, method)
+    read_spoilers(page, by_hand, method)
+    read_comparison(page, by_hand, method)
+    read_ties(page, by_hand, method)
+    read_worksheet(page, by_hand, method)
+  }
+}
+
+// Each pass that the teller makes through the papers.
+fn passes(by_hand: Teller, method: Method) -> List<Teller> {
+  if method == :runoff { return by_hand.rounds() }
+  if method != :head_to_head { return [by_hand] }
+  var pairs = List<Teller>()
+  for i, one in by_hand.standing {
+    for other in by_hand.standing[i + 1..] { pairs.push(by_hand.among([one, other])) }
+  }
+
+  pairs
+}
+
+fn read_tallies(page: Section, by_hand: Teller, method: Method) {
+  winner = by_hand.winner(method)
+  expect page.texts("h3") == ["{winner.label} is president"]
+  expect page.count(".crown") == 1 and page.count(".token.{winner.name} .crown") == 1
+  if method != :runoff {
+    expect page.texts(".bars li").map(it => it.words().list()[..2].join(" "))
+      == scores(by_hand, method)
+  }
+
+  if method is :runoff | :head_to_head {
+    expect page.texts(".figures .name")
+      == passes(by_hand, method).flat_map(it => scores(it, :plurality))
+  }
+}
+
+fn scores(by_hand: Teller, method: Method) -> List<Text> {
+  by_hand.standing.map(it => "{it.label} {by_hand.score(method, it)}")
+}
+
+fn read_spoilers(page: Section, by_hand: Teller, method: Method) {
+  names = by_hand.spoilers(method).map(it => it.0)
+  expect page.texts(".spoiler")
+    == names.map(it => "{minutes.spoiler_report(by_hand, method, it)} Withdraw {it.label}")
+  expect page.count(".spoilers p:not(.spoiler, .tie, :has(button))") == Int(names.is_empty())
+  expect Name.all.filter(it => page.count(".token.{it.name} .tag") == 1) == names
+}
+
+fn read_comparison(page: Section, by_hand: Teller, method: Method) {
+  winner = by_hand.winner(method)
+  var expected = List<Text>()
+  for rival in by_hand.rivals(winner) {
+    theirs = Method.all
+      .filter(it => by_hand.winner(it) == rival)
+      .map(it => minutes.reason(by_hand, it, winner))
+    if theirs.is_empty() { continue }
+    expected.push("{rival.label}. {theirs.join(" ")} {minutes.reason(by_hand, method, rival)}")
+  }
+
+  expect page.texts(".disagreement").map(it => "{it.cut_text(" would elect ").1 else it}")
+    == expected
+}
+
+fn read_ties(page: Section, by_hand: Teller, method: Method) {
+  expect page.texts(".findings > .tie").filter(it => not it.starts_with("Tied ballot"))
+    == minutes.ties(by_hand, method).map(it => "Tie {it}")
+  expect page.texts(".spoilers .tie")
+    == minutes.ties_in_other_recounts(by_hand, method).map(it => "Recount tie {it}")
+
+  titles = ["Plurality", "Runoff", "Points", "Approval", "Head-to-head"]
+  expect page.texts(".comparison .tie") == Method.all
+    .filter(other => other != method)
+    .flat_map(other => minutes.ties(by_hand, other).map(it => "{titles[Int(other)]} tie {it}"))
+}
+
+// This reads the last round or match, since the first is what shows if picking one does nothing.
+fn read_worksheet(page: Section, by_hand: Teller, method: Method) {
+  pass = passes(by_hand, method).last() else panic("two are standing")
+  page.click(".check")
+  if method is :runoff | :head_to_head { page.click("dialog .splits button:last-of-type") }
+
+  var rows = List<Text>()
+  piles = List.filled_by(45, i => i).group_by(i => ballot_of(by_hand.papers[i], method))
+  for ballot, pile in piles {
+    just_these = Teller { ..pass, papers: pile.map(i => pass.papers[i]) }
+    cells = marks(just_these, method).map(sum => match sum {
+      0 => "–"
+      _ if method == :points => "{pile.size} × {sum / pile.size} = {sum}"
+      else => "{sum}"
+    })
+
+    rows.push(
+      "{ballot} {pile.map(i => club.members[i].name).join(", ")} {pile.size} {cells.join(" ")}"
+    )
+  }
+
+  rows.push("Total 45 {marks(pass, method).map(it => "{it}").join(" ")}")
+  expect page.texts("th")[2..] == pass.standing.map(it => "{it.label}")
+  expect page.texts("tbody tr").sorted() == rows.sorted()
+  page.tab.press("escape")
+}
+
+fn marks(pass: Teller, method: Method) -> List<Int> {
+  pass.standing.map(it => if method == :head_to_head {
+    pass.votes(it)
+  } else {
+    pass.score(method, it)
+  })
+}
+
+fn ballot_of(paper: Paper, method: Method) -> Text {
+  if method != :approval { return paper.order.map(it => "{it.label}").join(" › ") }
+  if paper.ticked.is_empty() {
+    "Blank"
+  } else {
+    paper.ticked.map(it => "{it.label}").sorted().join(" + ")
+  }
+}
