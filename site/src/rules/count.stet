@@ -1,6 +1,6 @@
 // One pass through the ballots. Every method is made of one or more of these, and the dots on the
 // map, the bars and the worksheet are all drawn from the same marks.
-import ./election { Candidate, Election }
+import ./election { Candidate, Election, prefers }
 import ./point { Point }
 import ./tally { Score, Tally }
 
@@ -38,6 +38,25 @@ pub fn Count.tally(self) -> Tally {
 }
 
 pub fn first_choices(election: Election) -> Count { Count { election, marking: :first_choice } }
+
+// The top name on a ballot gets its vote, and each name gets a point for each one after it.
+pub proof fn marks_follow_the_ranking(election: Election, voter: Point, place: Int) {
+  require 0 <= place < election.candidates.size
+
+  spec ballot = election.ranking(voter)
+  claim Count { election, marking: :first_choice }.marks(voter, ballot[place]) == Int(place == 0)
+  claim Count { election, marking: :points }.marks(voter, ballot[place]) == ballot.size - 1 - place
+
+  named = ballot[place]
+  prove election.rivals_below(voter, named) == ballot.count(it => prefers(voter, named, it))
+  prove ballot[..place + 1].count(it => prefers(voter, named, it)) == 0
+  prove ballot[place + 1..].count(it => prefers(voter, named, it)) == ballot.size - 1 - place
+}
+
+pub proof fn one_tick_within_reach(election: Election, voter: Point, candidate: Candidate) {
+  claim Count { election, marking: :approval }.marks(voter, candidate)
+    == if voter.squared_distance(candidate.at) > election.reach * election.reach { 0 } else { 1 }
+}
 
 // No first choice is lost, and none is counted twice.
 pub proof fn everyone_votes_once(election: Election) {

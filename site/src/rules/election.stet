@@ -22,7 +22,7 @@ pub data Candidate { key name: Name, at: Point }
 pub type Reach = Int where 10 <= it <= 60
 
 pub data Election { voters: List<Point>, candidates: List<Candidate>, reach: Reach }
-  where candidates.size >= 1 and every later in 0..candidates.size {
+  where 1 <= candidates.size <= Name.all.size and every later in 0..candidates.size {
     every earlier in 0..later { candidates[earlier].name.is_before(candidates[later].name) }
   }
 
@@ -36,6 +36,9 @@ pub fn Election.candidate(self, name: Name) -> Candidate {
 
 // A voter prefers the nearer of two candidates, and goes by the alphabet if neither is nearer.
 pub fn prefers(voter: Point, one: Candidate, other: Candidate) -> Bool {
+  spec nearer_by = voter.squared_distance(other.at) - voter.squared_distance(one.at)
+  claim result == if nearer_by == 0 { one.name.is_before(other.name) } else { nearer_by > 0 }
+
   (to_one, to_other) = (voter.squared_distance(one.at), voter.squared_distance(other.at))
   to_one < to_other or (to_one == to_other and one.name.is_before(other.name))
 }
@@ -59,11 +62,16 @@ pub fn Election.favorite(self, voter: Point) -> Candidate {
 pub fn Election.ranking(self, voter: Point) -> List<Candidate> {
   claim is_permutation(result, @candidates)
   claim every place in 1..result.size { not prefers(voter, result[place], result[place - 1]) }
+  claim every i, one in result {
+    every j, other in result { prefers(voter, one, other) == (i < j) }
+  }
 
   @candidates.sorted_by(candidate => (voter.squared_distance(candidate.at), Int(candidate.name)))
 }
 
 pub fn Election.rivals_below(self, voter: Point, candidate: Candidate) -> Int {
+  claim 0 <= result <= @candidates.size
+
   @candidates.count(rival => prefers(voter, candidate, rival))
 }
 

@@ -12,6 +12,8 @@ pub fn Point.new(x: Across, y: Down) -> Point { Point { x, y } }
 
 // Squares compare as the distances do, and need no root.
 pub fn Point.squared_distance(self, other: Point) -> Int {
+  claim result == (other.x - @x) * (other.x - @x) + (other.y - @y) * (other.y - @y)
+
   (across, down) = (@x - other.x, @y - other.y)
   across * across + down * down
 }
