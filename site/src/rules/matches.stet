@@ -1,4 +1,5 @@
 // Head-to-head: every pair of candidates meets alone, and the most matches won takes it.
+import ./count { first_choices }
 import ./election { Candidate, Election, prefers }
 import ./tally { Score, Tally }
 
@@ -30,6 +31,24 @@ pub fn standings(election: Election) -> Tally {
 // Each match is the same election, with just two candidates.
 pub fn all(election: Election) -> List<Election> {
   claim every it in result { it.voters == election.voters and it.candidates.size == 2 }
+  claim every it in result {
+    election.candidates.has(it.candidates[0]) and election.candidates.has(it.candidates[1])
+  }
+
+  // Every pair meets, and only once. A match has its two names in alphabetical order.
+  claim every one in election.candidates {
+    every other in election.candidates {
+      if one.name.is_before(other.name) {
+        any it in result { is_between(it, one, other) }
+      }
+    }
+  }
+
+  claim every later in 0..result.size {
+    every earlier in 0..later {
+      not is_between(result[earlier], result[later].candidates[0], result[later].candidates[1])
+    }
+  }
 
   var found = List<Election>()
   for one in election.candidates {
@@ -41,6 +60,10 @@ pub fn all(election: Election) -> List<Election> {
   }
 
   found
+}
+
+spec fn is_between(bout: Election, one: Candidate, other: Candidate) -> Bool {
+  bout.candidates.size == 2 and bout.candidates[0] == one and bout.candidates[1] == other
 }
 
 // Finds three candidates who each beat the next, as in rock, paper, scissors.
@@ -66,4 +89,33 @@ fn is_circle(election: Election, a: Candidate, b: Candidate, c: Candidate) -> Bo
 pub proof fn everyone_takes_a_side(election: Election, one: Candidate, other: Candidate) {
   require one.name != other.name
   claim support(election, one, other) + support(election, other, one) == election.voters.size
+}
+
+// The figures that are shown for a match are the ones that decide it.
+pub proof fn the_higher_figure_wins(election: Election, bout: Election, side: Int) {
+  require bout.voters == election.voters and bout.candidates.size == 2 and 0 <= side <= 1
+
+  spec one = bout.candidates[side]
+  spec other = bout.candidates[1 - side]
+  spec shown = first_choices(bout)
+  claim shown.total(one) == support(election, one, other)
+  claim shown.total(other) == support(election, other, one)
+  claim beats(election, one, other) == (shown.total(one) > shown.total(other))
+
+  everyone_takes_a_side(election, one, other)
+}
+
+// A candidate has one win for each rival who has fewer voters on their side.
+pub proof fn a_win_for_each_match_won(election: Election, candidate: Candidate) {
+  require election.candidates.has(candidate)
+  claim wins(election, candidate) == election.candidates.count(
+    rival => support(election, candidate, rival) > support(election, rival, candidate)
+  )
+
+  prove every rival in election.candidates {
+    beats(election, candidate, rival)
+      == (support(election, candidate, rival) > support(election, rival, candidate))
+  } by {
+    if rival != candidate { everyone_takes_a_side(election, candidate, rival) }
+  }
 }
