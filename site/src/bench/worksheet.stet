@@ -1,6 +1,7 @@
 // The ballots behind a count, laid out so that a reader can add them up.
 import fields
 import extra/data_table { Column }
+import ../rules/club
 import ../rules/count { Count, Marking }
 import ../rules/election { Election }
 import ../rules/piles { Pile }
@@ -11,8 +12,8 @@ Line is fields.Fields
 
 // `election` has everyone who's on the ballot, and `count` may be among only some of them.
 pub view Worksheet(election: Election, count: Count) {
-  live lines =
-    piles.sort(election, count.marking).map(pile => line_of(pile, count)) + [total_of(count)]
+  live lines = piles.sort(club.members, election, count.marking).map(pile => line_of(pile, count))
+    + [total_of(count)]
   live columns = columns_of(count)
 
   // There's room for a pile for each member, and for the total.
@@ -58,7 +59,8 @@ fn line_of(pile: Pile, count: Count) -> Line {
   names = pile.ballot
     .map(name => "{name.label}")
     .join(if count.marking == :approval { " + " } else { " › " })
-  cells = pile.marks(count).map(marks => {
+  cells = count.election.candidates.map(candidate => {
+    marks = pile.marks(count, candidate)
     if marks == 0 {
       "–"
     } else if count.marking == :points {

@@ -1,6 +1,6 @@
 // One pass through the ballots. Every method is made of one or more of these, and the dots on the
 // map, the bars and the worksheet are all drawn from the same marks.
-import ./election { Candidate, Election, prefers }
+import ./election { Candidate, Election, Name, prefers }
 import ./point { Point }
 import ./tally { Score, Tally }
 
@@ -10,6 +10,8 @@ pub data Count { election: Election, marking: Marking }
 
 // What one voter's ballot adds to one candidate's total.
 pub fn Count.marks(self, voter: Point, candidate: Candidate) -> Int {
+  claim 0 <= result <= Name.all.size
+
   match @marking {
     :first_choice => Int(@election.favorite(voter) == candidate)
     :points => @election.rivals_below(voter, candidate)

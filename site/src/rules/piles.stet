@@ -2,12 +2,14 @@
 // with a few small sums.
 import ./club { Member }
 import ./count { Count, Marking }
-import ./election { Election, Name }
+import ./election { Candidate, Election, Name }
 
 pub data Pile { ballot: List<Name>, members: List<Member> }
 
 // A ballot is a ranking, or for approval, the names that are ticked.
 fn ballot_of(member: Member, election: Election, marking: Marking) -> List<Name> {
+  claim never panics
+
   written = if marking == :approval {
     election.candidates.filter(it => election.approves(member.at, it))
   } else {
@@ -17,14 +19,78 @@ fn ballot_of(member: Member, election: Election, marking: Marking) -> List<Name>
   written.map(it => it.name)
 }
 
-pub fn sort(election: Election, marking: Marking) -> List<Pile> {
-  club.members
-    .group_by(member => ballot_of(member, election, marking))
-    .map((ballot, members) => Pile { ballot, members })
-    .sorted_by(pile => pile.ballot.map(name => Int(name)))
+pub fn sort(members: [Member], election: Election, marking: Marking) -> List<Pile> {
+  // A pile has just the members who cast its ballot, and every member is in one.
+  claim every pile in result {
+    pile.members.size > 0 and every member in pile.members {
+      members.has(member) and ballot_of(member, election, marking) == pile.ballot
+    }
+  }
+
+  claim every member in members {
+    any pile in result { pile.members.has(member) }
+  }
+
+  claim every later in 0..result.size {
+    every earlier in 0..later { result[earlier].ballot != result[later].ballot }
+  }
+
+  // Each column of the worksheet adds up to the total at its foot.
+  claim result.sum(pile => pile.members.size) == members.size
+  claim every count: Count {
+    every candidate: Candidate {
+      result.sum(pile => pile.marks(count, candidate))
+        == members.sum(member => count.marks(member.at, candidate))
+    }
+  }
+
+  groups = members.group_by(member => ballot_of(member, election, marking))
+  prove every ballot, group in groups {
+    identical(group, members.filter(it => ballot_of(it, election, marking) == ballot))
+  }
+
+  piles = groups.map((ballot, group) => Pile { ballot, members: group })
+  prove piles.size == groups.size
+  prove every i, entry in groups.entry_list() {
+    piles[i].ballot == entry.key and piles[i].members == entry.value
+  }
+
+  prove every member in members {
+    groups.get(ballot_of(member, election, marking)) is some(group) and group.has(member)
+  }
+
+  prove every member in members {
+    any pile in piles { pile.members.has(member) }
+  }
+
+  prove every i, one in piles {
+    every j, other in piles { i == j or one.ballot != other.ballot }
+  }
+
+  prove piles.sum(pile => pile.members.size) == members.size by {
+    sum_by_groups(members, it => ballot_of(it, election, marking), groups, _ => 1)
+  }
+
+  prove every count: Count {
+    every candidate: Candidate {
+      piles.sum(pile => pile.marks(count, candidate))
+        == members.sum(member => count.marks(member.at, candidate))
+    }
+  } by {
+    sum_by_groups(
+      members,
+      it => ballot_of(it, election, marking),
+      groups,
+      it => count.marks(it.at, candidate),
+    )
+  }
+
+  piles.sorted_by(pile => pile.ballot.map(name => Int(name)))
 }
 
-// What the whole pile adds to the total of each candidate in a count.
-pub fn Pile.marks(self, count: Count) -> List<Int> {
-  count.election.candidates.map(it => @members.sum(member => count.marks(member.at, it)))
+// What the whole pile adds to a candidate's total in a count.
+pub fn Pile.marks(self, count: Count, candidate: Candidate) -> Int {
+  claim result == @members.sum(member => count.marks(member.at, candidate))
+
+  @members.sum(member => count.marks(member.at, candidate))
 }

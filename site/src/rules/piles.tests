@@ -7,10 +7,10 @@ test "the piles hold every ballot, and add up to the totals" (
   method: Method,
 ) {
   election = Election { ..from_spots([], cleo, others), voters: club.voters }
-  piles = sort(election, method.marking)
+  piles = sort(club.members, election, method.marking)
   expect piles.sum(pile => pile.members.size) == 45
   for count in method.counts(election) {
-    rows = piles.map(pile => pile.marks(count))
+    rows = piles.map(pile => count.election.candidates.map(it => pile.marks(count, it)))
     for i, score in count.tally().scores { expect rows.sum(row => row[i]) == score.total }
   }
 }
