@@ -21,6 +21,10 @@ pub fn Method.counts(self, election: Election) -> List<Count> {
       and (it.marking == :approval) == (self == :approval)
   }
 
+  claim every it in result {
+    every candidate in it.election.candidates { election.candidates.has(candidate) }
+  }
+
   claim match self {
     :runoff => are_counts_of(result, runoff.rounds(election))
     :head_to_head => are_counts_of(result, matches.all(election))

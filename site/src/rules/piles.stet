@@ -7,8 +7,14 @@ import ./election { Candidate, Election, Name }
 pub data Pile { ballot: List<Name>, members: List<Member> }
 
 // A ballot is a ranking, or for approval, the names that are ticked.
-fn ballot_of(member: Member, election: Election, marking: Marking) -> List<Name> {
+pub fn ballot_of(member: Member, election: Election, marking: Marking) -> List<Name> {
   claim never panics
+  claim if marking == :approval {
+    every it in election.candidates { result.has(it.name) == election.approves(member.at, it) }
+  } else {
+    result.size == election.candidates.size
+      and every place, it in election.ranking(member.at) { result[place] == it.name }
+  }
 
   written = if marking == :approval {
     election.candidates.filter(it => election.approves(member.at, it))
