@@ -4,6 +4,9 @@ import ./count { Count, everyone_votes_once, first_choices }
 import ./election { Candidate, Election, prefers }
 import ./matches
 import ./method { Method }
+import ./runoff
+import ./tally { Tally }
+import ./ties
 
 pub proof fn a_majority_gets_its_favorite(election: Election, liked: Candidate) {
   require election.candidates.has(liked)
@@ -49,6 +52,31 @@ pub proof fn whoever_beats_every_rival_wins(election: Election, champion: Candid
 pub proof fn approval_has_no_spoilers(election: Election, loser: Candidate) {
   require election.candidates.size >= 2 and loser.name != Method.approval.winner(election)
   claim Method.approval.winner(election.without(loser.name)) == Method.approval.winner(election)
+}
+
+// Where no tie is found, the voters alone chose the winner, and everyone who was dropped.
+pub proof fn no_tie_is_settled_unseen(method: Method, election: Election) {
+  require ties.in_count(method, election).is_empty()
+
+  spec totals = method.tally(election)
+  claim every rival in totals.scores {
+    rival.name == method.winner(election) or rival.total < totals.leader().total
+  }
+
+  spec rounds = runoff.rounds(election)
+  claim every number in 1..rounds.size {
+    if method == :runoff { has_clear_last(first_choices(rounds[number - 1]).tally()) }
+  }
+
+  prove every number in 1..rounds.size {
+    if method == :runoff { ties.for_last(rounds[number - 1]) is none }
+  }
+}
+
+spec fn has_clear_last(totals: Tally) -> Bool {
+  every it in totals.scores {
+    it.name == totals.trailer().name or it.total > totals.trailer().total
+  }
 }
 
 // If whatever passes a strict test also passes a loose one, then no more pass the strict one, and

@@ -36,6 +36,20 @@ pub fn find(method: Method, election: Election) -> List<Spoiler> {
 
 // The losers who aren't spoilers.
 pub fn cleared(method: Method, election: Election) -> List<Name> {
+  spec elected = method.winner(election)
+  claim result.is_empty() or election.candidates.size >= 2
+  claim every name in result {
+    election.is_standing(name)
+      and name != elected
+      and method.winner(election.without(name)) == elected
+  }
+
+  claim every loser in election.candidates {
+    if loser.name != elected and method.winner(election.without(loser.name)) == elected {
+      result.has(loser.name)
+    }
+  }
+
   winner = method.winner(election)
   var names = List<Name>()
   for candidate in election.candidates {

@@ -1,6 +1,6 @@
 // Every place where the alphabet, and not the voters, had to decide something.
 import ./count { first_choices }
-import ./election { Election, Name }
+import ./election { Election, Name, prefers }
 import ./method { Method }
 import ./point { Point }
 import ./runoff
@@ -49,6 +49,24 @@ pub fn for_last(round: Election) -> Tie? {
 
 // The ties on the way to a method's winner, in the order that they come up.
 pub fn in_count(method: Method, election: Election) -> List<Ruling> {
+  claim if for_first(method, election) is some(tie) { result.has(:elects(tie)) }
+
+  spec rounds = runoff.rounds(election)
+  claim every number in 1..rounds.size {
+    if method == :runoff and for_last(rounds[number - 1]) is some(tie) {
+      result.has(:drops(tie, number))
+    }
+  }
+
+  // No tie is made up.
+  claim every ruling in result {
+    match ruling {
+      :elects(tie) => for_first(method, election) == tie
+      :drops(tie, number) =>
+        method == :runoff and 1 <= number < rounds.size and for_last(rounds[number - 1]) == tie
+    }
+  }
+
   var rulings = if method == :runoff { in_rounds(runoff.rounds(election)) } else { List<Ruling>() }
   if for_first(method, election) is some(tie) { rulings.push(:elects(tie)) }
   rulings
@@ -56,6 +74,16 @@ pub fn in_count(method: Method, election: Election) -> List<Ruling> {
 
 // Nobody is dropped after the last round.
 fn in_rounds(rounds: [Election]) -> List<Ruling> {
+  claim every number in 1..rounds.size {
+    if for_last(rounds[number - 1]) is some(tie) { result.has(:drops(tie, number)) }
+  }
+
+  claim every ruling in result {
+    ruling is :drops(tie, number)
+      and 1 <= number < rounds.size
+      and for_last(rounds[number - 1]) == tie
+  }
+
   var rulings = List<Ruling>()
   for number in 1..rounds.size {
     if for_last(rounds[number - 1]) is some(tie) { rulings.push(:drops(tie, number)) }
@@ -66,6 +94,14 @@ fn in_rounds(rounds: [Election]) -> List<Ruling> {
 
 // Whether this voter is exactly as near to one candidate as to another.
 pub fn is_torn(election: Election, voter: Point) -> Bool {
+  // That's just when the voter ranks somebody above a rival who's no farther away.
+  claim result == any one in election.candidates {
+    any other in election.candidates {
+      prefers(voter, one, other)
+        and voter.squared_distance(other.at) <= voter.squared_distance(one.at)
+    }
+  }
+
   election.candidates.any(
     one => election.candidates.any(
       other => one.name != other.name

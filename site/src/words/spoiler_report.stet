@@ -6,6 +6,9 @@ import ./phrases { amount }
 import ./tie_notices
 
 pub fn found(method: Method, election: Election, spoiler: Spoiler) -> Text {
+  spec notices = tie_notices.in_count(method, election.without(spoiler.name))
+  claim result.ends_with(notices.map(notice => " In that recount, {notice}").join(""))
+
   recount = election.without(spoiler.name)
   totals = method.tally(recount)
   second = totals.runner_up() else panic("a recount has both the old winner and the new one")
@@ -28,6 +31,12 @@ pub fn none_found(method: Method, election: Election) -> Text {
 
 // The alphabet can clear a loser as well as make a spoiler. A spoiler's ties are in their report.
 pub fn ties_in_other_recounts(method: Method, election: Election) -> List<Text> {
+  claim every name in spoilers.cleared(method, election) {
+    every notice in tie_notices.in_count(method, election.without(name)) {
+      any said in result { said == "If {name.label} withdraws, {notice}" }
+    }
+  }
+
   var notices = List<Text>()
   for name in spoilers.cleared(method, election) {
     for notice in tie_notices.in_count(method, election.without(name)) {

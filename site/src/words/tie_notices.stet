@@ -12,10 +12,16 @@ pub const in_shading =
   "A spot that leads to a tie is shaded only if it still wins once that’s settled. {rule}."
 
 pub fn in_count(method: Method, election: Election) -> List<Text> {
+  spec rulings = ties.in_count(method, election)
+  claim result.size == rulings.size
+  claim every i, ruling in rulings { result[i] == announce(method, ruling) }
+
   ties.in_count(method, election).map(ruling => announce(method, ruling))
 }
 
 fn announce(method: Method, ruling: Ruling) -> Text {
+  claim result.contains(rule)
+
   match ruling {
     :elects(tie) => "{names(tie.names)} tie for first, with {amount(method, tie.total)} each. {rule}, so {tie.picked.label} wins."
     :drops(tie, round) => "{names(tie.names)} tie for last in round {round}, with {votes(tie.total)} each. {rule}, so {tie.picked.label} is dropped."
@@ -23,6 +29,9 @@ fn announce(method: Method, ruling: Ruling) -> Text {
 }
 
 pub fn on_ballots(election: Election) -> Text? {
+  claim (result is not none) == any member in club.members { ties.is_torn(election, member.at) }
+  claim if result is some(notice) { notice.contains(rule) }
+
   torn = club.members.filter(it => ties.is_torn(election, it.at)).map(it => it.name)
   if torn.is_empty() { return none }
   who = match torn.size {
