@@ -7,6 +7,11 @@ import ./essay/finale { Finale }
 import ./essay/opening { Opening }
 import ./rules/method { Method }
 
+// The toasts and the data table aren't proved never to panic, so this can't say `must not panic`.
+// The files that don't use them do say so, which covers all that they import.
+must only panic explicitly
+must terminate
+
 const config = site.Config { base: "./" }
 
 view Page() {

@@ -3,7 +3,6 @@ import ../rules/camps
 import ../rules/election { Election }
 import ../rules/lineup { Lineup }
 import ../rules/method { Method }
-import ../rules/spoilers
 import ../words/disagreement
 import ../words/phrases
 import ../words/prose { Prose }
@@ -29,7 +28,7 @@ pub view TieNotice(label: Str, text: Str) {
 
 pub view Spoilers(method: Method, edit lineup: Lineup) {
   live election = @lineup.election()
-  live found = spoilers.find(method, @election)
+  live reports = spoiler_report.all(method, @election)
 
   <div class="finding spoilers" tabindex="-1">
     <h4>"Spoilers"</h4>
@@ -39,15 +38,15 @@ pub view Spoilers(method: Method, edit lineup: Lineup) {
         <button class="link" on.click={@lineup.bring_back(name)}>"Bring {name.label} back"</button>
       </p>
     }
-    for spoiler in @found {
+    for report in @reports {
       <p class="spoiler">
-        <Prose text="{spoiler_report.found(method, @election, spoiler)} "/>
-        <button class="link" on.click={@lineup.withdraw(spoiler.name)}>
-          "Withdraw {spoiler.name.label}"
+        <Prose text="{report.words} "/>
+        <button class="link" on.click={@lineup.withdraw(report.spoiler)}>
+          "Withdraw {report.spoiler.label}"
         </button>
       </p>
     }
-    if @found.is_empty() {
+    if @reports.is_empty() {
       <p><Prose text={spoiler_report.none_found(method, @election)}/></p>
     }
     for notice in spoiler_report.ties_in_other_recounts(method, @election) {

@@ -4,6 +4,8 @@ import ../rules/election { Election, Name }
 import ../rules/lineup { Lineup }
 import ../words/tie_notices
 
+must not panic
+
 pub view Controls(edit lineup: Lineup, start: Lineup) {
   <div class="controls">
     <div class="chips standing" role="group" aria-label="Who is standing">

@@ -4,6 +4,8 @@ import ../rules/election { Election }
 import ../rules/method { Method }
 import ../words/phrases
 
+must not panic
+
 pub view Bars(method: Method, election: Election) {
   live full = max(1, highest_possible(method, election))
 

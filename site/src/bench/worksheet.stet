@@ -3,11 +3,12 @@ import fields
 import extra/data_table { Column }
 import ../rules/club
 import ../rules/count { Count, Marking }
-import ../rules/election { Election }
+import ../rules/election { Election, Name }
 import ../rules/piles { Pile }
 import ../words/prose { Prose }
 
-data Line { ballot: Text, who: Text = "", size: Int, cells: List<Text> }
+data Cell { key name: Name, figure: Text }
+data Line { ballot: Text, who: Text = "", size: Int, cells: List<Cell> }
 Line is fields.Fields
 
 // `election` has everyone who's on the ballot, and `count` may be among only some of them.
@@ -28,7 +29,9 @@ pub view Worksheet(election: Election, count: Count) {
           <Prose text={line.ballot}/> <small>{line.who}</small>
         </span>
         "size" => "{line.size}"
-        else => "{cell_of(line, count, field)}"
+        else => {
+          for it in line.cells if it.name.name == field { "{it.figure}" }
+        }
       }
     }
   </data_table.Table>
@@ -61,13 +64,15 @@ fn line_of(pile: Pile, count: Count) -> Line {
     .join(if count.marking == :approval { " + " } else { " › " })
   cells = count.election.candidates.map(candidate => {
     marks = pile.marks(count, candidate)
-    if marks == 0 {
+    figure = if marks == 0 {
       "–"
     } else if count.marking == :points {
       "{size} × {marks / size} = {marks}"
     } else {
       "{marks}"
     }
+
+    Cell { name: candidate.name, figure }
   })
 
   Line {
@@ -82,12 +87,6 @@ fn total_of(count: Count) -> Line {
   Line {
     ballot: "Total",
     size: count.election.voters.size,
-    cells: count.tally().scores.map(it => "{it.total}"),
+    cells: count.tally().scores.map(it => Cell { name: it.name, figure: "{it.total}" }),
   }
-}
-
-fn cell_of(line: Line, count: Count, field: Str) -> Text {
-  column = count.election.candidates.find_where(it => it.name.name == field)
-    else panic("only a candidate has such a column")
-  line.cells[column]
 }

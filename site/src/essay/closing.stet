@@ -2,6 +2,8 @@
 import ../rules/method { Method }
 import ./guesses
 
+must not panic
+
 pub view Closing() {
   live guessed = Method.all.filter(it => guesses.made.get(it) is some(:chose(_)))
   live right = @guessed.count(it => guesses.made.get(it) == :chose(guesses.answer(it)))

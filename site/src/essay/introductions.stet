@@ -1,6 +1,8 @@
 // The fixed words of each chapter. They name no winner, since the reader can change that.
 import ../rules/method { Method }
 
+must not panic
+
 pub table headline(method: Method) -> Str {
   :plurality    => "Just count the hands"
   :runoff       => "Drop the last, and count again"

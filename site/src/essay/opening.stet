@@ -8,6 +8,8 @@ import ../words/prose { Prose }
 import ./outcome { Outcome }
 import ./setups
 
+must not panic
+
 pub view Opening() {
   var lineup = setups.opening()
   live election = @lineup.election()

@@ -4,6 +4,8 @@ import ../rules/method { Method }
 import ../words/prose { Prose }
 import ./puzzles
 
+must not panic
+
 pub view PuzzleCard(method: Method, edit lineup: Lineup) {
   live is_solved = puzzles.is_solved(method, @lineup)
 

@@ -1,6 +1,6 @@
 // The drawings that make up a map, from the bottom to the top.
 import ../rules/count { Count }
-import ../rules/election { Election }
+import ../rules/election { Election, Name }
 import ../rules/matches
 import ../rules/point { Point }
 import ./territory
@@ -60,22 +60,36 @@ pub view Dot(voter: Point, count: Count?, ...g) {
   </g>
 }
 
-view Slices(voter: Point, count: Count) {
-  live shares =
-    count.election.candidates.map(it => (it.name, count.marks(voter, it))).filter(it => it.1 > 0)
-  live whole = @shares.sum(share => share.1)
+// A candidate's part of a dot. It begins after `start` of the `whole` marks that the voter gave.
+data Share { key name: Name, marks: Int, start: Size, whole: Int }
 
-  for i, (name, marks) in @shares key name {
-    if marks == @whole {
-      <circle class="whole {name.name}" r="18"/>
-      <text class="{name.name}">{name.label.first_bytes(1)}</text>
+fn shares_of(voter: Point, count: Count) -> List<Share> {
+  whole = count.election.candidates.sum(it => count.marks(voter, it))
+  var shares = List<Share>(), start = 0
+  for candidate in count.election.candidates {
+    marks = count.marks(voter, candidate)
+    if marks > 0 {
+      shares.push(Share { name: candidate.name, marks, start, whole })
+    }
+
+    start += marks
+  }
+
+  shares
+}
+
+view Slices(voter: Point, count: Count) {
+  for share in shares_of(voter, count) {
+    if share.marks == share.whole {
+      <circle class="whole {share.name.name}" r="18"/>
+      <text class="{share.name.name}">{share.name.label.first_bytes(1)}</text>
     } else {
       <circle
-        class="slice {name.name}"
+        class="slice {share.name.name}"
         r="9"
-        pathLength={@whole}
-        stroke-dasharray="{marks} {@whole}"
-        stroke-dashoffset={-@shares[..i].sum(share => share.1)}
+        pathLength={share.whole}
+        stroke-dasharray="{share.marks} {share.whole}"
+        stroke-dashoffset={-share.start}
       />
     }
   }

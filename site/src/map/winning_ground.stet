@@ -4,6 +4,8 @@ import ../rules/method { Method }
 import ../rules/point { Point }
 import ../rules/prospects { Strip }
 
+must not panic
+
 const rows_a_frame = 2
 
 // Shades everywhere that one candidate would win, if the others stayed where they are.

@@ -15,7 +15,8 @@ pub fn electing(name: Name, methods: [Method], election: Election) -> List<Metho
 // Those of `others` that disagree with `method`.
 pub fn against(method: Method, others: [Method], election: Election) -> List<Camp> {
   claim every camp in result {
-    camp.winner != method.winner(election)
+    election.is_standing(camp.winner)
+      and camp.winner != method.winner(election)
       and camp.methods.size > 0
       and every it in camp.methods { it.winner(election) == camp.winner }
   }

@@ -21,6 +21,7 @@ pub fn Count.marks(self, voter: Point, candidate: Candidate) -> Int {
 
 pub fn Count.total(self, candidate: Candidate) -> Int {
   claim result == @election.voters.sum(voter => @marks(voter, candidate))
+  claim 0 <= result <= @election.voters.size * Name.all.size
 
   voters = @election.voters
   match @marking {

@@ -31,7 +31,10 @@ pub fn Election.is_standing(self, name: Name) -> Bool {
 }
 
 pub fn Election.candidate(self, name: Name) -> Candidate {
-  @candidates.first_where(it => it.name == name) else panic("that candidate isn't standing")
+  require @is_standing(name)
+  claim @candidates.has(result) and result.name == name
+
+  @candidates.first_where(it => it.name == name) else never
 }
 
 // A voter prefers the nearer of two candidates, and goes by the alphabet if neither is nearer.
@@ -82,6 +85,7 @@ pub fn Election.approves(self, voter: Point, candidate: Candidate) -> Bool {
 // The same voters, after one candidate has withdrawn.
 pub fn Election.without(self, name: Name) -> Election {
   require @candidates.size >= 2
+  claim result.candidates.size == @candidates.size - Int(@is_standing(name))
   claim result.voters == @voters and result.reach == @reach
   claim result.candidates == @candidates.filter(candidate => candidate.name != name)
 

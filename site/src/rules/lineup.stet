@@ -36,10 +36,15 @@ pub fn Lineup.election(self) -> Election {
   }
 }
 
+// Does nothing if this map has no such candidate.
 pub fn Lineup.move(edit self, name: Name, to: Point) {
-  require Int(name) < @candidates.size
+  claim @withdrawn == old @withdrawn and @reach == old @reach
+  claim @candidates.size == (old @candidates).size
+  claim every i, was in old @candidates {
+    @candidates[i].at == if was.name == name { to } else { was.at }
+  }
 
-  @candidates[Int(name)].at = to
+  if Int(name) < @candidates.size { @candidates[Int(name)].at = to }
 }
 
 pub fn Lineup.can_withdraw(self, name: Name) -> Bool {

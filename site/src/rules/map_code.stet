@@ -4,6 +4,8 @@ import ./election { Name, Reach }
 import ./lineup { Lineup }
 import ./point { Across, Down, Point }
 
+must not panic
+
 pub fn write(lineup: Lineup) -> Text {
   places = lineup.candidates.map(
     it => "{it.at.x}.{it.at.y}{if lineup.is_standing(it.name) { "" } else { ".out" }}"

@@ -4,6 +4,8 @@ import ./club { Member }
 import ./count { Count, Marking }
 import ./election { Candidate, Election, Name }
 
+must not panic
+
 pub data Pile { ballot: List<Name>, members: List<Member> }
 
 // A ballot is a ranking, or for approval, the names that are ticked.

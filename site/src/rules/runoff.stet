@@ -36,6 +36,7 @@ pub fn rounds(election: Election) -> List<Election> {
   }
 
   claim has_majority(result[result.size - 1]) or result[result.size - 1].candidates.size <= 2
+  claim every round in result { round.candidates.size >= min(2, election.candidates.size) }
   claim every round in result { round.voters == election.voters }
   claim every round in result {
     every it in round.candidates { election.candidates.has(it) }
@@ -43,6 +44,8 @@ pub fn rounds(election: Election) -> List<Election> {
 
   var held: List<Election> = [election]
   loop {
+    decreases held[held.size - 1].candidates.size
+
     latest = held[held.size - 1]
     if is_decided(latest) { return held }
     held.push(latest.without(dropped_after(latest)))

@@ -16,6 +16,9 @@ pub fn find(method: Method, election: Election) -> List<Spoiler> {
       and spoiler.winner_without != elected
   }
 
+  // It takes three to have a spoiler.
+  claim result.is_empty() or election.candidates.size >= 3
+
   // Nobody like that is missed.
   claim every loser in election.candidates {
     if loser.name != elected and method.winner(election.without(loser.name)) != elected {

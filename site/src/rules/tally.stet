@@ -44,11 +44,21 @@ pub fn Tally.names_on(self, total: Int) -> List<Name> {
 }
 
 pub fn Tally.total_of(self, name: Name) -> Int {
-  score = @scores.first_where(it => it.name == name) else panic("that candidate wasn't counted")
+  require @scores.any(it => it.name == name)
+  claim @scores.has(Score { name, total: result })
+
+  score = @scores.first_where(it => it.name == name) else never
   score.total
 }
 
 pub fn Tally.runner_up(self) -> Score? {
+  claim (result is none) == every it in @scores { it.name == @leader().name }
+  claim if result is some(second) {
+    @scores.has(second)
+      and second.name != @leader().name
+      and every it in @scores { it.name == @leader().name or it.total <= second.total }
+  }
+
   first = @leader().name
   others = @scores.filter(score => score.name != first)
   if others.is_empty() { none } else { Tally { scores: others }.leader() }

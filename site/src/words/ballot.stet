@@ -10,14 +10,16 @@ pub fn ranking(election: Election, member: Member) -> Text {
   "{member.name}’s ranking, in paces: {places.join(", ")}."
 }
 
+type Decimals = Int where 2 <= it <= 3
+
 // Two distances may look equal only if they tie. A third decimal is enough anywhere on the map.
-fn decimals_for(squares: [Int]) -> Int {
+fn decimals_for(squares: [Int]) -> Decimals {
   looks_tied =
     squares.any(one => squares.any(other => one != other and paces(one, 2) == paces(other, 2)))
   if looks_tied { 3 } else { 2 }
 }
 
-fn paces(square: Int, decimals: Int) -> Text { F64(square).sqrt().to_fixed(decimals) }
+fn paces(square: Int, decimals: Decimals) -> Text { F64(square).sqrt().to_fixed(decimals) }
 
 pub fn approvals(election: Election, member: Member) -> Text {
   approved = election.candidates.filter(it => election.approves(member.at, it)).map(it => it.name)

@@ -10,12 +10,16 @@ import ./phrases { members, votes }
 import ./verdict { match_score }
 
 pub fn explain(method: Method, camp: Camp, election: Election) -> Text {
+  require election.is_standing(camp.winner)
+
   (ours, theirs) = (election.candidate(method.winner(election)), election.candidate(camp.winner))
   their_cases = camp.methods.map(other => case_for(other, election, theirs, ours))
   "{their_cases.join(" ")} {case_for(method, election, ours, theirs)}"
 }
 
 fn case_for(method: Method, election: Election, winner: Candidate, loser: Candidate) -> Text {
+  require election.is_standing(loser.name)
+
   reason = match method {
     :plurality => by_plurality(election, winner, loser)
     :runoff => by_runoff(election, winner, loser)
@@ -36,6 +40,8 @@ fn by_plurality(election: Election, winner: Candidate, loser: Candidate) -> Text
 }
 
 fn by_runoff(election: Election, winner: Candidate, loser: Candidate) -> Text {
+  require election.is_standing(loser.name)
+
   rounds = runoff.rounds(election)
   if rounds.find_where(round => not round.is_standing(loser.name)) is some(gone) {
     held = first_choices(rounds[gone - 1]).total(loser)

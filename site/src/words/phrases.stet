@@ -15,14 +15,23 @@ pub type Piece = words(Text) | name(Name)
 
 // Picks the candidates' names out of a sentence, so that they can be drawn in their colors.
 pub fn pieces(sentence: Str) -> List<Piece> {
-  for name in Name.all {
-    (before, some(after)) = sentence.cut_text(name.label) else continue
-    return pieces(before) + [:name(name)] + pieces(after)
-  }
-
-  if sentence.is_empty() { [] } else { [:words(sentence)] }
+  var found: List<Piece> = [:words(sentence)]
+  for name in Name.all { found = found.flat_map(piece => pick_out(name, piece)) }
+  found
 }
 
+fn pick_out(name: Name, piece: Piece) -> List<Piece> {
+  :words(words) = piece else return [piece]
+  var found = List<Piece>()
+  for i, part in words.split_text(name.label) {
+    if i > 0 { found.push(:name(name)) }
+    if not part.is_empty() { found.push(:words(part)) }
+  }
+
+  found
+}
+
+expect pieces("") == [] and pieces("Dev or Dev") == [:name(:dev), :words(" or "), :name(:dev)]
 expect pieces("Ben beats Ada.") == [:name(:ben), :words(" beats "), :name(:ada), :words(".")]
 
 pub table title(method: Method) -> Str {

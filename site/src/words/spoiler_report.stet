@@ -1,17 +1,32 @@
 // Says what the recounts found.
-import ../rules/election { Election }
+import ../rules/election { Election, Name }
 import ../rules/method { Method }
 import ../rules/spoilers { Spoiler }
 import ./phrases { amount }
 import ./tie_notices
 
+pub data Report { key spoiler: Name, words: Text }
+
+pub fn all(method: Method, election: Election) -> List<Report> {
+  spec named = spoilers.find(method, election)
+  claim result.size == named.size
+  claim every i, spoiler in named {
+    result[i].spoiler == spoiler.name and result[i].words == found(method, election, spoiler)
+  }
+
+  spoilers.find(method, election)
+    .map(it => Report { spoiler: it.name, words: found(method, election, it) })
+}
+
 pub fn found(method: Method, election: Election, spoiler: Spoiler) -> Text {
+  require election.candidates.size >= 3
   spec notices = tie_notices.in_count(method, election.without(spoiler.name))
   claim result.ends_with(notices.map(notice => " In that recount, {notice}").join(""))
 
   recount = election.without(spoiler.name)
   totals = method.tally(recount)
-  second = totals.runner_up() else panic("a recount has both the old winner and the new one")
+  prove totals.scores.size >= 2 and totals.scores[0].name != totals.scores[1].name
+  second = totals.runner_up() else never
   name = spoiler.name.label
   finding = "{name} is a spoiler. Recount without {name}, and {spoiler.winner_without.label} wins "
     + "instead of {method.winner(election).label}, with {amount(method, totals.leader().total)} "

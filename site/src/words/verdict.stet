@@ -21,6 +21,8 @@ pub fn verdict(method: Method, election: Election) -> Text {
 }
 
 fn by_plurality(election: Election, winner: Score) -> Text {
+  require winner.total >= 0
+
   others = election.voters.size - winner.total
   start = "{winner.name.label} wins with {winner.total} of the {election.voters.size} votes"
   if winner.total > others { return "{start}, an outright majority." }
@@ -39,6 +41,8 @@ fn by_runoff(election: Election, winner: Score) -> Text {
 }
 
 fn transfer(number: Int, round: Election, next: Election) -> Text {
+  require every it in next.candidates { round.candidates.has(it) }
+
   before = first_choices(round).tally()
   gains = first_choices(next).tally().scores.filter_map(score => {
     gain = score.total - before.total_of(score.name)
@@ -77,6 +81,8 @@ fn by_approval(election: Election, winner: Score) -> Text {
 }
 
 fn by_matches(election: Election, winner: Score) -> Text {
+  require election.candidates.size >= 2 and election.is_standing(winner.name)
+
   rivals = election.without(winner.name).candidates
   if winner.total == rivals.size {
     champion = election.candidate(winner.name)
