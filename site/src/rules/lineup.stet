@@ -53,10 +53,20 @@ pub fn Lineup.can_withdraw(self, name: Name) -> Bool {
 
 // Does nothing if this is the last candidate.
 pub fn Lineup.withdraw(edit self, name: Name) {
+  claim @candidates == old @candidates and @reach == old @reach
+  claim every it: Name {
+    @is_standing(it) == (old @is_standing(it) and not (it == name and old @can_withdraw(name)))
+  }
+
   if @is_standing(name) and @can_withdraw(name) { @withdrawn.push(name) }
 }
 
-pub fn Lineup.bring_back(edit self, name: Name) { @withdrawn.retain(other => other != name) }
+pub fn Lineup.bring_back(edit self, name: Name) {
+  claim @candidates == old @candidates and @reach == old @reach
+  claim every it: Name { @is_standing(it) == (it == name or old @is_standing(it)) }
+
+  @withdrawn.retain(other => other != name)
+}
 
 test "the last candidate can't withdraw" {
   var lineup = Lineup([Point(10, 10), Point(50, 50)])

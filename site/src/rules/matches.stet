@@ -68,7 +68,9 @@ spec fn is_between(bout: Election, one: Candidate, other: Candidate) -> Bool {
 
 // Finds three candidates who each beat the next, as in rock, paper, scissors.
 pub fn circle(election: Election) -> (Candidate, Candidate, Candidate)? {
-  claim if result is some((a, b, c)) { is_circle(election, a, b, c) }
+  claim if result is some((a, b, c)) {
+    beats(election, a, b) and beats(election, b, c) and beats(election, c, a)
+  }
 
   for a in election.candidates {
     for b in election.candidates {

@@ -31,7 +31,11 @@ spec fn is_shared(tally: Tally, score: Score) -> Bool {
 
 pub fn for_first(method: Method, election: Election) -> Tie? {
   claim (result is not none) == is_shared(method.tally(election), method.tally(election).leader())
-  claim if result is some(tie) { tie.picked == method.winner(election) }
+  claim if result is some(tie) {
+    tie.picked == method.winner(election)
+      and tie.total == method.tally(election).leader().total
+      and tie.names == method.tally(election).names_on(tie.total)
+  }
 
   totals = method.tally(election)
   tie_with(totals, totals.leader())
@@ -41,7 +45,11 @@ pub fn for_first(method: Method, election: Election) -> Tie? {
 pub fn for_last(round: Election) -> Tie? {
   spec counted = first_choices(round).tally()
   claim (result is not none) == is_shared(counted, counted.trailer())
-  claim if result is some(tie) { tie.picked == runoff.dropped_after(round) }
+  claim if result is some(tie) {
+    tie.picked == runoff.dropped_after(round)
+      and tie.total == counted.trailer().total
+      and tie.names == counted.names_on(tie.total)
+  }
 
   totals = first_choices(round).tally()
   tie_with(totals, totals.trailer())
