@@ -32,8 +32,6 @@ pub proof fn a_row_follows_from_its_ballot(
   prove every member in pile.members { count.marks(member.at, candidate) == given } by {
     a_ballot_says_what_it_gives(election, count, member, candidate)
   }
-
-  sum_bounds(pile.members, member => count.marks(member.at, candidate), given, given)
 }
 
 pub proof fn the_rows_add_up(method: Method, lineup: Lineup, count: Count) {

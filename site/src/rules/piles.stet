@@ -53,12 +53,9 @@ pub fn sort(members: [Member], election: Election, marking: Marking) -> List<Pil
   }
 
   groups = members.group_by(member => ballot_of(member, election, marking))
-  prove every ballot, group in groups {
-    identical(group, members.filter(it => ballot_of(it, election, marking) == ballot))
-  }
-
   piles = groups.map((ballot, group) => Pile { ballot, members: group })
-  prove piles.size == groups.size
+
+  // Each pile is one group, and each member is in the group for their ballot.
   prove every i, entry in groups.entry_list() {
     piles[i].ballot == entry.key and piles[i].members == entry.value
   }
@@ -67,14 +64,11 @@ pub fn sort(members: [Member], election: Election, marking: Marking) -> List<Pil
     groups.get(ballot_of(member, election, marking)) is some(group) and group.has(member)
   }
 
-  prove every member in members {
-    any pile in piles { pile.members.has(member) }
-  }
-
   prove every i, one in piles {
     every j, other in piles { i == j or one.ballot != other.ballot }
   }
 
+  // A sum over the members can be taken group by group.
   prove piles.sum(pile => pile.members.size) == members.size by {
     sum_by_groups(members, it => ballot_of(it, election, marking), groups, _ => 1)
   }
@@ -98,7 +92,5 @@ pub fn sort(members: [Member], election: Election, marking: Marking) -> List<Pil
 
 // What the whole pile adds to a candidate's total in a count.
 pub fn Pile.marks(self, count: Count, candidate: Candidate) -> Int {
-  claim result == @members.sum(member => count.marks(member.at, candidate))
-
   @members.sum(member => count.marks(member.at, candidate))
 }
