@@ -92,6 +92,15 @@ test "the first screen shows every winner, every disagreement and any tie" {
   expect page.texts(".tie .tag") == ["Head-to-head tie"]
 }
 
+test "the first screen announces tied ballots" {
+  page = top()
+  expect page.count(".tie") == 0
+  page.drag("cleo", 63, 62)
+
+  // On one spot, Ben and Cleo also share the most approvals.
+  expect page.texts(".tie .tag") == ["Approval tie", "Tied ballot"]
+}
+
 test "the closing words score the guesses that were made, and not those that were skipped" {
   page = Section { tab: open_tab("/"), id: "closing" }
   expect page.count(".score") == 0

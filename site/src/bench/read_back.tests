@@ -1,4 +1,4 @@
-// Opens maps by their links, and compares what's on the screen with the teller's papers.
+// Sets up maps with ties and spoilers, and compares the screen with the teller's papers.
 import test_tabs { open_tab }
 import ../reader { Section }
 import ../rules/club
@@ -11,6 +11,8 @@ import ../rules/teller { Paper, Teller }
 import ../words/minutes
 
 with test_tabs
+
+const titles: List<Text> = ["Plurality", "Runoff", "Points", "Approval", "Head-to-head"]
 
 type Feature = tie_for_first | tie_for_last | spoiler_and_recount_tie | two_spoilers | three_winners
 
@@ -36,6 +38,7 @@ test "the screen agrees with the teller, under every method" {
   map = map_with(Feature.all[each(0..Feature.all.size)])
   by_hand = Teller(map.election())
   page = Section { tab: open_tab("/?map={map_code.write(map)}"), id: "all" }
+  read_outcomes(page, by_hand)
   for i, method in Method.all {
     page.click("[role=tab]:nth-child({i + 1})")
     expect page.texts(".verdict") == [minutes.verdict(by_hand, method, map.reach)]
@@ -45,6 +48,60 @@ test "the screen agrees with the teller, under every method" {
     read_ties(page, by_hand, method)
     read_worksheet(page, by_hand, method)
   }
+}
+
+test "the first screen agrees with the teller, whichever method has a tie" {
+  set_time_limit(120s)
+  page = Section { tab: open_tab("/"), id: "top" }
+  trios = club_maps(200).map(map => Lineup(map.candidates[..3].map(it => it.at)).election())
+  for tied in Method.all {
+    election = trios.first_where(it => minutes.ties(Teller(it), tied).size > 0)
+      else panic("the sample maps have a tie under every method")
+    for it in election.candidates { page.drag(it.name.name, it.at.x, it.at.y) }
+
+    by_hand = Teller(election)
+    read_outcomes(page, by_hand)
+    expect page.texts(".tie").filter(it => not it.starts_with("Tied ballot"))
+      == titled_ties(by_hand, Method.all)
+    read_every_disagreement(page, by_hand)
+  }
+}
+
+fn read_outcomes(page: Section, by_hand: Teller) {
+  tiles = page.texts(".outcome")
+  for i, method in Method.all {
+    winner = by_hand.winner(method)
+    total = by_hand.final_count(method).score(method, winner)
+    expect tiles[i].starts_with("{titles[i]} {winner.label} {total} ")
+    expect tiles[i].ends_with(", tied")
+      == minutes.ties(by_hand, method).any(it => it.contains("for first"))
+  }
+}
+
+fn read_every_disagreement(page: Section, by_hand: Teller) {
+  page.click("summary")
+  expect page.texts(".disagreement").map(without_heading)
+    == Method.all.flat_map(method => explanations(by_hand, method, Method.all[..Int(method)]))
+  page.click("summary")
+}
+
+fn without_heading(paragraph: Text) -> Text { "{paragraph.cut_text(". ").1 else ""}" }
+
+fn explanations(by_hand: Teller, method: Method, others: [Method]) -> List<Text> {
+  winner = by_hand.winner(method)
+  by_hand.rivals(winner).filter_map(rival => {
+    theirs = others
+      .filter(it => by_hand.winner(it) == rival)
+      .map(it => minutes.reason(by_hand, it, winner))
+    if theirs.is_empty() { return none }
+    some("{theirs.join(" ")} {minutes.reason(by_hand, method, rival)}")
+  })
+}
+
+fn titled_ties(by_hand: Teller, methods: [Method]) -> List<Text> {
+  methods.flat_map(
+    method => minutes.ties(by_hand, method).map(it => "{titles[Int(method)]} tie {it}")
+  )
 }
 
 // Each pass that the teller makes through the papers.
@@ -87,18 +144,15 @@ fn read_spoilers(page: Section, by_hand: Teller, method: Method) {
 }
 
 fn read_comparison(page: Section, by_hand: Teller, method: Method) {
-  winner = by_hand.winner(method)
-  var expected = List<Text>()
-  for rival in by_hand.rivals(winner) {
-    theirs = Method.all
-      .filter(it => by_hand.winner(it) == rival)
-      .map(it => minutes.reason(by_hand, it, winner))
-    if theirs.is_empty() { continue }
-    expected.push("{rival.label}. {theirs.join(" ")} {minutes.reason(by_hand, method, rival)}")
-  }
+  others = Method.all.filter(it => it != method)
+  expect page.texts(".disagreement").map(without_heading) == explanations(by_hand, method, others)
 
-  expect page.texts(".disagreement").map(it => "{it.cut_text(" would elect ").1 else it}")
-    == expected
+  // Each other method is named once, with its winner, whether or not it agrees.
+  headings = page.texts(".comparison p:not(.tie)").map(it => "{it.cut('.').0}")
+  for other in others {
+    naming = headings.filter(it => it.lower_ascii().contains(titles[Int(other)].lower_ascii()))
+    expect naming.size == 1 and naming[0].contains("would elect {by_hand.winner(other).label}")
+  }
 }
 
 fn read_ties(page: Section, by_hand: Teller, method: Method) {
@@ -107,10 +161,8 @@ fn read_ties(page: Section, by_hand: Teller, method: Method) {
   expect page.texts(".spoilers .tie")
     == minutes.ties_in_other_recounts(by_hand, method).map(it => "Recount tie {it}")
 
-  titles = ["Plurality", "Runoff", "Points", "Approval", "Head-to-head"]
-  expect page.texts(".comparison .tie") == Method.all
-    .filter(other => other != method)
-    .flat_map(other => minutes.ties(by_hand, other).map(it => "{titles[Int(other)]} tie {it}"))
+  expect page.texts(".comparison .tie")
+    == titled_ties(by_hand, Method.all.filter(it => it != method))
 }
 
 // This reads the last round or match, since the first is what shows if picking one does nothing.

@@ -14,6 +14,8 @@ test "nothing is given away or moved before the guess" {
   expect page.texts(".feedback") == ["You guessed Ben, but the count says otherwise."]
   expect page.texts("h3") == ["Ada is president"] and page.count(".token.ada .crown") == 1
   expect Section { ..page, id: "runoff" }.texts("h3") == ["Who will win?"]
+  page.press("Withdraw Cleo")
+  expect page.texts(".feedback") == ["You guessed Ben, but Ada won in the first lineup."]
 }
 
 test "a guess can be made on the map, and is only judged against the first lineup" {
