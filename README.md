@@ -23,35 +23,46 @@ The brief leaves these open, and this is what the page does.
 - **Who gets a member's approval?** Everyone within a reach that the reader sets, from 10 to 60 paces, including its edge. A member with nobody that near leaves the ballot blank. So approval has no spoilers here, and the essay says why.
 - **What if nobody wins every head-to-head match?** The most wins takes it, and then the tie rule.
 - **What's the tie rule?** The name that's earlier in the alphabet is favored. It wins a tie for first, survives a tie for last, and is ranked higher by a member who's equally near to both. Equal totals that decide nothing, such as those for second place, aren't announced.
+- **Which ties are announced?** Every tie for first, every tie over who's dropped, and every tie on a ballot. That includes the recount without each loser, whether or not it finds a spoiler. The shading holds thousands of elections, so it gives the rule once and doesn't mark the spots that tie. If two share second place in a recount, a spoiler's report quotes the earlier name's total.
 
 ## The rules that it keeps
 
-The rules are in site/src/rules, which has no vars or views. The proofs cover the counts that return, and don't rule out a panic.
+The rules are in site/src/rules, which has no vars or views. No proof says what a view draws, so the last step to the screen is always only tested.
 
 | Rule | Proved | Only tested |
 |-|-|-|
-| Members prefer whoever is nearest | Nobody is nearer than a member's first choice. A ranking has each candidate once, nearest first. | The formula for distance |
+| Members prefer whoever is nearest | Nobody is nearer, in a straight line, than a member's first choice. A ranking has each candidate once, nearest first, and then by the alphabet. | The distances in a caption, which get a third decimal if they would wrongly look tied |
 | Every method counts the same voters | Any lineup's election has the club's voters, and so does each of its rounds, matches and recounts. | That the views show that election |
-| Tallies are whole numbers that can be checked by hand | A total of votes, points or approvals is the sum of what each ballot gives. First choices add up to the number of voters, as do the two sides of a match. | What a ballot gives in points or approvals, that every pair meets, and that the worksheet's piles add up |
-| A spoiler is found by a recount | Someone is listed as a spoiler exactly when they stood, they lost, and a recount without them has another winner. | The sentence, and the tag on the map |
-| Ties are announced with their rule | A tie for first, or for last in a round, is found exactly when that total is shared. It's settled by the alphabet. | Finding ties on one member's ballot, and all the announcements |
+| Tallies are whole numbers that can be checked by hand | A ballot gives a vote to its highest name that's in the count, a point for each name ranked lower, or a tick to each name within reach. Each member is in the one pile for their ballot. A pile gives its size times what that ballot gives, and the piles add up to the totals. First choices add up to the number of voters. Every pair meets exactly once, and a win is a match with the higher figure. | Laying the piles and totals out as a table, bars and dots |
+| Each method elects by its own count | A method's tally has the right total for everyone who's left. Its winner has the highest, and is the earliest name with it. Each round of a runoff drops whoever has the fewest votes, and it ends as soon as there's a majority or at most two are left. | The verdicts and their figures |
+| A spoiler is found by a recount | Someone gets a spoiler's report exactly when they stood, they lost, and a recount without them has another winner. | The report's names and figures, and the tag on the map |
+| Ties are announced with their rule | A tie for first, or over who's dropped, is found exactly when that total is shared. Each gets a notice that gives the rule, in the count and in every loser's recount. With no notice, the winner is strictly ahead and everyone who was dropped was strictly last. There's a notice about ballots exactly when some member is equally near to two candidates. | The names and figures in a notice, and the note on the shading |
 | Each disagreement is explained | Of the methods that are compared, each one with another winner is listed under that winner, and no other is. | The explanations and their figures |
 
 It's also proved that:
 
 - the winner is always someone who's standing, and somebody always is;
-- each round of a runoff drops the last candidate, and it ends as soon as there's a majority or at most two are left;
+- moving, withdrawing or bringing back one candidate changes nobody else;
 - the first choice of more than half the voters wins both plurality and the runoff;
 - a candidate who beats every rival wins head-to-head;
-- no loser's withdrawal changes who wins on approval.
+- no loser's withdrawal changes who wins on approval;
+- every count ends, and nothing in the rules, the words or the map can panic, short of running out of memory.
 
-Each method's winners and spoilers are also tested against a separate count of paper ballots, on generated elections. Dragging, guessing, the drawings, the puzzles, the shading and the links are only tested.
+Five files lead to Stet's toasts or data table, which aren't proved never to panic: app, chapter, finale, bench and worksheet. Their own indexes and sums are proved safe. They have no `panic`, though the prover wouldn't refuse one there.
+
+The tests compare the page with a teller who counts paper ballots and uses none of its counting code (rules/teller.tests).
+
+- Every verdict, spoiler report, explanation and notice of a tied total has to match her minutes word for word. That's on generated elections, and on 200 maps of the club.
+- On those too, wherever the opposite tie rule would change a count's or a recount's winner, a tie has to be announced.
+- On a few maps with ties and spoilers, the first screen, the last map and its worksheets are read back in Chromium.
+
+Dragging, guessing, the drawings, the puzzles, the shading and the links are only tested.
 
 ## The code
 
 | In site/src | |
 |-|-|
-| rules/ | The voters, the five methods, spoilers and ties |
+| rules/ | The voters, the five methods, spoilers and ties. promises.stet and by_hand.stet have the proofs that span them |
 | words/ | The sentences that follow the count |
 | map/ | The map, and dragging on it |
 | bench/ | A map with its tallies, commentary, controls and worksheet |
