@@ -4,7 +4,9 @@ import ../rules/election { Name }
 import ../rules/method { Method }
 import ../rules/teller { Teller }
 
-fn counted(number: Int, noun: Str) -> Text { "{number} {noun}{if number == 1 { "" } else { "s" }}" }
+fn counted(number: Int, noun: Str) -> Text {
+  "{number.with_commas()} {noun}{if number == 1 { "" } else { "s" }}"
+}
 
 table unit(method: Method) -> Str {
   :plurality or :runoff => "vote"

@@ -41,6 +41,11 @@ test "every figure in a verdict is the teller's" (
   _ = checked_verdicts(from_spots(voters, cleo, others))
 }
 
+test "a total of four figures has a comma" {
+  said = checked_verdicts(on_a_line([(10, 250)], [10, 20, 30, 40, 50]))
+  expect said[2] == "Ada wins with 1,000 points: 250 × 4 for coming first."
+}
+
 test "every kind of verdict comes up on the club's maps, with the teller's figures" {
   said = club_maps(200).flat_map(map => checked_verdicts(map.election()))
   kinds = [
