@@ -46,6 +46,13 @@ test "exactly half isn't called more than half" {
     .ends_with("so it ends 1 to 1. That leaves them level, so the alphabet decides.")
 }
 
+test "a runoff's explanation says when the alphabet dropped the loser" {
+  election = Lineup([Point(49, 20), Point(49, 26), Point(65, 54)]).election()
+  expect case_against(:ben, :runoff, election)
+    == "The runoff drops Ben in round 1, on 12 votes, and being a later choice on other ballots is "
+      + "no help after that. Ada and Ben were level, so the alphabet decided who went."
+}
+
 test "there are words for any election" (
   voters: List<Spot>,
   cleo: Spot,
