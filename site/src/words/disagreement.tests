@@ -4,7 +4,7 @@ import ../rules/lineup { Lineup }
 import ../rules/point { Point }
 import ../rules/samples { Spot, club_maps, from_spots, on_a_line }
 import ../rules/spoilers
-import ../rules/teller { Teller }
+import ../rules/teller { Teller, alphabet }
 import ./minutes
 import ./spoiler_report
 
@@ -103,4 +103,20 @@ test "every kind of explanation comes up on the club's maps, with the teller's f
     "lower places", "both or neither", "draw votes away", "every match counts", "alphabet decides",
   ]
   expect kinds.filter(kind => not said.any(it => it.contains(kind))) == []
+}
+
+// This takes no view of where ties arise, or of how the minutes word them.
+test "whoever would have won with the tie rule on their side is told that it decided" {
+  for map in club_maps(200) {
+    election = map.election()
+    by_hand = Teller(election)
+    for method in Method.all {
+      for loser in by_hand.rivals(by_hand.winner(method)) {
+        partial = Teller { ..by_hand, favored: [loser] + alphabet }
+        if partial.winner(method) == loser {
+          expect case_against(loser, method, election).contains("alphabet")
+        }
+      }
+    }
+  }
 }
