@@ -6,6 +6,7 @@ import ../rules/election { Candidate, Election, prefers }
 import ../rules/matches
 import ../rules/method { Method }
 import ../rules/runoff
+import ../rules/ties
 import ./phrases { members, votes }
 import ./verdict { match_score }
 
@@ -45,8 +46,10 @@ fn by_runoff(election: Election, winner: Candidate, loser: Candidate) -> Text {
   rounds = runoff.rounds(election)
   if rounds.find_where(round => not round.is_standing(loser.name)) is some(gone) {
     held = first_choices(rounds[gone - 1]).total(loser)
-    return "The runoff drops {loser.name.label} in round {gone}, on {votes(held)}, "
+    start = "The runoff drops {loser.name.label} in round {gone}, on {votes(held)}, "
       + "and being a later choice on other ballots is no help after that."
+    tie = ties.for_last(rounds[gone - 1]) else return start
+    return "{start} {phrases.names(tie.names)} were level, so the alphabet decided who went."
   }
 
   (first, last) = (first_choices(election), first_choices(runoff.last_round(election)))

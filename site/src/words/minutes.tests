@@ -26,6 +26,12 @@ fn scoreline(teller: Teller, one: Name, other: Name) -> Text {
   "{teller.ranking_above(one, other)}–{teller.ranking_above(other, one)}"
 }
 
+// Everyone who has this candidate's total, the candidate included.
+fn level_with(teller: Teller, method: Method, name: Name) -> List<Text> {
+  total = teller.score(method, name)
+  teller.standing.filter(it => teller.score(method, it) == total).map(it => "{it.label}")
+}
+
 pub fn verdict(teller: Teller, method: Method, reach: Int) -> Text {
   winner = teller.winner(method)
   if teller.standing.size == 1 { return "{winner.label} wins unopposed." }
@@ -121,7 +127,7 @@ pub fn ties(teller: Teller, method: Method) -> List<Text> {
     }
 
     total = round.score(method, name)
-    level = round.standing.filter(it => round.score(method, it) == total).map(it => "{it.label}")
+    level = level_with(round, method, name)
     if level.size == 1 { continue }
     notices.push(
       "{series(level)} tie for {place}, with {counted(total, unit(method))} each. {rule}, so {name.label} {fate}."
@@ -183,8 +189,11 @@ fn runoff_reason(teller: Teller, winner: Name, loser: Name) -> Text {
   for i, round in rounds[..rounds.size - 1] {
     dropped = round.last()
     if dropped == loser {
-      return "The runoff drops {loser.label} in round {i + 1}, on {counted(round.votes(loser), "vote")}, "
+      start = "The runoff drops {loser.label} in round {i + 1}, on {counted(round.votes(loser), "vote")}, "
         + "and being a later choice on other ballots is no help after that."
+      level = level_with(round, :runoff, loser)
+      if level.size == 1 { return start }
+      return "{start} {series(level)} were level, so the alphabet decided who went."
     }
 
     passed.append(round.papers.filter(it => it.order[0] == dropped).map(it => it.order[1]))
