@@ -1,3 +1,5 @@
+import ../rules/lineup { Lineup }
+import ../rules/point { Point }
 import ../rules/samples { Spot, club_maps, from_spots, on_a_line }
 import ../rules/spoilers
 import ../rules/teller { Teller, alphabet }
@@ -10,6 +12,12 @@ test "a recount that's settled by the alphabet says so" {
   expect report.contains(
     "to Ben’s 4. In that recount, Ada and Ben tie for first, with 4 votes each."
   )
+}
+
+test "a report names everyone who shares second place in its recount" {
+  election = Lineup([Point(72, 17), Point(27, 55), Point(54, 30), Point(21, 31)]).election()
+  expect all(:plurality, election).first_where(it => it.spoiler == :cleo)?.words
+    == "Cleo is a spoiler. Recount without Cleo, and Ada wins instead of Dev, with 17 votes to 14 each for Ben and Dev."
 }
 
 test "a tie that clears one loser is announced, though another is a spoiler" {
