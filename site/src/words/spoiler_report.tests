@@ -1,3 +1,4 @@
+import ../rules/election { Candidate }
 import ../rules/lineup { Lineup }
 import ../rules/point { Point }
 import ../rules/samples { Spot, club_maps, from_spots, on_a_line }
@@ -71,6 +72,32 @@ test "every figure and tie in a recount is the teller's" (
 
 test "every figure and tie in a recount is the teller's, on the club's maps" {
   for map in club_maps(200) { check_reports(map.election()) }
+}
+
+// Swaps Ada with Esme, and Ben with Dev.
+fn renamed(name: Name) -> Name { alphabet.reversed()[Int(name)] }
+
+fn names_in(words: Str) -> List<Name> {
+  phrases.pieces(words).filter_map(piece => if piece is :name(name) { some(name) } else { none })
+}
+
+test "with no tie announced, a report names the same people whatever they're called" {
+  for map in club_maps(200) {
+    usual = map.election()
+    if tie_notices.on_ballots(usual) is not none { continue }
+    swapped = Election {
+      ..usual,
+      candidates: usual.candidates.reversed().map(it => Candidate { ..it, name: renamed(it.name) }),
+    }
+
+    for method in Method.all.filter(it => tie_notices.in_count(it, usual).is_empty()) {
+      for report in all(method, usual).filter(it => not it.words.contains("alphabet")) {
+        twin = all(method, swapped).first_where(it => it.spoiler == renamed(report.spoiler))
+        expect names_in(twin?.words else "").map(renamed).sorted_by(it => Int(it))
+          == names_in(report.words).sorted_by(it => Int(it))
+      }
+    }
+  }
 }
 
 test "finding no spoiler is worded by how many are standing" {
