@@ -23,7 +23,7 @@ The brief leaves these open, and this is what the page does.
 - **Who gets a member's approval?** Everyone within a reach that the reader sets, from 10 to 60 paces, including its edge. A member with nobody that near leaves the ballot blank. So approval has no spoilers here, and the essay says why.
 - **What if nobody wins every head-to-head match?** The most wins takes it, and then the tie rule.
 - **What's the tie rule?** The name that's earlier in the alphabet is favored. It wins a tie for first, survives a tie for last, and is ranked higher by a member who's equally near to both. Equal totals that decide nothing, such as those for second place, aren't announced.
-- **Which ties are announced?** Every tie for first, every tie over who's dropped, and every tie on a ballot. That includes the recount without each loser, whether or not it finds a spoiler. The shading holds thousands of elections, so it gives the rule once and doesn't mark the spots that tie. If two share second place in a recount, a spoiler's report quotes the earlier name's total.
+- **Which ties are announced?** Every tie for first, every tie over who's dropped, and every tie on a ballot. That includes the recount without each loser, whether or not it finds a spoiler. The shading holds thousands of elections, so it gives the rule once and doesn't mark the spots that tie. A spoiler's report names everyone who shares second place in its recount.
 
 ## The rules that it keeps
 

@@ -27,10 +27,15 @@ pub fn found(method: Method, election: Election, spoiler: Spoiler) -> Text {
   totals = method.tally(recount)
   prove totals.scores.size >= 2 and totals.scores[0].name != totals.scores[1].name
   second = totals.runner_up() else never
+  chasing = match totals.names_on(second.total).filter(it => it != spoiler.winner_without) {
+    [alone] => "{alone.label}’s {second.total}"
+    level => "{second.total} each for {phrases.names(level)}"
+  }
+
   name = spoiler.name.label
   finding = "{name} is a spoiler. Recount without {name}, and {spoiler.winner_without.label} wins "
     + "instead of {method.winner(election).label}, with {amount(method, totals.leader().total)} "
-    + "to {second.name.label}’s {second.total}."
+    + "to {chasing}."
   ties = tie_notices.in_count(method, recount).map(notice => " In that recount, {notice}")
   finding + ties.join("")
 }
