@@ -24,3 +24,27 @@ test "Show me sets up the circle of majorities, and its tie is announced" {
   expect page.texts(".findings > .tie")[0]
     .starts_with("Tie Ada, Ben and Dev tie for first, with 2 wins each.")
 }
+
+test "a win at the first count isn't put down to surviving the early rounds" {
+  page = counted("runoff")
+  page.tab.resize(1280, 2400)
+  page.drag("ben", 100, 80)
+  page.drag("dev", 0, 80)
+  expect page.texts(".figures") == ["Round 1 Ada 19 Ben 0 Cleo 26 Dev 0"]
+  expect page.texts(".solved") == [
+    "That’s it. Cleo stands for just what she did before. With her rivals out of the way, she wins at the first count.",
+  ]
+}
+
+test "a majority that loses on the tie rule isn't said to be outvoted" {
+  page = counted("points")
+  page.tab.resize(1280, 2400)
+  page.drag("ada", 35, 72)
+  page.drag("dev", 39, 47)
+  page.drag("cleo", 48, 59)
+  page.drag("ben", 50, 59)
+  expect page.texts(".total") == ["7 points", "90 points", "83 points", "90 points"]
+  expect page.texts(".solved") == [
+    "That’s it. A majority can be held to a tie, if the minority ranks its favorite low enough.",
+  ]
+}
