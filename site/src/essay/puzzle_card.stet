@@ -13,7 +13,7 @@ pub view PuzzleCard(method: Method, edit lineup: Lineup) {
     <Icon name={if @is_solved { icons.circle_check } else { icons.puzzle }}/>
     <p aria-live="polite">
       if @is_solved {
-        <strong>"That’s it. "</strong> <Prose text={puzzles.moral(method)}/>
+        <strong>"That’s it. "</strong> <Prose text={puzzles.moral(method, @lineup.election())}/>
       } else {
         <strong>"Try this. "</strong> <Prose text="{puzzles.prompt(method)} "/>
         if not @lineup.withdrawn.is_empty() { "Everyone has to be standing. " }

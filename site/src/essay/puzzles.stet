@@ -1,10 +1,11 @@
 // Something to try on each map, with a way to tell that it's done and one way to do it.
-import ../rules/election { Name }
+import ../rules/election { Election, Name }
 import ../rules/lineup { Lineup }
 import ../rules/matches
 import ../rules/method { Method }
 import ../rules/point { Point }
 import ../rules/runoff
+import ../rules/ties
 import ./setups
 
 pub table prompt(method: Method) -> Str {
@@ -15,12 +16,27 @@ pub table prompt(method: Method) -> Str {
   :head_to_head => "Arrange things so that every candidate loses to somebody."
 }
 
-pub table moral(method: Method) -> Str {
+// A reader can find a solution that the usual moral isn't true of.
+pub fn moral(method: Method, election: Election) -> Text {
+  match method {
+    :runoff if runoff.has_majority(election) => "Cleo stands for just what she did before. With her rivals out of the way, she wins at the first count."
+    :points if favorite_ties_on_points(election) =>
+      "A majority can be held to a tie, if the minority ranks its favorite low enough."
+    else => usual_moral(method)
+  }
+}
+
+table usual_moral(method: Method) -> Str {
   :plurality    => "Nobody changed their mind about Ada or Ben. The choice between them was made by where a loser stood."
   :runoff       => "Cleo stands for just what she did before. All she needed was to survive the early rounds."
   :points       => "A majority can be outvoted, if the minority ranks its favorite low enough."
   :approval     => "No opinion moved. Under approval, the winner also depends on how easily the voters are pleased."
   :head_to_head => "Each member’s ranking makes sense, but the club’s doesn’t. Whoever wins, a majority would swap them for one of the losers."
+}
+
+fn favorite_ties_on_points(election: Election) -> Bool {
+  ties.for_first(:points, election) is some(tie)
+    and tie.names.has(Method.plurality.winner(election))
 }
 
 // Withdrawing a candidate doesn't solve any of them.

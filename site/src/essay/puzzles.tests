@@ -58,7 +58,7 @@ fn morals(method: Method, now: Teller) -> List<(Text, Bool)> {
 test "however a puzzle is solved, its moral is the one that's true of the count" {
   method = Method.all[each(0..Method.all.size)]
   for lineup in solutions(method) {
-    words = moral(method)
+    words = moral(method, lineup.election())
     known = morals(method, Teller(lineup.election()))
     expect known.any(it => it.1)
     expect known.filter(it => words.contains(it.0)) == known.filter(it => it.1)
