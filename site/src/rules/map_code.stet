@@ -41,3 +41,4 @@ test "a code gives back the same election" (places: [Point; 5], gone: List<Name>
 }
 
 expect parse(each("", "25_1.1", "25_1.1_2.2_3.3_4.4_5.81", "9_1.1_2.2_3.3_4.4_5.5")) is none
+expect parse("25_1.1.out_2.2.out_3.3.out_4.4.out_5.5.out") is none
