@@ -40,5 +40,14 @@ test "a code gives back the same election" (places: [Point; 5], gone: List<Name>
   expect parse(write(lineup))?.election() == lineup.election()
 }
 
+test "a code is read as it's written, or else refused" {
+  endings = [
+    each("", ".out"), each("", ".out"), each("", ".out"), each("", ".out"), each("", ".out"),
+  ]
+  (reach, place) = (each(9, 10, 60, 61), each("0.0", "100.80", "101.80", "100.81", "-1.0"))
+  code = "{reach}_{endings.map(it => "{place}{it}").join("_")}"
+  if parse(code) is some(lineup) { expect write(lineup) == code }
+}
+
 expect parse(each("", "25_1.1", "25_1.1_2.2_3.3_4.4_5.81", "9_1.1_2.2_3.3_4.4_5.5")) is none
 expect parse("25_1.1.out_2.2.out_3.3.out_4.4.out_5.5.out") is none
