@@ -22,7 +22,9 @@ pub fn parse(code: Str) -> Lineup? {
   var lineup = Lineup(places)
   lineup.reach = try Reach.of(try reach.to_int())
   for i, name in Name.all {
-    if parts[i].ends_with(".out") { lineup.withdraw(name) }
+    if not parts[i].ends_with(".out") { continue }
+    if not lineup.can_withdraw(name) { return none }
+    lineup.withdraw(name)
   }
 
   lineup
