@@ -120,6 +120,14 @@ test "the page fits a phone, even with a candidate at the map's edge" {
   expect not page.tab.overflows_horizontally(css(".outcome > *"))
 }
 
+test "a tile on a phone has room to say that it's tied" {
+  page = top()
+  page.tab.resize(360, 740)
+  page.drag("cleo", 63, 62)
+  expect page.texts(".outcome")[3].lower_ascii().ends_with("tied")
+  expect not page.tab.overflows_horizontally(css(".outcome > *"))
+}
+
 test "clicking about at random breaks nothing" {
   set_time_limit(120s)
   open_tab("/").run_random_steps(60)
