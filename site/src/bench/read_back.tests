@@ -2,7 +2,7 @@
 import test_tabs { open_tab }
 import ../reader { Section }
 import ../rules/club
-import ../rules/election { Name }
+import ../rules/election { Election, Name }
 import ../rules/lineup { Lineup }
 import ../rules/map_code
 import ../rules/method { Method }
@@ -50,13 +50,19 @@ test "the screen agrees with the teller, under every method" {
   }
 }
 
+// For each method, three candidates who tie under it.
+fn tied_trios() -> List<Election> {
+  trios = club_maps(200).map(map => Lineup(map.candidates[..3].map(it => it.at)).election())
+  Method.all.map(
+    tied => trios.first_where(it => minutes.ties(Teller(it), tied).size > 0)
+      else panic("the sample maps have a tie under every method")
+  )
+}
+
 test "the first screen agrees with the teller, whichever method has a tie" {
   set_time_limit(120s)
   page = Section { tab: open_tab("/"), id: "top" }
-  trios = club_maps(200).map(map => Lineup(map.candidates[..3].map(it => it.at)).election())
-  for tied in Method.all {
-    election = trios.first_where(it => minutes.ties(Teller(it), tied).size > 0)
-      else panic("the sample maps have a tie under every method")
+  for election in tied_trios() {
     for it in election.candidates { page.drag(it.name.name, it.at.x, it.at.y) }
 
     by_hand = Teller(election)
@@ -64,6 +70,18 @@ test "the first screen agrees with the teller, whichever method has a tie" {
     expect page.texts(".tie").filter(it => not it.starts_with("Tied ballot"))
       == titled_ties(by_hand, Method.all)
     read_every_disagreement(page, by_hand)
+  }
+}
+
+test "nothing on the first screen is cut off, at any width and whichever method has a tie" {
+  set_time_limit(120s)
+  page = Section { tab: open_tab("/"), id: "top" }
+  for election in tied_trios() {
+    for it in election.candidates { page.drag(it.name.name, it.at.x, it.at.y) }
+    for width in [360, 600, 900, 1280] {
+      page.tab.resize(width, 800)
+      expect not page.tab.overflows_horizontally(page.find(".findings *"))
+    }
   }
 }
 
