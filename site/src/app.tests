@@ -88,7 +88,7 @@ test "the first screen shows every winner, every disagreement and any tie" {
   page.drag("ada", 66, 23)
   page.drag("ben", 41, 27)
   page.drag("cleo", 71, 48)
-  expect page.texts(".outcome")[4] == "Head-to-head Ada 1 win, tied"
+  expect page.texts(".outcome")[4] == "Head-to-head Ada 1 win Tied"
   expect page.texts(".tie .tag") == ["Head-to-head tie"]
 }
 
@@ -124,7 +124,7 @@ test "a tile on a phone has room to say that it's tied" {
   page = top()
   page.tab.resize(360, 740)
   page.drag("cleo", 63, 62)
-  expect page.texts(".outcome")[3].lower_ascii().ends_with("tied")
+  expect page.texts(".outcome")[3] == "Approval Ben 15 approvals Tied"
   expect not page.tab.overflows_horizontally(css(".outcome > *"))
 }
 

@@ -23,6 +23,7 @@
 .outcomes > a { text-decoration: none }
 
 .outcome {
+  position: relative;
   display: grid;
   align-content: start;
   width: 100%;
@@ -38,6 +39,7 @@
 /* A tile never wraps, since a taller row would push the map below it in the middle of a drag. */
 .outcome > * { overflow: hidden; text-overflow: ellipsis; white-space: nowrap }
 .outcome b { font: 700 clamp(1.25rem, 5.5cqw, 1.7rem) / 1.25 var(--font-serif) }
+.outcome .tag { position: absolute; top: 100%; left: 50%; translate: -50% -45%; font-size: 0.62rem }
 
 .spread { margin-bottom: 0.7rem; font: italic 1.5rem var(--font-serif); text-align: center }
 

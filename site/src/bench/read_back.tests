@@ -91,7 +91,7 @@ fn read_outcomes(page: Section, by_hand: Teller) {
     winner = by_hand.winner(method)
     total = by_hand.final_count(method).score(method, winner)
     expect tiles[i].starts_with("{titles[i]} {winner.label} {total} ")
-    expect tiles[i].ends_with(", tied")
+    expect tiles[i].ends_with(" Tied")
       == minutes.ties(by_hand, method).any(it => it.contains("for first"))
   }
 }
