@@ -21,6 +21,12 @@ test "the arrow keys move a candidate one pace, or five with Shift" {
   expect page.place_of("ben") == (62.0, 57.0)
 }
 
+test "Alt and Left, the browser's Back, doesn't move a candidate" {
+  page = top()
+  page.tab.press_in(page.find(".token.ben"), "alt+left")
+  expect page.place_of("ben") == (63.0, 62.0)
+}
+
 test "Escape puts back a candidate who's being dragged" {
   page = top()
   page.pick_up("ada")
