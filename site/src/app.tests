@@ -27,6 +27,16 @@ test "Alt and Left, the browser's Back, doesn't move a candidate" {
   expect page.place_of("ben") == (63.0, 62.0)
 }
 
+test "every arrow with Alt, Ctrl or Meta is left to the browser" {
+  page = top()
+  for held in ["alt", "ctrl", "meta"] {
+    for arrow in ["left", "right", "up", "down", "shift+up"] {
+      page.tab.press_in(page.find(".token.ben"), "{held}+{arrow}")
+      expect page.place_of("ben") == (63.0, 62.0)
+    }
+  }
+}
+
 test "Escape puts back a candidate who's being dragged" {
   page = top()
   page.pick_up("ada")

@@ -42,6 +42,10 @@ pub fn Section.drag(self, name: Str, x: Int, y: Int) {
 // Where a token is drawn, in the map's own units.
 pub fn Section.place_of(self, name: Str) -> (F64, F64) {
   style = @attribute(".token.{name}", "style")
-  percents = style.replace("%;", "").words().list().filter_map(word => word.to_float())
-  (percents[0], percents[1] * 80.0 / 100.0)
+  (percent(style, "left"), percent(style, "top") * 80.0 / 100.0)
+}
+
+fn percent(style: Str, property: Str) -> F64 {
+  rest = style.cut_text("{property}: ").1 else panic("a token is placed by its style")
+  rest.cut('%').0.to_float() else panic("a token's place is a percentage")
 }
