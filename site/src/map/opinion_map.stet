@@ -57,6 +57,7 @@ pub view OpinionMap(
   }
 
   fn nudge(candidate: Candidate, event: KeyEvent) {
+    if event.alt or event.ctrl or event.meta { return }
     (across, down) = direction_of(event.key) else return
     event.prevent_default()
     paces = if event.shift { 5 } else { 1 }
