@@ -88,6 +88,17 @@ test "pointing at a member shows their ballot" {
   expect page.count(".sightline") == 0
 }
 
+test "the keyboard can read a member's ballot too" {
+  page = top()
+  page.tab.press_in(page.find(".token.cleo"), "tab")
+  expect page.texts("figcaption") == [
+    "Farid’s ranking, in paces: Ada 20.00, Ben 66.71, Cleo 70.21. The arrow keys pick another member.",
+  ]
+  expect page.count(".sightline") == 3
+  page.tab.press("tab")
+  expect page.count(".sightline") == 0
+}
+
 test "the first screen shows every winner, every disagreement and any tie" {
   page = top()
   expect page.texts(".outcome b") == ["Ada", "Cleo", "Ben", "Cleo", "Ben"]
