@@ -5,7 +5,7 @@ An essay that you can rig. A walking club of 45 members stands on a map of opini
 In each chapter, guess the winner, and then drag the candidates about. The prose rewrites itself to name spoilers, announce ties and explain why the methods so far disagree. The last map has all five at once, and can be shared as a link.
 
 - The arrow keys move a focused candidate one pace, or five with Shift. Escape cancels a drag.
-- Point at a member to read their ballot. **Check by hand** lays all the ballots out in piles.
+- Point at a member to read their ballot, or Tab past the candidates and pick one with the arrow keys. **Check by hand** lays all the ballots out in piles.
 - Under a chapter's map you can withdraw a candidate, shade every spot where one would win, and try a puzzle.
 
 It's written in Stet, whose pages are experimental. It has no server, saves nothing, and has been tried only in Chromium. The commands need Node 22.15 or later, and the tests need Chromium.

@@ -85,6 +85,10 @@
 .member .slice { fill: none; stroke: var(--hue); stroke-width: 18; rotate: -90deg }
 .member text { fill: var(--on-hue); font-size: 20px }
 
+.member-cursor { position: absolute; width: 5.2cqw; height: 5.2cqw; translate: -50% -50%; border-radius: 50%; pointer-events: none }
+.member-cursor:focus-within { outline: 2px solid var(--ink) }
+.member-cursor input { display: block; width: 100%; min-width: 0; height: 100%; margin: 0; opacity: 0 }
+
 /* The caption keeps room for two lines, so that nothing jumps as the pointer crosses the map. */
 .opinion-map figcaption {
   min-height: 2lh;

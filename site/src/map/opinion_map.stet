@@ -4,7 +4,7 @@ import ../rules/club { Member }
 import ../rules/count { Count, Marking }
 import ../rules/election { Candidate, Name }
 import ../rules/lineup { Lineup }
-import ../rules/point
+import ../rules/point { Point }
 import ../rules/spoilers { Spoiler }
 import ../words/ballot
 import ../words/prose { Prose }
@@ -12,6 +12,9 @@ import ./layers
 
 // A drag that's under way. The offsets are from the token's middle to the pointer, in pixels.
 data Grip { start: Candidate, pointer: Int, offset_x: F64, offset_y: F64 }
+
+// The member whose ballot is in the caption.
+data Inspection { member: Member, is_by_keys: Bool = false }
 
 pub view OpinionMap(
   edit lineup: Lineup,
@@ -22,7 +25,7 @@ pub view OpinionMap(
   over_members: view(),
 ) {
   var grip: Grip? = none
-  var inspected: Member? = none
+  var inspected: Inspection? = none
   live election = @lineup.election()
 
   // A token that's withdrawn while it's held never hears that it was let go.
@@ -77,14 +80,14 @@ pub view OpinionMap(
         if count is some(shown) { <layers.Catchments count={shown}/> }
         under_members()
         <layers.Grid/>
-        if @inspected is some(member) {
+        if @inspected?.member is some(member) {
           <layers.Sightlines election={@election} voter={member.at}/>
         }
         for member in club.members {
           <layers.Dot
             voter={member.at}
             count={count}
-            on.pointerenter={@inspected = member}
+            on.pointerenter={@inspected = Inspection { member }}
             on.pointerleave={if not event.touch { @inspected = none }}
           />
         }
@@ -105,11 +108,16 @@ pub view OpinionMap(
           on.keydown={nudge(candidate, event)}
         />
       }
+      <MemberCursor
+        on.reach={@inspected = Inspection { member: value, is_by_keys: true }}
+        on.leave={@inspected = none}
+      />
     </div>
     <figcaption>
-      if @inspected is some(member) {
+      if @inspected is some(Inspection { member, is_by_keys }) {
         <Prose text={ballot.ranking(@election, member)}/>
         if count?.marking == :approval { " " <Prose text={ballot.approvals(@election, member)}/> }
+        if is_by_keys { " The arrow keys pick another member." }
       } else {
         if count is some(shown) { "{legend(shown.marking)} " }
         "Drag a candidate, or point at a member to read their ballot."
@@ -166,11 +174,43 @@ view Token(candidate: Candidate, is_crowned: Bool = false, is_spoiler: Bool = fa
   <button
     ...
     class="plain token {candidate.name.name}"
-    style.left="{F64(candidate.at.x) * 100.0 / F64(point.width)}%"
-    style.top="{F64(candidate.at.y) * 100.0 / F64(point.height)}%"
+    style.left="{percent_across(candidate.at)}%"
+    style.top="{percent_down(candidate.at)}%"
   >
     if is_crowned { <span class="crown"><Icon name={icons.crown}/></span> }
     {candidate.name.label}
     if is_spoiler { <span class="tag">"Spoiler"</span> }
   </button>
 }
+
+const last_member = club.members.size - 1
+
+type MemberNumber = Int where 0 <= it <= last_member
+
+// The keyboard's way to point at a member. It's an unseen slider, with a ring where it has got to.
+view MemberCursor(on.reach: Member, on.leave) {
+  var number: MemberNumber = 0
+  live member = club.members[@number]
+
+  <span
+    class="member-cursor"
+    style.left="{percent_across(@member.at)}%"
+    style.top="{percent_down(@member.at)}%"
+  >
+    <input
+      type="range"
+      min="0"
+      max={last_member}
+      aria-label="Member whose ballot is shown"
+      aria-valuetext={@member.name}
+      value={edit @number}
+      on.focus={on.reach(@member)}
+      on.input={on.reach(@member)}
+      on.blur={on.leave()}
+    />
+  </span>
+}
+
+fn percent_across(place: Point) -> F64 { F64(place.x) * 100.0 / F64(point.width) }
+
+fn percent_down(place: Point) -> F64 { F64(place.y) * 100.0 / F64(point.height) }
