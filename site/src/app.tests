@@ -155,6 +155,16 @@ test "a tile on a phone has room to say that it's tied" {
   expect not page.tab.overflows_horizontally(css(".outcome > *"))
 }
 
+test "the page can be scrolled after a reload has made it shorter" {
+  page = top()
+  page.tab.resize(1280, 800)
+  page.click("summary")
+  page.tab.hover(css("#closing p:last-child"))
+  page.tab.reload()
+  page.tab.hover(page.find("summary"))
+  expect page.tab.bounding_box(page.find("summary")).y > -1.0
+}
+
 test "clicking about at random breaks nothing" {
   set_time_limit(120s)
   open_tab("/").run_random_steps(60)
