@@ -1,7 +1,6 @@
 // The last map, where all five methods count at once.
 import browser
 import icons { Icon }
-import router
 import widgets/tabs
 import widgets/toasts
 import ../bench/bench { Bench }
@@ -17,7 +16,8 @@ pub view Finale() {
   var method = Method.plurality
 
   task open_shared_map {
-    code = router.query("map") else return
+    // The router could read this, but it would take over the scrolling after a reload.
+    code = URLSearchParams(window.location.search).get("map") else return
     if map_code.parse(code) is some(shared) {
       @lineup = shared
     } else {
