@@ -1,6 +1,7 @@
 // The map is pinned while the rest of the bench scrolls.
 import test_tabs { open_tab }
 import ../reader { Section }
+import ../rules/method { Method }
 
 with test_tabs
 
@@ -33,4 +34,33 @@ test "in a narrow window, the focus doesn't go under the map" {
   scroll(page, ".verdict", 520.0)
   page.tab.press_in(page.find(".spoiler button"), "shift+tab")
   expect is_in_sight(page, ".check:focus")
+}
+
+const windows: List<(Int, Int)> = [(360, 640), (800, 900), (1280, 800)]
+
+test "every chapter's result is in sight after the guess, in any window" {
+  set_time_limit(120s)
+  (width, height) = windows[each(0..windows.size)]
+  tab = opened("top", width, height).tab
+  for i, method in Method.all {
+    page = Section { tab, id: method.name }
+    scroll(page, ".choices", 20.0 + 80.0 * F64(i))
+    page.click(if i % 2 == 0 { ".choice.ada" } else { ".skip" })
+    expect is_in_sight(page, ".findings > header")
+  }
+}
+
+test "every control is in sight when Tab or Shift+Tab reaches it, in any window" {
+  set_time_limit(120s)
+  (width, height) = windows[each(0..windows.size)]
+  page = opened("runoff", width, height)
+  page.click(".skip")
+  (first, last) = (".standing .ada input", ".spoiler:not(:has(~ .spoiler)) button")
+  page.tab.focus(page.find(first))
+  for (key, end) in [("tab", last), ("shift+tab", first)] {
+    while not page.tab.is_focused(page.find(end)) {
+      page.tab.press(key)
+      expect is_in_sight(page, ":focus")
+    }
+  }
 }
