@@ -26,6 +26,9 @@
   }
 
   .bench .sheet { max-width: 56svh; margin-inline: auto }
+
+  /* What's scrolled into view has to clear the map and its caption. */
+  .bench :is(.findings, .tools) :not(dialog *) { scroll-margin-top: calc(min(100vw - 2.5rem, 56svh) * 0.8 + 5.5rem) }
 }
 
 .findings { display: grid; grid-template-columns: minmax(0, 1fr); gap: 1rem; align-content: start }

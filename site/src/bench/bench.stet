@@ -16,6 +16,7 @@ import ./controls { Controls, Scouting }
 import ./tallies
 import ./worksheet { Worksheet }
 
+// `...header` goes to the heading that names the winner.
 pub view Bench(
   method: Method,
   compared: [Method],
@@ -23,6 +24,7 @@ pub view Bench(
   start: Lineup,
   above_result: view(),
   below_map: view(),
+  ...header,
 ) {
   var chosen = 0
   var scouted: Name? = none
@@ -49,7 +51,7 @@ pub view Bench(
       </div>
     </div>
     <div class="findings">
-      <header>
+      <header ...>
         above_result()
         <h3 aria-live="polite"><Prose text="{method.winner(@election).label} is president"/></h3>
         <CheckByHand method={method} election={@election} count={@counts.get(@showing)}>

@@ -15,6 +15,11 @@ pub view Chapter(method: Method) {
   live start = setups.introducing(method)
   var lineup = @start
 
+  fn make_guess(guess: Guess) {
+    guesses.record(method, guess)
+    Window.scroll_into_view("result-{method.name}")
+  }
+
   <section class="chapter" id={method.name}>
     <div class="essay">
       <p class="kicker">"{Int(method) + 1} · {phrases.title(method)}"</p>
@@ -25,6 +30,7 @@ pub view Chapter(method: Method) {
     <div class="exhibit" tabindex="-1">
       if guesses.made.get(method) is some(guess) {
         <Bench
+          id="result-{method.name}"
           method={method}
           compared={Method.all[..Int(method)]}
           lineup={edit @lineup}
@@ -42,7 +48,7 @@ pub view Chapter(method: Method) {
           view below_map() { <PuzzleCard method={method} lineup={edit @lineup}/> }
         </Bench>
       } else {
-        <Question method={method} lineup={@lineup} on.guess={guesses.record(method, value)}/>
+        <Question method={method} lineup={@lineup} on.guess={make_guess(value)}/>
       }
     </div>
   </section>
