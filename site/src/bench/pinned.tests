@@ -64,3 +64,40 @@ test "every control is in sight when Tab or Shift+Tab reaches it, in any window"
     }
   }
 }
+
+test "the map holds still when a drag solves the puzzle under it" {
+  page = opened("head_to_head", 1280, 800)
+  page.click(".skip")
+  scroll(page, ".findings > :last-child > :last-child", 450.0)
+  page.pick_up("dev")
+  before = page.tab.bounding_box(page.find(".sheet"))
+  page.point_at(71, 41)
+  expect page.tab.bounding_box(page.find(".sheet")) == before and page.count(".solved") == 1
+}
+
+test "a press that ends outside the bench doesn't leave its height held" {
+  page = opened("all", 1280, 800)
+  page.tab.hover(page.find(".verdict"))
+  page.tab.pointer_down()
+  page.point_at(-5, 10)
+  page.tab.pointer_up()
+  before = page.tab.bounding_box(page.find(".bench")).height
+  for name in ["ada", "ben", "cleo"] {
+    page.tab.press_in(page.find(".standing .{name} input"), "space")
+  }
+
+  expect page.tab.bounding_box(page.find(".bench")).height < before
+}
+
+test "the longest ballot doesn't push what's under the map" {
+  page = Section { tab: open_tab("/?map=60_5.5_45.5_5.75_35.70_50.5"), id: "all" }
+  page.click("[role=tab]:nth-child(4)")
+  for width in [360, 500, 800, 900, 1100, 1280] {
+    page.tab.resize(width, 800)
+    page.tab.focus(page.find(".token.esme"))
+    before = page.tab.bounding_box(page.find("figcaption")).height
+    page.tab.press("tab")
+    expect page.texts("figcaption")[0].contains("Approves of Ada, Ben, Cleo, Dev and Esme.")
+    expect page.tab.bounding_box(page.find("figcaption")).height.round() == before.round()
+  }
+}
