@@ -75,6 +75,28 @@ test "the map holds still when a drag solves the puzzle under it" {
   expect page.tab.bounding_box(page.find(".sheet")) == before and page.count(".solved") == 1
 }
 
+test "while a candidate is held, nothing that comes or goes under the map moves it" {
+  set_time_limit(120s)
+  tab = opened("top", each(900, 1280), 800).tab
+  for method in Method.all {
+    page = Section { tab, id: method.name }
+    page.click(".skip")
+
+    // The map rests on the foot of its column, where its own height matters.
+    room =
+      tab.bounding_box(page.find(".bench")).height - tab.bounding_box(page.find(".pinned")).height
+    scroll(page, ".bench", -room - 20.0)
+    page.pick_up("cleo")
+    before = tab.bounding_box(page.find(".sheet"))
+    for control in [".puzzle button", ".scouting .ada", ".scouting .ada", ".reset"] {
+      tab.fire_event(page.find(control), "click")
+      expect tab.bounding_box(page.find(".sheet")) == before
+    }
+
+    tab.pointer_up()
+  }
+}
+
 test "a press that ends outside the bench doesn't leave its height held" {
   page = opened("all", 1280, 800)
   page.tab.hover(page.find(".verdict"))
