@@ -3,7 +3,7 @@
 @media (width >= 56rem) {
   .bench { display: grid; grid-template-columns: minmax(0, 4fr) minmax(0, 3fr) }
   .map-column { height: var(--held-height) }
-  .pinned { position: sticky; top: 1.5rem }
+  .pinned { --held-height: auto; position: sticky; top: 1.5rem; height: var(--held-height) }
 }
 
 /* On a narrow screen the count comes straight after the map, and scrolls under it. */

@@ -1,5 +1,5 @@
 /* The whole map has to fit in the window, or a drag couldn't cross it. */
-.opinion-map { width: 100%; max-width: max(20rem, (100svh - 13rem) * 1.25); margin: 0 auto }
+.opinion-map { width: 100%; max-width: max(20rem, (100svh - 13rem) * 1.25); margin: 0 auto; container-type: inline-size }
 
 .sheet {
   position: relative;
@@ -89,7 +89,7 @@
 .member-cursor:focus-within { outline: 2px solid var(--ink) }
 .member-cursor input { display: block; width: 100%; min-width: 0; height: 100%; margin: 0; opacity: 0 }
 
-/* The caption keeps room for two lines, so that nothing jumps as the pointer crosses the map. */
+/* The caption keeps room for the longest ballot, so that nothing jumps as one comes and goes. */
 .opinion-map figcaption {
   min-height: 2lh;
   margin-top: 0.7rem;
@@ -97,6 +97,10 @@
   font-size: clamp(0.75rem, 3vw, 0.875rem);
   line-height: 1.35;
   text-align: center;
+}
+
+@container (width < 37rem) {
+  .opinion-map figcaption { min-height: 3lh }
 }
 
 .name { color: var(--hue-text); font-weight: 700 }

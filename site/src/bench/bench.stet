@@ -34,9 +34,9 @@ pub view Bench(
   // A drag can end a runoff before the round that was chosen.
   live showing = max(0, min(@chosen, @counts.size - 1))
 
-  <Steady>
+  <Steady class="bench">
     <div class="map-column">
-      <div class="pinned">
+      <Steady class="pinned">
         <CountedMap
           method={method}
           lineup={edit @lineup}
@@ -48,7 +48,7 @@ pub view Bench(
           <Scouting election={@election} scouted={edit @scouted}/>
           below_map()
         </div>
-      </div>
+      </Steady>
     </div>
     <div class="findings">
       <header ...>
@@ -122,17 +122,18 @@ view CheckByHand(method: Method, election: Election, count: Count?, children: vi
   }
 }
 
-// The map is pinned while the prose scrolls. So the bench holds its height during a drag, or the
-// map would slide under the pointer as the prose grew and shrank.
-view Steady(children: view()) {
+// The map is pinned while the prose scrolls. So the bench and its pinned part each hold their
+// height during a drag, or the map would slide under the pointer as their words grew and shrank.
+view Steady(children: view(), ...div) {
   var held_height: F64? = none
 
   <div
-    class="bench"
+    ...
     style.--held-height={if @held_height is some(height) { "{height}px" }}
     on.pointerdown={if event.button == 0 { @held_height = event.height }}
     on.pointerup={@held_height = none}
     on.pointercancel={@held_height = none}
+    on.pointerleave={@held_height = none}
   >
     children()
   </div>
