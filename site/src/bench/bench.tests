@@ -38,6 +38,13 @@ test "the map falls back to the last round when the chosen one is no longer held
   expect page.texts(".splits [aria-pressed=true]") == ["Round 2 Ada 20 Ben 25"]
 }
 
+test "the match that's picked stays picked when somebody else withdraws" {
+  page = counted("head_to_head")
+  page.press("Ada 28 Dev 17")
+  page.click(".standing .ben input")
+  expect page.texts(".splits [aria-pressed=true]") == ["Ada 28 Dev 17"]
+}
+
 test "two candidates on the same spot tie on every ballot, and the page says so" {
   page = counted("plurality")
   page.drag("cleo", 70, 36)
