@@ -45,6 +45,21 @@ test "the match that's picked stays picked when somebody else withdraws" {
   expect page.texts(".splits [aria-pressed=true]") == ["Ada 28 Dev 17"]
 }
 
+test "what's showing is what was picked, or else the first, whatever else is changed" {
+  set_time_limit(120s)
+  page = Section { tab: open_tab("/"), id: "all" }
+  page.click("[role=tab]:nth-child(5)")
+  picked = page.texts(".splits button")[each(1, 5, 9)]
+  page.press(picked)
+  boxes = Name.all.flat_map(it => List.filled(2, ".standing .{it.name} input"))
+  for control in boxes + ["[role=tab]:nth-child(2)", "[role=tab]:nth-child(5)"] {
+    page.click(control)
+    offered = page.texts(".splits button")
+    expect page.texts(".splits [aria-pressed=true]")
+      == [if offered.has(picked) { picked } else { offered[0] }]
+  }
+}
+
 test "two candidates on the same spot tie on every ballot, and the page says so" {
   page = counted("plurality")
   page.drag("cleo", 70, 36)
