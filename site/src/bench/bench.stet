@@ -13,6 +13,7 @@ import ../words/phrases
 import ../words/prose { Prose }
 import ./commentary
 import ./controls { Controls, Scouting }
+import ./pick { Pick }
 import ./tallies
 import ./worksheet { Worksheet }
 
@@ -26,13 +27,11 @@ pub view Bench(
   below_map: view(),
   ...header,
 ) {
-  var chosen = 0
+  var picked = Pick.first
   var scouted: Name? = none
   live election = @lineup.election()
   live counts = method.counts(@election)
-
-  // A drag can end a runoff before the round that was chosen.
-  live showing = max(0, min(@chosen, @counts.size - 1))
+  live showing = @picked.position(method, @counts)
 
   <Steady class="bench">
     <div class="map-column">
@@ -55,21 +54,11 @@ pub view Bench(
         above_result()
         <h3 aria-live="polite"><Prose text="{method.winner(@election).label} is president"/></h3>
         <CheckByHand method={method} election={@election} count={@counts.get(@showing)}>
-          <tallies.Splits
-            method={method}
-            counts={@counts}
-            showing={@showing}
-            on.choose={@chosen = value}
-          />
+          <tallies.Splits method={method} counts={@counts} picked={edit @picked}/>
         </CheckByHand>
       </header>
       if method != :runoff { <tallies.Bars method={method} election={@election}/> }
-      <tallies.Splits
-        method={method}
-        counts={@counts}
-        showing={@showing}
-        on.choose={@chosen = value}
-      />
+      <tallies.Splits method={method} counts={@counts} picked={edit @picked}/>
       if method == :approval {
         <label class="reach">
           <span>"Reach: {@lineup.reach} paces"</span>

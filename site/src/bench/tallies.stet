@@ -3,6 +3,7 @@ import ../rules/count { Count }
 import ../rules/election { Election }
 import ../rules/method { Method }
 import ../words/phrases
+import ./pick { Pick }
 
 must not panic
 
@@ -32,12 +33,14 @@ fn highest_possible(method: Method, election: Election) -> Int {
 }
 
 // How the club divides in each round or match. Pressing one puts it on the map.
-pub view Splits(method: Method, counts: [Count], showing: Int, on.choose: Int) {
+pub view Splits(method: Method, counts: [Count], edit picked: Pick) {
+  live showing = @picked.position(method, counts)
+
   if counts.is_empty() or method is not :runoff | :head_to_head { return }
   <div class="splits" class.matches={method == :head_to_head}>
     for i, count in counts key i {
       totals = count.tally()
-      <button class="plain" aria-pressed={i == showing} on.click={on.choose(i)}>
+      <button class="plain" aria-pressed={i == @showing} on.click={@picked = Pick.of(method, i, count)}>
         <span class="figures">
           if method == :runoff { <span class="round">"Round {i + 1} "</span> }
           for score in totals.scores {
