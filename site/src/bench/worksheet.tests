@@ -1,5 +1,5 @@
-import test_tabs
-import ../reader { counted }
+import test_tabs { open_tab }
+import ../reader { Section, counted }
 
 with test_tabs
 
@@ -34,4 +34,12 @@ test "blank ballots have a pile of their own" {
   page.click(".check")
   expect page.texts("td")[0].starts_with("Blank")
     and page.texts("td")[1..5] == ["10", "–", "–", "–"]
+}
+
+test "the first screen's approvals can be checked by hand" {
+  page = Section { tab: open_tab("/"), id: "top" }
+  expect page.texts(".outcome")[3] == "Approval Cleo 17 approvals" and page.count(".check") == 1
+  page.click(".check")
+  page.click("[role=tab]:nth-child(4)")
+  expect page.texts("tbody tr").last() == "Total 45 14 15 17"
 }
