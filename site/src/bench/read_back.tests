@@ -46,7 +46,9 @@ test "the screen agrees with the teller, under every method" {
     read_spoilers(page, by_hand, method)
     read_comparison(page, by_hand, method)
     read_ties(page, by_hand, method)
+    page.click(".check")
     read_worksheet(page, by_hand, method)
+    page.tab.press("escape")
   }
 }
 
@@ -70,6 +72,14 @@ test "the first screen agrees with the teller, whichever method has a tie" {
     expect page.texts(".tie").filter(it => not it.starts_with("Tied ballot"))
       == titled_ties(by_hand, Method.all)
     read_every_disagreement(page, by_hand)
+
+    page.click(".check")
+    for i, method in Method.all {
+      page.click("[role=tab]:nth-child({i + 1})")
+      read_worksheet(page, by_hand, method)
+    }
+
+    page.tab.press("escape")
   }
 }
 
@@ -186,7 +196,6 @@ fn read_ties(page: Section, by_hand: Teller, method: Method) {
 // This reads the last round or match, since the first is what shows if picking one does nothing.
 fn read_worksheet(page: Section, by_hand: Teller, method: Method) {
   pass = passes(by_hand, method).last() else panic("two are standing")
-  page.click(".check")
   if method is :runoff | :head_to_head { page.click("dialog .splits button:last-of-type") }
 
   var rows = List<Text>()
@@ -207,7 +216,6 @@ fn read_worksheet(page: Section, by_hand: Teller, method: Method) {
   rows.push("Total 45 {marks(pass, method).map(it => "{it}").join(" ")}")
   expect page.texts("th")[2..] == pass.standing.map(it => "{it.label}")
   expect page.texts("tbody tr").sorted() == rows.sorted()
-  page.tab.press("escape")
 }
 
 fn marks(pass: Teller, method: Method) -> List<Int> {
