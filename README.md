@@ -48,7 +48,7 @@ It's also proved that:
 - no loser's withdrawal changes who wins on approval;
 - every count ends, and nothing in the rules, the words or the map can panic, short of running out of memory.
 
-Five files lead to Stet's toasts or data table, which aren't proved never to panic: app, chapter, finale, bench and worksheet. Their own indexes and sums are proved safe. They have no `panic`, though the prover wouldn't refuse one there.
+Seven files lead to Stet's toasts or data table, which aren't proved never to panic: app, opening, chapter, finale, bench, check_by_hand and worksheet. Their own indexes and sums are proved safe. They have no `panic`, though the prover wouldn't refuse one there.
 
 The tests compare the page with a teller who counts paper ballots and uses none of its counting code (rules/teller.tests).
 

@@ -5,6 +5,10 @@
 .opening .standfirst { color: var(--ink); font: clamp(1.1rem, 1.8vw, 1.35rem) / 1.45 var(--font-serif) }
 
 .opening details p { margin-top: 0.6rem }
+.opening .check { justify-self: start }
+
+/* The tabs stay where they are, however long a method's worksheet is. */
+.opening .worksheet { margin-top: 1.2rem }
 
 @media (width >= 56rem) {
   .opening { grid-template: auto 1fr / minmax(0, 6fr) minmax(0, 7fr); row-gap: 2rem }

@@ -1,21 +1,18 @@
 // A map to experiment on, and beside it the count and the words that follow it.
-import icons { Icon }
-import widgets/dialog
 import ../map/layers
 import ../map/opinion_map { OpinionMap }
 import ../map/winning_ground { WinningGround }
 import ../rules/count { Count }
-import ../rules/election { Election, Name }
+import ../rules/election { Name }
 import ../rules/lineup { Lineup }
 import ../rules/method { Method }
 import ../rules/spoilers
-import ../words/phrases
 import ../words/prose { Prose }
+import ./check_by_hand { CheckByHand }
 import ./commentary
 import ./controls { Controls, Scouting }
 import ./pick { Pick }
 import ./tallies
-import ./worksheet { Worksheet }
 
 // `...header` goes to the heading that names the winner.
 pub view Bench(
@@ -53,12 +50,10 @@ pub view Bench(
       <header ...>
         above_result()
         <h3 aria-live="polite"><Prose text="{method.winner(@election).label} is president"/></h3>
-        <CheckByHand method={method} election={@election} count={@counts.get(@showing)}>
-          <tallies.Splits method={method} counts={@counts} picked={edit @picked}/>
-        </CheckByHand>
+        <CheckByHand method={method} election={@election} picked={edit @picked}/>
       </header>
       if method != :runoff { <tallies.Bars method={method} election={@election}/> }
-      <tallies.Splits method={method} counts={@counts} picked={edit @picked}/>
+      <tallies.Splits method={method} counts={@counts} picked={edit @picked} is_beside_map={true}/>
       if method == :approval {
         <label class="reach">
           <span>"Reach: {@lineup.reach} paces"</span>
@@ -90,25 +85,6 @@ view CountedMap(method: Method, edit lineup: Lineup, count: Count?, scouted: Nam
       if method == :head_to_head { <layers.Arrows election={@election}/> }
     }
   </OpinionMap>
-}
-
-// The children let the reader pick another round or match without leaving the dialog.
-view CheckByHand(method: Method, election: Election, count: Count?, children: view()) {
-  var is_open = false
-
-  <button class="small check" disabled={count is none} on.click={@is_open = true}>
-    <Icon name={icons.tally_5}/> "Check by hand"
-  </button>
-  if @is_open and count is some(shown) {
-    <dialog.Dialog class="worksheet" aria-label="Check by hand" on.close={@is_open = false}>
-      <header>
-        <h3>"{phrases.title(method)}, counted by hand"</h3>
-        <button on.click={@is_open = false}>"Close"</button>
-      </header>
-      children()
-      <Worksheet election={election} count={shown}/>
-    </dialog.Dialog>
-  }
 }
 
 // The map is pinned while the prose scrolls. So the bench and its pinned part each hold their

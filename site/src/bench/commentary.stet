@@ -10,6 +10,8 @@ import ../words/spoiler_report
 import ../words/tie_notices
 import ../words/verdict { verdict }
 
+must not panic
+
 pub view Verdict(method: Method, election: Election) {
   <p class="verdict"><Prose text={verdict(method, election)}/></p>
   for notice in tie_notices.in_count(method, election) { <TieNotice label="Tie" text={notice}/> }

@@ -33,7 +33,7 @@ fn highest_possible(method: Method, election: Election) -> Int {
 }
 
 // How the club divides in each round or match. Pressing one puts it on the map.
-pub view Splits(method: Method, counts: [Count], edit picked: Pick) {
+pub view Splits(method: Method, counts: [Count], edit picked: Pick, is_beside_map: Bool = false) {
   live showing = @picked.position(method, counts)
 
   if counts.is_empty() or method is not :runoff | :head_to_head { return }
@@ -60,7 +60,8 @@ pub view Splits(method: Method, counts: [Count], edit picked: Pick) {
       if method == :runoff {
         "Pick a round to see its votes. The notch marks half of the club."
       } else {
-        "Pick a match to see its votes. The map’s arrows point at the losers."
+        "Pick a match to see its votes."
+        if is_beside_map { " The map’s arrows point at the losers." }
       }
     </small>
   </div>

@@ -1,4 +1,5 @@
 // The first screen, and the words that explain the map.
+import ../bench/check_by_hand { CheckAnyMethod }
 import ../bench/commentary
 import ../map/opinion_map { OpinionMap }
 import ../rules/club
@@ -7,8 +8,6 @@ import ../rules/method { Method }
 import ../words/prose { Prose }
 import ./outcome { Outcome }
 import ./setups
-
-must not panic
 
 pub view Opening() {
   var lineup = setups.opening()
@@ -32,6 +31,7 @@ pub view Opening() {
       <commentary.Ties methods={Method.all} election={@election}/>
       <commentary.TiedBallots election={@election}/>
       <commentary.EveryDisagreement election={@election}/>
+      <CheckAnyMethod election={@election}/>
     </div>
   </header>
   <div class="essay">

@@ -3,6 +3,8 @@ import ../rules/method { Method }
 import ../rules/ties
 import ../words/phrases
 
+must not panic
+
 // One method's result, as a tile in a row of five.
 pub view Outcome(method: Method, election: Election) {
   live winner = method.tally(election).leader()

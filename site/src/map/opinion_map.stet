@@ -10,6 +10,8 @@ import ../words/ballot
 import ../words/prose { Prose }
 import ./layers
 
+must not panic
+
 // A drag that's under way. The offsets are from the token's middle to the pointer, in pixels.
 data Grip { start: Candidate, pointer: Int, offset_x: F64, offset_y: F64 }
 

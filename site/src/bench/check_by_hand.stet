@@ -1,0 +1,58 @@
+// The button that opens a count's worksheet.
+import icons { Icon }
+import widgets/dialog
+import widgets/tabs
+import ../rules/election { Election }
+import ../rules/method { Method }
+import ../words/phrases
+import ./pick { Pick }
+import ./tallies
+import ./worksheet { Worksheet }
+
+pub view CheckByHand(method: Method, election: Election, edit picked: Pick) {
+  <Opener method={method} election={election}>
+    <Sheets method={method} election={election} picked={edit @picked}/>
+  </Opener>
+}
+
+// Where no method has been chosen, the reader chooses one in the dialog.
+pub view CheckAnyMethod(election: Election) {
+  var method = Method.plurality
+  var picked = Pick.first
+
+  <Opener method={@method} election={election}>
+    <tabs.Tabs id="checked" aria-label="Method to check" items={Method.all} selected={@method} on.select={@method = value}>
+      view label(tab) { {phrases.title(tab)} }
+    </tabs.Tabs>
+    <tabs.Panel id="checked">
+      <Sheets method={@method} election={election} picked={edit @picked}/>
+    </tabs.Panel>
+  </Opener>
+}
+
+view Opener(method: Method, election: Election, children: view()) {
+  var is_open = false
+
+  <button class="small check" disabled={method.counts(election).is_empty()} on.click={@is_open = true}>
+    <Icon name={icons.tally_5}/> "Check by hand"
+  </button>
+  if @is_open {
+    <dialog.Dialog class="worksheet" aria-label="Check by hand" on.close={@is_open = false}>
+      <header>
+        <h3>"{phrases.title(method)}, counted by hand"</h3>
+        <button on.click={@is_open = false}>"Close"</button>
+      </header>
+      children()
+    </dialog.Dialog>
+  }
+}
+
+// The reader can pick another round or match without leaving the dialog.
+view Sheets(method: Method, election: Election, edit picked: Pick) {
+  live counts = method.counts(election)
+
+  <tallies.Splits method={method} counts={@counts} picked={edit @picked}/>
+  if @counts.get(@picked.position(method, @counts)) is some(count) {
+    <Worksheet election={election} count={count}/>
+  }
+}
