@@ -21,7 +21,13 @@ pub view CheckAnyMethod(election: Election) {
   var picked = Pick.first
 
   <Opener method={@method} election={election}>
-    <tabs.Tabs id="checked" aria-label="Method to check" items={Method.all} selected={@method} on.select={@method = value}>
+    <tabs.Tabs
+      id="checked"
+      aria-label="Method to check"
+      items={Method.all}
+      selected={@method}
+      on.select={@method = value}
+    >
       view label(tab) { {phrases.title(tab)} }
     </tabs.Tabs>
     <tabs.Panel id="checked">
@@ -33,7 +39,11 @@ pub view CheckAnyMethod(election: Election) {
 view Opener(method: Method, election: Election, children: view()) {
   var is_open = false
 
-  <button class="small check" disabled={method.counts(election).is_empty()} on.click={@is_open = true}>
+  <button
+    class="small check"
+    disabled={method.counts(election).is_empty()}
+    on.click={@is_open = true}
+  >
     <Icon name={icons.tally_5}/> "Check by hand"
   </button>
   if @is_open {

@@ -15,7 +15,8 @@ pub fn Pick.position(self, method: Method, counts: [Count]) -> Int {
   match self {
     // A drag can end a runoff before the round that was picked.
     :round(position) if method == :runoff => min(position, counts.size - 1)
-    :between(names) if method == :head_to_head => counts.find_where(it => names_in(it) == names) else 0
+    :between(names) if method == :head_to_head =>
+      counts.find_where(it => names_in(it) == names) else 0
     else => 0
   }
 }

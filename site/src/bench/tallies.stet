@@ -40,7 +40,11 @@ pub view Splits(method: Method, counts: [Count], edit picked: Pick, is_beside_ma
   <div class="splits" class.matches={method == :head_to_head}>
     for i, count in counts key i {
       totals = count.tally()
-      <button class="plain" aria-pressed={i == @showing} on.click={@picked = Pick.of(method, i, count)}>
+      <button
+        class="plain"
+        aria-pressed={i == @showing}
+        on.click={@picked = Pick.of(method, i, count)}
+      >
         <span class="figures">
           if method == :runoff { <span class="round">"Round {i + 1} "</span> }
           for score in totals.scores {

@@ -143,7 +143,12 @@ pub fn spoiler_report(teller: Teller, method: Method, spoiler: Name) -> Text {
   (first, second) = (recount.winner(method), last.best_first(method)[1])
   (level, total) = (level_with(last, method, second), last.score(method, second))
   others = level.filter(it => it != first.label)
-  chasing = if others.size == 1 { "{others[0]}’s {total}" } else { "{total} each for {series(others)}" }
+  chasing = if others.size == 1 {
+    "{others[0]}’s {total}"
+  } else {
+    "{total} each for {series(others)}"
+  }
+
   "{spoiler.label} is a spoiler. Recount without {spoiler.label}, and {first.label} wins instead of "
     + "{teller.winner(method).label}, with {counted(last.score(method, first), unit(method))} to "
     + "{chasing}."
