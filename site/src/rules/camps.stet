@@ -18,7 +18,7 @@ pub fn against(method: Method, others: [Method], election: Election) -> List<Cam
     election.is_standing(camp.winner)
       and camp.winner != method.winner(election)
       and camp.methods.size > 0
-      and every it in camp.methods { it.winner(election) == camp.winner }
+      and every it in camp.methods { others.has(it) and it.winner(election) == camp.winner }
   }
 
   // No disagreement is left out.

@@ -17,6 +17,8 @@ pub type Lineup {
 // The candidates are named in order, from Ada.
 pub fn Lineup.new(places: [Point]) -> Lineup {
   require 1 <= places.size <= Name.all.size
+  claim result.candidates.size == places.size and result.withdrawn.is_empty()
+  claim every i, place in places { result.candidates[i].at == place }
 
   Lineup {
     candidates: List.filled_by(places.size, i => Candidate { name: Name.all[i], at: places[i] }),
@@ -48,6 +50,8 @@ pub fn Lineup.move(edit self, name: Name, to: Point) {
 }
 
 pub fn Lineup.can_withdraw(self, name: Name) -> Bool {
+  claim result == any other in @election().candidates { other.name != name }
+
   @candidates.any(other => other.name != name and @is_standing(other.name))
 }
 
@@ -56,6 +60,14 @@ pub fn Lineup.withdraw(edit self, name: Name) {
   claim @candidates == old @candidates and @reach == old @reach
   claim every it: Name {
     @is_standing(it) == (old @is_standing(it) and not (it == name and old @can_withdraw(name)))
+  }
+
+  // Who's left is just who a recount without them has.
+  spec before = (old self).election()
+  claim every it in @candidates {
+    if before.candidates.size >= 2 {
+      @election().candidates.has(it) == before.without(name).candidates.has(it)
+    }
   }
 
   if @is_standing(name) and @can_withdraw(name) { @withdrawn.push(name) }

@@ -57,6 +57,15 @@ pub fn ties_in_other_recounts(method: Method, election: Election) -> List<Text> 
     }
   }
 
+  // No notice is made up.
+  claim every said in result {
+    any name in spoilers.cleared(method, election) {
+      any notice in tie_notices.in_count(method, election.without(name)) {
+        said == "If {name.label} withdraws, {notice}"
+      }
+    }
+  }
+
   var notices = List<Text>()
   for name in spoilers.cleared(method, election) {
     for notice in tie_notices.in_count(method, election.without(name)) {

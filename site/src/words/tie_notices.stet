@@ -21,6 +21,10 @@ pub fn in_count(method: Method, election: Election) -> List<Text> {
 
 fn announce(method: Method, ruling: Ruling) -> Text {
   claim result.contains(rule)
+  claim match ruling {
+    :elects(tie) => result.ends_with("{tie.picked.label} wins.")
+    :drops(tie, _) => result.ends_with("{tie.picked.label} is dropped.")
+  }
 
   match ruling {
     :elects(tie) => "{names(tie.names)} tie for first, with {amount(method, tie.total)} each. {rule}, so {tie.picked.label} wins."
