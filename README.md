@@ -5,7 +5,7 @@ An essay that you can rig. A walking club of 45 members stands on a map of opini
 In each chapter, guess the winner, and then drag the candidates about. The prose rewrites itself to name spoilers, announce ties and explain why the methods so far disagree. The last map has all five at once, and can be shared as a link.
 
 - The arrow keys move a focused candidate one pace, or five with Shift. Escape cancels a drag.
-- Point at a member to read their ballot, or Tab past the candidates and pick one with the arrow keys. **Check by hand** lays all the ballots out in piles.
+- Point at a member to read their ballot, or Tab past the candidates and pick one with the arrow keys. **Check by hand**, beside every map's count, lays all the ballots out in piles.
 - Under a chapter's map you can withdraw a candidate, shade every spot where one would win, and try a puzzle.
 
 It's written in Stet, whose pages are experimental. It has no server, saves nothing, and has been tried only in Chromium. The commands need Node 22.15 or later, and the tests need Chromium.
@@ -22,8 +22,9 @@ The brief leaves these open, and this is what the page does.
 - **Which runoff?** The last candidate is dropped, round by round, until someone has more than half. It isn't a single runoff between the top two.
 - **Who gets a member's approval?** Everyone within a reach that the reader sets, from 10 to 60 paces, including its edge. A member with nobody that near leaves the ballot blank. So approval has no spoilers here, and the essay says why.
 - **What if nobody wins every head-to-head match?** The most wins takes it, and then the tie rule.
-- **What's the tie rule?** The name that's earlier in the alphabet is favored. It wins a tie for first, survives a tie for last, and is ranked higher by a member who's equally near to both. Equal totals that decide nothing, such as those for second place, aren't announced.
-- **Which ties are announced?** Every tie for first, every tie over who's dropped, and every tie on a ballot. That includes the recount without each loser, whether or not it finds a spoiler. The shading holds thousands of elections, so it gives the rule once and doesn't mark the spots that tie. A spoiler's report names everyone who shares second place in its recount.
+- **What's the tie rule?** The name that's earlier in the alphabet is favored. It wins a tie for first, survives a tie for last, and is ranked higher by a member who's equally near to both. Equal totals that decide nothing, such as Ben's and Cleo's 63 in the points chapter, aren't announced.
+- **Which ties are announced?** Every tie for first, every tie over who's dropped, and every tie on a ballot. That includes the recount without each loser, whether or not it finds a spoiler. The shading holds thousands of elections, so it gives the rule once and doesn't mark the spots that tie. Those can be many: in the approval chapter, about a third of Ada's shading is hers only by the alphabet. They could have a paler shade. A spoiler's report names everyone who shares second place in its recount.
+- **Should a reload keep the reader's work?** It forgets the guesses and the maps, and **Reset** and **Show me** can't be undone. Only the last map can be kept, as a link.
 
 ## The rules that it keeps
 
@@ -36,13 +37,14 @@ The rules are in site/src/rules, which has no vars or views. No proof says what 
 | Tallies are whole numbers that can be checked by hand | A ballot gives a vote to its highest name that's in the count, a point for each name ranked lower, or a tick to each name within reach. Each member is in the one pile for their ballot. A pile gives its size times what that ballot gives, and the piles add up to the totals. First choices add up to the number of voters. Every pair meets exactly once, and a win is a match with the higher figure. | Laying the piles and totals out as a table, bars and dots |
 | Each method elects by its own count | A method's tally has the right total for everyone who's left. Its winner has the highest, and is the earliest name with it. Each round of a runoff drops whoever has the fewest votes, and it ends as soon as there's a majority or at most two are left. | The verdicts and their figures |
 | A spoiler is found by a recount | Someone gets a spoiler's report exactly when they stood, they lost, and a recount without them has another winner. | The report's names and figures, and the tag on the map |
-| Ties are announced with their rule | A tie for first, or over who's dropped, is found exactly when that total is shared. Each gets a notice that gives the rule, in the count and in every loser's recount. With no notice, the winner is strictly ahead and everyone who was dropped was strictly last. There's a notice about ballots exactly when some member is equally near to two candidates. | The names and figures in a notice, and the note on the shading |
-| Each disagreement is explained | Of the methods that are compared, each one with another winner is listed under that winner, and no other is. | The explanations and their figures |
+| Ties are announced with their rule | A tie for first, or over who's dropped, is found exactly when that total is shared. Each gets a notice that gives the rule and says who wins or is dropped, in the count and in every loser's recount. No such notice is made up. With no notice, the winner is strictly ahead and everyone who was dropped was strictly last. There's a notice about ballots exactly when some member is equally near to two candidates. | The other names and the figures in a notice, and the note on the shading |
+| Each disagreement is explained | Of the methods that are compared, each one with another winner is listed under that winner. No other method is. | The explanations and their figures |
 
 It's also proved that:
 
 - the winner is always someone who's standing, and somebody always is;
 - moving, withdrawing or bringing back one candidate changes nobody else;
+- unless they're the last, withdrawing a candidate leaves just those whom a recount without them has;
 - the first choice of more than half the voters wins both plurality and the runoff;
 - a candidate who beats every rival wins head-to-head;
 - no loser's withdrawal changes who wins on approval;
@@ -54,9 +56,10 @@ The tests compare the page with a teller who counts paper ballots and uses none 
 
 - Every verdict, spoiler report, explanation and notice of a tied total has to match her minutes word for word. That's on generated elections, and on 200 maps of the club.
 - On those too, wherever the opposite tie rule would change a count's or a recount's winner, a tie has to be announced.
-- On a few maps with ties and spoilers, the first screen, the last map and its worksheets are read back in Chromium.
+- On the club's maps, an explanation has to mention the alphabet if its loser would have won with the tie rule on their side.
+- On a few maps with ties and spoilers, the first screen, the last map and their worksheets are read back in Chromium.
 
-Dragging, guessing, the drawings, the puzzles, the shading and the links are only tested.
+Dragging, the keyboard, guessing, the layout, the drawings, the puzzles, the shading and the links are only tested.
 
 ## The code
 
