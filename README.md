@@ -15,16 +15,18 @@ It's written in Stet, whose pages are experimental. It has no server, saves noth
     stet prove
     stet release        # writes the site to site/dist
 
-## Open questions
+## Rules beyond the brief
 
-The brief leaves these open, and this is what the page does.
-
-- **Which runoff?** The last candidate is dropped, round by round, until someone has more than half. It isn't a single runoff between the top two.
-- **Who gets a member's approval?** Everyone within a reach that the reader sets, from 10 to 60 paces, including its edge. A member with nobody that near leaves the ballot blank. So approval has no spoilers here, and the essay says why.
-- **What if nobody wins every head-to-head match?** The most wins takes it, and then the tie rule.
-- **What's the tie rule?** The name that's earlier in the alphabet is favored. It wins a tie for first, survives a tie for last, and is ranked higher by a member who's equally near to both. Equal totals that decide nothing, such as Ben's and Cleo's 63 in the points chapter, aren't announced.
-- **Which ties are announced?** Every tie for first, every tie over who's dropped, and every tie on a ballot. That includes the recount without each loser, whether or not it finds a spoiler. The shading holds thousands of elections, so it gives the rule once and doesn't mark the spots that tie. Those can be many: in the approval chapter, about a third of Ada's shading is hers only by the alphabet. They could have a paler shade. A spoiler's report names everyone who shares second place in its recount.
-- **Should a reload keep the reader's work?** It forgets the guesses and the maps, and **Reset** and **Show me** can't be undone. Only the last map can be kept, as a link.
+- **The runoff** drops the last candidate, round by round, until someone has more than half. It isn't a single runoff between the top two.
+- **A member approves** of everyone within a reach that the reader sets, from 10 to 60 paces, including its edge. A member with nobody that near leaves the ballot blank. So approval has no spoilers here, and the essay says why.
+- **Head-to-head** goes to whoever has the most wins, even if nobody wins every match.
+- **The tie rule** favors the name that's earlier in the alphabet. It wins a tie for first, survives a tie for last, and is ranked higher by a member who's equally near to both.
+- **A tie is announced** if it's for first, over who's dropped, or on a ballot. That includes the recount without each loser, whether or not it finds a spoiler. Equal totals that decide nothing, such as Ben's and Cleo's 63 in the points chapter, aren't announced. A spoiler's report names everyone who shares second place in its recount.
+- **A recount tie is said once.** Notices that differ only in who withdraws are one notice, "If Ada, Cleo or Dev withdraws, …", in the place of the first. Those that differ in anything else stay apart, as do the count's own notice and the spoilers' reports.
+- **The shading** covers just the spots where the candidate would win. A spot is pale if the shown method's own count would then announce a tie, for first or over who's dropped, even between two others. A tie on a ballot or in a recount doesn't make it pale. A key gives both shades and the tie rule. A candidate "can't win from anywhere" only if there's neither shade.
+- **An explanation** gives gains in points, and then the two totals, the winner's first. In an approval tie, it says that the alphabet decides straight after the totals.
+- **On a phone,** each cell of a worksheet reads as one sum, with the products lined up down the column, and the first screen's five tabs show whole.
+- **A reload** forgets the guesses and the maps, and **Reset** and **Show me** can't be undone. Only the last map can be kept, as a link.
 
 ## The rules that it keeps
 
