@@ -11,7 +11,7 @@ In each chapter, guess the winner, and then drag the candidates about. The prose
 It's written in Stet, whose pages are experimental. It has no server, saves nothing, and has been tried only in Chromium. The commands need Node 22.15 or later, and the tests need Chromium.
 
     stet run --watch    # serves the page, and prints its address
-    stet test
+    stet test --scripts
     stet prove
     stet release        # writes the site to site/dist
 
@@ -50,9 +50,9 @@ It's also proved that:
 - the first choice of more than half the voters wins both plurality and the runoff;
 - a candidate who beats every rival wins head-to-head;
 - no loser's withdrawal changes who wins on approval;
-- every count ends, and nothing in the rules, the words or the map can panic, short of running out of memory.
+- every count ends, and nothing in the rules, the words, the map or the first screen's own code can panic, short of running out of memory.
 
-Seven files lead to Stet's toasts or data table, which aren't proved never to panic: app, opening, chapter, finale, bench, check_by_hand and worksheet. Their own indexes and sums are proved safe. They have no `panic`, though the prover wouldn't refuse one there.
+Stet's data table and toasts aren't proved never to panic, so neither is a file that leads to them. For the first screen, that leaves out the two lines of `PileTable`, in bench/pile_table.stet, which hand a finished worksheet to the data table, and `Page`, in app.stet, which passes that view in. Farther down the page, it leaves out chapter.stet, finale.stet and bench.stet. Those five files' own indexes and sums are proved safe. They have no `panic`, though the prover wouldn't refuse one there. A script in test/ plants a panic in the first screen, and checks that it's refused.
 
 The tests compare the page with a teller who counts paper ballots and uses none of its counting code (rules/teller.tests).
 

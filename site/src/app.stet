@@ -1,6 +1,7 @@
 // An essay in which five voting methods count the same voters.
 import site
 import widgets/toasts
+import ./bench/pile_table { PileTable }
 import ./essay/chapter { Chapter }
 import ./essay/closing { Closing }
 import ./essay/finale { Finale }
@@ -16,7 +17,7 @@ const config = site.Config { base: "./" }
 
 view Page() {
   <main>
-    <Opening/>
+    <Opening pile_table={PileTable}/>
     for method in Method.all { <Chapter method={method}/> }
     <Finale/>
     <Closing/>

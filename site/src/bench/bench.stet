@@ -12,6 +12,7 @@ import ./check_by_hand { CheckByHand }
 import ./commentary
 import ./controls { Controls, Scouting }
 import ./pick { Pick }
+import ./pile_table { PileTable }
 import ./tallies
 
 // `...header` goes to the heading that names the winner.
@@ -50,7 +51,12 @@ pub view Bench(
       <header ...>
         above_result()
         <h3 aria-live="polite"><Prose text="{method.winner(@election).label} is president"/></h3>
-        <CheckByHand method={method} election={@election} picked={edit @picked}/>
+        <CheckByHand
+          method={method}
+          election={@election}
+          picked={edit @picked}
+          pile_table={PileTable}
+        />
       </header>
       if method != :runoff { <tallies.Bars method={method} election={@election}/> }
       <tallies.Splits method={method} counts={@counts} picked={edit @picked} is_beside_map={true}/>

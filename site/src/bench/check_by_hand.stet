@@ -7,16 +7,23 @@ import ../rules/method { Method }
 import ../words/phrases
 import ./pick { Pick }
 import ./tallies
-import ./worksheet { Worksheet }
+import ./worksheet { Sheet, Worksheet }
 
-pub view CheckByHand(method: Method, election: Election, edit picked: Pick) {
+must not panic
+
+pub view CheckByHand(
+  method: Method,
+  election: Election,
+  edit picked: Pick,
+  pile_table: view(Sheet),
+) {
   <Opener method={method} election={election}>
-    <Sheets method={method} election={election} picked={edit @picked}/>
+    <Sheets method={method} election={election} picked={edit @picked} pile_table={pile_table}/>
   </Opener>
 }
 
 // Where no method has been chosen, the reader chooses one in the dialog.
-pub view CheckAnyMethod(election: Election) {
+pub view CheckAnyMethod(election: Election, pile_table: view(Sheet)) {
   var method = Method.plurality
   var picked = Pick.first
 
@@ -31,7 +38,7 @@ pub view CheckAnyMethod(election: Election) {
       view label(tab) { {phrases.title(tab)} }
     </tabs.Tabs>
     <tabs.Panel id="checked">
-      <Sheets method={@method} election={election} picked={edit @picked}/>
+      <Sheets method={@method} election={election} picked={edit @picked} pile_table={pile_table}/>
     </tabs.Panel>
   </Opener>
 }
@@ -58,11 +65,11 @@ view Opener(method: Method, election: Election, children: view()) {
 }
 
 // The reader can pick another round or match without leaving the dialog.
-view Sheets(method: Method, election: Election, edit picked: Pick) {
+view Sheets(method: Method, election: Election, edit picked: Pick, pile_table: view(Sheet)) {
   live counts = method.counts(election)
 
   <tallies.Splits method={method} counts={@counts} picked={edit @picked}/>
   if @counts.get(@picked.position(method, @counts)) is some(count) {
-    <Worksheet election={election} count={count}/>
+    <Worksheet election={election} count={count} pile_table={pile_table}/>
   }
 }

@@ -7,34 +7,37 @@ import ../rules/election { Election, Name }
 import ../rules/piles { Pile }
 import ../words/prose { Prose }
 
-data Cell { key name: Name, figure: Text }
-data Line { ballot: Text, who: Text = "", size: Int, cells: List<Cell> }
-Line is fields.Fields
+must not panic
+
+pub data Cell { key name: Name, figure: Text }
+pub data Line { ballot: Text, who: Text = "", size: Int, cells: List<Cell> }
+pub Line is fields.Fields
+
+// All that the data table needs.
+pub data Sheet { lines: List<Line>, columns: List<Column>, one_page: data_table.Query }
 
 // `election` has everyone who's on the ballot, and `count` may be among only some of them.
-pub view Worksheet(election: Election, count: Count) {
+// `pile_table` is passed in, since a file that imports it can't say `must not panic`.
+pub view Worksheet(election: Election, count: Count, pile_table: view(Sheet)) {
   live lines = piles.sort(club.members, election, count.marking).map(pile => line_of(pile, count))
     + [total_of(count)]
-  live columns = columns_of(count)
 
   // There's room for a pile for each member, and for the total.
   live one_page = data_table.Query { page_size: election.voters.size + 1 }
-  live table = data_table.table(@lines, line => line.ballot, @columns, @one_page)
 
   <p>{instructions(count.marking)}</p>
-  <data_table.Table table={@table} label="Piles of ballots" cards={false}>
-    view cell(line, field) {
-      match field {
-        "ballot" => <span class="ballot">
-          <Prose text={line.ballot}/> <small>{line.who}</small>
-        </span>
-        "size" => "{line.size}"
-        else => {
-          for it in line.cells if it.name.name == field { "{it.figure}" }
-        }
-      }
+  pile_table(Sheet { lines: @lines, columns: columns_of(count), one_page: @one_page })
+}
+
+// What one line has in one column.
+pub view Entry(line: Line, field: Text) {
+  match field {
+    "ballot" => <span class="ballot"><Prose text={line.ballot}/> <small>{line.who}</small></span>
+    "size" => "{line.size}"
+    else => {
+      for it in line.cells if it.name.name == field { "{it.figure}" }
     }
-  </data_table.Table>
+  }
 }
 
 table instructions(marking: Marking) -> Str {

@@ -1,6 +1,7 @@
 // The first screen, and the words that explain the map.
 import ../bench/check_by_hand { CheckAnyMethod }
 import ../bench/commentary
+import ../bench/worksheet { Sheet }
 import ../map/opinion_map { OpinionMap }
 import ../rules/club
 import ../rules/count { first_choices }
@@ -9,7 +10,9 @@ import ../words/prose { Prose }
 import ./outcome { Outcome }
 import ./setups
 
-pub view Opening() {
+must not panic
+
+pub view Opening(pile_table: view(Sheet)) {
   var lineup = setups.opening()
   live election = @lineup.election()
 
@@ -31,7 +34,7 @@ pub view Opening() {
       <commentary.Ties methods={Method.all} election={@election}/>
       <commentary.TiedBallots election={@election}/>
       <commentary.EveryDisagreement election={@election}/>
-      <CheckAnyMethod election={@election}/>
+      <CheckAnyMethod election={@election} pile_table={pile_table}/>
     </div>
   </header>
   <div class="essay">
