@@ -121,3 +121,24 @@ test "the alphabet doesn't pick a leader in a round that elects nobody" {
   page.click("[role=tab]:nth-child(2)")
   expect page.texts(".splits button:first-child .name:not(.behind)") == ["Ada 17", "Cleo 17"]
 }
+
+fn explanation_against(page: Section, heading: Str) -> Text {
+  page.texts(".disagreement").first_where(it => it.contains(heading))
+    else panic("that disagreement is shown")
+}
+
+test "an explanation gives both gains in points, and then the totals" {
+  page = Section { tab: open_tab("/"), id: "all" }
+  page.click("[role=tab]:nth-child(3)")
+  expect explanation_against(page, "Runoff would elect Ben.").ends_with(
+    "Cleo gains 54 points on Ben from 20 members, and Ben gains 47 points on Cleo from 25 members, so it ends 101 to 94."
+  )
+}
+
+test "an approval tie is settled straight after its totals" {
+  page = Section { tab: open_tab("/?map=25_42.11_55.35_52.25_53.62_70.32"), id: "all" }
+  page.click("[role=tab]:nth-child(4)")
+  expect explanation_against(page, "would elect Esme.").ends_with(
+    "gives Ben 20 ticks to Esme’s 20. That leaves them level, so the alphabet decides. Of the 14 who would rather have Esme, 7 ticked both or neither."
+  )
+}

@@ -7,7 +7,7 @@ import ../rules/matches
 import ../rules/method { Method }
 import ../rules/runoff
 import ../rules/ties
-import ./phrases { members, votes }
+import ./phrases { amount, members, votes }
 import ./verdict { match_score }
 
 pub fn explain(method: Method, camp: Camp, election: Election) -> Text {
@@ -31,7 +31,9 @@ fn case_for(method: Method, election: Election, winner: Candidate, loser: Candid
 
   totals = method.tally(election)
   is_level = totals.names_on(totals.leader().total).has(loser.name)
-  if is_level { "{reason} That leaves them level, so the alphabet decides." } else { reason }
+  ruling = if is_level { " That leaves them level, so the alphabet decides." } else { "" }
+  aside = if method == :approval { unheard_backers(election, winner, loser) } else { "" }
+  "{reason}{ruling}{aside}"
 }
 
 fn by_plurality(election: Election, winner: Candidate, loser: Candidate) -> Text {
@@ -65,15 +67,16 @@ fn by_runoff(election: Election, winner: Candidate, loser: Candidate) -> Text {
 
 fn by_points(election: Election, winner: Candidate, loser: Candidate) -> Text {
   (firsts, points) = (first_choices(election), Count { election, marking: :points })
+  ending = "so it ends {points.total(winner)} to {points.total(loser)}."
   if firsts.total(winner) > firsts.total(loser) or matches.beats(election, loser, winner) {
     return "Points weigh how far apart two names are on each ballot: {lead(election, winner, loser)}, "
-      + "and {lead(election, loser, winner)}."
+      + "and {lead(election, loser, winner)}, {ending}"
   }
 
   for_first = election.candidates.size - 1
   lower = [winner, loser].map(it => points.total(it) - firsts.total(it) * for_first)
   "Points reward the lower places too, which bring {winner.name.label} {lower[0]} and "
-    + "{loser.name.label} {lower[1]}, so it ends {points.total(winner)} to {points.total(loser)}."
+    + "{loser.name.label} {lower[1]}, {ending}"
 }
 
 // How many points `one` gains on `other`, on the ballots that rank `one` higher.
@@ -81,18 +84,22 @@ fn lead(election: Election, one: Candidate, other: Candidate) -> Text {
   gained = election.voters.sum(
     voter => max(0, election.rivals_below(voter, one) - election.rivals_below(voter, other))
   )
-  "{one.name.label} gains {gained} on {other.name.label} from {members(matches.support(election, one, other))}"
+  "{one.name.label} gains {amount(:points, gained)} on {other.name.label} "
+    + "from {members(matches.support(election, one, other))}"
 }
 
 fn by_approval(election: Election, winner: Candidate, loser: Candidate) -> Text {
   ticks = Count { election, marking: :approval }
-  start = "Approval asks who is near enough, not who is nearer, and gives {winner.name.label} "
+  "Approval asks who is near enough, not who is nearer, and gives {winner.name.label} "
     + "{ticks.total(winner).with_noun("tick", "ticks")} to {loser.name.label}’s {ticks.total(loser)}."
+}
+
+fn unheard_backers(election: Election, winner: Candidate, loser: Candidate) -> Text {
   backers = election.voters.filter(voter => prefers(voter, loser, winner))
   unheard =
     backers.count(voter => election.approves(voter, loser) == election.approves(voter, winner))
-  if unheard == 0 { return start }
-  "{start} Of the {backers.size} who would rather have {loser.name.label}, {unheard} ticked both or neither."
+  if unheard == 0 { return "" }
+  " Of the {backers.size} who would rather have {loser.name.label}, {unheard} ticked both or neither."
 }
 
 fn by_matches(election: Election, winner: Candidate, loser: Candidate) -> Text {

@@ -29,9 +29,17 @@ test "each method gives its reason for passing over another's winner" {
 
 test "points can overrule a majority" {
   election = on_a_line([(10, 3), (60, 2)], [10, 50, 80])
-  expect case_against(:ada, :points, election)
-    .ends_with("Ben gains 4 on Ada from 2 members, and Ada gains 3 on Ben from 3 members.")
+  expect case_against(:ada, :points, election).ends_with(
+    "Ben gains 4 points on Ada from 2 members, and Ada gains 3 points on Ben from 3 members, so it ends 7 to 6."
+  )
   expect case_against(:ben, :runoff, election).contains("Ada starts with 3 votes")
+}
+
+test "a gain of one is 1 point, and a tie on points comes after the totals" {
+  expect case_against(:ben, :points, on_a_line([(10, 2), (50, 1)], [10, 50]))
+    .ends_with("and Ben gains 1 point on Ada from 1 member, so it ends 2 to 1.")
+  expect case_against(:ben, :points, on_a_line([(10, 2), (60, 1)], [10, 50, 80]))
+    .ends_with("from 1 member, so it ends 4 to 4. That leaves them level, so the alphabet decides.")
 }
 
 test "a winner who lost the match between the two isn't said to have won it" {

@@ -168,12 +168,12 @@ pub fn ties_in_other_recounts(teller: Teller, method: Method) -> List<Text> {
 pub fn reason(teller: Teller, method: Method, loser: Name) -> Text {
   winner = teller.winner(method)
   (ours, theirs) = (teller.score(method, winner), teller.score(method, loser))
-  words = match method {
+  var words = match method {
     :plurality => "Plurality reads only first choices, where {winner.label} has {ours} and {loser.label} has {theirs}."
     :runoff => runoff_reason(teller, winner, loser)
     :points => points_reason(teller, winner, loser)
     :approval => "Approval asks who is near enough, not who is nearer, and gives {winner.label} "
-      + "{counted(ours, "tick")} to {loser.label}’s {theirs}.{unheard(teller, winner, loser)}"
+      + "{counted(ours, "tick")} to {loser.label}’s {theirs}."
     :head_to_head if ours > theirs and teller.beats(winner, loser) =>
       "Head-to-head, with nobody else to draw votes away, {defeat(teller, winner, loser)}."
     :head_to_head =>
@@ -183,7 +183,9 @@ pub fn reason(teller: Teller, method: Method, loser: Name) -> Text {
 
   last = teller.final_count(method)
   is_level = last.standing.has(loser) and last.score(method, loser) == last.score(method, winner)
-  if is_level { "{words} That leaves them level, so the alphabet decides." } else { words }
+  if is_level { words.add(" That leaves them level, so the alphabet decides.") }
+  if method == :approval { words.add(unheard(teller, winner, loser)) }
+  words
 }
 
 fn runoff_reason(teller: Teller, winner: Name, loser: Name) -> Text {
@@ -215,7 +217,8 @@ fn runoff_reason(teller: Teller, winner: Name, loser: Name) -> Text {
 fn points_reason(teller: Teller, winner: Name, loser: Name) -> Text {
   if teller.votes(winner) > teller.votes(loser) or teller.beats(loser, winner) {
     return "Points weigh how far apart two names are on each ballot: "
-      + "{gain(teller, winner, loser)}, and {gain(teller, loser, winner)}."
+      + "{gain(teller, winner, loser)}, and {gain(teller, loser, winner)}, "
+      + "so it ends {teller.score(:points, winner)} to {teller.score(:points, loser)}."
   }
 
   lower = [winner, loser].map(
@@ -227,7 +230,7 @@ fn points_reason(teller: Teller, winner: Name, loser: Name) -> Text {
 
 fn gain(teller: Teller, one: Name, other: Name) -> Text {
   gaps = teller.papers.map(it => it.points(one) - it.points(other)).filter(gap => gap > 0)
-  "{one.label} gains {gaps.sum()} on {other.label} from {counted(gaps.size, "member")}"
+  "{one.label} gains {counted(gaps.sum(), "point")} on {other.label} from {counted(gaps.size, "member")}"
 }
 
 fn unheard(teller: Teller, winner: Name, loser: Name) -> Text {
