@@ -116,6 +116,24 @@ test "a tie that keeps a loser from being a spoiler is announced" {
   ]
 }
 
+const rule = "The club’s rule favors the name that comes earlier in the alphabet"
+
+test "a tie that three recounts share is said once, and the count's own notice stays" {
+  page = Section { tab: open_tab("/?map=25_42.11_55.35_52.25_53.62_70.32"), id: "all" }
+  page.click("[role=tab]:nth-child(4)")
+  tie = "Ben and Esme tie for first, with 20 approvals each. {rule}, so Ben wins."
+  expect page.texts(".findings > .tie").has("Tie {tie}")
+  expect page.texts(".spoilers .tie") == ["Recount tie If Ada, Cleo or Dev withdraws, {tie}"]
+}
+
+test "recount ties on different totals stay apart, each in the place of its first" {
+  page = Section { tab: open_tab("/?map=25_75.39_57.23_22.30_61.56_76.33"), id: "all" }
+  expect page.texts(".spoilers .tie") == [
+    "Recount tie If Ada or Esme withdraws, Cleo and Dev tie for first, with 14 votes each. {rule}, so Cleo wins.",
+    "Recount tie If Ben withdraws, Cleo and Dev tie for first, with 15 votes each. {rule}, so Cleo wins.",
+  ]
+}
+
 test "the alphabet doesn't pick a leader in a round that elects nobody" {
   page = Section { tab: open_tab("/?map=25_57.16_50.12_26.44_14.38.out_26.67"), id: "all" }
   page.click("[role=tab]:nth-child(2)")

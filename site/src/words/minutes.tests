@@ -2,7 +2,7 @@
 // They use none of the page's own phrases or counts.
 import ../rules/election { Name }
 import ../rules/method { Method }
-import ../rules/teller { Teller }
+import ../rules/teller { Teller, alphabet }
 
 fn counted(number: Int, noun: Str) -> Text {
   "{number.with_commas()} {noun}{if number == 1 { "" } else { "s" }}"
@@ -157,11 +157,21 @@ pub fn spoiler_report(teller: Teller, method: Method, spoiler: Name) -> Text {
 
 pub fn ties_in_other_recounts(teller: Teller, method: Method) -> List<Text> {
   winner = teller.winner(method)
-  teller.rivals(winner)
+  cleared = teller.rivals(winner)
     .filter(loser => teller.without(loser).winner(method) == winner)
-    .flat_map(
-      loser => ties(teller.without(loser), method).map(it => "If {loser.label} withdraws, {it}")
-    )
+    .map(loser => (loser, ties(teller.without(loser), method)))
+  var notices = List<Text>()
+  for (loser, found) in cleared {
+    for tie in found {
+      // She writes a tie down when she comes to the first loser whose recount has it.
+      sharing = alphabet.filter(name => cleared.any(it => it.0 == name and it.1.has(tie)))
+      if sharing[0] != loser { continue }
+      who = series(sharing.map(it => "{it.label}")).replace(" and ", " or ")
+      notices.push("If {who} withdraws, {tie}")
+    }
+  }
+
+  notices
 }
 
 // Why a method's winner is ahead of `loser`.
@@ -183,7 +193,10 @@ pub fn reason(teller: Teller, method: Method, loser: Name) -> Text {
 
   last = teller.final_count(method)
   is_level = last.standing.has(loser) and last.score(method, loser) == last.score(method, winner)
-  if is_level { words.add(" That leaves them level, so the alphabet decides.") }
+  if is_level {
+    words.add(" That leaves them level, so the alphabet decides.")
+  }
+
   if method == :approval { words.add(unheard(teller, winner, loser)) }
   words
 }

@@ -2,14 +2,23 @@
 import ../rules/election { Name }
 import ../rules/method { Method }
 
-pub fn listed(items: [Text]) -> Text {
+pub fn listed(items: [Text], joiner: Str = "and") -> Text {
   if items.size <= 1 { return items.join("") }
-  "{items[..items.size - 1].join(", ")} and {items[items.size - 1]}"
+  "{items[..items.size - 1].join(", ")} {joiner} {items[items.size - 1]}"
 }
 
 pub fn names(people: [Name]) -> Text { listed(people.map(name => "{name.label}")) }
 
 expect names([:ada]) == "Ada" and names([:ada, :ben, :dev]) == "Ada, Ben and Dev"
+
+pub fn any_of(people: [Name]) -> Text {
+  claim if people.size == 1 { result == people[0].label }
+  claim every name in people { result.contains(name.label) }
+
+  listed(people.map(name => "{name.label}"), joiner: "or")
+}
+
+expect any_of([:ada, :esme]) == "Ada or Esme" and any_of([:ada, :ben, :dev]) == "Ada, Ben or Dev"
 
 pub type Piece = words(Text) | name(Name)
 

@@ -51,27 +51,52 @@ pub fn none_found(method: Method, election: Election) -> Text {
 
 // The alphabet can clear a loser as well as make a spoiler. A spoiler's ties are in their report.
 pub fn ties_in_other_recounts(method: Method, election: Election) -> List<Text> {
+  spec ties = withdrawals_by_notice(method, election).entry_list()
+  claim result.size == ties.size
+  claim every i, tie in ties {
+    result[i] == "If {phrases.any_of(tie.value)} withdraws, {tie.key}"
+  }
+
+  withdrawals_by_notice(method, election)
+    .map((notice, names) => "If {phrases.any_of(names)} withdraws, {notice}")
+}
+
+// Each notice comes once, where it first comes up, with everyone whose withdrawal leads to it.
+fn withdrawals_by_notice(method: Method, election: Election) -> Map<Text, List<Name>> {
   claim every name in spoilers.cleared(method, election) {
-    every notice in tie_notices.in_count(method, election.without(name)) {
-      any said in result { said == "If {name.label} withdraws, {notice}" }
+    is_listed(result, name, tie_notices.in_count(method, election.without(name)))
+  }
+
+  // No notice is made up, and nobody is listed under a tie that their recount doesn't have.
+  claim every notice, names in result {
+    names.size >= 1 and every name in names {
+      spoilers.cleared(method, election).has(name)
+        and tie_notices.in_count(method, election.without(name)).has(notice)
     }
   }
 
-  // No notice is made up.
-  claim every said in result {
-    any name in spoilers.cleared(method, election) {
-      any notice in tie_notices.in_count(method, election.without(name)) {
-        said == "If {name.label} withdraws, {notice}"
+  var withdrawals = Map<Text, List<Name>>()
+  cleared = spoilers.cleared(method, election)
+  for i, name in cleared {
+    invariant every done in cleared[..i] {
+      is_listed(withdrawals, done, tie_notices.in_count(method, election.without(done)))
+    }
+
+    spec before = withdrawals
+    notices = tie_notices.in_count(method, election.without(name))
+    for j, notice in notices {
+      invariant is_listed(withdrawals, name, notices[..j])
+      invariant every earlier, names in before {
+        withdrawals.get(earlier) is some(now) and every it in names { now.has(it) }
       }
+
+      withdrawals.get_or_insert(notice, []).push(name)
     }
   }
 
-  var notices = List<Text>()
-  for name in spoilers.cleared(method, election) {
-    for notice in tie_notices.in_count(method, election.without(name)) {
-      notices.push("If {name.label} withdraws, {notice}")
-    }
-  }
+  withdrawals
+}
 
-  notices
+spec fn is_listed(withdrawals: Map<Text, List<Name>>, name: Name, notices: [Text]) -> Bool {
+  every notice in notices { withdrawals.get(notice) is some(names) and names.has(name) }
 }

@@ -39,6 +39,11 @@ test "a tie for last in a runoff's recount is announced, though the winner is th
   )
 }
 
+// Whose withdrawal a report or a notice is about.
+fn withdrawn_in(words: Str) -> List<Name> {
+  names_in(words.cut_text(if words.starts_with("If ") { " withdraws" } else { " " }).0)
+}
+
 fn check_reports(election: Election) {
   by_hand = Teller(election)
   contrary = Teller { ..by_hand, favored: alphabet.reversed() }
@@ -55,9 +60,7 @@ fn check_reports(election: Election) {
         continue
       }
 
-      expect (reports + notices).any(
-        it => (it.strip_prefix("If ") else it).starts_with(loser.label) and it.contains("alphabet")
-      )
+      expect (reports + notices).any(it => withdrawn_in(it).has(loser) and it.contains("alphabet"))
     }
   }
 }
