@@ -39,7 +39,8 @@ The rules are in site/src/rules, which has no vars or views. No proof says what 
 | Tallies are whole numbers that can be checked by hand | A ballot gives a vote to its highest name that's in the count, a point for each name ranked lower, or a tick to each name within reach. Each member is in the one pile for their ballot. A pile gives its size times what that ballot gives, and the piles add up to the totals. First choices add up to the number of voters. Every pair meets exactly once, and a win is a match with the higher figure. | Laying the piles and totals out as a table, bars and dots |
 | Each method elects by its own count | A method's tally has the right total for everyone who's left. Its winner has the highest, and is the earliest name with it. Each round of a runoff drops whoever has the fewest votes, and it ends as soon as there's a majority or at most two are left. | The verdicts and their figures |
 | A spoiler is found by a recount | Someone gets a spoiler's report exactly when they stood, they lost, and a recount without them has another winner. | The report's names and figures, and the tag on the map |
-| Ties are announced with their rule | A tie for first, or over who's dropped, is found exactly when that total is shared. Each gets a notice that gives the rule and says who wins or is dropped, in the count and in every loser's recount. No such notice is made up. Losers who aren't spoilers, and whose recounts have the same tie, share one notice, which names each of them. With no notice, the winner is strictly ahead and everyone who was dropped was strictly last. There's a notice about ballots exactly when some member is equally near to two candidates. | The other names and the figures in a notice, the order of the names and notices, and the note on the shading |
+| Ties are announced with their rule | A tie for first, or over who's dropped, is found exactly when that total is shared. Each gets a notice that gives the rule and says who wins or is dropped, in the count and in every loser's recount. No such notice is made up. Losers who aren't spoilers, and whose recounts have the same tie, share one notice, which names each of them. With no notice, the winner is strictly ahead and everyone who was dropped was strictly last. There's a notice about ballots exactly when some member is equally near to two candidates. | The other names and the figures in a notice, and the order of the names and notices |
+| The shading shows each win, and its ties | In any row of the map, a spot gets a shade exactly when the candidate would win there, and never both shades. It's pale exactly when that method's count then has a tie to announce. With the full shade, the candidate ends strictly ahead. | Sweeping every row, drawing the spots, the key, and "can't win from anywhere". The colors were checked only by eye |
 | Each disagreement is explained | Of the methods that are compared, each one with another winner is listed under that winner. No other method is. | The explanations and their figures |
 
 It's also proved that:
@@ -61,7 +62,7 @@ The tests compare the page with a teller who counts paper ballots and uses none 
 - On the club's maps, an explanation has to mention the alphabet if its loser would have won with the tie rule on their side.
 - On a few maps with ties and spoilers, the first screen, the last map and their worksheets are read back in Chromium.
 
-Dragging, the keyboard, guessing, the layout, the drawings, the puzzles, the shading and the links are only tested.
+Dragging, the keyboard, guessing, the layout, the drawings, the puzzles and the links are only tested.
 
 ## The code
 

@@ -107,6 +107,14 @@
 .worksheet .ballot { white-space: nowrap }
 .worksheet .ballot small { display: block; color: var(--faint-ink); white-space: normal }
 .worksheet tr:has(small:empty) td { border-top: 2px solid var(--ink); font-weight: 700 }
+.worksheet :is(.factors, .product) { white-space: nowrap }
+
+/* Five sums don't fit side by side, so each has a ruled column, with its product on a second line. */
+@media (width < 56rem) {
+  .worksheet .factors { display: block; color: var(--faint-ink); word-spacing: -0.15em }
+  .worksheet .product { display: block; font-weight: 700; word-spacing: -0.15em }
+  .worksheet table:has(.product) :is(th, td):nth-child(n + 3) { width: 11.3%; border-left: 1px solid var(--rule) }
+}
 
 @media (width < 40rem) {
   .controls { align-items: end; margin-block: 0.6rem }
@@ -118,8 +126,18 @@
   .worksheet .ballot small { display: none }
 }
 
+@media (width < 22.5rem) {
+  .worksheet { padding-inline: 0.625rem }
+  .worksheet :is(th, td) { padding-inline: 0.15rem }
+}
+
 .scouting { column-gap: 0.35rem }
-.scouting small { width: 100%; color: var(--faint-ink) }
 .scouting [aria-pressed="true"] { background: var(--hue); color: var(--on-hue) }
+
+.shading-key { margin-top: 0.5rem; font-size: 0.8rem }
+.shading-key ul { display: flex; flex-wrap: wrap; gap: 0.2rem 1rem; margin: 0.2rem 0; padding: 0 }
+.shading-key li { display: flex; align-items: center; gap: 0.4rem; margin: 0 }
+.shading-key svg { flex: none; width: 1.1rem; height: 1.1rem; background: var(--sheet); box-shadow: 0 0 0 1px var(--rule) }
+.shading-key small { display: block; color: var(--faint-ink); font-size: inherit }
 
 .share { margin-top: 0.7rem }

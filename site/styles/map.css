@@ -109,6 +109,14 @@
   .token:not(.held) { transition: left 0.25s, top 0.25s }
 }
 
-.winning-ground { fill: var(--hue); fill-opacity: 0.33; shape-rendering: crispEdges }
+/* Cleo's yellow is too light to give two shades, so the darker color of her name is mixed in. */
+.shade { fill: color-mix(in srgb, var(--hue), var(--hue-text)); shape-rendering: crispEdges }
+.shade.full { fill-opacity: 0.74 }
+.shade.pale { fill-opacity: 0.33 }
+
+/* A rim keeps the dots and the labels clear of the shading. */
+.sheet:has(.winning-ground) .grid text { stroke: var(--sheet); stroke-width: 0.7; stroke-linejoin: round; paint-order: stroke }
+.sheet:has(.winning-ground) .blank { stroke: var(--sheet); stroke-width: 6; paint-order: stroke }
+
 .sheet:has(.winning-ground, .map-note) :is(.territory, .ring) { fill-opacity: 0 }
 .map-note { fill: var(--ink); font-size: 2.8px }

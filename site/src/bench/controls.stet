@@ -2,6 +2,7 @@
 import icons { Icon }
 import ../rules/election { Election, Name }
 import ../rules/lineup { Lineup }
+import ../rules/prospects { Shade }
 import ../words/tie_notices
 
 must not panic
@@ -43,8 +44,27 @@ pub view Scouting(election: Election, edit scouted: Name?) {
         {name.label}
       </button>
     }
-    if @scouted is some(name) and election.is_standing(name) {
-      <small>{tie_notices.in_shading}</small>
-    }
   </div>
+  if @scouted is some(name) and election.is_standing(name) { <ShadingKey name={name}/> }
+}
+
+view ShadingKey(name: Name) {
+  <div class="shading-key {name.name}">
+    <ul aria-label="Key to the shading">
+      for shade in Shade.all {
+        <li>
+          <svg viewBox="0 0 1 1" aria-hidden="true">
+            <rect class="shade {shade.name}" width="1" height="1"/>
+          </svg>
+          "{name.label} {meaning(shade)}"
+        </li>
+      }
+    </ul>
+    <small>{tie_notices.in_shading}</small>
+  </div>
+}
+
+table meaning(shade: Shade) -> Str {
+  :full => "wins with no tie in the count"
+  :pale => "wins, but the count settles a tie"
 }

@@ -9,7 +9,7 @@ import ../words/prose { Prose }
 
 must not panic
 
-pub data Cell { key name: Name, figure: Text }
+pub data Cell { key name: Name, factors: Text? = none, figure: Text }
 pub data Line { ballot: Text, who: Text = "", size: Int, cells: List<Cell> }
 pub Line is fields.Fields
 
@@ -35,7 +35,13 @@ pub view Entry(line: Line, field: Text) {
     "ballot" => <span class="ballot"><Prose text={line.ballot}/> <small>{line.who}</small></span>
     "size" => "{line.size}"
     else => {
-      for it in line.cells if it.name.name == field { "{it.figure}" }
+      for it in line.cells if it.name.name == field {
+        if it.factors is some(factors) {
+          <span class="factors">{factors}</span> " " <span class="product">"= {it.figure}"</span>
+        } else {
+          "{it.figure}"
+        }
+      }
     }
   }
 }
@@ -67,15 +73,13 @@ fn line_of(pile: Pile, count: Count) -> Line {
     .join(if count.marking == :approval { " + " } else { " › " })
   cells = count.election.candidates.map(candidate => {
     marks = pile.marks(count, candidate)
-    figure = if marks == 0 {
-      "–"
+    if marks == 0 {
+      Cell { name: candidate.name, figure: "–" }
     } else if count.marking == :points {
-      "{size} × {marks / size} = {marks}"
+      Cell { name: candidate.name, factors: "{size} × {marks / size}", figure: "{marks}" }
     } else {
-      "{marks}"
+      Cell { name: candidate.name, figure: "{marks}" }
     }
-
-    Cell { name: candidate.name, figure }
   })
 
   Line {

@@ -43,3 +43,42 @@ test "the first screen's approvals can be checked by hand" {
   page.click("[role=tab]:nth-child(4)")
   expect page.texts("tbody tr").last() == "Total 45 14 15 17"
 }
+
+fn points_worksheet(address: Str, width: Int) -> Section {
+  page = Section { tab: open_tab(address), id: "all" }
+  page.tab.resize(width, 800)
+  page.click("[role=tab]:nth-child(3)")
+  page.click(".check")
+  page
+}
+
+test "on a phone, a row's sums read separately" {
+  page = points_worksheet("/", 390)
+  rows = page.texts("td").chunks(7).map(it => it.join(" | "))
+  expect rows.has(
+    "Cleo › Dev › Esme › Ada › Ben | 3 | 3 × 1 = 3 | – | 3 × 4 = 12 | 3 × 3 = 9 | 3 × 2 = 6"
+  )
+  expect rows.last() == "Total | 45 | 95 | 94 | 101 | 61 | 99"
+}
+
+test "on a phone, every sum breaks before its product, and the products line up" {
+  set_time_limit(120s)
+
+  // The second map has the widest sum that there can be, 45 × 4 = 180.
+  page = points_worksheet(each("/", "/?map=25_50.40_50.40_50.40_50.40_50.40"), 390)
+  for width in [320, 360, 390, 667] {
+    page.tab.resize(width, 800)
+    expect not page.tab.overflows_horizontally(page.find(":is(dialog, dialog div, td)"))
+    for column in 3..=7 {
+      sums = page.texts("td:nth-child({column})").count(it => it.contains("×"))
+      if sums == 0 { continue }  // This candidate is last on every ballot.
+      factors = page.tab.bounding_boxes(page.find("td:nth-child({column}) .factors"))
+      products = page.tab.bounding_boxes(page.find("td:nth-child({column}) .product"))
+      expect products.size == sums
+      for i, product in products {
+        expect (product.y - factors[i].y).round() == product.height.round()
+        expect (product.x + product.width).round() == (products[0].x + products[0].width).round()
+      }
+    }
+  }
+}

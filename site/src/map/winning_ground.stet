@@ -2,7 +2,7 @@ import ../rules/election { Name }
 import ../rules/lineup { Lineup }
 import ../rules/method { Method }
 import ../rules/point { Point }
-import ../rules/prospects { Strip }
+import ../rules/prospects { Shade, Strip }
 
 must not panic
 
@@ -12,7 +12,9 @@ const rows_a_frame = 2
 pub view WinningGround(method: Method, lineup: Lineup, name: Name) {
   var strips = List<Strip>()
   var is_finished = false
-  live rivals = with_parked(lineup, name)
+
+  // The answer doesn't depend on where this candidate is now, so dragging them needs no new search.
+  live rivals = lineup.with_moved(name, Point(0, 0))
 
   // This is some 8,000 elections, so it sweeps down the map and lets the page draw as it goes.
   task search {
@@ -29,18 +31,16 @@ pub view WinningGround(method: Method, lineup: Lineup, name: Name) {
   }
 
   if not @strips.is_empty() {
-    <path class="winning-ground {name.name}" transform="translate(-0.5 -0.5)" d={outline(@strips)}/>
+    <g class="winning-ground {name.name}" transform="translate(-0.5 -0.5)">
+      for shade in Shade.all {
+        <path class="shade {shade.name}" d={outline(@strips.filter(it => it.shade == shade))}/>
+      }
+    </g>
   } else {
     <text class="map-note" x="50" y="73">
       if @is_finished { "{name.label} can’t win from anywhere." } else { "Trying every spot…" }
     </text>
   }
-}
-
-// The answer doesn't depend on where this candidate is now, so dragging them needs no new search.
-fn with_parked(take lineup: Lineup, name: Name) -> Lineup {
-  lineup.move(name, Point(0, 0))
-  lineup
 }
 
 fn outline(strips: [Strip]) -> Text {

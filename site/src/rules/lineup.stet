@@ -49,6 +49,18 @@ pub fn Lineup.move(edit self, name: Name, to: Point) {
   if Int(name) < @candidates.size { @candidates[Int(name)].at = to }
 }
 
+pub fn Lineup.with_moved(self, name: Name, to: Point) -> Lineup {
+  claim result.withdrawn == @withdrawn and result.reach == @reach
+  claim result.candidates.size == @candidates.size
+  claim every i, was in @candidates {
+    result.candidates[i].at == if was.name == name { to } else { was.at }
+  }
+
+  var moved = self
+  moved.move(name, to)
+  moved
+}
+
 pub fn Lineup.can_withdraw(self, name: Name) -> Bool {
   claim result == any other in @election().candidates { other.name != name }
 

@@ -8,8 +8,7 @@ import ./phrases { amount, listed, names, votes }
 const rule = "The club’s rule favors the name that comes earlier in the alphabet"
 
 // The shading holds thousands of elections, so their ties are announced all at once.
-pub const in_shading =
-  "A spot that leads to a tie is shaded only if it still wins once that’s settled. {rule}."
+pub const in_shading = "{rule}. A spot that loses by a tie isn’t shaded."
 
 pub fn in_count(method: Method, election: Election) -> List<Text> {
   spec rulings = ties.in_count(method, election)
