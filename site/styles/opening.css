@@ -10,6 +10,11 @@
 /* The tabs stay where they are, however long a method's worksheet is. */
 .opening .worksheet { margin-top: 1.2rem }
 
+@media (width < 30rem) {
+  .opening [role="tablist"] { flex-wrap: wrap; justify-content: space-between; gap: 0 0.3rem }
+  .opening [role="tab"] { font-size: min(0.875rem, 3.7vw) }
+}
+
 @media (width >= 56rem) {
   .opening { grid-template: auto 1fr / minmax(0, 6fr) minmax(0, 7fr); row-gap: 2rem }
   .opening hgroup { padding-top: 1rem }

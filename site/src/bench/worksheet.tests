@@ -82,3 +82,13 @@ test "on a phone, every sum breaks before its product, and the products line up"
     }
   }
 }
+
+test "on a phone, the first screen's worksheet shows all five tabs whole" {
+  page = Section { tab: open_tab("/"), id: "top" }
+  page.click(".check")
+  expect page.texts("[role=tab]") == ["Plurality", "Runoff", "Points", "Approval", "Head-to-head"]
+  for width in [390, 360, 320] {
+    page.tab.resize(width, 800)
+    expect not page.tab.overflows_horizontally(page.find(":is(dialog, [role=tablist], [role=tab])"))
+  }
+}
