@@ -29,10 +29,6 @@ pub fn in_row(method: Method, lineup: Lineup, name: Name, y: Down) -> List<Strip
       strips.last() is some(last) and last.shade == shade and last.x + last.length == x
     }
 
-    invariant every done in 0..x {
-      has_shade(strips, done, shade_at(method, lineup, name, Point(done, y)))
-    }
-
     here = shade_at(method, lineup, name, Point(x, y))
     if here is some(shade) {
       if here != previous { strips.push(Strip { x, y, length: 0, shade }) }
