@@ -1,9 +1,11 @@
 // Finds everywhere that a candidate could stand and win, by holding an election for each place.
+import ./count { first_choices }
 import ./election { Election, Name }
 import ./lineup { Lineup }
 import ./method { Method }
 import ./point { Down, Point }
 import ./promises
+import ./runoff
 import ./ties
 
 // A win is pale if the count that gives it announces a tie.
@@ -56,11 +58,22 @@ fn shade_at(method: Method, lineup: Lineup, name: Name, place: Point) -> Shade? 
     == (method.winner(there) == name and ties.in_count(method, there).size > 0)
 
   election = lineup.with_moved(name, place).election()
-  if method.winner(election) != name { return none }
-  if ties.in_count(method, election).is_empty() { Shade.full } else { Shade.pale }
+
+  // This runs for every spot on the map, so the winner and the ties share one count.
+  rounds = if method == :runoff { runoff.rounds(election) } else { List<Election>() }
+  totals = if rounds.last() is some(last) {
+    first_choices(last).tally()
+  } else {
+    method.tally(election)
+  }
+
+  winner = totals.leader()
+  if winner.name != name { return none }
+  has_tie = ties.tie_with(totals, winner) is not none or ties.in_rounds(rounds).size > 0
+  if has_tie { Shade.pale } else { Shade.full }
 }
 
-// The full shade never shows a win that the alphabet gave.
+// The full shade never hides a tie for first.
 pub proof fn the_full_shade_is_strictly_ahead(
   method: Method,
   lineup: Lineup,

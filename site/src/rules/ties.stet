@@ -12,7 +12,7 @@ pub data Tie { names: List<Name>, total: Int, picked: Name }
 // A tie that a count had to settle. Rounds are numbered from 1.
 pub type Ruling = elects(Tie) | drops(tie: Tie, round: Int)
 
-fn tie_with(tally: Tally, picked: Score) -> Tie? {
+pub fn tie_with(tally: Tally, picked: Score) -> Tie? {
   claim (result is not none) == is_shared(tally, picked)
   claim if result is some(tie) {
     tie.picked == picked.name
@@ -81,7 +81,7 @@ pub fn in_count(method: Method, election: Election) -> List<Ruling> {
 }
 
 // Nobody is dropped after the last round.
-fn in_rounds(rounds: [Election]) -> List<Ruling> {
+pub fn in_rounds(rounds: [Election]) -> List<Ruling> {
   claim every number in 1..rounds.size {
     if for_last(rounds[number - 1]) is some(tie) { result.has(:drops(tie, number)) }
   }
