@@ -12,8 +12,16 @@ pub fn names(people: [Name]) -> Text { listed(people.map(name => "{name.label}")
 expect names([:ada]) == "Ada" and names([:ada, :ben, :dev]) == "Ada, Ben and Dev"
 
 pub fn any_of(people: [Name]) -> Text {
-  claim if people.size == 1 { result == people[0].label }
   claim every name in people { result.contains(name.label) }
+
+  // Nobody else is named. An election has at most four losers.
+  claim match people {
+    [a] => result == a.label
+    [a, b] => result == "{a.label} or {b.label}"
+    [a, b, c] => result == "{a.label}, {b.label} or {c.label}"
+    [a, b, c, d] => result == "{a.label}, {b.label}, {c.label} or {d.label}"
+    else => true
+  }
 
   listed(people.map(name => "{name.label}"), joiner: "or")
 }
