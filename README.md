@@ -7,6 +7,7 @@ In each chapter, guess the winner, and then drag the candidates about. The prose
 - The arrow keys move a focused candidate one pace, or five with Shift. Escape cancels a drag.
 - Point at a member to read their ballot, or Tab past the candidates and pick one with the arrow keys. **Check by hand**, beside every map's count, lays all the ballots out in piles.
 - Under a chapter's map you can withdraw a candidate, shade every spot where one would win, and try a puzzle.
+- On the last map, **Edit the club** lets you move members, send them home and bring them back. Four buttons each set up a whole club.
 
 It's written in Stet, whose pages are experimental. It has no server, saves nothing, and has been tried only in Chromium. The commands need Node 22.15 or later, and the tests need Chromium.
 
@@ -19,13 +20,18 @@ It's written in Stet, whose pages are experimental. It has no server, saves noth
 
 - **The runoff** drops the last candidate, round by round, until someone has more than half. It isn't a single runoff between the top two.
 - **A member approves** of everyone within a reach that the reader sets, from 10 to 60 paces, including its edge. A member with nobody that near leaves the ballot blank. So approval has no spoilers here, and the essay says why.
-- **Head-to-head** goes to whoever has the most wins, even if nobody wins every match.
+- **A majority** is more than half of those who vote.
+- **Head-to-head** goes to whoever has the most wins, even if nobody wins every match. The verdict then says who beat the winner or drew with them.
+- **A drawn match** is half a win for each, and the alphabet doesn't settle it. A count or recount with a draw is scored in match points, 2 for a win and 1 for a draw, and any other in wins. One notice names a count's draws, wherever its ties are announced. Recounts don't repeat it.
 - **The tie rule** favors the name that's earlier in the alphabet. It wins a tie for first, survives a tie for last, and is ranked higher by a member who's equally near to both.
 - **A tie is announced** if it's for first, over who's dropped, or on a ballot. That includes the recount without each loser, whether or not it finds a spoiler. Equal totals that decide nothing, such as Ben's and Cleo's 63 in the points chapter, aren't announced. A spoiler's report names everyone who shares second place in its recount.
 - **A recount tie is said once.** Notices that differ only in who withdraws are one notice, "If Ada, Cleo or Dev withdraws, …", in the place of the first. Those that differ in anything else stay apart, as do the count's own notice and the spoilers' reports.
-- **The shading** covers just the spots where the candidate would win. A spot is pale if the shown method's own count would then announce a tie, for first or over who's dropped, even between two others. A tie on a ballot or in a recount doesn't make it pale. A key gives both shades and the tie rule. A candidate "can't win from anywhere" only if there's neither shade.
+- **The shading** covers just the spots where the candidate would win. A spot is pale if the shown method's own count would then announce a tie, for first or over who's dropped, even between two others. A tie on a ballot or in a recount doesn't make it pale, and nor does a drawn match. A key gives both shades and the tie rule. A candidate "can't win from anywhere" only if there's neither shade.
 - **An explanation** gives gains in points, and then the two totals, the winner's first. In an approval tie, it says that the alphabet decides straight after the totals.
 - **On a phone,** each cell of a worksheet reads as one sum, with the products lined up down the column, and the first screen's five tabs show whole.
+- **Only the last map's club can change.** Its changes stay when the switch goes off, and Reset leaves them alone. **Usual club**, **Two camps**, **One crowd** and **Committee** each replace the whole club and nothing else, with the switch on or off.
+- **A member at home** keeps their spot, casts no ballot, and is drawn as a faint ring. The last voter can't be sent home. Where voters share a spot, the map shows how many, leaving out anyone who's at home.
+- **A link** has `club` only if the club has changed, as in `&club=12.19_14.37.home_…`, with the members in alphabetical order. Those past the end of a shorter list are at home in their usual spots. Without `club` it has the usual club, and without `map` the usual candidates. If either is unreadable, or the club has over 45 entries, a spot off the map or no voter, a warning comes with the usual candidates and club.
 - **A reload** forgets the guesses and the maps, and **Reset** and **Show me** can't be undone. Only the last map can be kept, as a link.
 
 ## The rules that it keeps
