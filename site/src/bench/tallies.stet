@@ -1,6 +1,7 @@
 // The totals, drawn as bars.
 import ../rules/count { Count }
 import ../rules/election { Election }
+import ../rules/matches
 import ../rules/method { Method }
 import ../words/phrases
 import ./pick { Pick }
@@ -17,7 +18,7 @@ pub view Bars(method: Method, election: Election) {
         <span class="track">
           <span class="fill" style.width="{F64(score.total * 100) / F64(@full)}%"></span>
         </span>
-        <span class="total">{phrases.amount(method, score.total)}</span>
+        <span class="total">{phrases.amount(method, election, score.total)}</span>
       </li>
     }
   </ul>
@@ -27,7 +28,7 @@ fn highest_possible(method: Method, election: Election) -> Int {
   rivals = election.candidates.size - 1
   match method {
     :points => election.voters.size * rivals
-    :head_to_head => rivals
+    :head_to_head => rivals * matches.worth_of_a_win(election)
     else => election.voters.size
   }
 }

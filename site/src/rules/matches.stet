@@ -1,4 +1,5 @@
-// Head-to-head: every pair of candidates meets alone, and the most matches won takes it.
+// Head-to-head: every pair of candidates meets alone, and the most matches won takes it. A draw is
+// half a win for each.
 import ./count { first_choices }
 import ./election { Candidate, Election, prefers }
 import ./tally { Score, Tally }
@@ -17,14 +18,47 @@ pub fn wins(election: Election, candidate: Candidate) -> Int {
   election.candidates.count(rival => beats(election, candidate, rival))
 }
 
+pub fn is_drawn(election: Election, one: Candidate, other: Candidate) -> Bool {
+  claim result
+    == (one.name != other.name and support(election, one, other) * 2 == election.voters.size)
+
+  // An odd number can't split evenly, which saves the shading a count.
+  election.voters.size % 2 == 0
+    and one.name != other.name
+    and support(election, one, other) * 2 == election.voters.size
+}
+
+pub fn draws(election: Election, candidate: Candidate) -> Int {
+  election.candidates.count(rival => is_drawn(election, candidate, rival))
+}
+
+pub fn has_draw(election: Election) -> Bool {
+  election.candidates.any(one => election.candidates.any(other => is_drawn(election, one, other)))
+}
+
+// To keep whole numbers, a count with a draw is in match points: 2 for a win and 1 for a draw.
+pub fn worth_of_a_win(election: Election) -> Int { if has_draw(election) { 2 } else { 1 } }
+
+pub spec fn score(election: Election, candidate: Candidate) -> Int {
+  if has_draw(election) {
+    2 * wins(election, candidate) + draws(election, candidate)
+  } else {
+    wins(election, candidate)
+  }
+}
+
 pub fn standings(election: Election) -> Tally {
   claim result.scores.size == election.candidates.size
   claim every i, candidate in election.candidates {
-    result.scores[i].name == candidate.name and result.scores[i].total == wins(election, candidate)
+    result.scores[i].name == candidate.name and result.scores[i].total == score(election, candidate)
   }
 
+  worth = worth_of_a_win(election)
   Tally {
-    scores: election.candidates.map(it => Score { name: it.name, total: wins(election, it) }),
+    scores: election.candidates.map(it => Score {
+      name: it.name,
+      total: worth * wins(election, it) + draws(election, it),
+    }),
   }
 }
 
@@ -103,6 +137,7 @@ pub proof fn the_higher_figure_wins(election: Election, bout: Election, side: In
   claim shown.total(one) == support(election, one, other)
   claim shown.total(other) == support(election, other, one)
   claim beats(election, one, other) == (shown.total(one) > shown.total(other))
+  claim is_drawn(election, one, other) == (shown.total(one) == shown.total(other))
 
   everyone_takes_a_side(election, one, other)
 }

@@ -55,7 +55,7 @@ pub spec fn Method.score(self, election: Election, candidate: Candidate) -> Int 
     :plurality | :runoff => election.voters.count(voter => election.favorite(voter) == candidate)
     :points => election.voters.sum(voter => election.rivals_below(voter, candidate))
     :approval => election.voters.count(voter => election.approves(voter, candidate))
-    :head_to_head => matches.wins(election, candidate)
+    :head_to_head => matches.score(election, candidate)
   }
 }
 

@@ -39,3 +39,11 @@ test "majorities can go round in a circle" {
   expect matches.circle(election) is not none
   expect Method.head_to_head.winner(election) == :ada
 }
+
+test "a draw is half a win for each, and a recount with no draw is in wins again" {
+  // Ada draws with Ben, and both beat Cleo.
+  election = on_a_line([(10, 2), (40, 1), (80, 1)], [10, 50, 80])
+  expect totals(:head_to_head, election) == [[2, 2], [3, 1], [3, 1]]
+  expect matches.standings(election).scores.map(it => it.total) == [3, 3, 0]
+  expect matches.standings(election.without(:ada)).scores.map(it => it.total) == [1, 0]
+}

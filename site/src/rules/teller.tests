@@ -50,6 +50,14 @@ pub fn Teller.beats(self, one: Name, other: Name) -> Bool {
   @ranking_above(one, other) > @ranking_above(other, one)
 }
 
+pub fn Teller.draws(self, one: Name, other: Name) -> Bool {
+  one != other and @ranking_above(one, other) == @ranking_above(other, one)
+}
+
+pub fn Teller.has_draw(self) -> Bool {
+  @standing.any(one => @standing.any(other => @draws(one, other)))
+}
+
 pub fn Teller.votes(self, name: Name) -> Int { @papers.count(paper => paper.order[0] == name) }
 
 // For the runoff, this is the score in the round that she's counting.
@@ -58,6 +66,8 @@ pub fn Teller.score(self, method: Method, name: Name) -> Int {
     :plurality | :runoff => @votes(name)
     :points => @papers.sum(paper => paper.points(name))
     :approval => @papers.count(paper => paper.ticked.has(name))
+    :head_to_head if @has_draw() =>
+      @rivals(name).sum(rival => 1 + Int(@beats(name, rival)) - Int(@beats(rival, name)))
     :head_to_head => @standing.count(rival => @beats(name, rival))
   }
 }

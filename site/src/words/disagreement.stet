@@ -19,7 +19,7 @@ pub fn explain(method: Method, camp: Camp, election: Election) -> Text {
 }
 
 fn case_for(method: Method, election: Election, winner: Candidate, loser: Candidate) -> Text {
-  require election.is_standing(loser.name)
+  require election.is_standing(winner.name) and election.is_standing(loser.name)
 
   reason = match method {
     :plurality => by_plurality(election, winner, loser)
@@ -84,7 +84,7 @@ fn lead(election: Election, one: Candidate, other: Candidate) -> Text {
   gained = election.voters.sum(
     voter => max(0, election.rivals_below(voter, one) - election.rivals_below(voter, other))
   )
-  "{one.name.label} gains {amount(:points, gained)} on {other.name.label} "
+  "{one.name.label} gains {phrases.points(gained)} on {other.name.label} "
     + "from {members(matches.support(election, one, other))}"
 }
 
@@ -103,13 +103,23 @@ fn unheard_backers(election: Election, winner: Candidate, loser: Candidate) -> T
 }
 
 fn by_matches(election: Election, winner: Candidate, loser: Candidate) -> Text {
-  if matches.beats(election, winner, loser)
-      and matches.wins(election, winner) > matches.wins(election, loser) {
+  require election.is_standing(winner.name) and election.is_standing(loser.name)
+
+  totals = matches.standings(election)
+  (ours, theirs) = (totals.total_of(winner.name), totals.total_of(loser.name))
+  score = match_score(election, winner, loser)
+  if matches.beats(election, winner, loser) and ours > theirs {
     return "Head-to-head, with nobody else to draw votes away, {winner.name.label} beats "
-      + "{loser.name.label} {match_score(election, winner, loser)}."
+      + "{loser.name.label} {score}."
   }
 
-  "Head-to-head, {winner.name.label} against {loser.name.label} goes {match_score(election, winner, loser)}, "
-    + "but every match counts, and {winner.name.label} wins {matches.wins(election, winner)} "
-    + "to {loser.name.label}’s {matches.wins(election, loser)}."
+  goes = if matches.is_drawn(election, winner, loser) { "is drawn" } else { "goes" }
+  earns = if matches.has_draw(election) {
+    "has {amount(:head_to_head, election, ours)}"
+  } else {
+    "wins {ours}"
+  }
+
+  "Head-to-head, {winner.name.label} against {loser.name.label} {goes} {score}, "
+    + "but every match counts, and {winner.name.label} {earns} to {loser.name.label}’s {theirs}."
 }

@@ -49,6 +49,12 @@ test "a winner who lost the match between the two isn't said to have won it" {
       + "Cleo’s 1. That leaves them level, so the alphabet decides."
 }
 
+test "a drawn match is called a draw, and the totals are then match points" {
+  expect case_against(:ada, :head_to_head, on_a_line([(10, 2), (50, 2)], [10, 50, 80]))
+    == "Head-to-head, Ben against Ada is drawn 2–2, but every match counts, and Ben has "
+      + "3 match points to Ada’s 2."
+}
+
 test "exactly half isn't called more than half" {
   expect case_against(:ben, :runoff, on_a_line([(25, 1), (60, 1)], [0, 60]))
     .ends_with("so it ends 1 to 1. That leaves them level, so the alphabet decides.")

@@ -8,11 +8,12 @@ fn counted(number: Int, noun: Str) -> Text {
   "{number.with_commas()} {noun}{if number == 1 { "" } else { "s" }}"
 }
 
-table unit(method: Method) -> Str {
-  :plurality or :runoff => "vote"
-  :points               => "point"
-  :approval             => "approval"
-  :head_to_head         => "win"
+table unit(method: Method, has_draw: Bool) -> Str {
+  :plurality or :runoff | _     => "vote"
+  :points               | _     => "point"
+  :approval             | _     => "approval"
+  :head_to_head         | false => "win"
+  :head_to_head         | true  => "match point"
 }
 
 fn series(items: [Text]) -> Text {
@@ -94,11 +95,32 @@ fn tournament(teller: Teller, winner: Name) -> Text {
     return "{winner.label} wins every match: {series(results)}."
   }
 
-  wins = counted(teller.score(:head_to_head, winner), "win")
-  "{circle(teller)}{winner.label} is elected with {wins} out of {rivals.size}."
+  lost = series(
+    rivals
+      .filter(it => teller.beats(it, winner))
+      .map(it => "{scoreline(teller, winner, it)} to {it.label}")
+  )
+  drawn = series(
+    rivals
+      .filter(it => teller.draws(it, winner))
+      .map(it => "{scoreline(teller, winner, it)} with {it.label}")
+  )
+  setbacks = match (lost, drawn) {
+    (_, "") => "loses {lost}"
+    ("", _) => "draws {drawn}"
+    else => "loses {lost}, and draws {drawn}"
+  }
+
+  total = counted(teller.score(:head_to_head, winner), unit(:head_to_head, teller.has_draw()))
+  most = if teller.has_draw() { 2 * rivals.size } else { rivals.size }
+  "{circle(teller)}{winner.label} is elected with {total} out of {most}. {winner.label} {setbacks}."
 }
 
 fn circle(teller: Teller) -> Text {
+  if not teller.standing.all(it => teller.standing.any(rival => teller.beats(rival, it))) {
+    return ""
+  }
+
   for a in teller.standing {
     for b in teller.standing.filter(it => teller.beats(a, it)) {
       c = teller.standing.first_where(it => teller.beats(b, it) and teller.beats(it, a))
@@ -130,7 +152,7 @@ pub fn ties(teller: Teller, method: Method) -> List<Text> {
     level = level_with(round, method, name)
     if level.size == 1 { continue }
     notices.push(
-      "{series(level)} tie for {place}, with {counted(total, unit(method))} each. {rule}, so {name.label} {fate}."
+      "{series(level)} tie for {place}, with {counted(total, unit(method, teller.has_draw()))} each. {rule}, so {name.label} {fate}."
     )
   }
 
@@ -150,7 +172,7 @@ pub fn spoiler_report(teller: Teller, method: Method, spoiler: Name) -> Text {
   }
 
   "{spoiler.label} is a spoiler. Recount without {spoiler.label}, and {first.label} wins instead of "
-    + "{teller.winner(method).label}, with {counted(last.score(method, first), unit(method))} to "
+    + "{teller.winner(method).label}, with {counted(last.score(method, first), unit(method, recount.has_draw()))} to "
     + "{chasing}."
     + ties(recount, method).map(it => " In that recount, {it}").join("")
 }
@@ -186,6 +208,9 @@ pub fn reason(teller: Teller, method: Method, loser: Name) -> Text {
       + "{counted(ours, "tick")} to {loser.label}’s {theirs}."
     :head_to_head if ours > theirs and teller.beats(winner, loser) =>
       "Head-to-head, with nobody else to draw votes away, {defeat(teller, winner, loser)}."
+    :head_to_head if teller.has_draw() => "Head-to-head, {winner.label} against {loser.label} "
+      + "{if teller.draws(winner, loser) { "is drawn" } else { "goes" }} {scoreline(teller, winner, loser)}, "
+      + "but every match counts, and {winner.label} has {counted(ours, "match point")} to {loser.label}’s {theirs}."
     :head_to_head =>
       "Head-to-head, {winner.label} against {loser.label} goes {scoreline(teller, winner, loser)}, "
         + "but every match counts, and {winner.label} wins {ours} to {loser.label}’s {theirs}."

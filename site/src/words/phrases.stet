@@ -1,5 +1,6 @@
 // Small pieces of English that the essay's sentences are built from.
-import ../rules/election { Name }
+import ../rules/election { Election, Name }
+import ../rules/matches
 import ../rules/method { Method }
 
 pub fn listed(items: [Text], joiner: Str = "and") -> Text {
@@ -59,17 +60,20 @@ pub table title(method: Method) -> Str {
   :head_to_head => "Head-to-head"
 }
 
-// A total in whatever the method counts.
-pub fn amount(method: Method, total: Int) -> Text {
+// A total in whatever the method counts in this election.
+pub fn amount(method: Method, election: Election, total: Int) -> Text {
   match method {
     :plurality | :runoff => votes(total)
-    :points => total.with_noun("point", "points")
+    :points => points(total)
     :approval => total.with_noun("approval", "approvals")
+    :head_to_head if matches.has_draw(election) => total.with_noun("match point", "match points")
     :head_to_head => total.with_noun("win", "wins")
   }
 }
 
 pub fn votes(total: Int) -> Text { total.with_noun("vote", "votes") }
+
+pub fn points(total: Int) -> Text { total.with_noun("point", "points") }
 
 pub fn members(total: Int) -> Text { total.with_noun("member", "members") }
 

@@ -34,7 +34,7 @@ pub fn found(method: Method, election: Election, spoiler: Spoiler) -> Text {
 
   name = spoiler.name.label
   finding = "{name} is a spoiler. Recount without {name}, and {spoiler.winner_without.label} wins "
-    + "instead of {method.winner(election).label}, with {amount(method, totals.leader().total)} "
+    + "instead of {method.winner(election).label}, with {amount(method, recount, totals.leader().total)} "
     + "to {chasing}."
   ties = tie_notices.in_count(method, recount).map(notice => " In that recount, {notice}")
   finding + ties.join("")

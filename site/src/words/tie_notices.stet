@@ -13,12 +13,12 @@ pub const in_shading = "{rule}. A spot that loses by a tie isn’t shaded."
 pub fn in_count(method: Method, election: Election) -> List<Text> {
   spec rulings = ties.in_count(method, election)
   claim result.size == rulings.size
-  claim every i, ruling in rulings { result[i] == announce(method, ruling) }
+  claim every i, ruling in rulings { result[i] == announce(method, election, ruling) }
 
-  ties.in_count(method, election).map(ruling => announce(method, ruling))
+  ties.in_count(method, election).map(ruling => announce(method, election, ruling))
 }
 
-fn announce(method: Method, ruling: Ruling) -> Text {
+fn announce(method: Method, election: Election, ruling: Ruling) -> Text {
   claim result.contains(rule)
   claim match ruling {
     :elects(tie) => result.ends_with("{tie.picked.label} wins.")
@@ -26,7 +26,7 @@ fn announce(method: Method, ruling: Ruling) -> Text {
   }
 
   match ruling {
-    :elects(tie) => "{names(tie.names)} tie for first, with {amount(method, tie.total)} each. {rule}, so {tie.picked.label} wins."
+    :elects(tie) => "{names(tie.names)} tie for first, with {amount(method, election, tie.total)} each. {rule}, so {tie.picked.label} wins."
     :drops(tie, round) => "{names(tie.names)} tie for last in round {round}, with {votes(tie.total)} each. {rule}, so {tie.picked.label} is dropped."
   }
 }

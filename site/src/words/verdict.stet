@@ -69,7 +69,7 @@ fn by_points(election: Election, winner: Score) -> Text {
     }
   }
 
-  "{winner.name.label} wins with {amount(:points, winner.total)}: {listed(sums)}."
+  "{winner.name.label} wins with {phrases.points(winner.total)}: {listed(sums)}."
 }
 
 fn by_approval(election: Election, winner: Score) -> Text {
@@ -84,14 +84,19 @@ fn by_matches(election: Election, winner: Score) -> Text {
   require election.candidates.size >= 2 and election.is_standing(winner.name)
 
   rivals = election.without(winner.name).candidates
-  if winner.total == rivals.size {
-    champion = election.candidate(winner.name)
+  champion = election.candidate(winner.name)
+  if rivals.all(rival => matches.beats(election, champion, rival)) {
     results =
       rivals.map(rival => "{match_score(election, champion, rival)} against {rival.name.label}")
     return "{winner.name.label} wins every match: {listed(results)}."
   }
 
-  end = "{winner.name.label} is elected with {amount(:head_to_head, winner.total)} out of {rivals.size}."
+  most = rivals.size * matches.worth_of_a_win(election)
+  end = "{winner.name.label} is elected with {amount(:head_to_head, election, winner.total)} "
+    + "out of {most}. {setbacks(election, champion)}"
+
+  // If somebody is unbeaten, then a draw is what stops them, and not a circle among the others.
+  if election.candidates.any(it => victors_over(election, it).is_empty()) { return end }
   (a, b, c) = matches.circle(election) else return end
   steps = [(a, b), (b, c), (c, a)].map(
     ((
@@ -100,6 +105,23 @@ fn by_matches(election: Election, winner: Score) -> Text {
     )) => "{one.name.label} beats {other.name.label} {match_score(election, one, other)}"
   )
   "Nobody beats everybody, because the majorities run in a circle: {listed(steps)}. {end}"
+}
+
+fn victors_over(election: Election, candidate: Candidate) -> List<Candidate> {
+  election.candidates.filter(rival => matches.beats(election, rival, candidate))
+}
+
+// The matches that the winner didn't win.
+fn setbacks(election: Election, winner: Candidate) -> Text {
+  lost = victors_over(election, winner)
+    .map(rival => "{match_score(election, winner, rival)} to {rival.name.label}")
+  drawn = election.candidates
+    .filter(rival => matches.is_drawn(election, winner, rival))
+    .map(rival => "{match_score(election, winner, rival)} with {rival.name.label}")
+  var clauses = List<Text>()
+  if not lost.is_empty() { clauses.push("loses {listed(lost)}") }
+  if not drawn.is_empty() { clauses.push("draws {listed(drawn)}") }
+  "{winner.name.label} {clauses.join(", and ")}."
 }
 
 pub fn match_score(election: Election, one: Candidate, other: Candidate) -> Text {

@@ -1,3 +1,5 @@
+import ../rules/lineup { Lineup }
+import ../rules/point { Point }
 import ../rules/samples { Spot, club_maps, from_spots, on_a_line }
 import ../rules/teller { Teller }
 import ./minutes
@@ -22,6 +24,17 @@ test "a majority, a blank ballot and a lone candidate each get their own words" 
 }
 
 expect verdict(:plurality, on_a_line([(10, 1), (50, 1)], [10, 50])).contains("1 member wanted")
+
+test "a match point for each rival isn't taken for winning every match" {
+  expect verdict(:head_to_head, on_a_line([(10, 1), (80, 1)], [10, 50, 80]))
+    == "Ada is elected with 2 match points out of 4. Ada draws 1–1 with Ben and 1–1 with Cleo."
+}
+
+test "the verdict says who beat the winner" {
+  election = Lineup([Point(44, 26), Point(39, 40), Point(71, 50)]).election()
+  expect verdict(:head_to_head, election)
+    .ends_with("Ada is elected with 1 win out of 2. Ada loses 21–24 to Cleo.")
+}
 
 fn checked_verdicts(election: Election) -> List<Text> {
   by_hand = Teller(election)
