@@ -53,7 +53,7 @@ pub view Bench(
         <h3 aria-live="polite"><Prose text="{method.winner(@election).label} is president"/></h3>
         <CheckByHand
           method={method}
-          election={@election}
+          lineup={@lineup}
           picked={edit @picked}
           pile_table={PileTable}
         />
@@ -66,7 +66,7 @@ pub view Bench(
           <input type="range" min="10" max="60" value={edit @lineup.reach}/>
         </label>
       }
-      <commentary.Verdict method={method} election={@election}/>
+      <commentary.Verdict method={method} lineup={@lineup}/>
       <commentary.Spoilers method={method} lineup={edit @lineup}/>
       <commentary.Comparison method={method} others={compared} election={@election}/>
     </div>

@@ -2,7 +2,7 @@
 import icons { Icon }
 import widgets/dialog
 import widgets/tabs
-import ../rules/election { Election }
+import ../rules/lineup { Lineup }
 import ../rules/method { Method }
 import ../words/phrases
 import ./pick { Pick }
@@ -13,21 +13,21 @@ must not panic
 
 pub view CheckByHand(
   method: Method,
-  election: Election,
+  lineup: Lineup,
   edit picked: Pick,
   pile_table: view(Sheet),
 ) {
-  <Opener method={method} election={election}>
-    <Sheets method={method} election={election} picked={edit @picked} pile_table={pile_table}/>
+  <Opener method={method} lineup={lineup}>
+    <Sheets method={method} lineup={lineup} picked={edit @picked} pile_table={pile_table}/>
   </Opener>
 }
 
 // Where no method has been chosen, the reader chooses one in the dialog.
-pub view CheckAnyMethod(election: Election, pile_table: view(Sheet)) {
+pub view CheckAnyMethod(lineup: Lineup, pile_table: view(Sheet)) {
   var method = Method.plurality
   var picked = Pick.first
 
-  <Opener method={@method} election={election}>
+  <Opener method={@method} lineup={lineup}>
     <tabs.Tabs
       id="checked"
       aria-label="Method to check"
@@ -38,17 +38,17 @@ pub view CheckAnyMethod(election: Election, pile_table: view(Sheet)) {
       view label(tab) { {phrases.title(tab)} }
     </tabs.Tabs>
     <tabs.Panel id="checked">
-      <Sheets method={@method} election={election} picked={edit @picked} pile_table={pile_table}/>
+      <Sheets method={@method} lineup={lineup} picked={edit @picked} pile_table={pile_table}/>
     </tabs.Panel>
   </Opener>
 }
 
-view Opener(method: Method, election: Election, children: view()) {
+view Opener(method: Method, lineup: Lineup, children: view()) {
   var is_open = false
 
   <button
     class="small check"
-    disabled={method.counts(election).is_empty()}
+    disabled={method.counts(lineup.election()).is_empty()}
     on.click={@is_open = true}
   >
     <Icon name={icons.tally_5}/> "Check by hand"
@@ -65,11 +65,11 @@ view Opener(method: Method, election: Election, children: view()) {
 }
 
 // The reader can pick another round or match without leaving the dialog.
-view Sheets(method: Method, election: Election, edit picked: Pick, pile_table: view(Sheet)) {
-  live counts = method.counts(election)
+view Sheets(method: Method, lineup: Lineup, edit picked: Pick, pile_table: view(Sheet)) {
+  live counts = method.counts(lineup.election())
 
   <tallies.Splits method={method} counts={@counts} picked={edit @picked}/>
   if @counts.get(@picked.position(method, @counts)) is some(count) {
-    <Worksheet election={election} count={count} pile_table={pile_table}/>
+    <Worksheet lineup={lineup} count={count} pile_table={pile_table}/>
   }
 }

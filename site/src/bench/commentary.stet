@@ -12,14 +12,16 @@ import ../words/verdict { verdict }
 
 must not panic
 
-pub view Verdict(method: Method, election: Election) {
-  <p class="verdict"><Prose text={verdict(method, election)}/></p>
-  for notice in tie_notices.in_count(method, election) { <TieNotice label="Tie" text={notice}/> }
-  <TiedBallots election={election}/>
+pub view Verdict(method: Method, lineup: Lineup) {
+  live election = lineup.election()
+
+  <p class="verdict"><Prose text={verdict(method, @election)}/></p>
+  for notice in tie_notices.in_count(method, @election) { <TieNotice label="Tie" text={notice}/> }
+  <TiedBallots lineup={lineup}/>
 }
 
-pub view TiedBallots(election: Election) {
-  if tie_notices.on_ballots(election) is some(notice) {
+pub view TiedBallots(lineup: Lineup) {
+  if tie_notices.on_ballots(lineup) is some(notice) {
     <TieNotice label="Tied ballot" text={notice}/>
   }
 }

@@ -209,7 +209,7 @@ fn read_worksheet(page: Section, by_hand: Teller, method: Method) {
     })
 
     rows.push(
-      "{ballot} {pile.map(i => club.members[i].name).join(", ")} {pile.size} {cells.join(" ")}"
+      "{ballot} {pile.map(i => club.usual_members[i].name).join(", ")} {pile.size} {cells.join(" ")}"
     )
   }
 

@@ -1,9 +1,9 @@
 // The ballots behind a count, laid out so that a reader can add them up.
 import fields
 import extra/data_table { Column }
-import ../rules/club
 import ../rules/count { Count, Marking }
-import ../rules/election { Election, Name }
+import ../rules/election { Name }
+import ../rules/lineup { Lineup }
 import ../rules/piles { Pile }
 import ../words/prose { Prose }
 
@@ -16,14 +16,14 @@ pub Line is fields.Fields
 // All that the data table needs.
 pub data Sheet { lines: List<Line>, columns: List<Column>, one_page: data_table.Query }
 
-// `election` has everyone who's on the ballot, and `count` may be among only some of them.
+// `lineup` has everyone who's on the ballot, and `count` may be among only some of them.
 // `pile_table` is passed in, since a file that imports it can't say `must not panic`.
-pub view Worksheet(election: Election, count: Count, pile_table: view(Sheet)) {
-  live lines = piles.sort(club.members, election, count.marking).map(pile => line_of(pile, count))
+pub view Worksheet(lineup: Lineup, count: Count, pile_table: view(Sheet)) {
+  live lines = piles.sort(lineup.club.voters(), lineup.election(), count.marking).map(pile => line_of(pile, count))
     + [total_of(count)]
 
   // There's room for a pile for each member, and for the total.
-  live one_page = data_table.Query { page_size: election.voters.size + 1 }
+  live one_page = data_table.Query { page_size: count.election.voters.size + 1 }
 
   <p>{instructions(count.marking)}</p>
   pile_table(Sheet { lines: @lines, columns: columns_of(count), one_page: @one_page })

@@ -21,7 +21,7 @@ pub view Opening(pile_table: view(Sheet)) {
       <p class="kicker">"An essay you can rig"</p>
       <h1>"Same voters, " <em>"different winners"</em></h1>
       <p class="standfirst">
-        <Prose text="A walking club of {club.members.size} members needs a president. Nobody changes their mind and nobody miscounts, yet the winner depends on how the votes are added up. Drag Ada, Ben or Cleo, and watch five ways of counting disagree."/>
+        <Prose text="A walking club of {club.size} members needs a president. Nobody changes their mind and nobody miscounts, yet the winner depends on how the votes are added up. Drag Ada, Ben or Cleo, and watch five ways of counting disagree."/>
       </p>
     </hgroup>
     <OpinionMap lineup={edit @lineup} count={first_choices(@election)}/>
@@ -32,9 +32,9 @@ pub view Opening(pile_table: view(Sheet)) {
         }
       </nav>
       <commentary.Ties methods={Method.all} election={@election}/>
-      <commentary.TiedBallots election={@election}/>
+      <commentary.TiedBallots lineup={@lineup}/>
       <commentary.EveryDisagreement election={@election}/>
-      <CheckAnyMethod election={@election} pile_table={pile_table}/>
+      <CheckAnyMethod lineup={@lineup} pile_table={pile_table}/>
     </div>
   </header>
   <div class="essay">

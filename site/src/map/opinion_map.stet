@@ -1,6 +1,6 @@
 // The opinion map, and the candidates that are dragged across it.
 import icons { Icon }
-import ../rules/club { Member }
+import ../rules/club { Club, Member, MemberNumber }
 import ../rules/count { Count, Marking }
 import ../rules/election { Candidate, Name }
 import ../rules/lineup { Lineup }
@@ -85,7 +85,7 @@ pub view OpinionMap(
         if @inspected?.member is some(member) {
           <layers.Sightlines election={@election} voter={member.at}/>
         }
-        for member in club.members {
+        for member in @lineup.club.members {
           <layers.Dot
             voter={member.at}
             count={count}
@@ -111,6 +111,7 @@ pub view OpinionMap(
         />
       }
       <MemberCursor
+        club={@lineup.club}
         on.reach={@inspected = Inspection { member: value, is_by_keys: true }}
         on.leave={@inspected = none}
       />
@@ -134,7 +135,7 @@ pub view StillMap(lineup: Lineup, on.pick: Name) {
     <div class="sheet">
       <Ground>
         <layers.Grid/>
-        for member in club.members { <layers.Dot voter={member.at} count={none}/> }
+        for member in lineup.club.members { <layers.Dot voter={member.at} count={none}/> }
       </Ground>
       for candidate in lineup.candidates {
         <Token
@@ -152,7 +153,7 @@ view Ground(children: view()) {
   <svg
     viewBox="0 0 {point.width} {point.height}"
     role="img"
-    aria-label="A map of the opinions of {club.members.size} members"
+    aria-label="A map of the opinions of {club.size} members"
   >
     children()
   </svg>
@@ -185,12 +186,10 @@ view Token(candidate: Candidate, is_crowned: Bool = false, is_spoiler: Bool = fa
   </button>
 }
 
-const last_member = club.members.size - 1
-
-type MemberNumber = Int where 0 <= it <= last_member
+const last_member = club.size - 1
 
 // The keyboard's way to point at a member. It's an unseen slider, with a ring where it has got to.
-view MemberCursor(on.reach: Member, on.leave) {
+view MemberCursor(club: Club, on.reach: Member, on.leave) {
   var number: MemberNumber = 0
   live member = club.members[@number]
 

@@ -18,13 +18,14 @@ spec fn read_off(ballot: [Name], count: Count, name: Name) -> Int {
 
 pub proof fn a_row_follows_from_its_ballot(
   method: Method,
+  voters: [Member],
   election: Election,
   count: Count,
   pile: Pile,
   candidate: Candidate,
 ) {
   require method.counts(election).has(count) and count.election.candidates.has(candidate)
-  require piles.sort(club.members, election, count.marking).has(pile)
+  require piles.sort(voters, election, count.marking).has(pile)
 
   spec given = read_off(pile.ballot, count, candidate.name)
   claim pile.marks(count, candidate) == pile.members.size * given
@@ -37,16 +38,16 @@ pub proof fn a_row_follows_from_its_ballot(
 pub proof fn the_rows_add_up(method: Method, lineup: Lineup, count: Count) {
   require method.counts(lineup.election()).has(count)
 
-  spec rows = piles.sort(club.members, lineup.election(), count.marking)
+  spec rows = piles.sort(lineup.club.voters(), lineup.election(), count.marking)
   claim rows.sum(pile => pile.members.size) == count.election.voters.size
   claim every i, candidate in count.election.candidates {
     rows.sum(pile => pile.marks(count, candidate)) == count.tally().scores[i].total
   }
 
   prove every candidate in count.election.candidates {
-    club.members.sum(member => count.marks(member.at, candidate)) == count.total(candidate)
+    lineup.club.voters().sum(member => count.marks(member.at, candidate)) == count.total(candidate)
   } by {
-    members_give_the_total(club.members, count, candidate)
+    members_give_the_total(lineup.club.voters(), count, candidate)
   }
 }
 

@@ -1,11 +1,16 @@
-// The club's members. They're the voters in every election on the page, and they never move.
+// The club's members, where they stand, and which of them vote.
 import ./point { Point }
 
-pub data Member { key name: Text, at: Point }
+pub data Member { key name: Text, at: Point, is_home: Bool = false }
+
+pub const size = 45
+
+// A member's place in alphabetical order.
+pub type MemberNumber = Int where 0 <= it < size
 
 // There are three loose camps and a few people in between. The number is odd, so that no
-// head-to-head match is ever drawn.
-pub const members: List<Member> = [
+// head-to-head match is drawn while everyone votes.
+pub const usual_members: List<Member> = [
   Member { name: "Farid", at: Point(12, 19) },
   Member { name: "Fiona", at: Point(14, 37) },
   Member { name: "Gita", at: Point(16, 25) },
@@ -53,6 +58,68 @@ pub const members: List<Member> = [
   Member { name: "Zoe", at: Point(91, 30) },
 ]
 
-pub const voters: List<Point> = members.map(member => member.at)
+expect usual_members.map(it => it.name) == usual_members.map(it => it.name).sorted()
 
-expect voters.size == 45
+pub type Club { pub readonly members: List<Member> }
+  claim @members.size == size
+  // Somebody always votes.
+  claim any member in @members { not member.is_home }
+
+pub fn usual() -> Club {
+  claim result.members == usual_members
+
+  Club { members: usual_members }
+}
+
+pub fn Club.voters(self) -> List<Member> {
+  claim result.size >= 1
+  claim every it: Member { result.has(it) == (@members.has(it) and not it.is_home) }
+
+  @members.filter(member => not member.is_home)
+}
+
+pub fn Club.move(edit self, number: MemberNumber, to: Point) {
+  claim every i, was in old @members {
+    @members[i] == if i == number { Member { ..was, at: to } } else { was }
+  }
+
+  @members[number].at = to
+}
+
+pub fn Club.can_send_home(self, number: MemberNumber) -> Bool {
+  claim result == any i in 0..size { i != number and not @members[i].is_home }
+
+  for i, member in @members {
+    if i != number and not member.is_home { return true }
+  }
+
+  false
+}
+
+// Does nothing if this is the last voter.
+pub fn Club.send_home(edit self, number: MemberNumber) {
+  spec goes = old @can_send_home(number)
+  claim every i, was in old @members {
+    @members[i] == if i == number and goes { Member { ..was, is_home: true } } else { was }
+  }
+
+  if @can_send_home(number) { @members[number].is_home = true }
+}
+
+pub fn Club.bring_back(edit self, number: MemberNumber) {
+  claim every i, was in old @members {
+    @members[i] == if i == number { Member { ..was, is_home: false } } else { was }
+  }
+
+  @members[number].is_home = false
+}
+
+test "the last voter can't be sent home, and a member comes back wherever they were moved to" {
+  var club = usual()
+  for number in 0..size { club.send_home(number) }
+  expect club.voters().map(it => it.name) == ["Zoe"]
+  club.move(1, Point(0, 0))
+  club.bring_back(1)
+  club.send_home(44)
+  expect club.voters() == [Member { name: "Fiona", at: Point(0, 0) }]
+}

@@ -1,5 +1,5 @@
-// All that a reader can change on one map. The voters aren't part of it.
-import ./club
+// All that a reader can change on one map.
+import ./club { Club }
 import ./election { Candidate, Election, Name, Reach }
 import ./point { Point }
 
@@ -9,6 +9,7 @@ pub type Lineup {
   pub readonly candidates: List<Candidate>,
   pub readonly withdrawn: List<Name> = [],
   pub reach: Reach = usual_reach,
+  pub club: Club,
 }
   claim every i, candidate in @candidates { Int(candidate.name) == i }
   // Somebody is always left to elect.
@@ -18,21 +19,24 @@ pub type Lineup {
 pub fn Lineup.new(places: [Point]) -> Lineup {
   require 1 <= places.size <= Name.all.size
   claim result.candidates.size == places.size and result.withdrawn.is_empty()
+  claim result.club == club.usual()
   claim every i, place in places { result.candidates[i].at == place }
 
   Lineup {
     candidates: List.filled_by(places.size, i => Candidate { name: Name.all[i], at: places[i] }),
+    club: club.usual(),
   }
 }
 
 pub fn Lineup.is_standing(self, name: Name) -> Bool { not @withdrawn.has(name) }
 
 pub fn Lineup.election(self) -> Election {
-  claim result.voters == club.voters and result.reach == @reach
+  claim result.voters == @club.members.filter(it => not it.is_home).map(it => it.at)
+  claim result.reach == @reach
   claim result.candidates == @candidates.filter(it => not @withdrawn.has(it.name))
 
   Election {
-    voters: club.voters,
+    voters: @club.voters().map(member => member.at),
     candidates: @candidates.filter(it => @is_standing(it.name)),
     reach: @reach,
   }
@@ -40,7 +44,7 @@ pub fn Lineup.election(self) -> Election {
 
 // Does nothing if this map has no such candidate.
 pub fn Lineup.move(edit self, name: Name, to: Point) {
-  claim @withdrawn == old @withdrawn and @reach == old @reach
+  claim @withdrawn == old @withdrawn and @reach == old @reach and @club == old @club
   claim @candidates.size == (old @candidates).size
   claim every i, was in old @candidates {
     @candidates[i].at == if was.name == name { to } else { was.at }
@@ -50,7 +54,7 @@ pub fn Lineup.move(edit self, name: Name, to: Point) {
 }
 
 pub fn Lineup.with_moved(self, name: Name, to: Point) -> Lineup {
-  claim result.withdrawn == @withdrawn and result.reach == @reach
+  claim result.withdrawn == @withdrawn and result.reach == @reach and result.club == @club
   claim result.candidates.size == @candidates.size
   claim every i, was in @candidates {
     result.candidates[i].at == if was.name == name { to } else { was.at }
@@ -69,7 +73,7 @@ pub fn Lineup.can_withdraw(self, name: Name) -> Bool {
 
 // Does nothing if this is the last candidate.
 pub fn Lineup.withdraw(edit self, name: Name) {
-  claim @candidates == old @candidates and @reach == old @reach
+  claim @candidates == old @candidates and @reach == old @reach and @club == old @club
   claim every it: Name {
     @is_standing(it) == (old @is_standing(it) and not (it == name and old @can_withdraw(name)))
   }
@@ -86,7 +90,7 @@ pub fn Lineup.withdraw(edit self, name: Name) {
 }
 
 pub fn Lineup.bring_back(edit self, name: Name) {
-  claim @candidates == old @candidates and @reach == old @reach
+  claim @candidates == old @candidates and @reach == old @reach and @club == old @club
   claim every it: Name { @is_standing(it) == (it == name or old @is_standing(it)) }
 
   @withdrawn.retain(other => other != name)

@@ -37,7 +37,9 @@ pub fn has_draw(election: Election) -> Bool {
 }
 
 // To keep whole numbers, a count with a draw is in match points: 2 for a win and 1 for a draw.
-pub fn worth_of_a_win(election: Election) -> Int { if has_draw(election) { 2 } else { 1 } }
+pub fn worth_of_a_win(election: Election) -> Int {
+  if has_draw(election) { 2 } else { 1 }
+}
 
 pub spec fn score(election: Election, candidate: Candidate) -> Int {
   if has_draw(election) {

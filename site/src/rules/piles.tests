@@ -6,8 +6,12 @@ test "the piles hold every ballot, and add up to the totals" (
   others: (Spot?, Spot?, Spot?, Spot?),
   method: Method,
 ) {
-  election = Election { ..from_spots([], cleo, others), voters: club.voters }
-  piles = sort(club.members, election, method.marking)
+  election = Election {
+    ..from_spots([], cleo, others),
+    voters: club.usual_members.map(it => it.at),
+  }
+
+  piles = sort(club.usual_members, election, method.marking)
   expect piles.sum(pile => pile.members.size) == 45
   for count in method.counts(election) {
     rows = piles.map(pile => count.election.candidates.map(it => pile.marks(count, it)))

@@ -1,11 +1,11 @@
 import ../words/minutes
-import ./samples { club_maps }
+import ./samples { club_maps, reshaped_maps }
 import ./teller { Teller }
 
 test "a row's strips cover just the spots where the teller elects that candidate, and are pale where she has a tie" {
   var seen = List<Shade>()
-  for i, map in club_maps(20) {
-    (method, name, y) = (Method.all[i % 5], map.election().candidates[0].name, 20 + 2 * i)
+  for i, map in club_maps(20) + reshaped_maps(40) {
+    (method, name, y) = (Method.all[i % 5], map.election().candidates[0].name, 20 + 2 * (i % 20))
     var moved = copy map, expected = List<(Int, Shade)>()
     for x in 0..=100 {
       moved.move(name, Point(x, y))

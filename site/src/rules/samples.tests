@@ -1,5 +1,6 @@
 // Elections for the tests of the rules and the words.
 import random
+import ./club
 import ./election { Candidate, Election, Name, Reach }
 import ./lineup { Lineup }
 import ./point { Across, Point }
@@ -53,6 +54,24 @@ pub fn club_maps(size: Size) -> List<Lineup> {
     }
 
     maps.push(lineup)
+  }
+
+  maps
+}
+
+// Those maps, after the reader has moved some members and sent some home. Half of them have six
+// voters or fewer, where ties and draws are common.
+pub fn reshaped_maps(size: Size) -> List<Lineup> {
+  var dice = random.new(44), maps = club_maps(size)
+  for i in 0..size {
+    var numbers = List.filled_by(club.size, number => number)
+    dice.shuffle(edit numbers)
+    turnout = dice.between(1, if i % 4 < 2 { 6 } else { club.size })
+    for number in numbers[turnout..] { maps[i].club.send_home(number) }
+    for number in numbers {
+      if dice.below(3) > 0 { continue }
+      maps[i].club.move(number, Point(dice.between(0, 100), dice.between(0, 80)))
+    }
   }
 
   maps

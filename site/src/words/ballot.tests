@@ -3,7 +3,7 @@ import ../rules/lineup { Lineup }
 import ../rules/point { Point }
 
 fn farid_ranks(ada: Point, ben: Point) -> Text {
-  ranking(Lineup([ada, ben]).election(), club.members[0])
+  ranking(Lineup([ada, ben]).election(), club.usual_members[0])
 }
 
 test "rounding doesn't make a near thing look like a tie that broke the rule" {

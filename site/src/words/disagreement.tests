@@ -2,7 +2,7 @@ import ../rules/camps
 import ../rules/election { Name }
 import ../rules/lineup { Lineup }
 import ../rules/point { Point }
-import ../rules/samples { Spot, club_maps, from_spots, on_a_line }
+import ../rules/samples { Spot, club_maps, from_spots, on_a_line, reshaped_maps }
 import ../rules/spoilers
 import ../rules/teller { Teller, alphabet }
 import ./minutes
@@ -111,17 +111,18 @@ test "every figure in an explanation is the teller's" (
 }
 
 test "every kind of explanation comes up on the club's maps, with the teller's figures" {
-  said = club_maps(200).flat_map(map => checked_explanations(map.election()))
+  said = (club_maps(200) + reshaped_maps(200)).flat_map(map => checked_explanations(map.election()))
   kinds = [
     "only first choices", "runoff drops", "more than half", "passed on", "how far apart",
     "lower places", "both or neither", "draw votes away", "every match counts", "alphabet decides",
+    "is drawn", "match points",
   ]
   expect kinds.filter(kind => not said.any(it => it.contains(kind))) == []
 }
 
 // This takes no view of where ties arise, or of how the minutes word them.
 test "whoever would have won with the tie rule on their side is told that it decided" {
-  for map in club_maps(200) {
+  for map in club_maps(200) + reshaped_maps(200) {
     election = map.election()
     by_hand = Teller(election)
     for method in Method.all {

@@ -1,7 +1,7 @@
 import ../rules/election { Candidate }
 import ../rules/lineup { Lineup }
 import ../rules/point { Point }
-import ../rules/samples { Spot, club_maps, from_spots, on_a_line }
+import ../rules/samples { Spot, club_maps, from_spots, on_a_line, reshaped_maps }
 import ../rules/spoilers
 import ../rules/teller { Teller, alphabet }
 import ./minutes
@@ -74,7 +74,7 @@ test "every figure and tie in a recount is the teller's" (
 }
 
 test "every figure and tie in a recount is the teller's, on the club's maps" {
-  for map in club_maps(200) { check_reports(map.election()) }
+  for map in club_maps(200) + reshaped_maps(200) { check_reports(map.election()) }
 }
 
 // Swaps Ada with Esme, and Ben with Dev.
@@ -87,7 +87,7 @@ fn names_in(words: Str) -> List<Name> {
 test "with no tie announced, a report names the same people whatever they're called" {
   for map in club_maps(200) {
     usual = map.election()
-    if tie_notices.on_ballots(usual) is not none { continue }
+    if tie_notices.on_ballots(map) is not none { continue }
     swapped = Election {
       ..usual,
       candidates: usual.candidates.reversed().map(it => Candidate { ..it, name: renamed(it.name) }),

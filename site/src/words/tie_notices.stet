@@ -1,6 +1,6 @@
 // Announces each tie, together with the rule that settled it.
-import ../rules/club
 import ../rules/election { Election }
+import ../rules/lineup { Lineup }
 import ../rules/method { Method }
 import ../rules/ties { Ruling }
 import ./phrases { amount, listed, names, votes }
@@ -31,11 +31,15 @@ fn announce(method: Method, election: Election, ruling: Ruling) -> Text {
   }
 }
 
-pub fn on_ballots(election: Election) -> Text? {
-  claim (result is not none) == any member in club.members { ties.is_torn(election, member.at) }
+pub fn on_ballots(lineup: Lineup) -> Text? {
+  claim (result is not none) == any member in lineup.club.members {
+    not member.is_home and ties.is_torn(lineup.election(), member.at)
+  }
+
   claim if result is some(notice) { notice.contains(rule) }
 
-  torn = club.members.filter(it => ties.is_torn(election, it.at)).map(it => it.name)
+  election = lineup.election()
+  torn = lineup.club.voters().filter(it => ties.is_torn(election, it.at)).map(it => it.name)
   if torn.is_empty() { return none }
   who = match torn.size {
     1 => "{torn[0]} is"

@@ -1,6 +1,6 @@
 import ../rules/lineup { Lineup }
 import ../rules/point { Across, Point }
-import ../rules/samples { Spot, club_maps, from_spots, on_a_line }
+import ../rules/samples { Spot, club_maps, from_spots, on_a_line, reshaped_maps }
 import ../rules/teller { Teller, alphabet }
 import ./minutes
 
@@ -16,7 +16,7 @@ test "a tie for first is announced in the method's own units" {
 }
 
 fn notice_between(west: Across, east: Across) -> Text {
-  on_ballots(Lineup([Point(west, 5), Point(east, 5)]).election()) else ""
+  on_ballots(Lineup([Point(west, 5), Point(east, 5)])) else ""
 }
 
 test "members who are exactly between two candidates are named" {
@@ -47,19 +47,19 @@ test "every tie on the way to a winner is announced" (
 }
 
 test "every tie on the way to a winner is announced, on the club's maps" {
-  for map in club_maps(200) { check_notices(map.election()) }
+  for map in club_maps(200) + reshaped_maps(200) { check_notices(map.election()) }
 }
 
 test "the tied ballots are just those that the opposite rule would change" {
-  for map in club_maps(200) {
+  for map in club_maps(200) + reshaped_maps(200) {
     election = map.election()
     (usual, contrary) = (Teller(election), Teller(election, on_ballots: alphabet.reversed()))
     var changed = List<Text>()
-    for i, member in club.members {
+    for i, member in map.club.members.filter(it => not it.is_home) {
       if usual.papers[i].order != contrary.papers[i].order { changed.push(member.name) }
     }
 
-    (who, _) = (on_ballots(election) else "").cut_text(" exactly as near")
+    (who, _) = (on_ballots(map) else "").cut_text(" exactly as near")
     expect who == match changed {
       [] => ""
       [a] => "{a} is"

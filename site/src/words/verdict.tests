@@ -1,6 +1,7 @@
+import ../rules/election { Name }
 import ../rules/lineup { Lineup }
 import ../rules/point { Point }
-import ../rules/samples { Spot, club_maps, from_spots, on_a_line }
+import ../rules/samples { Spot, club_maps, from_spots, on_a_line, reshaped_maps }
 import ../rules/teller { Teller }
 import ./minutes
 
@@ -46,6 +47,21 @@ fn checked_verdicts(election: Election) -> List<Text> {
   said
 }
 
+fn head_to_head(voters: [Point], places: [Point; 4]) -> Text {
+  candidates = List.filled_by(4, i => Candidate { name: Name.all[i], at: places[i] })
+  checked_verdicts(Election { voters, candidates, reach: 25 })[4]
+}
+
+// This comes up on about one small map in 10,000, so the sample maps don't have it.
+test "a winner can both lose and draw, and no circle is blamed while somebody is unbeaten" {
+  // Ada beats Ben, who beats Cleo, who beats Ada. Dev draws with all three.
+  voters = [
+    Point(80, 70), Point(70, 10), Point(10, 80), Point(20, 10), Point(70, 20), Point(80, 80),
+  ]
+  expect head_to_head(voters, [Point(40, 10), Point(80, 50), Point(30, 20), Point(70, 70)])
+    == "Ada is elected with 3 match points out of 6. Ada loses 2–4 to Cleo, and draws 3–3 with Dev."
+}
+
 test "every figure in a verdict is the teller's" (
   voters: List<Spot>,
   cleo: Spot,
@@ -60,10 +76,11 @@ test "a total of four figures has a comma" {
 }
 
 test "every kind of verdict comes up on the club's maps, with the teller's figures" {
-  said = club_maps(200).flat_map(map => checked_verdicts(map.election()))
+  said = (club_maps(200) + reshaped_maps(200)).flat_map(map => checked_verdicts(map.election()))
   kinds = [
     "unopposed", "outright", "although", "first count", "passing", "no votes to pass", "round 4",
-    "coming fourth", "blank", "every match", "circle",
+    "coming fourth", "blank", "every match", "circle", "loses", "draws",
+    "match points",
   ]
   expect kinds.filter(kind => not said.any(it => it.contains(kind))) == []
 }
