@@ -33,7 +33,7 @@ fn highest_possible(method: Method, election: Election) -> Int {
   }
 }
 
-// How the club divides in each round or match. Pressing one puts it on the map.
+// How the voters divide in each round or match. Pressing one puts it on the map.
 pub view Splits(method: Method, counts: [Count], edit picked: Pick, is_beside_map: Bool = false) {
   live showing = @picked.position(method, counts)
 
@@ -63,7 +63,7 @@ pub view Splits(method: Method, counts: [Count], edit picked: Pick, is_beside_ma
     }
     <small>
       if method == :runoff {
-        "Pick a round to see its votes. The notch marks half of the club."
+        "Pick a round to see its votes. The notch marks half of those who vote."
       } else {
         "Pick a match to see its votes."
         if is_beside_map { " The map’s arrows point at the losers." }

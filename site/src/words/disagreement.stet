@@ -60,9 +60,14 @@ fn by_runoff(election: Election, winner: Candidate, loser: Candidate) -> Text {
       + "{votes(first.total(winner))}, which is more than half."
   }
 
+  ending = "so it ends {last.total(winner)} to {last.total(loser)}."
+  if first.total(winner) + first.total(loser) == election.voters.size {
+    return "In the runoff, no ballot is passed on, {ending}"
+  }
+
   "In the runoff, the ballots that are passed on add {votes(last.total(winner) - first.total(winner))} "
     + "for {winner.name.label} and {last.total(loser) - first.total(loser)} for {loser.name.label}, "
-    + "so it ends {last.total(winner)} to {last.total(loser)}."
+    + ending
 }
 
 fn by_points(election: Election, winner: Candidate, loser: Candidate) -> Text {
@@ -99,6 +104,10 @@ fn unheard_backers(election: Election, winner: Candidate, loser: Candidate) -> T
   unheard =
     backers.count(voter => election.approves(voter, loser) == election.approves(voter, winner))
   if unheard == 0 { return "" }
+  if backers.size == 1 {
+    return " The one voter who would rather have {loser.name.label} ticked both or neither."
+  }
+
   " Of the {backers.size} who would rather have {loser.name.label}, {unheard} ticked both or neither."
 }
 

@@ -57,7 +57,7 @@ test "a drawn match is called a draw, and the totals are then match points" {
 
 test "exactly half isn't called more than half" {
   expect case_against(:ben, :runoff, on_a_line([(25, 1), (60, 1)], [0, 60]))
-    .ends_with("so it ends 1 to 1. That leaves them level, so the alphabet decides.")
+    == "In the runoff, no ballot is passed on, so it ends 1 to 1. That leaves them level, so the alphabet decides."
 }
 
 test "a runoff's explanation says when the alphabet dropped the loser" {
@@ -113,9 +113,9 @@ test "every figure in an explanation is the teller's" (
 test "every kind of explanation comes up on the club's maps, with the teller's figures" {
   said = (club_maps(200) + reshaped_maps(200)).flat_map(map => checked_explanations(map.election()))
   kinds = [
-    "only first choices", "runoff drops", "more than half", "passed on", "how far apart",
+    "only first choices", "runoff drops", "more than half", "are passed on", "how far apart",
     "lower places", "both or neither", "draw votes away", "every match counts", "alphabet decides",
-    "is drawn", "match points",
+    "is drawn", "match points", "no ballot is passed", "The one voter",
   ]
   expect kinds.filter(kind => not said.any(it => it.contains(kind))) == []
 }

@@ -38,7 +38,7 @@ pub fn verdict(teller: Teller, method: Method, reach: Int) -> Text {
   if teller.standing.size == 1 { return "{winner.label} wins unopposed." }
 
   (total, cast) = (teller.final_count(method).score(method, winner), teller.papers.size)
-  share = "{winner.label} wins with {total} of the {cast} votes"
+  share = "{winner.label} wins with {if cast == 1 { "the only vote" } else { "{total} of the {cast} votes" }}"
   match method {
     :plurality if total > cast / 2 => "{share}, an outright majority."
     :plurality => {
@@ -56,7 +56,12 @@ pub fn verdict(teller: Teller, method: Method, reach: Int) -> Text {
     }
     :points => "{winner.label} wins with {counted(total, "point")}: {places_won(teller, winner)}."
     :approval => {
-      start = "{winner.label} wins with the approval of {total} of the {cast} members."
+      start = if cast == 1 {
+        "{winner.label} wins {["without", "with"][total]} the approval of the only member who votes."
+      } else {
+        "{winner.label} wins with the approval of {total} of the {cast} members{if cast == 45 { "" } else { " who vote" }}."
+      }
+
       blanks = teller.papers.count(it => it.ticked.is_empty())
       if blanks == 0 { return start }
       "{start} With nobody inside {reach} paces, {counted(blanks, "member")} left the ballot blank."
@@ -247,6 +252,10 @@ fn runoff_reason(teller: Teller, winner: Name, loser: Name) -> Text {
     passed.append(round.papers.filter(it => it.order[0] == dropped).map(it => it.order[1]))
   }
 
+  if passed.is_empty() {
+    return "In the runoff, no ballot is passed on, so it ends {teller.votes(winner)} to {teller.votes(loser)}."
+  }
+
   (ours, theirs) = (passed.count(it => it == winner), passed.count(it => it == loser))
   "In the runoff, the ballots that are passed on add {counted(ours, "vote")} for {winner.label} and "
     + "{theirs} for {loser.label}, so it ends {teller.votes(winner) + ours} to {teller.votes(loser) + theirs}."
@@ -275,5 +284,9 @@ fn unheard(teller: Teller, winner: Name, loser: Name) -> Text {
   backers = teller.among([winner, loser]).papers.filter(it => it.order[0] == loser)
   silent = backers.count(it => it.ticked.size != 1)
   if silent == 0 { return "" }
+  if backers.size == 1 {
+    return " The one voter who would rather have {loser.label} ticked both or neither."
+  }
+
   " Of the {backers.size} who would rather have {loser.label}, {silent} ticked both or neither."
 }

@@ -1,4 +1,5 @@
 // Tells how one method arrived at its winner.
+import ../rules/club
 import ../rules/count { first_choices }
 import ../rules/election { Candidate, Election }
 import ../rules/matches
@@ -20,18 +21,23 @@ pub fn verdict(method: Method, election: Election) -> Text {
   }
 }
 
+fn wins_with(election: Election, winner: Score) -> Text {
+  if election.voters.size == 1 { return "{winner.name.label} wins with the only vote" }
+  "{winner.name.label} wins with {winner.total} of the {election.voters.size} votes"
+}
+
 fn by_plurality(election: Election, winner: Score) -> Text {
   require winner.total >= 0
 
   others = election.voters.size - winner.total
-  start = "{winner.name.label} wins with {winner.total} of the {election.voters.size} votes"
+  start = wins_with(election, winner)
   if winner.total > others { return "{start}, an outright majority." }
   "{start}, although {phrases.members(others)} wanted someone else."
 }
 
 fn by_runoff(election: Election, winner: Score) -> Text {
   rounds = runoff.rounds(election)
-  start = "{winner.name.label} wins with {winner.total} of the {election.voters.size} votes"
+  start = wins_with(election, winner)
   if rounds.size == 1 {
     return "{start} at the first count, so nobody has to be dropped."
   }
@@ -73,7 +79,15 @@ fn by_points(election: Election, winner: Score) -> Text {
 }
 
 fn by_approval(election: Election, winner: Score) -> Text {
-  start = "{winner.name.label} wins with the approval of {winner.total} of the {election.voters.size} members."
+  turnout = election.voters.size
+  backing = match (turnout, winner.total) {
+    (1, 0) => "without the approval of the only member who votes"
+    (1, _) => "with the approval of the only member who votes"
+    _ if turnout == club.size => "with the approval of {winner.total} of the {turnout} members"
+    else => "with the approval of {winner.total} of the {turnout} members who vote"
+  }
+
+  start = "{winner.name.label} wins {backing}."
   blanks =
     election.voters.count(voter => not election.candidates.any(it => election.approves(voter, it)))
   if blanks == 0 { return start }

@@ -11,7 +11,7 @@ test "each method tells its own story of the same nine voters" {
     "Ada wins with 4 of the 9 votes, although 5 members wanted someone else.",
     "Round 1 drops Ben, passing 2 votes to Cleo. Cleo wins with 5 of the 9 votes in round 2.",
     "Ben wins with 11 points: 2 × 2 for coming first and 7 × 1 for coming second.",
-    "Cleo wins with the approval of 5 of the 9 members.",
+    "Cleo wins with the approval of 5 of the 9 members who vote.",
     "Ben wins every match: 5–4 against Ada and 6–3 against Cleo.",
   ]
 }
@@ -25,6 +25,19 @@ test "a majority, a blank ballot and a lone candidate each get their own words" 
 }
 
 expect verdict(:plurality, on_a_line([(10, 1), (50, 1)], [10, 50])).contains("1 member wanted")
+
+test "a lone voter gets words of their own" {
+  election = on_a_line([(45, 1)], [10, 50, 80])
+  expect Method.all.map(method => verdict(method, election)) == [
+    "Ben wins with the only vote, an outright majority.",
+    "Ben wins with the only vote at the first count, so nobody has to be dropped.",
+    "Ben wins with 2 points: 1 × 2 for coming first.",
+    "Ben wins with the approval of the only member who votes.",
+    "Ben wins every match: 1–0 against Ada and 1–0 against Cleo.",
+  ]
+  expect verdict(:approval, on_a_line([(100, 1)], [10, 50]))
+    .starts_with("Ada wins without the approval of the only member who votes. With nobody inside")
+}
 
 test "a match point for each rival isn't taken for winning every match" {
   expect verdict(:head_to_head, on_a_line([(10, 1), (80, 1)], [10, 50, 80]))
@@ -80,7 +93,7 @@ test "every kind of verdict comes up on the club's maps, with the teller's figur
   kinds = [
     "unopposed", "outright", "although", "first count", "passing", "no votes to pass", "round 4",
     "coming fourth", "blank", "every match", "circle", "loses", "draws",
-    "match points",
+    "match points", "the only vote", "without the approval",
   ]
   expect kinds.filter(kind => not said.any(it => it.contains(kind))) == []
 }
