@@ -1,5 +1,6 @@
 // What a reader does and sees in one section of the page, which is named by its id.
 import test_tabs { BrowserTab, css, open_tab }
+import ./rules/method { Method }
 
 pub data Section { tab: BrowserTab, id: Text }
 
@@ -22,6 +23,19 @@ pub fn counted(id: Str) -> Section {
   chapter = Section { tab: open_tab("/"), id }
   chapter.click(".skip")
   chapter
+}
+
+pub fn finale(address: Str) -> Section { Section { tab: open_tab(address), id: "all" } }
+
+// Ada, Ben and Cleo stand in a row, at (20, 40), (50, 40) and (80, 40).
+pub const three = "/?map=25_20.40_50.40_80.40_0.0.out_0.0.out"
+
+pub fn Section.show(self, method: Method) { @click("[role=tab]:nth-child({Int(method) + 1})") }
+
+// Opens a method's tab, and reads the figure at the end of each bar.
+pub fn Section.totals(self, method: Method) -> List<Int> {
+  @show(method)
+  @texts(".total").map(it => it.cut(' ').0.to_int() else panic("a total begins with its figure"))
 }
 
 pub fn Section.point_at(self, x: Int, y: Int) {

@@ -8,6 +8,9 @@ import ../words/tie_notices
 must not panic
 
 pub view Controls(edit lineup: Lineup, start: Lineup) {
+  // Reset leaves the club alone.
+  live reset = start.with_club(@lineup.club)
+
   <div class="controls">
     <div class="chips standing" role="group" aria-label="Who is standing">
       <span>"Standing"</span>
@@ -24,7 +27,7 @@ pub view Controls(edit lineup: Lineup, start: Lineup) {
         </label>
       }
     </div>
-    <button class="ghost small reset" disabled={@lineup == start} on.click={@lineup = start}>
+    <button class="ghost small reset" disabled={@lineup == @reset} on.click={@lineup = @reset}>
       <Icon name={icons.rotate_ccw}/> "Reset"
     </button>
   </div>

@@ -17,8 +17,8 @@ pub view Finale() {
 
   task open_shared_map {
     // The router could read this, but it would take over the scrolling after a reload.
-    code = URLSearchParams(window.location.search).get("map") else return
-    if map_code.parse(code) is some(shared) {
+    query = URLSearchParams(window.location.search)
+    if map_code.parse_link(query.get("map"), query.get("club"), setups.finale()) is some(shared) {
       @lineup = shared
     } else {
       toasts.show("That link’s map couldn’t be read, so here is the usual one.", kind: :warning)
@@ -66,7 +66,7 @@ pub view Finale() {
 action copy_link(lineup: Lineup) {
   skip if running
 
-  link = "{window.origin}{window.location.pathname}?map={map_code.write(lineup)}#all"
+  link = "{window.origin}{window.location.pathname}?{map_code.write_query(lineup)}#all"
   if await Clipboard.write(link) {
     toasts.show("The link is copied.", kind: :success)
   } else {

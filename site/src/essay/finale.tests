@@ -1,9 +1,7 @@
-import test_tabs { open_tab }
-import ../reader { Section }
+import test_tabs
+import ../reader { finale, three }
 
 with test_tabs
-
-fn finale(address: Str) -> Section { Section { tab: open_tab(address), id: "all" } }
 
 test "five methods elect five presidents, until one candidate moves to the middle" {
   page = finale("/")
@@ -46,6 +44,23 @@ test "a damaged link says so, and shows the usual map" {
   page = finale("/?map=25_68.11_82")
   expect page.tab.is_visible("That link’s map couldn’t be read, so here is the usual one.")
   expect page.texts(".spread") == ["5 different winners"]
+}
+
+test "a link with a club and no map has the usual candidates, and Reset keeps its club" {
+  page = finale("/?club=60.40")
+  expect page.totals(:plurality) == [1, 0, 0, 0, 0] and page.tab.is_disabled(page.find(".reset"))
+  page.click(".standing .ada input")
+  page.click(".reset")
+  expect page.totals(:plurality) == [1, 0, 0, 0, 0]
+}
+
+test "if either part of a link is damaged, both the candidates and the club are the usual ones" {
+  too_many = List.filled(46, Text("60.40")).join("_")
+  clubs: List<Text> = ["", "60.40.home", "101.40", "60.40_x", too_many]
+  addresses = clubs.map(it => "{three}&club={it}") + ["/?map=25_68.11_82&club=60.40"]
+  page = finale(addresses[each(0..addresses.size)])
+  expect page.tab.is_visible("That link’s map couldn’t be read, so here is the usual one.")
+  expect page.totals(:plurality) == [13, 10, 4, 11, 7]
 }
 
 test "the map holds still during a drag, while the prose beside it shrinks" {

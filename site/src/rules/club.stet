@@ -71,6 +71,31 @@ pub fn usual() -> Club {
   Club { members: usual_members }
 }
 
+// Where one member stands, and whether they vote.
+pub data Seat { at: Point, is_home: Bool = false }
+
+// The seats are in alphabetical order. Members past the end are at home in their usual spots.
+pub fn seated(seats: [Seat]) -> Club? {
+  claim (result is not none) == (seats.size <= size and any seat in seats { not seat.is_home })
+  claim if result is some(club) {
+    every i, member in club.members {
+      member.name == usual_members[i].name and if i < seats.size {
+        member.at == seats[i].at and member.is_home == seats[i].is_home
+      } else {
+        member.at == usual_members[i].at and member.is_home
+      }
+    }
+  }
+
+  if seats.size > size or seats.all(seat => seat.is_home) { return none }
+  members = List.filled_by(size, i => {
+    seat = seats.get(i) else Seat { at: usual_members[i].at, is_home: true }
+    Member { name: usual_members[i].name, at: seat.at, is_home: seat.is_home }
+  })
+
+  Club { members }
+}
+
 pub fn Club.voters(self) -> List<Member> {
   claim result.size >= 1
   claim every it: Member { result.has(it) == (@members.has(it) and not it.is_home) }

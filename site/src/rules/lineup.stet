@@ -65,6 +65,8 @@ pub fn Lineup.with_moved(self, name: Name, to: Point) -> Lineup {
   moved
 }
 
+pub fn Lineup.with_club(self, club: Club) -> Lineup { Lineup { ..self, club } }
+
 pub fn Lineup.can_withdraw(self, name: Name) -> Bool {
   claim result == any other in @election().candidates { other.name != name }
 

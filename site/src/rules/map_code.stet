@@ -1,5 +1,7 @@
 // Writes a lineup of all five candidates as a short text for a link, and reads it back. In
-// "25_68.11_82.62.out_…", the reach comes first, and then each candidate's place.
+// "25_68.11_82.62.out_…", the reach comes first, and then each candidate's place. A club has a
+// code of its own, "12.19_14.37.home_…", with each member's place in alphabetical order.
+import ./club { Club, Seat }
 import ./election { Name, Reach }
 import ./lineup { Lineup }
 import ./point { Across, Down, Point }
@@ -16,7 +18,7 @@ pub fn write(lineup: Lineup) -> Text {
 pub fn parse(code: Str) -> Lineup? {
   (reach, some(rest)) = code.cut('_') else return none
   parts = rest.split('_').list()
-  places = parts.filter_map(parse_place)
+  places = parts.filter_map(part => parse_place(part.strip_suffix(".out") else part))
   if parts.size != Name.all.size or places.size != parts.size { return none }
 
   var lineup = Lineup(places)
@@ -30,8 +32,35 @@ pub fn parse(code: Str) -> Lineup? {
   lineup
 }
 
+pub fn write_club(club: Club) -> Text {
+  club.members.map(it => "{it.at.x}.{it.at.y}{if it.is_home { ".home" } else { "" }}").join("_")
+}
+
+pub fn parse_club(code: Str) -> Club? {
+  var seats = List<Seat>()
+  for part in code.split('_') {
+    at = try parse_place(part.strip_suffix(".home") else part)
+    seats.push(Seat { at, is_home: part.ends_with(".home") })
+  }
+
+  club.seated(seats)
+}
+
+// The part of a link that comes after its "?".
+pub fn write_query(lineup: Lineup) -> Text {
+  map = "map={write(lineup)}"
+  if lineup.club == club.usual() { map } else { "{map}&club={write_club(lineup.club)}" }
+}
+
+// A code that a link leaves out is as it is in `usual`. One that's unreadable spoils the link.
+pub fn parse_link(map_code: Text?, club_code: Text?, usual: Lineup) -> Lineup? {
+  var lineup = if map_code is some(code) { try parse(code) } else { usual }
+  if club_code is some(code) { lineup.club = try parse_club(code) }
+  lineup
+}
+
 fn parse_place(part: Str) -> Point? {
-  (x, some(y)) = (part.strip_suffix(".out") else part).cut('.') else return none
+  (x, some(y)) = part.cut('.') else return none
   Point(try Across.of(try x.to_int()), try Down.of(try y.to_int()))
 }
 
@@ -53,3 +82,39 @@ test "a code is read as it's written, or else refused" {
 
 expect parse(each("", "25_1.1", "25_1.1_2.2_3.3_4.4_5.81", "9_1.1_2.2_3.3_4.4_5.5")) is none
 expect parse("25_1.1.out_2.2.out_3.3.out_4.4.out_5.5.out") is none
+expect parse("25_1.1.home_2.2_3.3_4.4_5.5") is none
+
+test "a club's code gives back the same club" (changes: List<(club.MemberNumber, Point, Bool)>) {
+  var changed = club.usual()
+  for (number, to, goes_home) in changes {
+    changed.move(number, to)
+    if goes_home { changed.send_home(number) }
+  }
+
+  expect parse_club(write_club(changed)) == changed
+}
+
+test "members past the end of a short code are at home in their usual spots" {
+  short = parse_club("0.0.home_100.80") else panic("Fiona votes")
+  expect short.voters().map(it => it.name) == ["Fiona"]
+  expect write_club(short).starts_with("0.0.home_100.80_16.25.home_19.21.home_")
+  expect write_club(short).ends_with("_91.30.home")
+}
+
+test "a club that's unreadable, too large, off the map or all at home is refused" {
+  code = each(
+    "",
+    "60",
+    "60.40_",
+    "60.40_x",
+    "60.40.out",
+    "1.1_2.2.home.home",
+    "101.40",
+    "60.81",
+    "-1.0",
+    "1.1_101.40.home",
+    "60.40.home",
+  )
+  expect parse_club(code) is none
+  expect parse_club("{write_club(club.usual())}_1.1{each("", ".home")}") is none
+}
