@@ -16,6 +16,7 @@ pub view Verdict(method: Method, lineup: Lineup) {
   live election = lineup.election()
 
   <p class="verdict"><Prose text={verdict(method, @election)}/></p>
+  if tie_notices.on_draws(method, @election) is some(notice) { <TieNotice label="Draw" text={notice}/> }
   for notice in tie_notices.in_count(method, @election) { <TieNotice label="Tie" text={notice}/> }
   <TiedBallots lineup={lineup}/>
 }
@@ -102,6 +103,9 @@ pub view EveryDisagreement(election: Election) {
 
 pub view Ties(methods: [Method], election: Election) {
   for method in methods {
+    if tie_notices.on_draws(method, election) is some(notice) {
+      <TieNotice label="{phrases.title(method)} draw" text={notice}/>
+    }
     for notice in tie_notices.in_count(method, election) {
       <TieNotice label="{phrases.title(method)} tie" text={notice}/>
     }

@@ -66,7 +66,10 @@ pub view Splits(method: Method, counts: [Count], edit picked: Pick, is_beside_ma
         "Pick a round to see its votes. The notch marks half of those who vote."
       } else {
         "Pick a match to see its votes."
-        if is_beside_map { " The map’s arrows point at the losers." }
+        if is_beside_map {
+          " The map’s arrows point at the losers."
+          if counts.any(it => matches.has_draw(it.election)) { " A draw has no arrow." }
+        }
       }
     </small>
   </div>

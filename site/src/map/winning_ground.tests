@@ -1,5 +1,5 @@
 import test_tabs { open_tab, wait }
-import ../reader { Section, counted }
+import ../reader { Section, counted, finale, three }
 
 with test_tabs
 
@@ -90,4 +90,12 @@ test "a candidate who can only win by a tie isn't told that they can't win" {
   page.click("[role=tab]:nth-child(4)")
   (full, pale) = shaded(page, "ada")
   expect full.is_empty() and pale.has((50, 40)) and page.count(".map-note") == 0
+}
+
+test "a draw alone doesn't make a spot pale" {
+  set_time_limit(120s)
+  page = finale("{three}&club=10.40_10.40_55.40_90.40")
+  page.show(:head_to_head)
+  (full, pale) = shaded(page, "ben")
+  expect (full.size, pale.size) == (1961, 0) and full.has((60, 40)) and not full.has((10, 40))
 }

@@ -98,6 +98,12 @@ pub fn all(election: Election) -> List<Election> {
   found
 }
 
+pub fn drawn(election: Election) -> List<Election> {
+  claim result.is_empty() != has_draw(election)
+
+  all(election).filter(bout => is_drawn(election, bout.candidates[0], bout.candidates[1]))
+}
+
 spec fn is_between(bout: Election, one: Candidate, other: Candidate) -> Bool {
   bout.candidates.size == 2 and bout.candidates[0] == one and bout.candidates[1] == other
 }

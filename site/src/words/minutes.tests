@@ -164,6 +164,24 @@ pub fn ties(teller: Teller, method: Method) -> List<Text> {
   notices
 }
 
+pub fn draws(teller: Teller, method: Method) -> List<Text> {
+  var pairs = List<Text>(), score = ""
+  for i, one in teller.standing {
+    for other in teller.standing[i + 1..].filter(it => teller.draws(one, it)) {
+      pairs.push("{one.label} against {other.label}")
+      score = scoreline(teller, one, other)
+    }
+  }
+
+  if method != :head_to_head or pairs.is_empty() { return [] }
+  start = if pairs.size > 1 { "{pairs.size} matches are" } else { "One match is" }
+  [
+    "{start} drawn {score}: {series(pairs)}. A draw is half a win for each, and the alphabet "
+      + "doesn’t settle it. To keep whole numbers, this count is in match points: 2 for a win and 1 "
+      + "for a draw. The highest total wins, and then the alphabet.",
+  ]
+}
+
 pub fn spoiler_report(teller: Teller, method: Method, spoiler: Name) -> Text {
   recount = teller.without(spoiler)
   last = recount.final_count(method)

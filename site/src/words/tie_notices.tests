@@ -32,6 +32,7 @@ fn check_notices(election: Election) {
   for method in Method.all {
     notices = in_count(method, election)
     expect notices == minutes.ties(by_hand, method)
+    expect on_draws(method, election) == minutes.draws(by_hand, method).first()
 
     // This takes no view of where ties arise. With none announced, the rule can't have mattered.
     if notices.is_empty() { expect contrary.winner(method) == method.winner(election) }
