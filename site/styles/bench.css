@@ -102,7 +102,7 @@
 .findings > header > p { width: 100% }
 
 .worksheet { width: 54rem; max-width: calc(100vw - 1rem); background: var(--sheet) }
-.worksheet > * + *, .worksheet [role="tabpanel"] > * + * { margin-top: 0.8rem }
+.worksheet > * + *, .worksheet [role="tabpanel"] > * + *, .match-points > * + * { margin-top: 0.8rem }
 .worksheet h3 { font: 700 1.4rem var(--font-serif) }
 .worksheet .ballot { white-space: nowrap }
 .worksheet .ballot small { display: block; color: var(--faint-ink); white-space: normal }

@@ -5,6 +5,7 @@ import widgets/tabs
 import ../rules/lineup { Lineup }
 import ../rules/method { Method }
 import ../words/phrases
+import ./match_points { MatchPoints }
 import ./pick { Pick }
 import ./tallies
 import ./worksheet { Sheet, Worksheet }
@@ -68,6 +69,7 @@ view Opener(method: Method, lineup: Lineup, children: view()) {
 view Sheets(method: Method, lineup: Lineup, edit picked: Pick, pile_table: view(Sheet)) {
   live counts = method.counts(lineup.election())
 
+  if method == :head_to_head { <MatchPoints election={lineup.election()} pile_table={pile_table}/> }
   <tallies.Splits method={method} counts={@counts} picked={edit @picked}/>
   if @counts.get(@picked.position(method, @counts)) is some(count) {
     <Worksheet lineup={lineup} count={count} pile_table={pile_table}/>

@@ -4,7 +4,7 @@ import extra/data_table
 import ./worksheet { Entry, Sheet }
 
 pub view PileTable(sheet: Sheet) {
-  live table = data_table.table(sheet.lines, line => line.ballot, sheet.columns, sheet.one_page)
+  live table = data_table.table(sheet.lines, line => line.heading, sheet.columns, sheet.one_page)
 
-  <data_table.Table table={@table} label="Piles of ballots" cards={false} cell={Entry}/>
+  <data_table.Table table={@table} label={sheet.label} cards={false} cell={Entry}/>
 }

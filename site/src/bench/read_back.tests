@@ -6,7 +6,7 @@ import ../rules/election { Election, Name }
 import ../rules/lineup { Lineup }
 import ../rules/map_code
 import ../rules/method { Method }
-import ../rules/samples { club_maps }
+import ../rules/samples { club_maps, reshaped_maps }
 import ../rules/teller { Paper, Teller }
 import ../words/minutes
 
@@ -14,7 +14,15 @@ with test_tabs
 
 const titles: List<Text> = ["Plurality", "Runoff", "Points", "Approval", "Head-to-head"]
 
-type Feature = tie_for_first | tie_for_last | spoiler_and_recount_tie | two_spoilers | three_winners
+type Feature =
+  | tie_for_first
+  | tie_for_last
+  | spoiler_and_recount_tie
+  | two_spoilers
+  | three_winners
+  | two_draws
+  | draw_and_spoiler
+  | one_voter
 
 fn has_feature(by_hand: Teller, feature: Feature) -> Bool {
   match feature {
@@ -25,19 +33,23 @@ fn has_feature(by_hand: Teller, feature: Feature) -> Bool {
     )
     :two_spoilers => by_hand.spoilers(:points).size >= 2
     :three_winners => Set.of(Method.all.map(it => by_hand.winner(it))).size >= 3
+    :two_draws => minutes.draws(by_hand, :head_to_head).any(it => it.starts_with("2 matches"))
+    :draw_and_spoiler => by_hand.has_draw() and by_hand.spoilers(:head_to_head).size > 0
+    :one_voter => by_hand.papers.size == 1 and by_hand.standing.size >= 3
   }
 }
 
 fn map_with(feature: Feature) -> Lineup {
-  club_maps(200).first_where(it => has_feature(Teller(it.election()), feature))
-    else panic("the sample maps have every feature")
+  (club_maps(200) + reshaped_maps(200)).first_where(
+    it => has_feature(Teller(it.election()), feature)
+  ) else panic("the sample maps have every feature")
 }
 
 test "the screen agrees with the teller, under every method" {
   set_time_limit(120s)
   map = map_with(Feature.all[each(0..Feature.all.size)])
   by_hand = Teller(map.election())
-  page = Section { tab: open_tab("/?map={map_code.write(map)}"), id: "all" }
+  page = Section { tab: open_tab("/?{map_code.write_query(map)}"), id: "all" }
   read_outcomes(page, by_hand)
   for i, method in Method.all {
     page.click("[role=tab]:nth-child({i + 1})")
@@ -47,7 +59,7 @@ test "the screen agrees with the teller, under every method" {
     read_comparison(page, by_hand, method)
     read_ties(page, by_hand, method)
     page.click(".check")
-    read_worksheet(page, by_hand, method)
+    read_worksheet(page, by_hand, method, map.club.members.filter(it => not it.is_home))
     page.tab.press("escape")
   }
 }
@@ -76,7 +88,7 @@ test "the first screen agrees with the teller, whichever method has a tie" {
     page.click(".check")
     for i, method in Method.all {
       page.click("[role=tab]:nth-child({i + 1})")
-      read_worksheet(page, by_hand, method)
+      read_worksheet(page, by_hand, method, club.usual_members)
     }
 
     page.tab.press("escape")
@@ -128,7 +140,8 @@ fn explanations(by_hand: Teller, method: Method, others: [Method]) -> List<Text>
 
 fn titled_ties(by_hand: Teller, methods: [Method]) -> List<Text> {
   methods.flat_map(
-    method => minutes.ties(by_hand, method).map(it => "{titles[Int(method)]} tie {it}")
+    method => minutes.draws(by_hand, method).map(it => "{titles[Int(method)]} draw {it}")
+      + minutes.ties(by_hand, method).map(it => "{titles[Int(method)]} tie {it}")
   )
 }
 
@@ -185,7 +198,8 @@ fn read_comparison(page: Section, by_hand: Teller, method: Method) {
 
 fn read_ties(page: Section, by_hand: Teller, method: Method) {
   expect page.texts(".findings > .tie").filter(it => not it.starts_with("Tied ballot"))
-    == minutes.ties(by_hand, method).map(it => "Tie {it}")
+    == minutes.draws(by_hand, method).map(it => "Draw {it}")
+      + minutes.ties(by_hand, method).map(it => "Tie {it}")
   expect page.texts(".spoilers .tie")
     == minutes.ties_in_other_recounts(by_hand, method).map(it => "Recount tie {it}")
 
@@ -194,12 +208,12 @@ fn read_ties(page: Section, by_hand: Teller, method: Method) {
 }
 
 // This reads the last round or match, since the first is what shows if picking one does nothing.
-fn read_worksheet(page: Section, by_hand: Teller, method: Method) {
+fn read_worksheet(page: Section, by_hand: Teller, method: Method, voters: [club.Member]) {
   pass = passes(by_hand, method).last() else panic("two are standing")
   if method is :runoff | :head_to_head { page.click("dialog .splits button:last-of-type") }
 
   var rows = List<Text>()
-  piles = List.filled_by(45, i => i).group_by(i => ballot_of(by_hand.papers[i], method))
+  piles = List.filled_by(voters.size, i => i).group_by(i => ballot_of(by_hand.papers[i], method))
   for ballot, pile in piles {
     just_these = Teller { ..pass, papers: pile.map(i => pass.papers[i]) }
     cells = marks(just_these, method).map(sum => match sum {
@@ -208,14 +222,29 @@ fn read_worksheet(page: Section, by_hand: Teller, method: Method) {
       else => "{sum}"
     })
 
-    rows.push(
-      "{ballot} {pile.map(i => club.usual_members[i].name).join(", ")} {pile.size} {cells.join(" ")}"
-    )
+    rows.push("{ballot} {pile.map(i => voters[i].name).join(", ")} {pile.size} {cells.join(" ")}")
   }
 
-  rows.push("Total 45 {marks(pass, method).map(it => "{it}").join(" ")}")
-  expect page.texts("th")[2..] == pass.standing.map(it => "{it.label}")
-  expect page.texts("tbody tr").sorted() == rows.sorted()
+  rows.push("Total {voters.size} {marks(pass, method).map(it => "{it}").join(" ")}")
+  expect page.texts("th:not(.match-points *)")[2..] == pass.standing.map(it => "{it.label}")
+  expect page.texts("tbody tr:not(.match-points *)").sorted() == rows.sorted()
+  expect page.texts(".match-points tbody tr") == match_point_rows(by_hand, method)
+}
+
+fn match_point_rows(by_hand: Teller, method: Method) -> List<Text> {
+  if method != :head_to_head or not by_hand.has_draw() { return [] }
+  names = by_hand.standing
+  wins = names.map(name => names.count(it => by_hand.beats(name, it)))
+  draws = names.map(name => names.count(it => by_hand.draws(name, it)))
+  [
+    "Won 2 match points a win {wins.sum()} {sums(wins, 2)}",
+    "Drawn 1 match point a draw {draws.sum() / 2} {sums(draws, 1)}",
+    "Total {passes(by_hand, method).size} {names.map(it => "{by_hand.score(method, it)}").join(" ")}",
+  ]
+}
+
+fn sums(numbers: [Int], worth: Int) -> Text {
+  numbers.map(it => if it == 0 { "–" } else { "{it} × {worth} = {it * worth}" }).join(" ")
 }
 
 fn marks(pass: Teller, method: Method) -> List<Int> {

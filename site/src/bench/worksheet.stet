@@ -2,37 +2,46 @@
 import fields
 import extra/data_table { Column }
 import ../rules/count { Count, Marking }
-import ../rules/election { Name }
+import ../rules/election { Election, Name }
 import ../rules/lineup { Lineup }
 import ../rules/piles { Pile }
+import ../rules/tally { Tally }
 import ../words/prose { Prose }
 
 must not panic
 
 pub data Cell { key name: Name, factors: Text? = none, figure: Text }
-pub data Line { ballot: Text, who: Text = "", size: Int, cells: List<Cell> }
+pub data Line { heading: Text, detail: Text = "", size: Int, cells: List<Cell> }
 pub Line is fields.Fields
 
 // All that the data table needs.
-pub data Sheet { lines: List<Line>, columns: List<Column>, one_page: data_table.Query }
+pub data Sheet { label: Text, lines: List<Line>, columns: List<Column>, one_page: data_table.Query }
 
 // `lineup` has everyone who's on the ballot, and `count` may be among only some of them.
 // `pile_table` is passed in, since a file that imports it can't say `must not panic`.
 pub view Worksheet(lineup: Lineup, count: Count, pile_table: view(Sheet)) {
-  live lines = piles.sort(lineup.club.voters(), lineup.election(), count.marking).map(pile => line_of(pile, count))
-    + [total_of(count)]
+  live lines = piles.sort(lineup.club.voters(), lineup.election(), count.marking)
+      .map(pile => line_of(pile, count))
+    + [total_of(count.election.voters.size, count.tally())]
 
   // There's room for a pile for each member, and for the total.
   live one_page = data_table.Query { page_size: count.election.voters.size + 1 }
 
   <p>{instructions(count.marking)}</p>
-  pile_table(Sheet { lines: @lines, columns: columns_of(count), one_page: @one_page })
+  pile_table(Sheet {
+    label: "Piles of ballots",
+    lines: @lines,
+    columns: columns_of("Ballot", "Members", count.election),
+    one_page: @one_page,
+  })
 }
 
 // What one line has in one column.
 pub view Entry(line: Line, field: Text) {
   match field {
-    "ballot" => <span class="ballot"><Prose text={line.ballot}/> <small>{line.who}</small></span>
+    "heading" => <span class="ballot">
+      <Prose text={line.heading}/> <small>{line.detail}</small>
+    </span>
     "size" => "{line.size}"
     else => {
       for it in line.cells if it.name.name == field {
@@ -52,12 +61,12 @@ table instructions(marking: Marking) -> Str {
   :approval     => "Identical ballots share a row. Each counts once for every name that it ticks."
 }
 
-fn columns_of(count: Count) -> List<Column> {
+pub fn columns_of(heading: Str, size: Str, election: Election) -> List<Column> {
   var columns: List<Column> = [
-    data_table.column("ballot", "Ballot", sortable: false, cell_class: "wrap"),
-    data_table.column("size", "Members", sortable: false),
+    data_table.column("heading", heading, sortable: false, cell_class: "wrap"),
+    data_table.column("size", size, sortable: false),
   ]
-  for candidate in count.election.candidates {
+  for candidate in election.candidates {
     columns.push(
       data_table.column(candidate.name.name, candidate.name.label, numeric: true, has_data: false)
     )
@@ -83,17 +92,17 @@ fn line_of(pile: Pile, count: Count) -> Line {
   })
 
   Line {
-    ballot: if names.is_empty() { "Blank" } else { names },
-    who: pile.members.map(it => it.name).join(", "),
+    heading: if names.is_empty() { "Blank" } else { names },
+    detail: pile.members.map(it => it.name).join(", "),
     size,
     cells,
   }
 }
 
-fn total_of(count: Count) -> Line {
+pub fn total_of(size: Int, tally: Tally) -> Line {
   Line {
-    ballot: "Total",
-    size: count.election.voters.size,
-    cells: count.tally().scores.map(it => Cell { name: it.name, figure: "{it.total}" }),
+    heading: "Total",
+    size,
+    cells: tally.scores.map(it => Cell { name: it.name, figure: "{it.total}" }),
   }
 }
