@@ -81,9 +81,25 @@
 .member .touch-area { fill: transparent }
 .member:hover .touch-area { stroke: var(--ink); stroke-width: 2.5 }
 .member .blank { fill: light-dark(#cbc2b0, #5a5348) }
+.member .at-home { fill: none; stroke: var(--ink); stroke-opacity: 0.35; stroke-width: 3 }
 .member .whole { fill: var(--hue) }
 .member .slice { fill: none; stroke: var(--hue); stroke-width: 18; rotate: -90deg }
 .member text { fill: var(--on-hue); font-size: 20px }
+
+.headcount {
+  position: absolute;
+  z-index: 2;
+  min-width: 1.4em;
+  padding-inline: 0.3em;
+  translate: 0.6cqw calc(-100% - 0.6cqw);
+  border-radius: 1em;
+  background: var(--ink);
+  color: var(--paper);
+  font: 700 max(0.6rem, 1.9cqw) / 1.4 var(--font-sans);
+  text-align: center;
+  white-space: nowrap;
+  pointer-events: none;
+}
 
 .member-cursor { position: absolute; width: 5.2cqw; height: 5.2cqw; translate: -50% -50%; border-radius: 50%; pointer-events: none }
 .member-cursor:focus-within { outline: 2px solid var(--ink) }

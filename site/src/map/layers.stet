@@ -1,4 +1,5 @@
 // The drawings that make up a map, from the bottom to the top.
+import ../rules/club { Member }
 import ../rules/count { Count }
 import ../rules/election { Election, Name }
 import ../rules/matches
@@ -51,12 +52,17 @@ pub view Sightlines(election: Election, voter: Point) {
   }
 }
 
-// A voter's dot is a pie, shared among the candidates as that voter's marks are.
-pub view Dot(voter: Point, count: Count?, ...g) {
-  <g ... class="member" transform="translate({voter.x} {voter.y}) scale(0.1)">
+// A voter's dot is a pie, shared among the candidates as that voter's marks are. A member at home
+// is an empty ring.
+pub view Dot(member: Member, count: Count?, ...g) {
+  <g ... class="member" transform="translate({member.at.x} {member.at.y}) scale(0.1)">
     <circle class="touch-area" r="26"/>
-    <circle class="blank" r="18"/>
-    if count is some(shown) { <Slices voter={voter} count={shown}/> }
+    if member.is_home {
+      <circle class="at-home" r="16"/>
+    } else {
+      <circle class="blank" r="18"/>
+      if count is some(shown) { <Slices voter={member.at} count={shown}/> }
+    }
   </g>
 }
 

@@ -1,6 +1,6 @@
 // The opinion map, and the candidates that are dragged across it.
 import icons { Icon }
-import ../rules/club { Club, Member, MemberNumber }
+import ../rules/club { Club, MemberNumber }
 import ../rules/count { Count, Marking }
 import ../rules/election { Candidate, Name }
 import ../rules/lineup { Lineup }
@@ -16,7 +16,7 @@ must not panic
 data Grip { start: Candidate, pointer: Int, offset_x: F64, offset_y: F64 }
 
 // The member whose ballot is in the caption.
-data Inspection { member: Member, is_by_keys: Bool = false }
+data Inspection { number: MemberNumber, is_by_keys: Bool = false }
 
 pub view OpinionMap(
   edit lineup: Lineup,
@@ -29,6 +29,7 @@ pub view OpinionMap(
   var grip: Grip? = none
   var inspected: Inspection? = none
   live election = @lineup.election()
+  live captioned = @inspected.map(it => @lineup.club.members[it.number])
 
   // A token that's withdrawn while it's held never hears that it was let go.
   task release_withdrawn {
@@ -82,14 +83,14 @@ pub view OpinionMap(
         if count is some(shown) { <layers.Catchments count={shown}/> }
         under_members()
         <layers.Grid/>
-        if @inspected?.member is some(member) {
+        if @captioned is some(member) and not member.is_home {
           <layers.Sightlines election={@election} voter={member.at}/>
         }
-        for member in @lineup.club.members {
+        for number in from_the_bottom(@lineup.club) {
           <layers.Dot
-            voter={member.at}
+            member={@lineup.club.members[number]}
             count={count}
-            on.pointerenter={@inspected = Inspection { member }}
+            on.pointerenter={@inspected = Inspection { number }}
             on.pointerleave={if not event.touch { @inspected = none }}
           />
         }
@@ -110,17 +111,17 @@ pub view OpinionMap(
           on.keydown={nudge(candidate, event)}
         />
       }
+      <Headcounts voters={@election.voters}/>
       <MemberCursor
         club={@lineup.club}
-        on.reach={@inspected = Inspection { member: value, is_by_keys: true }}
+        on.reach={@inspected = Inspection { number: value, is_by_keys: true }}
         on.leave={@inspected = none}
       />
     </div>
     <figcaption>
-      if @inspected is some(Inspection { member, is_by_keys }) {
-        <Prose text={ballot.ranking(@election, member)}/>
-        if count?.marking == :approval { " " <Prose text={ballot.approvals(@election, member)}/> }
-        if is_by_keys { " The arrow keys pick another member." }
+      if @captioned is some(member) {
+        <Prose text={ballot.caption(@election, member, count?.marking)}/>
+        if @inspected?.is_by_keys == true { " The arrow keys pick another member." }
       } else {
         if count is some(shown) { "{legend(shown.marking)} " }
         "Drag a candidate, or point at a member to read their ballot."
@@ -135,7 +136,7 @@ pub view StillMap(lineup: Lineup, on.pick: Name) {
     <div class="sheet">
       <Ground>
         <layers.Grid/>
-        for member in lineup.club.members { <layers.Dot voter={member.at} count={none}/> }
+        for member in lineup.club.members { <layers.Dot member={member} count={none}/> }
       </Ground>
       for candidate in lineup.candidates {
         <Token
@@ -157,6 +158,28 @@ view Ground(children: view()) {
   >
     children()
   </svg>
+}
+
+// Nobody at home covers a voter.
+fn from_the_bottom(club: Club) -> List<MemberNumber> {
+  numbers: List<MemberNumber> = List.filled_by(club.members.size, number => number)
+  numbers.sorted_by(number => not club.members[number].is_home)
+}
+
+// Says how many voters share a spot. These lie over the tokens, so that a candidate can't hide one.
+view Headcounts(voters: [Point]) {
+  for spot, sharing in voters.group_by(it => it) key "{spot.x} {spot.y}" {
+    if sharing.size == 1 { continue }
+    <span
+      class="headcount"
+      role="img"
+      aria-label="{sharing.size} voters share ({spot.x}, {spot.y})"
+      style.left="{percent_across(spot)}%"
+      style.top="{percent_down(spot)}%"
+    >
+      "{sharing.size}"
+    </span>
+  }
 }
 
 table legend(marking: Marking) -> Str {
@@ -189,7 +212,7 @@ view Token(candidate: Candidate, is_crowned: Bool = false, is_spoiler: Bool = fa
 const last_member = club.size - 1
 
 // The keyboard's way to point at a member. It's an unseen slider, with a ring where it has got to.
-view MemberCursor(club: Club, on.reach: Member, on.leave) {
+view MemberCursor(club: Club, on.reach: MemberNumber, on.leave) {
   var number: MemberNumber = 0
   live member = club.members[@number]
 
@@ -205,8 +228,8 @@ view MemberCursor(club: Club, on.reach: Member, on.leave) {
       aria-label="Member whose ballot is shown"
       aria-valuetext={@member.name}
       value={edit @number}
-      on.focus={on.reach(@member)}
-      on.input={on.reach(@member)}
+      on.focus={on.reach(@number)}
+      on.input={on.reach(@number)}
       on.blur={on.leave()}
     />
   </span>

@@ -1,5 +1,5 @@
 import test_tabs { open_tab }
-import ../reader { Section }
+import ../reader { Section, finale, three }
 
 with test_tabs
 
@@ -29,4 +29,23 @@ test "the keyboard shows all that pointing does, for every member" {
     page.point_at(member.at.x, member.at.y)
     expect inspection(page) == by_keys[i] and by_keys[i][0].starts_with("{member.name}’s")
   }
+}
+
+test "a member at home is a ring with no ballot, unlike a voter who leaves it blank" {
+  page = finale("{three}&club=50.75_35.40.home")
+  page.show(:approval)
+  expect page.count(".at-home") == 44 and page.count(".blank") == 1 and page.count(".whole") == 0
+  page.point_at(35, 40)
+  expect page.texts("figcaption") == ["Fiona is at home, and casts no ballot."]
+  expect page.count(".sightline") == 0
+  page.point_at(50, 75)
+  expect page.texts("figcaption")[0].ends_with("Approves of nobody.")
+}
+
+test "the map shows how many voters share a spot, and leaves out those at home" {
+  page = finale("{three}&club=10.40_10.40_55.40_90.40{each("", "_10.40.home_90.40.home")}")
+  expect page.texts(".headcount") == ["2"]
+  expect page.attribute(".headcount", "style") == "left: 10%; top: 50%;"
+  page.point_at(90, 40)
+  expect page.texts("figcaption")[0].starts_with("Gwen’s ranking")
 }

@@ -1,9 +1,16 @@
 // Puts one member's ballot into words.
 import ../rules/club { Member }
+import ../rules/count { Marking }
 import ../rules/election { Election }
 import ./phrases
 
-pub fn ranking(election: Election, member: Member) -> Text {
+pub fn caption(election: Election, member: Member, marking: Marking?) -> Text {
+  if member.is_home { return "{member.name} is at home, and casts no ballot." }
+  if marking != :approval { return ranking(election, member) }
+  "{ranking(election, member)} {approvals(election, member)}"
+}
+
+fn ranking(election: Election, member: Member) -> Text {
   ranked = election.ranking(member.at)
   decimals = decimals_for(ranked.map(it => member.at.squared_distance(it.at)))
   places = ranked.map(it => "{it.name.label} {paces(member.at.squared_distance(it.at), decimals)}")
@@ -21,7 +28,7 @@ fn decimals_for(squares: [Int]) -> Decimals {
 
 fn paces(square: Int, decimals: Decimals) -> Text { F64(square).sqrt().to_fixed(decimals) }
 
-pub fn approvals(election: Election, member: Member) -> Text {
+fn approvals(election: Election, member: Member) -> Text {
   approved = election.candidates.filter(it => election.approves(member.at, it)).map(it => it.name)
   "Approves of {if approved.is_empty() { "nobody" } else { phrases.names(approved) }}."
 }
