@@ -28,7 +28,7 @@
   .bench .sheet { max-width: 56svh; margin-inline: auto }
 
   /* What's scrolled into view has to clear the map and its caption. */
-  .bench :is(.findings, .tools) :not(dialog *) { scroll-margin-top: calc(min(100vw - 2.5rem, 56svh) * 0.8 + 5.5rem) }
+  .bench :is(.findings, .club-controls, .tools) :not(dialog *) { scroll-margin-top: calc(min(100vw - 2.5rem, 56svh) * 0.8 + 5.5rem) }
 }
 
 .findings { display: grid; grid-template-columns: minmax(0, 1fr); gap: 1rem; align-content: start }
@@ -141,3 +141,6 @@
 .shading-key small { display: block; color: var(--faint-ink); font-size: inherit }
 
 .share { margin-top: 0.7rem }
+
+.club-controls { display: grid; gap: 0.4rem; margin-bottom: 0.3rem; padding-bottom: 0.6rem; border-bottom: 1px solid var(--rule) }
+.presets { column-gap: 0.35rem }

@@ -22,6 +22,7 @@ pub view Bench(
   edit lineup: Lineup,
   start: Lineup,
   above_result: view(),
+  above_tools: view(),
   below_map: view(),
   ...header,
 ) {
@@ -40,6 +41,7 @@ pub view Bench(
           count={@counts.get(@showing)}
           scouted={@scouted}
         />
+        above_tools()
         <div class="tools">
           <Controls lineup={edit @lineup} start={start}/>
           <Scouting election={@election} scouted={edit @scouted}/>

@@ -8,6 +8,7 @@ import ../rules/election { Name }
 import ../rules/lineup { Lineup }
 import ../rules/map_code
 import ../rules/method { Method }
+import ./club_controls { ClubControls }
 import ./outcome { Outcome }
 import ./setups
 
@@ -52,6 +53,7 @@ pub view Finale() {
           lineup={edit @lineup}
           start={setups.finale()}
         >
+          view above_tools() { <ClubControls club={edit @lineup.club}/> }
           view below_map() {
             <button class="small share" on.click={copy_link(@lineup)}>
               <Icon name={icons.link}/> "Copy a link to this map"

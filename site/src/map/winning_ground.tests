@@ -92,10 +92,15 @@ test "a candidate who can only win by a tie isn't told that they can't win" {
   expect full.is_empty() and pale.has((50, 40)) and page.count(".map-note") == 0
 }
 
-test "a draw alone doesn't make a spot pale" {
+test "a draw alone doesn't make a spot pale, and a change of club redraws the shading" {
   set_time_limit(120s)
   page = finale("{three}&club=10.40_10.40_55.40_90.40")
   page.show(:head_to_head)
   (full, pale) = shaded(page, "ben")
   expect (full.size, pale.size) == (1961, 0) and full.has((60, 40)) and not full.has((10, 40))
+
+  page.press("Committee")
+  expect page.count(".winning-ground") == 0
+  wait(1s)
+  expect spots(page, "full") != full
 }

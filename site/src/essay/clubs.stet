@@ -1,0 +1,52 @@
+// The ready-made clubs that the last map offers.
+import ../rules/club { Club, Seat }
+import ../rules/point { Point }
+
+pub table Preset | label: Str {
+  usual          | "Usual club"
+  two_camps      | "Two camps"
+  one_crowd      | "One crowd"
+  committee      | "Committee"
+}
+
+pub table of(preset: Preset) -> Club {
+  :usual     => club.usual()
+  :two_camps => two_camps
+  :one_crowd => one_crowd
+  :committee => committee
+}
+
+// These were scattered at random, more than four paces apart, so that no two dots overlap.
+const two_camps = all_voting_at([
+  Point(8, 43), Point(8, 60), Point(12, 46), Point(13, 17), Point(13, 30), Point(14, 39),
+  Point(14, 58), Point(17, 35), Point(18, 28), Point(18, 56), Point(19, 21), Point(21, 32),
+  Point(21, 65), Point(23, 37), Point(23, 52), Point(25, 20), Point(25, 44), Point(26, 26),
+  Point(26, 34), Point(27, 40), Point(30, 31), Point(33, 26), Point(33, 39), Point(69, 44),
+  Point(71, 59), Point(72, 41), Point(73, 24), Point(73, 49), Point(74, 30), Point(75, 55),
+  Point(77, 47), Point(78, 42), Point(79, 30), Point(79, 37), Point(79, 51), Point(80, 19),
+  Point(80, 24), Point(83, 34), Point(84, 40), Point(84, 50), Point(86, 31), Point(88, 27),
+  Point(89, 64), Point(90, 52), Point(93, 32),
+])
+
+const one_crowd = all_voting_at([
+  Point(26, 39), Point(29, 43), Point(34, 59), Point(36, 26), Point(36, 42), Point(37, 17),
+  Point(37, 47), Point(38, 30), Point(39, 39), Point(40, 58), Point(41, 49), Point(43, 19),
+  Point(43, 44), Point(44, 28), Point(44, 35), Point(45, 67), Point(46, 22), Point(46, 49),
+  Point(46, 56), Point(48, 30), Point(48, 39), Point(50, 43), Point(51, 20), Point(51, 56),
+  Point(52, 32), Point(52, 66), Point(53, 40), Point(53, 46), Point(55, 29), Point(55, 52),
+  Point(57, 38), Point(58, 20), Point(58, 44), Point(60, 26), Point(60, 34), Point(60, 48),
+  Point(62, 40), Point(63, 31), Point(65, 45), Point(67, 52), Point(68, 31), Point(69, 48),
+  Point(73, 26), Point(73, 32), Point(73, 39),
+])
+
+const committee =
+  only_voting(["Farid", "Gita", "Gwen", "Ines", "Luis", "Omar", "Otto", "Priya", "Walt"])
+
+fn all_voting_at(spots: [Point]) -> Club {
+  club.seated(spots.map(at => Seat { at })) else panic("a preset has a spot for each member")
+}
+
+fn only_voting(names: [Text]) -> Club {
+  club.seated(club.usual_members.map(it => Seat { at: it.at, is_home: not names.has(it.name) }))
+    else panic("a preset has a voter")
+}
