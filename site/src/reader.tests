@@ -53,6 +53,21 @@ pub fn Section.drag(self, name: Str, x: Int, y: Int) {
   @tab.pointer_up()
 }
 
+// These two need the last map's switch to be on.
+pub fn Section.handle_of(self, member: Str) -> Text { @find(".handle[aria-label='Move {member}']") }
+
+pub fn Section.drag_member(self, member: Str, x: Int, y: Int) {
+  @tab.hover(@handle_of(member))
+  @tab.pointer_down()
+  @point_at(x, y)
+  @tab.pointer_up()
+}
+
+// How many members are drawn on a spot.
+pub fn Section.members_at(self, x: Int, y: Int) -> Int {
+  @count(".member[transform^='translate({x} {y})']")
+}
+
 // Where a token is drawn, in the map's own units.
 pub fn Section.place_of(self, name: Str) -> (F64, F64) {
   style = @attribute(".token.{name}", "style")

@@ -86,6 +86,30 @@
 .member .slice { fill: none; stroke: var(--hue); stroke-width: 18; rotate: -90deg }
 .member text { fill: var(--on-hue); font-size: 20px }
 
+.handle {
+  position: absolute;
+  width: 5.2cqw;
+  min-width: 0;
+  height: 5.2cqw;
+  min-height: 0;
+  padding: 0;
+  translate: -50% -50%;
+  border-radius: 50%;
+  background: none;
+  cursor: grab;
+  touch-action: none;
+}
+
+.handle:hover { box-shadow: 0 0 0 1.5px var(--ink) }
+.handle.selected { box-shadow: 0 0 0 2px var(--ink), 0 0 0 3.5px var(--sheet) }
+.handle:focus-visible { outline: 2px solid var(--ink); outline-offset: 4px }
+
+/* From the bottom: members at home, voters, candidates and the selected member. */
+.editing { isolation: isolate }
+.editing .voting { z-index: 1 }
+.editing .token { z-index: 2 }
+.editing .selected { z-index: 3 }
+
 .headcount {
   position: absolute;
   z-index: 2;

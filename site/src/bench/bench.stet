@@ -2,6 +2,7 @@
 import ../map/layers
 import ../map/opinion_map { OpinionMap }
 import ../map/winning_ground { WinningGround }
+import ../rules/club { MemberNumber }
 import ../rules/count { Count }
 import ../rules/election { Name }
 import ../rules/lineup { Lineup }
@@ -21,6 +22,8 @@ pub view Bench(
   compared: [Method],
   edit lineup: Lineup,
   start: Lineup,
+  selected: MemberNumber? = none,
+  on.select: MemberNumber,
   above_result: view(),
   above_tools: view(),
   below_map: view(),
@@ -40,6 +43,8 @@ pub view Bench(
           lineup={edit @lineup}
           count={@counts.get(@showing)}
           scouted={@scouted}
+          selected={selected}
+          on.select={on.select(value)}
         />
         above_tools()
         <div class="tools">
@@ -75,7 +80,7 @@ pub view Bench(
   </Steady>
 }
 
-view CountedMap(method: Method, edit lineup: Lineup, count: Count?, scouted: Name?) {
+view CountedMap(method: Method, edit lineup: Lineup, count: Count?, scouted: Name?, selected: MemberNumber?, on.select: MemberNumber) {
   live election = @lineup.election()
 
   <OpinionMap
@@ -83,6 +88,8 @@ view CountedMap(method: Method, edit lineup: Lineup, count: Count?, scouted: Nam
     count={count}
     crowned={method.winner(@election)}
     spoilers={spoilers.find(method, @election)}
+    selected={selected}
+    on.select={on.select(value)}
   >
     view under_members() {
       if scouted is some(name) and @election.is_standing(name) {

@@ -1,19 +1,57 @@
 // The controls that change the last map's club.
-import ../rules/club { Club }
+import ../map/opinion_map
+import ../rules/club { Club, MemberNumber }
 import ./clubs { Preset }
 
 must not panic
 
-pub view ClubControls(edit club: Club) {
+// A member is `selected` just while the switch is on.
+pub view ClubControls(edit club: Club, edit selected: MemberNumber?) {
   <div class="club-controls">
     <div class="chips">
+      <label>
+        <input
+          type="checkbox"
+          role="switch"
+          checked={@selected is not none}
+          on.change={@selected = if checked { 0 } else { none }}
+        />
+        "Edit the club"
+      </label>
       <p class="turnout" aria-live="polite">{turnout(@club.voters().size)}</p>
     </div>
+    if @selected is some(number) {
+      <MemberControls club={edit @club} number={number} on.select={@selected = value}/>
+    }
     <div class="chips presets" role="group" aria-label="Replace the whole club">
       for preset in Preset.all {
         <button class="small" on.click={@club = clubs.of(preset)}>{preset.label}</button>
       }
     </div>
+  </div>
+}
+
+view MemberControls(edit club: Club, number: MemberNumber, on.select: MemberNumber) {
+  live member = @club.members[number]
+  live is_last_voter = not @club.can_send_home(number)
+
+  <div class="chips member-controls">
+    <select aria-label="Member to edit" value={number} on.change={on.select(value)}>
+      for i, it in @club.members {
+        <option value="{i}">"{it.name}{if it.is_home { " (at home)" } else { "" }}"</option>
+      }
+    </select>
+    <button
+      class="small home"
+      disabled={@is_last_voter}
+      on.click={if @member.is_home { @club.bring_back(number) } else { @club.send_home(number) }}
+    >
+      if @member.is_home { "Bring {@member.name} back" } else { "Send {@member.name} home" }
+    </button>
+    <button class="small by-keys" on.click={Window.focus(opinion_map.selected_handle)}>
+      "Move by arrow keys"
+    </button>
+    if @is_last_voter { <span>"The last voter can’t be sent home."</span> }
   </div>
 }
 

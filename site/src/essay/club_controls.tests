@@ -1,7 +1,8 @@
 // The figures here are the owner's.
 import test_tabs
-import ../reader { Section, finale }
+import ../reader { Section, finale, three }
 import ../rules/map_code
+import ../rules/method
 
 with test_tabs
 
@@ -36,4 +37,106 @@ test "each button replaces the whole club, and nothing else" {
 
   page.press("Usual club")
   expect copied_query(page) == "{map}#all"
+}
+
+fn select(page: Section, member: Str) {
+  page.tab.click("Edit the club")
+  page.tab.type("Member to edit", member)
+}
+
+fn expect_fiona_moved(page: Section) {
+  expect page.totals(:plurality) == [13, 10, 3, 11, 8]
+  expect page.totals(:points) == [94, 95, 100, 60, 101]
+  expect page.texts("h3") == ["Esme is president"]
+  expect page.texts(".spread") == ["4 different winners"] and page.members_at(14, 57) == 1
+}
+
+test "moving Fiona changes the last map alone, and outlasts the switch and Reset" {
+  set_time_limit(120s)
+  page = finale("/")
+  select(page, "Fiona")
+  page.press("Move by arrow keys")
+  for _ in 0..4 { page.tab.press("shift+down") }
+  expect_fiona_moved(page)
+  page.tab.click("Edit the club")
+  expect_fiona_moved(page)
+  page.tab.press_in(page.find(".token.ada"), "shift+down")
+  page.click(".reset")
+  expect_fiona_moved(page)
+  for id in "top plurality runoff points approval head_to_head".words() {
+    expect Section { ..page, id }.members_at(14, 37) == 1
+  }
+
+  page.press("Usual club")
+  expect page.texts(".spread") == ["5 different winners"]
+    and not copied_query(page).contains("club")
+}
+
+test "with Luis at home, Esme draws twice and wins on match points" {
+  set_time_limit(120s)
+  page = finale("/")
+  select(page, "Luis")
+  page.press("Send Luis home")
+  expect page.texts(".turnout") == ["44 of the 45 members vote"]
+  expect page.totals(:plurality) == [13, 10, 4, 11, 6]
+  page.click(".check")
+  expect page.texts("tbody tr").last() == "Total 44 13 10 4 11 6"
+  expect page.texts("tr:not(:last-child) td:nth-child(2)").filter_map(it => it.to_int()).sum() == 44
+  page.tab.press("escape")
+
+  expect page.totals(:head_to_head) == [4, 5, 5, 0, 6]
+  expect page.texts(".findings > .tie").map(it => "{it.cut('.').0}")
+    == ["Draw 2 matches are drawn 22–22: Ben against Esme and Cleo against Esme"]
+  expect page.texts(".verdict") == [
+    "Esme is elected with 6 match points out of 8. Esme draws 22–22 with Ben and 22–22 with Cleo.",
+  ]
+  expect page.texts(".spoiler") == [
+    "Ada is a spoiler. Recount without Ada, and Ben wins instead of Esme, with 5 match points to Esme’s 4. Withdraw Ada",
+    "Ben is a spoiler. Recount without Ben, and Cleo wins instead of Esme, with 5 match points to Esme’s 5. In that recount, Cleo and Esme tie for first, with 5 match points each. The club’s rule favors the name that comes earlier in the alphabet, so Cleo wins. Withdraw Ben",
+  ]
+}
+
+test "the last voter can't be sent home, and a member at home has no tied ballot" {
+  set_time_limit(120s)
+  page = finale("{three}&club=60.40_35.40.home")
+  select(page, "Farid")
+  expect page.texts(".turnout") == ["1 of the 45 members votes"]
+  expect page.tab.is_disabled("Send Farid home")
+  for method in method.Method.all {
+    page.show(method)
+    words = page.texts(".exhibit")[0]
+    expect ["1 votes", "1 members", "blank", "Tied ballot"].filter(it => words.contains(it)) == []
+  }
+
+  expect page.totals(:plurality) == [0, 1, 0] and page.totals(:points) == [0, 2, 1]
+  expect page.totals(:approval) == [0, 1, 1]
+  expect page.texts(".findings > .tie").map(it => "{it.cut('.').0}")
+    == ["Tie Ben and Cleo tie for first, with 1 approval each"]
+
+  page.tab.type("Member to edit", "Fiona (at home)")
+  page.press("Bring Fiona back")
+  expect page.totals(:plurality) == [1, 1, 0] and page.texts("h3") == ["Ada is president"]
+  expect page.texts(".findings > .tie").map(it => "{it.cut('.').0}") == [
+    "Tie Ada and Ben tie for first, with 1 vote each",
+    "Tied ballot Fiona is exactly as near to one candidate as to another",
+  ]
+}
+
+test "a link keeps where a member at home stands, though that changes no figure" {
+  set_time_limit(120s)
+  page = finale("/")
+  select(page, "Luis")
+  page.press("Send Luis home")
+  page.drag_member("Fiona", 14, 57)
+  page.click(".standing .dev input")
+  figures = page.texts(":is(.outcome, .findings)")
+  page.drag_member("Luis", 0, 0)
+  expect page.texts(":is(.outcome, .findings)") == figures
+
+  friend = finale("/?{copied_query(page)}")
+  expect friend.texts(":is(.outcome, .findings)") == figures
+  expect friend.members_at(14, 57) == 1 and friend.count(".token.dev") == 0
+  select(friend, "Luis (at home)")
+  friend.press("Bring Luis back")
+  expect friend.members_at(0, 0) == 1 and friend.count(".at-home") == 0
 }

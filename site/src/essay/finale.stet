@@ -4,6 +4,7 @@ import icons { Icon }
 import widgets/tabs
 import widgets/toasts
 import ../bench/bench { Bench }
+import ../rules/club { MemberNumber }
 import ../rules/election { Name }
 import ../rules/lineup { Lineup }
 import ../rules/map_code
@@ -15,6 +16,7 @@ import ./setups
 pub view Finale() {
   var lineup = setups.finale()
   var method = Method.plurality
+  var selected: MemberNumber? = none
 
   task open_shared_map {
     // The router could read this, but it would take over the scrolling after a reload.
@@ -52,8 +54,10 @@ pub view Finale() {
           compared={Method.all.filter(it => it != @method)}
           lineup={edit @lineup}
           start={setups.finale()}
+          selected={@selected}
+          on.select={@selected = value}
         >
-          view above_tools() { <ClubControls club={edit @lineup.club}/> }
+          view above_tools() { <ClubControls club={edit @lineup.club} selected={edit @selected}/> }
           view below_map() {
             <button class="small share" on.click={copy_link(@lineup)}>
               <Icon name={icons.link}/> "Copy a link to this map"

@@ -1,6 +1,6 @@
-// The opinion map, and the candidates that are dragged across it.
+// The opinion map, and the candidates and members that are dragged across it.
 import icons { Icon }
-import ../rules/club { Club, MemberNumber }
+import ../rules/club { Club, Member, MemberNumber }
 import ../rules/count { Count, Marking }
 import ../rules/election { Candidate, Name }
 import ../rules/lineup { Lineup }
@@ -12,37 +12,62 @@ import ./layers
 
 must not panic
 
-// A drag that's under way. The offsets are from the token's middle to the pointer, in pixels.
-data Grip { start: Candidate, pointer: Int, offset_x: F64, offset_y: F64 }
+// The id of the selected member's handle.
+pub const selected_handle = "selected-member"
+
+type Piece = candidate(Name) | member(MemberNumber)
+
+// A drag that's under way. The offsets are from the piece's middle to the pointer, in pixels.
+data Grip { piece: Piece, start: Point, pointer: Int, offset_x: F64, offset_y: F64 }
 
 // The member whose ballot is in the caption.
 data Inspection { number: MemberNumber, is_by_keys: Bool = false }
 
+// While the club is being edited, one member is always `selected`, and otherwise none is.
 pub view OpinionMap(
   edit lineup: Lineup,
   count: Count?,
   crowned: Name? = none,
   spoilers: [Spoiler] = [],
+  selected: MemberNumber? = none,
+  on.select: MemberNumber,
   under_members: view(),
   over_members: view(),
 ) {
   var grip: Grip? = none
   var inspected: Inspection? = none
   live election = @lineup.election()
-  live captioned = @inspected.map(it => @lineup.club.members[it.number])
+  live is_editing = selected is not none
+  live captioned = (@inspected?.number else selected).map(number => @lineup.club.members[number])
 
-  // A token that's withdrawn while it's held never hears that it was let go.
-  task release_withdrawn {
-    restart on @lineup.withdrawn
+  // A piece that's taken off the map while it's held never hears that it was let go.
+  task release_removed {
+    restart on @lineup.withdrawn, @is_editing
 
     @grip = none
   }
 
-  fn pick_up(candidate: Candidate, event: PointerEvent) {
+  // After a touch, a member stays in the caption until something else takes it.
+  task follow_selection {
+    restart on selected
+
+    @inspected = none
+  }
+
+  fn place(piece: Piece, to: Point) {
+    match piece {
+      :candidate(name) => @lineup.move(name, to)
+      :member(number) => @lineup.club.move(number, to)
+    }
+  }
+
+  fn pick_up(piece: Piece, start: Point, event: PointerEvent) {
     if event.button != 0 or @grip is not none { return }
     @inspected = none
+    if piece is :member(number) { on.select(number) }
     @grip = Grip {
-      start: candidate,
+      piece,
+      start,
       pointer: event.id,
       offset_x: event.x - event.width / 2.0,
       offset_y: event.y - event.height / 2.0,
@@ -54,26 +79,26 @@ pub view OpinionMap(
     if held.pointer != event.id { return }
     scale = F64(point.width) / event.width
     to = point.nearest((event.x - held.offset_x) * scale, (event.y - held.offset_y) * scale)
-    @lineup.move(held.start.name, to)
+    place(held.piece, to)
   }
 
   fn put_back() {
     held = @grip.take() else return
-    @lineup.move(held.start.name, held.start.at)
+    place(held.piece, held.start)
   }
 
-  fn nudge(candidate: Candidate, event: KeyEvent) {
+  fn nudge(piece: Piece, from: Point, event: KeyEvent) {
     if event.alt or event.ctrl or event.meta { return }
     (across, down) = direction_of(event.key) else return
     event.prevent_default()
     paces = if event.shift { 5 } else { 1 }
-    to = point.nearest(F64(candidate.at.x + across * paces), F64(candidate.at.y + down * paces))
-    @lineup.move(candidate.name, to)
+    place(piece, point.nearest(F64(from.x + across * paces), F64(from.y + down * paces)))
   }
 
   <figure class="opinion-map">
     <div
       class="sheet"
+      class.editing={@is_editing}
       on.pointermove={drag(event)}
       on.pointerup={if @grip?.pointer == event.id { @grip = none }}
       on.pointercancel={if @grip?.pointer == event.id { put_back() }}
@@ -104,24 +129,40 @@ pub view OpinionMap(
           class.sitting-out={
             count is some(shown) and not shown.election.is_standing(candidate.name)
           }
-          class.held={@grip?.start.name == candidate.name}
+          class.held={@grip?.piece == :candidate(candidate.name)}
           aria-label="Move {candidate.name.label}"
-          on.pointerdown={pick_up(candidate, event)}
+          on.pointerdown={pick_up(:candidate(candidate.name), candidate.at, event)}
           on.pointermove={}
-          on.keydown={nudge(candidate, event)}
+          on.keydown={nudge(:candidate(candidate.name), candidate.at, event)}
         />
       }
       <Headcounts voters={@election.voters}/>
-      <MemberCursor
-        club={@lineup.club}
-        on.reach={@inspected = Inspection { number: value, is_by_keys: true }}
-        on.leave={@inspected = none}
-      />
+      if @is_editing {
+        for number, member in @lineup.club.members {
+          <Handle
+            member={member}
+            is_selected={selected == number}
+            on.pointerenter={@inspected = Inspection { number }}
+            on.pointerleave={@inspected = none}
+            on.focus={on.select(number)}
+            on.pointerdown={pick_up(:member(number), member.at, event)}
+            on.pointermove={}
+            on.keydown={nudge(:member(number), member.at, event)}
+          />
+        }
+      } else {
+        <MemberCursor
+          club={@lineup.club}
+          on.reach={@inspected = Inspection { number: value, is_by_keys: true }}
+          on.leave={@inspected = none}
+        />
+      }
     </div>
     <figcaption>
       if @captioned is some(member) {
         <Prose text={ballot.caption(@election, member, count?.marking)}/>
         if @inspected?.is_by_keys == true { " The arrow keys pick another member." }
+        if @is_editing { " Drag any member to move them." }
       } else {
         if count is some(shown) { "{legend(shown.marking)} " }
         "Drag a candidate, or point at a member to read their ballot."
@@ -207,6 +248,22 @@ view Token(candidate: Candidate, is_crowned: Bool = false, is_spoiler: Bool = fa
     {candidate.name.label}
     if is_spoiler { <span class="tag">"Spoiler"</span> }
   </button>
+}
+
+// An unseen button over a member's dot. Only the selected member's is in the tab order, and it lies
+// over everything else, so that a member who's covered can be picked by name and then moved.
+view Handle(member: Member, is_selected: Bool, ...button) {
+  <button
+    ...
+    id={if is_selected { selected_handle }}
+    class="plain handle"
+    class.selected={is_selected}
+    class.voting={not member.is_home}
+    tabindex={if is_selected { 0 } else { -1 }}
+    aria-label="Move {member.name}"
+    style.left="{percent_across(member.at)}%"
+    style.top="{percent_down(member.at)}%"
+  ></button>
 }
 
 const last_member = club.size - 1
