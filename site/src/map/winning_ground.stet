@@ -16,9 +16,12 @@ pub view WinningGround(method: Method, lineup: Lineup, name: Name) {
   // The answer doesn't depend on where this candidate is now, so dragging them needs no new search.
   live rivals = lineup.with_moved(name, Point(0, 0))
 
+  // Nor does it depend on where a member at home is.
+  live counted = @rivals.election()
+
   // This is some 8,000 elections, so it sweeps down the map and lets the page draw as it goes.
   task search {
-    restart on method, @rivals, name
+    restart on method, @counted, name
 
     @strips = []
     @is_finished = false
