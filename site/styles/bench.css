@@ -53,6 +53,10 @@
 .figures .round { margin-right: auto; color: var(--faint-ink) }
 .figures .behind { font-weight: 400 }
 
+.drawn { position: relative }
+.drawn .name { font-style: italic; font-weight: 400 }
+.drawn .tag { position: absolute; bottom: 0.45rem; left: 50%; translate: -50%; font-size: 0.62rem }
+
 .shares { position: relative; display: flex; height: 0.6rem }
 .shares span { background: var(--hue) }
 .shares::after { content: ""; position: absolute; inset: -3px calc(50% - 1px); background: var(--ink) }

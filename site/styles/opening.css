@@ -50,6 +50,11 @@
 .outcome b { font: 700 clamp(1.25rem, 5.5cqw, 1.7rem) / 1.25 var(--font-serif) }
 .outcome .tag { position: absolute; top: 100%; left: 50%; translate: -50% -45%; font-size: 0.62rem }
 
+/* "6 match points" needs two lines on a phone, so the last map's tiles always keep room for two. */
+@container (width < 24rem) {
+  [role="tab"] .amount { height: 2lh; line-height: 1.15; white-space: normal }
+}
+
 .spread { margin-bottom: 0.7rem; font: italic 1.5rem var(--font-serif); text-align: center }
 
 .outcomes[role="tablist"] { margin-bottom: 1.2rem; padding: 0; border: 0; box-shadow: none; overflow: visible }

@@ -41,8 +41,10 @@ pub view Splits(method: Method, counts: [Count], edit picked: Pick, is_beside_ma
   <div class="splits" class.matches={method == :head_to_head}>
     for i, count in counts key i {
       totals = count.tally()
+      is_drawn = method == :head_to_head and matches.has_draw(count.election)
       <button
         class="plain"
+        class.drawn={is_drawn}
         aria-pressed={i == @showing}
         on.click={@picked = Pick.of(method, i, count)}
       >
@@ -59,6 +61,7 @@ pub view Splits(method: Method, counts: [Count], edit picked: Pick, is_beside_ma
             <span class="{score.name.name}" style.flex-grow={score.total}></span>
           }
         </span>
+        if is_drawn { <span class="tag">"Draw"</span> }
       </button>
     }
     <small>

@@ -2,7 +2,7 @@
 import test_tabs
 import ../reader { Section, finale, three }
 import ../rules/map_code
-import ../rules/method
+import ../rules/method { Method }
 
 with test_tabs
 
@@ -102,7 +102,7 @@ test "the last voter can't be sent home, and a member at home has no tied ballot
   select(page, "Farid")
   expect page.texts(".turnout") == ["1 of the 45 members votes"]
   expect page.tab.is_disabled("Send Farid home")
-  for method in method.Method.all {
+  for method in Method.all {
     page.show(method)
     words = page.texts(".exhibit")[0]
     expect ["1 votes", "1 members", "blank", "Tied ballot"].filter(it => words.contains(it)) == []
@@ -139,4 +139,22 @@ test "a link keeps where a member at home stands, though that changes no figure"
   select(friend, "Luis (at home)")
   friend.press("Bring Luis back")
   expect friend.members_at(0, 0) == 1 and friend.count(".at-home") == 0
+}
+
+test "the controls, a tile in match points and their worksheet all fit a phone" {
+  set_time_limit(120s)
+  page = finale("/")
+  page.tab.resize(360, 740)
+  height = page.tab.bounding_box(page.find(".outcomes")).height
+  select(page, "Luis")
+  page.press("Send Luis home")
+  expect page.tab.bounding_box(page.find(".outcomes")).height.round() == height.round()
+  page.show(:head_to_head)
+  page.click(".check")
+  for width in [320, 360, 390, 430, 600] {
+    page.tab.resize(width, 740)
+    expect not page.tab.overflows_horizontally(
+      page.find(":is(.amount, .club-controls, dialog, dialog td)")
+    )
+  }
 }

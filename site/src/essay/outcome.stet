@@ -12,7 +12,7 @@ pub view Outcome(method: Method, election: Election) {
   <span class="outcome {@winner.name.name}">
     <span>{phrases.title(method)}</span>
     <b>{@winner.name.label}</b>
-    <span>{phrases.amount(method, election, @winner.total)}</span>
+    <span class="amount">{phrases.amount(method, election, @winner.total)}</span>
     if ties.for_first(method, election) is not none { <span class="tag">"Tied"</span> }
   </span>
 }

@@ -25,6 +25,7 @@ test "two draws get one notice, and are shown as neither wins nor defeats" {
   page.show(:head_to_head)
   expect page.texts(".figures") == ["Ada 2 Ben 2", "Ada 2 Cleo 2", "Ben 3 Cleo 1"]
   expect page.texts(".behind") == ["Cleo 1"]
+  expect page.texts(".drawn") == ["Ada 2 Ben 2 Draw", "Ada 2 Cleo 2 Draw"]
   expect page.count(".arrow") == 1 and page.count(".arrow.ben.to-cleo") == 1
   expect page.texts(".total") == ["2 match points", "3 match points", "1 match point"]
   expect page.attribute(".ben .fill", "style") == "width: 75%;"
