@@ -11,10 +11,14 @@
 .sheet > svg {
   display: block;
   width: 100%;
-  border-radius: 10px;
+  overflow: visible;
+  border-radius: 2cqw;
   background: var(--sheet);
   box-shadow: 0 0 0 1px var(--rule), 0 14px 30px -20px #3a2a0a66;
 }
+
+/* Only the shading stops at the map's edge, so that a member who stands there shows whole. */
+.terrain { clip-path: inset(0 round 2px) view-box }
 
 .grid line { stroke: var(--ink); stroke-opacity: 0.09; stroke-width: 0.14 }
 
@@ -112,10 +116,10 @@
 
 .headcount {
   position: absolute;
-  z-index: 2;
+  z-index: 4;
   min-width: 1.4em;
   padding-inline: 0.3em;
-  translate: 0.6cqw calc(-100% - 0.6cqw);
+  translate: calc(2cqw - 50%) calc(-100% - 1cqw);
   border-radius: 1em;
   background: var(--ink);
   color: var(--paper);
@@ -124,6 +128,8 @@
   white-space: nowrap;
   pointer-events: none;
 }
+
+.headcount.below { translate: calc(2cqw - 50%) 1cqw }
 
 .member-cursor { position: absolute; width: 5.2cqw; height: 5.2cqw; translate: -50% -50%; border-radius: 50%; pointer-events: none }
 .member-cursor:focus-within { outline: 2px solid var(--ink) }

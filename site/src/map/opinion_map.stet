@@ -105,8 +105,10 @@ pub view OpinionMap(
       on.keydown.escape={put_back()}
     >
       <Ground>
-        if count is some(shown) { <layers.Catchments count={shown}/> }
-        under_members()
+        <g class="terrain">
+          if count is some(shown) { <layers.Catchments count={shown}/> }
+          under_members()
+        </g>
         <layers.Grid/>
         if @captioned is some(member) and not member.is_home {
           <layers.Sightlines election={@election} voter={member.at}/>
@@ -213,6 +215,7 @@ view Headcounts(voters: [Point]) {
     if sharing.size == 1 { continue }
     <span
       class="headcount"
+      class.below={spot.y < 5}
       role="img"
       aria-label="{sharing.size} voters share ({spot.x}, {spot.y})"
       style.left="{percent_across(spot)}%"

@@ -1,4 +1,4 @@
-import test_tabs { open_tab }
+import test_tabs { css, open_tab }
 import ../reader { Section, finale, three }
 
 with test_tabs
@@ -48,4 +48,13 @@ test "the map shows how many voters share a spot, and leaves out those at home" 
   expect page.attribute(".headcount", "style") == "left: 10%; top: 50%;"
   page.point_at(90, 40)
   expect page.texts("figcaption")[0].starts_with("Gwen’s ranking")
+}
+
+test "a member in the map's corner can be pointed at, and a crowd there fits a phone" {
+  page = finale("/?club={List.filled(44, Text("100.0")).join("_")}_0.80")
+  page.tab.resize(360, 740)
+  page.show(:approval)
+  page.point_at(0, 80)
+  expect page.texts("figcaption")[0].starts_with("Zoe’s ranking")
+  expect page.texts(".headcount") == ["44"] and not page.tab.overflows_horizontally(css("html"))
 }
