@@ -100,7 +100,7 @@
 }
 
 .chips input { margin: 0 }
-.chips input:checked { border-color: var(--hue); background-color: var(--hue) }
+.standing input:checked { border-color: var(--hue); background-color: var(--hue) }
 
 .findings > header, .worksheet > header { display: flex; flex-wrap: wrap; align-items: center; justify-content: space-between; gap: 0.2rem 1rem }
 .findings > header > p { width: 100% }
@@ -147,9 +147,9 @@
 .share { margin-top: 0.7rem }
 
 .club-controls { display: grid; gap: 0.4rem; margin-bottom: 0.3rem; padding-bottom: 0.6rem; border-bottom: 1px solid var(--rule) }
-.club-controls label { --hue: var(--faint-ink); gap: 0.5rem }
+.club-controls label { gap: 0.5rem }
 .presets, .member-controls { column-gap: 0.35rem }
-.member-controls select { width: auto; min-height: 0; height: 2rem; padding-block: 0 }
+.member-controls select { width: 10.5rem; min-height: 0; height: 2rem; padding-block: 0 }
 
 /* The map gives up some room, so that all that's pinned with it fits in the window. */
 @media (width >= 56rem) {
@@ -157,7 +157,7 @@
 }
 
 @media (width < 40rem) {
-  .club-controls button { padding-inline: 0.4rem }
+  .club-controls button { padding-inline: 0.4rem; font-size: 0.75rem }
 }
 
 @media (hover: none) and (pointer: coarse) {

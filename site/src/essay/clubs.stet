@@ -29,14 +29,14 @@ const two_camps = all_voting_at([
 ])
 
 const one_crowd = all_voting_at([
-  Point(26, 39), Point(29, 43), Point(34, 59), Point(36, 26), Point(36, 42), Point(37, 17),
-  Point(37, 47), Point(38, 30), Point(39, 39), Point(40, 58), Point(41, 49), Point(43, 19),
-  Point(43, 44), Point(44, 28), Point(44, 35), Point(45, 67), Point(46, 22), Point(46, 49),
-  Point(46, 56), Point(48, 30), Point(48, 39), Point(50, 43), Point(51, 20), Point(51, 56),
-  Point(52, 32), Point(52, 66), Point(53, 40), Point(53, 46), Point(55, 29), Point(55, 52),
-  Point(57, 38), Point(58, 20), Point(58, 44), Point(60, 26), Point(60, 34), Point(60, 48),
-  Point(62, 40), Point(63, 31), Point(65, 45), Point(67, 52), Point(68, 31), Point(69, 48),
-  Point(73, 26), Point(73, 32), Point(73, 39),
+  Point(24, 35), Point(28, 22), Point(32, 38), Point(34, 50), Point(35, 32), Point(35, 42),
+  Point(36, 58), Point(39, 21), Point(39, 26), Point(39, 49), Point(41, 39), Point(42, 32),
+  Point(43, 44), Point(43, 59), Point(44, 51), Point(45, 28), Point(46, 39), Point(47, 48),
+  Point(48, 24), Point(48, 34), Point(49, 42), Point(50, 57), Point(52, 37), Point(52, 51),
+  Point(53, 28), Point(54, 47), Point(55, 42), Point(56, 31), Point(56, 64), Point(57, 20),
+  Point(57, 38), Point(57, 52), Point(59, 47), Point(60, 25), Point(60, 56), Point(61, 42),
+  Point(62, 15), Point(62, 35), Point(66, 48), Point(67, 41), Point(69, 60), Point(70, 32),
+  Point(73, 24), Point(76, 40), Point(76, 49),
 ])
 
 const committee =
