@@ -128,6 +128,14 @@ test "the first screen announces tied ballots" {
   expect page.texts(".tie .tag") == ["Approval tie", "Tied ballot"]
 }
 
+test "the essay invites the reader to change the club, on the last map alone" {
+  page = top()
+  page.tab.click(css("#plurality .skip"))
+  expect page.tab.has_text(css(".opening + .essay"), "until the last map, where you can move them")
+  expect page.tab.has_text(css("#all .essay"), "turn on “Edit the club”")
+  expect page.tab.count(css(".club-controls")) == 1
+}
+
 test "the closing words score the guesses that were made, and not those that were skipped" {
   page = Section { tab: open_tab("/"), id: "closing" }
   expect page.count(".score") == 0

@@ -35,6 +35,9 @@ pub view Finale() {
       <p>
         "Nobody will give way, so the secretary has five candidates stand and counts the votes all five ways, hoping that it won’t matter. Her first try gives five presidents. Pick a method to hear its case against the others, and then see whether you can make all five agree."
       </p>
+      <p>
+        "The voters matter as much as the candidates, and on this map you can change them too. Split the club into two camps, or gather it into one crowd, and see how often the methods agree as you drag the candidates about. The committee’s nine ballots are few enough to count yourself. Or turn on “Edit the club”, and move members or send them home. All five methods count just those who vote, so with an even turnout, a head-to-head match can be drawn."
+      </p>
     </div>
     <div class="exhibit">
       <p class="spread" aria-live="polite">{spread(@lineup)}</p>

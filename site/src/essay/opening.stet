@@ -44,7 +44,7 @@ pub view Opening(pile_table: view(Sheet)) {
     <p>
       "The candidates stand on that map too, and "
       <strong>"members prefer whoever is nearest."</strong>
-      " They vote honestly, and they are the same people in the same places on every map below. If anything is ever tied, the club’s rule favors the name that comes earlier in the alphabet. All that’s left to settle is how to count, and five members have views."
+      " They vote honestly, and they keep their places until the last map, where you can move them or send them home. If two distances or two candidates’ totals are ever tied, the club’s rule favors the name that comes earlier in the alphabet. All that’s left to settle is how to count, and five members have views."
     </p>
   </div>
 }
