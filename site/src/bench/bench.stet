@@ -58,12 +58,7 @@ pub view Bench(
       <header ...>
         above_result()
         <h3 aria-live="polite"><Prose text="{method.winner(@election).label} is president"/></h3>
-        <CheckByHand
-          method={method}
-          lineup={@lineup}
-          picked={edit @picked}
-          pile_table={PileTable}
-        />
+        <CheckByHand method={method} lineup={@lineup} picked={edit @picked} pile_table={PileTable}/>
       </header>
       if method != :runoff { <tallies.Bars method={method} election={@election}/> }
       <tallies.Splits method={method} counts={@counts} picked={edit @picked} is_beside_map={true}/>
@@ -80,7 +75,14 @@ pub view Bench(
   </Steady>
 }
 
-view CountedMap(method: Method, edit lineup: Lineup, count: Count?, scouted: Name?, selected: MemberNumber?, on.select: MemberNumber) {
+view CountedMap(
+  method: Method,
+  edit lineup: Lineup,
+  count: Count?,
+  scouted: Name?,
+  selected: MemberNumber?,
+  on.select: MemberNumber,
+) {
   live election = @lineup.election()
 
   <OpinionMap

@@ -12,12 +12,7 @@ import ./worksheet { Sheet, Worksheet }
 
 must not panic
 
-pub view CheckByHand(
-  method: Method,
-  lineup: Lineup,
-  edit picked: Pick,
-  pile_table: view(Sheet),
-) {
+pub view CheckByHand(method: Method, lineup: Lineup, edit picked: Pick, pile_table: view(Sheet)) {
   <Opener method={method} lineup={lineup}>
     <Sheets method={method} lineup={lineup} picked={edit @picked} pile_table={pile_table}/>
   </Opener>
@@ -69,7 +64,9 @@ view Opener(method: Method, lineup: Lineup, children: view()) {
 view Sheets(method: Method, lineup: Lineup, edit picked: Pick, pile_table: view(Sheet)) {
   live counts = method.counts(lineup.election())
 
-  if method == :head_to_head { <MatchPoints election={lineup.election()} pile_table={pile_table}/> }
+  if method == :head_to_head {
+    <MatchPoints election={lineup.election()} pile_table={pile_table}/>
+  }
   <tallies.Splits method={method} counts={@counts} picked={edit @picked}/>
   if @counts.get(@picked.position(method, @counts)) is some(count) {
     <Worksheet lineup={lineup} count={count} pile_table={pile_table}/>

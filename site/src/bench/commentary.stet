@@ -16,7 +16,9 @@ pub view Verdict(method: Method, lineup: Lineup) {
   live election = lineup.election()
 
   <p class="verdict"><Prose text={verdict(method, @election)}/></p>
-  if tie_notices.on_draws(method, @election) is some(notice) { <TieNotice label="Draw" text={notice}/> }
+  if tie_notices.on_draws(method, @election) is some(notice) {
+    <TieNotice label="Draw" text={notice}/>
+  }
   for notice in tie_notices.in_count(method, @election) { <TieNotice label="Tie" text={notice}/> }
   <TiedBallots lineup={lineup}/>
 }

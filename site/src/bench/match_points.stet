@@ -30,7 +30,9 @@ fn sheet_of(election: Election) -> Sheet {
   }
 }
 
-fn cell_of(candidate: Candidate, times: Size, worth: u8) -> Cell {
+type Worth = Int where 1 <= it <= 2
+
+fn cell_of(candidate: Candidate, times: Size, worth: Worth) -> Cell {
   if times == 0 { return Cell { name: candidate.name, figure: "–" } }
   Cell { name: candidate.name, factors: "{times} × {worth}", figure: "{times * worth}" }
 }

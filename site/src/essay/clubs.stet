@@ -26,7 +26,7 @@ const two_camps = all_voting_at([
   Point(77, 47), Point(78, 42), Point(79, 30), Point(79, 37), Point(79, 51), Point(80, 19),
   Point(80, 24), Point(83, 34), Point(84, 40), Point(84, 50), Point(86, 31), Point(88, 27),
   Point(89, 64), Point(90, 52), Point(93, 32),
-])
+]) else panic("there are 45 spots")
 
 const one_crowd = all_voting_at([
   Point(24, 35), Point(28, 22), Point(32, 38), Point(34, 50), Point(35, 32), Point(35, 42),
@@ -37,16 +37,14 @@ const one_crowd = all_voting_at([
   Point(57, 38), Point(57, 52), Point(59, 47), Point(60, 25), Point(60, 56), Point(61, 42),
   Point(62, 15), Point(62, 35), Point(66, 48), Point(67, 41), Point(69, 60), Point(70, 32),
   Point(73, 24), Point(76, 40), Point(76, 49),
-])
+]) else panic("there are 45 spots")
 
-const committee =
-  only_voting(["Farid", "Gita", "Gwen", "Ines", "Luis", "Omar", "Otto", "Priya", "Walt"])
+const committee = only_voting([
+  "Farid", "Gita", "Gwen", "Ines", "Luis", "Omar", "Otto", "Priya", "Walt",
+]) else panic("these are members")
 
-fn all_voting_at(spots: [Point]) -> Club {
-  club.seated(spots.map(at => Seat { at })) else panic("a preset has a spot for each member")
-}
+fn all_voting_at(spots: [Point]) -> Club? { club.seated(spots.map(at => Seat { at })) }
 
-fn only_voting(names: [Text]) -> Club {
+fn only_voting(names: [Text]) -> Club? {
   club.seated(club.usual_members.map(it => Seat { at: it.at, is_home: not names.has(it.name) }))
-    else panic("a preset has a voter")
 }

@@ -60,7 +60,9 @@ pub view Finale() {
           selected={@selected}
           on.select={@selected = value}
         >
-          view above_tools() { <ClubControls club={edit @lineup.club} selected={edit @selected}/> }
+          view above_tools() {
+            <ClubControls club={edit @lineup.club} selected={edit @selected}/>
+          }
           view below_map() {
             <button class="small share" on.click={copy_link(@lineup)}>
               <Icon name={icons.link}/> "Copy a link to this map"

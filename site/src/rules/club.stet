@@ -79,11 +79,12 @@ pub fn seated(seats: [Seat]) -> Club? {
   claim (result is not none) == (seats.size <= size and any seat in seats { not seat.is_home })
   claim if result is some(club) {
     every i, member in club.members {
-      member.name == usual_members[i].name and if i < seats.size {
-        member.at == seats[i].at and member.is_home == seats[i].is_home
-      } else {
-        member.at == usual_members[i].at and member.is_home
-      }
+      member.name == usual_members[i].name
+        and if i < seats.size {
+          member.at == seats[i].at and member.is_home == seats[i].is_home
+        } else {
+          member.at == usual_members[i].at and member.is_home
+        }
     }
   }
 

@@ -99,7 +99,28 @@ pub fn all(election: Election) -> List<Election> {
 }
 
 pub fn drawn(election: Election) -> List<Election> {
+  claim every it in result {
+    all(election).has(it) and is_drawn(election, it.candidates[0], it.candidates[1])
+  }
+
+  claim every one in election.candidates {
+    every other in election.candidates {
+      if one.name.is_before(other.name) and is_drawn(election, one, other) {
+        any it in result { is_between(it, one, other) }
+      }
+    }
+  }
+
   claim result.is_empty() != has_draw(election)
+
+  // A match is listed only once, and is drawn from both sides or from neither.
+  prove every one in election.candidates {
+    every other in election.candidates {
+      is_drawn(election, one, other) == is_drawn(election, other, one)
+    }
+  } by {
+    if one.name != other.name { everyone_takes_a_side(election, one, other) }
+  }
 
   all(election).filter(bout => is_drawn(election, bout.candidates[0], bout.candidates[1]))
 }

@@ -36,15 +36,17 @@ pub proof fn whoever_beats_every_rival_wins(election: Election, champion: Candid
   claim Method.head_to_head.winner(election) == champion.name
 
   prove every rival in election.candidates {
-    rival == champion or matches.wins(election, rival) < matches.wins(election, champion)
+    rival == champion or matches.score(election, rival) < matches.score(election, champion)
   } by {
     if rival != champion {
       matches.everyone_takes_a_side(election, champion, rival)
       fewer_pass(
         election.candidates,
-        it => matches.beats(election, rival, it),
+        it => matches.beats(election, rival, it) or matches.is_drawn(election, rival, it),
         it => matches.beats(election, champion, it),
       )
+      prove matches.wins(election, rival) + matches.draws(election, rival)
+        < matches.wins(election, champion)
     }
   }
 }
