@@ -62,6 +62,7 @@ expect usual_members.map(it => it.name) == usual_members.map(it => it.name).sort
 
 pub type Club { pub readonly members: List<Member> }
   claim @members.size == size
+  claim every i in 0..size { @members[i].name == usual_members[i].name }
   // Somebody always votes.
   claim any member in @members { not member.is_home }
 

@@ -1,7 +1,7 @@
 // Writes a lineup of all five candidates as a short text for a link, and reads it back. In
 // "25_68.11_82.62.out_…", the reach comes first, and then each candidate's place. A club has a
 // code of its own, "12.19_14.37.home_…", with each member's place in alphabetical order.
-import ./club { Club, Seat }
+import ./club { Club, Member, Seat }
 import ./election { Name, Reach }
 import ./lineup { Lineup }
 import ./point { Across, Down, Point }
@@ -32,18 +32,73 @@ pub fn parse(code: Str) -> Lineup? {
   lineup
 }
 
-pub fn write_club(club: Club) -> Text {
-  club.members.map(it => "{it.at.x}.{it.at.y}{if it.is_home { ".home" } else { "" }}").join("_")
+pub fn write_club(club: Club) -> Text { club.members.map(write_seat).join("_") }
+
+fn write_seat(member: Member) -> Text {
+  "{member.at.x}.{member.at.y}{if member.is_home { ".home" } else { "" }}"
 }
 
-pub fn parse_club(code: Str) -> Club? {
-  var seats = List<Seat>()
-  for part in code.split('_') {
-    at = try parse_place(part.strip_suffix(".home") else part)
-    seats.push(Seat { at, is_home: part.ends_with(".home") })
+pub fn parse_club(code: Str) -> Club? { club.seated(try parse_seats(code.split('_').list())) }
+
+fn parse_seats(parts: [Str]) -> List<Seat>? {
+  claim (result is none) == any part in parts { parse_seat(part) is none }
+  claim if result is some(seats) {
+    seats.size == parts.size and every i, part in parts { parse_seat(part) == seats[i] }
   }
 
-  club.seated(seats)
+  var seats = List<Seat>()
+  for part in parts { seats.push(try parse_seat(part)) }
+  seats
+}
+
+fn parse_seat(part: Str) -> Seat? {
+  Seat {
+    at: try parse_place(part.strip_suffix(".home") else part),
+    is_home: part.ends_with(".home"),
+  }
+}
+
+pub proof fn a_club_reads_back(written: Club) {
+  claim parse_club(write_club(written)) == written
+
+  prove every member in written.members {
+    parse_seat(write_seat(member)) == Seat { at: member.at, is_home: member.is_home }
+      and not write_seat(member).has('_')
+  } by {
+    a_seat_reads_back(member)
+  }
+
+  splitting_undoes_joining(written.members.map(write_seat))
+  if write_club(written).split('_').list() returns parts {
+    prove parts.size == club.size
+      and every i, part in parts { part == write_seat(written.members[i]) }
+    if parse_seats(parts) returns found {
+      seats = found else never
+      prove every i, member in written.members {
+        seats[i] == Seat { at: member.at, is_home: member.is_home }
+      }
+
+      opened = club.seated(seats) else never
+      prove every i, member in written.members { opened.members[i] == member }
+    }
+  }
+}
+
+proof fn a_seat_reads_back(member: Member) {
+  claim parse_seat(write_seat(member)) == Seat { at: member.at, is_home: member.is_home }
+  claim not write_seat(member).has('_')
+}
+
+proof fn splitting_undoes_joining(parts: [Text]) {
+  require parts.size >= 1 and every part in parts { not part.has('_') }
+
+  spec split = parts.join("_").bytes.parts('_')
+  claim split.size == parts.size and every i, part in parts { split[i] == part.bytes }
+
+  if parts.size > 1 {
+    splitting_undoes_joining(parts[..parts.size - 1])
+    parts_join(parts[..parts.size - 1].join("_"), '_', parts[parts.size - 1])
+  }
 }
 
 // The part of a link that comes after its "?".
@@ -84,7 +139,11 @@ expect parse(each("", "25_1.1", "25_1.1_2.2_3.3_4.4_5.81", "9_1.1_2.2_3.3_4.4_5.
 expect parse("25_1.1.out_2.2.out_3.3.out_4.4.out_5.5.out") is none
 expect parse("25_1.1.home_2.2_3.3_4.4_5.5") is none
 
-test "a club's code gives back the same club" (changes: List<(club.MemberNumber, Point, Bool)>) {
+test "a link gives back the same club and candidates" (
+  places: [Point; 5],
+  gone: Name,
+  changes: List<(club.MemberNumber, Point, Bool)>,
+) {
   var changed = club.usual()
   for (number, to, goes_home) in changes {
     changed.move(number, to)
@@ -92,6 +151,12 @@ test "a club's code gives back the same club" (changes: List<(club.MemberNumber,
   }
 
   expect parse_club(write_club(changed)) == changed
+
+  var lineup = Lineup(places).with_club(changed)
+  lineup.withdraw(gone)
+  query = write_query(lineup)
+  (map, club_code) = query.cut_text("&club=")
+  expect parse_link(map.strip_prefix("map="), club_code, Lineup([Point(0, 0)])) == lineup
 }
 
 test "members past the end of a short code are at home in their usual spots" {

@@ -1,9 +1,12 @@
-// What the essay tells its reader will hold wherever the candidates are dragged. These are worded
-// without the counting rules, so a slip in one of those would break a proof here.
+// What the essay tells its reader will hold wherever the candidates and members stand. These are
+// worded without the counting rules, so a slip in one of those would break a proof here.
+import ./club { MemberNumber }
 import ./count { Count, everyone_votes_once, first_choices }
 import ./election { Candidate, Election, prefers }
+import ./lineup { Lineup }
 import ./matches
 import ./method { Method }
+import ./point { Point }
 import ./runoff
 import ./tally { Tally }
 import ./ties
@@ -49,6 +52,32 @@ pub proof fn whoever_beats_every_rival_wins(election: Election, champion: Candid
         < matches.wins(election, champion)
     }
   }
+}
+
+// The alphabet has no say in a match: each of the two gets the same from a draw.
+pub proof fn a_draw_is_neither_won_nor_lost(election: Election, one: Candidate, other: Candidate) {
+  require one.name != other.name
+  require election.voters.count(voter => prefers(voter, one, other))
+    == election.voters.count(voter => prefers(voter, other, one))
+  claim matches.is_drawn(election, one, other) and matches.is_drawn(election, other, one)
+  claim not matches.beats(election, one, other) and not matches.beats(election, other, one)
+
+  matches.everyone_takes_a_side(election, one, other)
+}
+
+// Every tally, notice and shade comes from the election and the list of voters.
+pub proof fn a_member_at_home_has_no_say(lineup: Lineup, number: MemberNumber, to: Point) {
+  require lineup.club.members[number].is_home
+
+  spec after = with_member_moved(lineup, number, to)
+  claim after.club.voters() == lineup.club.voters()
+  claim after.election() == lineup.election()
+}
+
+spec fn with_member_moved(lineup: Lineup, number: MemberNumber, to: Point) -> Lineup {
+  var moved = lineup
+  moved.club.move(number, to)
+  moved
 }
 
 pub proof fn approval_has_no_spoilers(election: Election, loser: Candidate) {
