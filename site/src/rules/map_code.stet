@@ -68,7 +68,6 @@ pub proof fn a_club_reads_back(written: Club) {
     a_seat_reads_back(member)
   }
 
-  splitting_undoes_joining(written.members.map(write_seat))
   if write_club(written).split('_').list() returns parts {
     prove parts.size == club.size
       and every i, part in parts { part == write_seat(written.members[i]) }
@@ -87,18 +86,6 @@ pub proof fn a_club_reads_back(written: Club) {
 proof fn a_seat_reads_back(member: Member) {
   claim parse_seat(write_seat(member)) == Seat { at: member.at, is_home: member.is_home }
   claim not write_seat(member).has('_')
-}
-
-proof fn splitting_undoes_joining(parts: [Text]) {
-  require parts.size >= 1 and every part in parts { not part.has('_') }
-
-  spec split = parts.join("_").bytes.parts('_')
-  claim split.size == parts.size and every i, part in parts { split[i] == part.bytes }
-
-  if parts.size > 1 {
-    splitting_undoes_joining(parts[..parts.size - 1])
-    parts_join(parts[..parts.size - 1].join("_"), '_', parts[parts.size - 1])
-  }
 }
 
 // The part of a link that comes after its "?".

@@ -25,6 +25,8 @@ pub fn found(method: Method, election: Election, spoiler: Spoiler) -> Text {
 
   recount = election.without(spoiler.name)
   totals = method.tally(recount)
+
+  // At least two are left, so somebody comes second.
   prove totals.scores.size >= 2 and totals.scores[0].name != totals.scores[1].name
   second = totals.runner_up() else never
   chasing = match totals.names_on(second.total).filter(it => it != spoiler.winner_without) {
