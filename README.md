@@ -7,7 +7,7 @@ In each chapter, guess the winner, and then drag the candidates about. The prose
 - The arrow keys move a focused candidate one pace, or five with Shift. Escape cancels a drag.
 - Point at a member to read their ballot, or Tab past the candidates and pick one with the arrow keys. **Check by hand**, beside every map's count, lays all the ballots out in piles.
 - Under a chapter's map you can withdraw a candidate, shade every spot where one would win, and try a puzzle.
-- On the last map, **Edit the club** lets you move members, send them home and bring them back. Four buttons each set up a whole club.
+- On the last map, **Edit the club** lets you move members, send them home and bring them back. Press a member to select them, or pick one by name, which lifts them above whatever covers them. **Move by arrow keys** gives them the focus, and then the keys are as for a candidate. Four buttons each set up a whole club.
 
 It's written in Stet, whose pages are experimental. It has no server, saves nothing, and has been tried only in Chromium. The commands need Node 22.15 or later, and the tests need Chromium.
 
@@ -21,8 +21,8 @@ It's written in Stet, whose pages are experimental. It has no server, saves noth
 - **The runoff** drops the last candidate, round by round, until someone has more than half. It isn't a single runoff between the top two.
 - **A member approves** of everyone within a reach that the reader sets, from 10 to 60 paces, including its edge. A member with nobody that near leaves the ballot blank. So approval has no spoilers here, and the essay says why.
 - **A majority** is more than half of those who vote.
-- **Head-to-head** goes to whoever has the most wins, even if nobody wins every match. The verdict then says who beat the winner or drew with them.
-- **A drawn match** is half a win for each, and the alphabet doesn't settle it. A count or recount with a draw is scored in match points, 2 for a win and 1 for a draw, and any other in wins. One notice names a count's draws, wherever its ties are announced. Recounts don't repeat it.
+- **Head-to-head** goes to whoever has the most wins, even if nobody wins every match. The verdict then says who beat the winner or drew with them. It blames a circle of majorities only if every candidate loses a match.
+- **A drawn match** is half a win for each, and the alphabet doesn't settle it. A count or recount with a draw is scored in match points, 2 for a win and 1 for a draw, and any other in wins. One notice names a count's draws, wherever its ties are announced. Recounts don't repeat it. A draw has no arrow on the map, and the worksheet adds up the match points.
 - **The tie rule** favors the name that's earlier in the alphabet. It wins a tie for first, survives a tie for last, and is ranked higher by a member who's equally near to both.
 - **A tie is announced** if it's for first, over who's dropped, or on a ballot. That includes the recount without each loser, whether or not it finds a spoiler. Equal totals that decide nothing, such as Ben's and Cleo's 63 in the points chapter, aren't announced. A spoiler's report names everyone who shares second place in its recount.
 - **A recount tie is said once.** Notices that differ only in who withdraws are one notice, "If Ada, Cleo or Dev withdraws, …", in the place of the first. Those that differ in anything else stay apart, as do the count's own notice and the spoilers' reports.
@@ -41,18 +41,21 @@ The rules are in site/src/rules, which has no vars or views. No proof says what 
 | Rule | Proved | Only tested |
 |-|-|-|
 | Members prefer whoever is nearest | Nobody is nearer, in a straight line, than a member's first choice. A ranking has each candidate once, nearest first, and then by the alphabet. | The distances in a caption, which get a third decimal if they would wrongly look tied |
-| Every method counts the same voters | Any lineup's election has the club's voters, and so does each of its rounds, matches and recounts. | That the views show that election |
-| Tallies are whole numbers that can be checked by hand | A ballot gives a vote to its highest name that's in the count, a point for each name ranked lower, or a tick to each name within reach. Each member is in the one pile for their ballot. A pile gives its size times what that ballot gives, and the piles add up to the totals. First choices add up to the number of voters. Every pair meets exactly once, and a win is a match with the higher figure. | Laying the piles and totals out as a table, bars and dots |
+| Every method counts the same voters | Any lineup's election has just the members who aren't at home, and so does each of its rounds, matches, recounts and shaded spots. Moving a member who's at home changes neither the election nor the list of voters. | That the views show that election, and name only those voters |
+| Tallies are whole numbers that can be checked by hand | A ballot gives a vote to its highest name that's in the count, a point for each name ranked lower, or a tick to each name within reach. Each member is in the one pile for their ballot. A pile gives its size times what that ballot gives, and the piles add up to the totals. First choices add up to the number of voters. Every pair meets exactly once, and a win is a match with the higher figure. | Laying the piles, match points and totals out as tables, bars and dots |
 | Each method elects by its own count | A method's tally has the right total for everyone who's left. Its winner has the highest, and is the earliest name with it. Each round of a runoff drops whoever has the fewest votes, and it ends as soon as there's a majority or at most two are left. | The verdicts and their figures |
+| A draw is half a win for each | A match is drawn exactly when its two figures are equal, and then neither side beats the other. In a count with a draw, each total is 2 for a win and 1 for a draw, and otherwise it's the wins. Every drawn match is found, and no other. There's a notice that ends with the rule exactly when a head-to-head count has a draw. | The names and figures in that notice, where it shows, the words "wins" and "match points", and how a draw is pictured |
 | A spoiler is found by a recount | Someone gets a spoiler's report exactly when they stood, they lost, and a recount without them has another winner. | The report's names and figures, and the tag on the map |
-| Ties are announced with their rule | A tie for first, or over who's dropped, is found exactly when that total is shared. Each gets a notice that gives the rule and says who wins or is dropped, in the count and in every loser's recount. No such notice is made up. Losers who aren't spoilers, and whose recounts have the same tie, share one notice, which names each of them. With no notice, the winner is strictly ahead and everyone who was dropped was strictly last. There's a notice about ballots exactly when some member is equally near to two candidates. | The other names and the figures in a notice, and the order of the names and notices |
+| Ties are announced with their rule | A tie for first, or over who's dropped, is found exactly when that total is shared. Each gets a notice that gives the rule and says who wins or is dropped, in the count and in every loser's recount. No such notice is made up. Losers who aren't spoilers, and whose recounts have the same tie, share one notice, which names each of them. With no notice, the winner is strictly ahead and everyone who was dropped was strictly last. There's a notice about ballots exactly when some member who votes is equally near to two candidates. | The other names and the figures in a notice, and the order of the names and notices |
 | The shading shows each win, and its ties | In any row of the map, a spot gets a shade exactly when the candidate would win there, and never both shades. It's pale exactly when that method's count then has a tie to announce. With the full shade, the candidate ends strictly ahead. | Sweeping every row, drawing the spots, the key, and "can't win from anywhere". The colors were checked only by eye |
+| A link reopens the same map | Any club's code reads back as that same club. A list of spots is refused exactly when it has over 45 entries or no voter, and those past its end are at home in their usual spots. | The candidates' code, refusing unreadable text, and putting the two codes into an address and taking them out |
 | Each disagreement is explained | Of the methods that are compared, each one with another winner is listed under that winner. No other method is. | The explanations and their figures |
 
 It's also proved that:
 
 - the winner is always someone who's standing, and somebody always is;
-- moving, withdrawing or bringing back one candidate changes nobody else;
+- moving, withdrawing or bringing back one candidate changes nobody else, and nor does moving a member, sending them home or bringing them back;
+- a club always has the same 45 members, and at least one of them votes;
 - unless they're the last, withdrawing a candidate leaves just those whom a recount without them has;
 - the first choice of more than half the voters wins both plurality and the runoff;
 - a candidate who beats every rival wins head-to-head;
@@ -63,21 +66,21 @@ Stet's data table and toasts aren't proved never to panic, so neither is a file 
 
 The tests compare the page with a teller who counts paper ballots and uses none of its counting code (rules/teller.tests).
 
-- Every verdict, spoiler report, explanation and notice of a tied total has to match her minutes word for word. That's on generated elections, and on 200 maps of the club.
+- Every verdict, spoiler report, explanation and notice of a tied total or a draw has to match her minutes word for word. That's on generated elections, on 200 maps of the usual club, and on 200 with members moved or at home, down to one voter.
 - On those too, wherever the opposite tie rule would change a count's or a recount's winner, a tie has to be announced.
 - On the club's maps, an explanation has to mention the alphabet if its loser would have won with the tie rule on their side.
-- On a few maps with ties and spoilers, the first screen, the last map and their worksheets are read back in Chromium.
+- On a few maps with ties, draws and spoilers, the first screen, the last map and their worksheets are read back in Chromium.
 
-Dragging, the keyboard, guessing, the layout, the drawings, the puzzles and the links are only tested.
+Dragging, the keyboard, guessing, the layout, the drawings, the puzzles, Reset and the four ready-made clubs are only tested.
 
 ## The code
 
 | In site/src | |
 |-|-|
-| rules/ | The voters, the five methods, spoilers and ties. promises.stet and by_hand.stet have the proofs that span them |
+| rules/ | The club, the five methods, spoilers, ties and a link's codes. promises.stet and by_hand.stet have the proofs that span them |
 | words/ | The sentences that follow the count |
 | map/ | The map, and dragging on it |
 | bench/ | A map with its tallies, commentary, controls and worksheet |
-| essay/ | The chapters, their lineups, the guesses and the puzzles |
+| essay/ | The chapters, their lineups, the guesses, the puzzles, and the last map's clubs and their controls |
 
-It uses Stet's look, data table, dialog, tabs, toasts and icons. It leaves out tooltips, since one would cover the lines from a member to the candidates, so a ballot shows in the map's caption. Rounds and matches are buttons and not tabs, since they're also the tallies, and one choice drives both the map and the worksheet.
+It uses Stet's look, data table, dialog, tabs, toasts and icons. It leaves out tooltips, since one would cover the lines from a member to the candidates, so a ballot shows in the map's caption. It leaves out the combobox too: the 45 names fit a plain select, which always has one chosen and brings up no keyboard over a phone's map. Rounds and matches are buttons and not tabs, since they're also the tallies, and one choice drives both the map and the worksheet.
