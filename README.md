@@ -5,7 +5,7 @@ An essay that you can rig. A walking club of 45 members stands on a map of opini
 In each chapter, guess the winner, and then drag the candidates about. The prose rewrites itself to name spoilers, announce ties and explain why the methods so far disagree. The last map has all five at once, and can be shared as a link.
 
 - The arrow keys move a focused candidate one pace, or five with Shift. Escape cancels a drag.
-- Point at a member to read their ballot, or Tab past the candidates and pick one with the arrow keys. **Check by hand**, beside every map's count, lays all the ballots out in piles.
+- Point at a member to read their ballot, or Tab past the candidates and pick one with the arrow keys. Past the first screen, the caption also says who would win if they stayed home. **Check by hand**, beside every map's count, lays all the ballots out in piles.
 - Under a chapter's map you can withdraw a candidate, shade every spot where one would win, and try a puzzle.
 - On the last map, **Edit the club** lets you move members, send them home and bring them back. Press a member to select them, or pick one by name, which lifts them above whatever covers them. **Move by arrow keys** gives them the focus, and then the keys are as for a candidate. Four buttons each set up a whole club.
 
@@ -28,7 +28,10 @@ It's written in Stet, whose pages are experimental. It has no server, saves noth
 - **A recount tie is said once.** Notices that differ only in who withdraws are one notice, "If Ada, Cleo or Dev withdraws, …", in the place of the first. Those that differ in anything else stay apart, as do the count's own notice and the spoilers' reports.
 - **The shading** covers just the spots where the candidate would win. A spot is pale if the shown method's own count would then announce a tie, for first or over who's dropped, even between two others. A tie on a ballot or in a recount doesn't make it pale, and nor does a drawn match. A key gives both shades and the tie rule. A candidate "can't win from anywhere" only if there's neither shade.
 - **An explanation** gives gains in points, and then the two totals, the winner's first. In an approval tie, it says that the alphabet decides straight after the totals.
-- **On a phone,** each cell of a worksheet reads as one sum, with the products lined up down the column, and the first screen's five tabs show whole.
+- **A caption says whether that vote matters,** on a chapter's map once the guess is made or skipped, and on the last map. The ballot is followed by "If Milo stayed home, Cleo would win instead of Esme." or "If Farid stayed home, Esme would still win." That's the shown method's whole count, whichever round or match is picked, with just that member at home and all else as it is on the map, even during a drag. The last voter's ballot is followed by "Farid is the only voter, and can't stay home." Nothing is added for a member at home, or on the first screen. Reading a caption changes nothing.
+- **A tie in a caption's count is announced too,** since the brief has every tie announced. If that count has a tie for first or over who's dropped, the answer is followed by "That count has a tie, which the alphabet settles." As with the shading, a drawn match or a tied ballot doesn't bring that on.
+- **A caption keeps room** for the longest that it can be, so it shows in full, and nothing moves as captions come and go.
+- **On a phone,** each cell of a worksheet reads as one sum, with the products lined up down the column, and its Close button stays at the top right. The first screen's five tabs show whole, and so do the methods' names on the tiles, down to 320 pixels.
 - **Only the last map's club can change.** Its changes stay when the switch goes off, and Reset leaves them alone. **Usual club**, **Two camps**, **One crowd** and **Committee** each replace the whole club and nothing else, with the switch on or off.
 - **A member at home** keeps their spot, casts no ballot, and is drawn as a faint ring. The last voter can't be sent home. Where voters share a spot, the map shows how many, leaving out anyone who's at home.
 - **A link** has `club` only if the club has changed, as in `&club=12.19_14.37.home_…`, with the members in alphabetical order. Those past the end of a shorter list are at home in their usual spots. Without `club` it has the usual club, and without `map` the usual candidates. If either is unreadable, or the club has over 45 entries, a spot off the map or no voter, a warning comes with the usual candidates and club.
