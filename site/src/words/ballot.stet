@@ -1,13 +1,30 @@
 // Puts one member's ballot into words.
-import ../rules/club { Member }
+import ../rules/absence
+import ../rules/club { Member, MemberNumber }
 import ../rules/count { Marking }
 import ../rules/election { Election }
+import ../rules/lineup { Lineup }
+import ../rules/method { Method }
 import ./phrases
 
 pub fn caption(election: Election, member: Member, marking: Marking?) -> Text {
   if member.is_home { return "{member.name} is at home, and casts no ballot." }
   if marking != :approval { return ranking(election, member) }
   "{ranking(election, member)} {approvals(election, member)}"
+}
+
+const tie_notice = " That count has a tie, which the alphabet settles."
+
+// Says who would win if this member stayed home, unless they're at home already.
+pub fn if_home(method: Method, lineup: Lineup, number: MemberNumber) -> Text? {
+  member = lineup.club.members[number]
+  if member.is_home { return none }
+  recount = absence.recount(method, lineup, number)
+    else return "{member.name} is the only voter, and can’t stay home."
+  winner = method.winner(lineup.election())
+  outcome = if recount.winner == winner { "still win" } else { "win instead of {winner.label}" }
+  notice = if recount.has_tie { tie_notice } else { "" }
+  "If {member.name} stayed home, {recount.winner.label} would {outcome}.{notice}"
 }
 
 fn ranking(election: Election, member: Member) -> Text {

@@ -219,6 +219,21 @@ pub fn ties_in_other_recounts(teller: Teller, method: Method) -> List<Text> {
   notices
 }
 
+// She takes one member's paper out of the box, and counts the rest from the start.
+pub fn if_home(teller: Teller, method: Method, member: Str, paper: Int) -> Text {
+  if teller.papers.size == 1 { return "{member} is the only voter, and can’t stay home." }
+  recount = Teller { ..teller, papers: teller.papers[..paper] + teller.papers[paper + 1..] }
+  (before, after) = (teller.winner(method), recount.winner(method))
+  answer = if after == before {
+    "If {member} stayed home, {before.label} would still win."
+  } else {
+    "If {member} stayed home, {after.label} would win instead of {before.label}."
+  }
+
+  if ties(recount, method).is_empty() { return answer }
+  "{answer} That count has a tie, which the alphabet settles."
+}
+
 // Why a method's winner is ahead of `loser`.
 pub fn reason(teller: Teller, method: Method, loser: Name) -> Text {
   winner = teller.winner(method)
