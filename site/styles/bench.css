@@ -18,17 +18,16 @@
     top: 0;
     z-index: 3;
     width: auto;
-    max-width: none;
     margin: -0.5rem -1rem 0;
     padding: 0.5rem 1rem 0.3rem;
     border-bottom: 1px solid var(--rule);
     background: var(--paper);
   }
 
-  .bench .sheet { max-width: 56svh; margin-inline: auto }
+  .bench .sheet { max-width: 56svh }
 
   /* What's scrolled into view has to clear the map and its caption. */
-  .bench :is(.findings, .club-controls, .tools) :not(dialog *) { scroll-margin-top: calc(min(100vw - 2.5rem, 56svh) * 0.8 + 5.5rem) }
+  .bench :is(.findings, .club-controls, .tools) :not(dialog *) { scroll-margin-top: calc(min(100vw - 2.5rem, 56svh) * 0.8 + 8rem) }
 }
 
 .findings { display: grid; grid-template-columns: minmax(0, 1fr); gap: 1rem; align-content: start }
@@ -153,7 +152,7 @@
 
 /* The map gives up some room, so that all that's pinned with it fits in the window. */
 @media (width >= 56rem) {
-  .opinion-map:has(+ .club-controls) { max-width: max(20rem, (100svh - 19rem) * 1.25) }
+  .opinion-map:has(+ .club-controls) .sheet { max-width: max(20rem, (100svh - 20.25rem) * 1.25) }
 }
 
 @media (width < 40rem) {

@@ -1,8 +1,11 @@
-/* The whole map has to fit in the window, or a drag couldn't cross it. */
-.opinion-map { width: 100%; max-width: max(20rem, (100svh - 13rem) * 1.25); margin: 0 auto; container-type: inline-size }
+/* The font is the caption's. It's set here so that a container query can measure a line in ems. */
+.opinion-map { width: 100%; margin: 0; container-type: inline-size; font-size: clamp(0.75rem, 3vw, 0.875rem) }
 
 .sheet {
   position: relative;
+  /* The whole map has to fit in the window, or a drag couldn't cross it. */
+  max-width: max(20rem, (100svh - 13rem) * 1.25);
+  margin-inline: auto;
   container-type: inline-size;
   user-select: none;
   -webkit-user-select: none;
@@ -140,7 +143,7 @@
   min-height: 2lh;
   margin-top: 0.7rem;
   color: var(--faint-ink);
-  font-size: clamp(0.75rem, 3vw, 0.875rem);
+  font-size: inherit;
   line-height: 1.35;
   text-align: center;
 }
@@ -148,6 +151,12 @@
 @container (width < 37rem) {
   .opinion-map figcaption { min-height: 3lh }
 }
+
+/* With who would win if the member stayed home, the longest is some 122em of text. */
+.opinion-map .with-answer { min-height: 3lh }
+@container (width < 44em) { .opinion-map .with-answer { min-height: 4lh } }
+@container (width < 34em) { .opinion-map .with-answer { min-height: 5lh } }
+@container (width < 28em) { .opinion-map .with-answer { min-height: 6lh } }
 
 .name { color: var(--hue-text); font-weight: 700 }
 

@@ -88,6 +88,7 @@ view CountedMap(
   <OpinionMap
     lineup={edit @lineup}
     count={count}
+    method={method}
     crowned={method.winner(@election)}
     spoilers={spoilers.find(method, @election)}
     selected={selected}

@@ -123,3 +123,43 @@ test "the longest ballot doesn't push what's under the map" {
     expect page.tab.bounding_box(page.find("figcaption")).height.round() == before.round()
   }
 }
+
+// Hamish has a long name, five distances to three decimals, and the casting vote.
+const longest_caption =
+  "/?map=60_82.15_32.79_9.38_99.17_30.56&club=0.5_5.5.home_5.5.home_5.5.home_84.71"
+
+test "the longest caption shows in full, in the room that's kept for it, in any window" {
+  set_time_limit(120s)
+  page = Section { tab: open_tab(longest_caption), id: "all" }
+  page.show(:approval)
+
+  // These include the narrowest window for each number of lines.
+  for width in [320, 360, 376, 390, 430, 518, 670, 896, 1024, 1280] {
+    page.tab.resize(width, 700)
+    page.tab.focus(page.find(".token.esme"))
+    before = page.tab.bounding_boxes(page.find(":is(.sheet, figcaption)"))
+    for key in "tab home right right right right".words() { page.tab.press(key) }
+    expect page.texts("figcaption")[0].ends_with(
+      "Cleo 81.939. Approves of Ada, Ben, Dev and Esme. If Hamish stayed home, Cleo would win instead of Esme. That count has a tie, which the alphabet settles. The arrow keys pick another member."
+    )
+    after = page.tab.bounding_boxes(page.find(":is(.sheet, figcaption)"))
+    expect after.map(it => it.height.round()) == before.map(it => it.height.round())
+    expect not page.tab.overflows_horizontally(page.find("figcaption"))
+  }
+}
+
+test "the map holds still as a caption comes and goes, when it rests on the foot of its column" {
+  set_time_limit(120s)
+  page = Section { tab: open_tab(longest_caption), id: "all" }
+  page.tab.resize(each(900, 1280), 800)
+  page.show(:approval)
+  boxes = page.tab.bounding_boxes(page.find(":is(.bench, .pinned)"))
+  scroll(page, ".bench", boxes[1].height - boxes[0].height + 10.0)
+  page.point_at(60, 60)
+  before = page.tab.bounding_box(page.find(".sheet"))
+  for (x, name) in [(84, "Hamish"), (60, "Each dot"), (84, "Hamish")] {
+    page.point_at(x, 71)
+    expect page.texts("figcaption")[0].starts_with(name)
+    expect page.tab.bounding_box(page.find(".sheet")) == before
+  }
+}

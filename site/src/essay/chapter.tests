@@ -68,7 +68,9 @@ test "approval's rings and totals follow the reach" {
   page.tab.type(page.find(".reach input"), "30")
   expect ["cx", "cy", "r"].map(name => page.attribute(".ring.ben", name)) == ["72", "54", "30"]
   page.point_at(33, 29)
-  expect page.texts("figcaption")[0].ends_with("Approves of Ada and Cleo.")
+  expect page.texts("figcaption")[0].ends_with(
+    "Approves of Ada and Cleo. If Lars stayed home, Ada would still win. That count has a tie, which the alphabet settles."
+  )
   expect page.texts(".total") == ["24 approvals", "22 approvals", "24 approvals"]
   expect page.texts(".tie") == [
     "Tie Ada and Cleo tie for first, with 24 approvals each. The club’s rule favors the name that comes earlier in the alphabet, so Ada wins.",

@@ -4,6 +4,7 @@ import ../rules/club { Club, Member, MemberNumber }
 import ../rules/count { Count, Marking }
 import ../rules/election { Candidate, Name }
 import ../rules/lineup { Lineup }
+import ../rules/method { Method }
 import ../rules/point { Point }
 import ../rules/spoilers { Spoiler }
 import ../words/ballot
@@ -23,10 +24,12 @@ data Grip { piece: Piece, start: Point, pointer: Int, offset_x: F64, offset_y: F
 // The member whose ballot is in the caption.
 data Inspection { number: MemberNumber, is_by_keys: Bool = false }
 
-// While the club is being edited, one member is always `selected`, and otherwise none is.
+// While the club is being edited, one member is always `selected`, and otherwise none is. With a
+// `method`, a caption also says who would win by it if that member stayed home.
 pub view OpinionMap(
   edit lineup: Lineup,
   count: Count?,
+  method: Method? = none,
   crowned: Name? = none,
   spoilers: [Spoiler] = [],
   selected: MemberNumber? = none,
@@ -38,7 +41,12 @@ pub view OpinionMap(
   var inspected: Inspection? = none
   live election = @lineup.election()
   live is_editing = selected is not none
-  live captioned = (@inspected?.number else selected).map(number => @lineup.club.members[number])
+  live captioned_number = @inspected?.number else selected
+  live captioned = @captioned_number.map(number => @lineup.club.members[number])
+  live if_home = match (method, @captioned_number) {
+    (some(shown), some(number)) => ballot.if_home(shown, @lineup, number)
+    else => none
+  }
 
   // A piece that's taken off the map while it's held never hears that it was let go.
   task release_removed {
@@ -160,9 +168,10 @@ pub view OpinionMap(
         />
       }
     </div>
-    <figcaption>
+    <figcaption class.with-answer={method is not none}>
       if @captioned is some(member) {
         <Prose text={ballot.caption(@election, member, count?.marking)}/>
+        if @if_home is some(answer) { <Prose text=" {answer}"/> }
         if @inspected?.is_by_keys == true { " The arrow keys pick another member." }
         if @is_editing { " Drag any member to move them." }
       } else {

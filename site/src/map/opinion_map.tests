@@ -39,7 +39,8 @@ test "a member at home is a ring with no ballot, unlike a voter who leaves it bl
   expect page.texts("figcaption") == ["Fiona is at home, and casts no ballot."]
   expect page.count(".sightline") == 0
   page.point_at(50, 75)
-  expect page.texts("figcaption")[0].ends_with("Approves of nobody.")
+  expect page.texts("figcaption")[0]
+    .ends_with("Approves of nobody. Farid is the only voter, and can’t stay home.")
 }
 
 test "the map shows how many voters share a spot, and leaves out those at home" {
