@@ -1,7 +1,11 @@
-// What a caption says would happen if its member stayed home. The figures here are the owner's.
-import test_tabs { open_tab }
+// What a caption says would happen if its member stayed home. The first six tests have the
+// owner's figures.
+import test_tabs { open_tab, wait }
+import ../essay/setups
 import ../reader { Section, counted, finale, three }
 import ../rules/method { Method }
+import ../rules/teller { Teller }
+import ../words/minutes
 
 with test_tabs
 
@@ -80,4 +84,106 @@ test "the only voter can't stay home, under any method" {
     expect caption(page)
       == "Farid’s ranking, in paces: Ben 10.00, Cleo 20.00, Ada 40.00.{approvals} Farid is the only voter, and can’t stay home."
   }
+}
+
+test "a finger gets the answer in every chapter, for that chapter's method" {
+  set_time_limit(120s)
+  tab = open_tab("/")
+  tab.resize(390, 800)
+  for method in Method.all {
+    page = Section { tab, id: method.name }
+    tab.tap(page.find(if method == :points { ".choice.ada" } else { ".skip" }))
+    tab.tap(page.find(".member[transform^='translate(12 19)']"))
+    by_hand = Teller(setups.introducing(method).election())
+    expect caption(page).ends_with(". {minutes.if_home(by_hand, method, "Farid", 0)}")
+  }
+}
+
+test "the answer is for all the matches, whichever is picked, and for a candidate with none" {
+  page = finale("{three}&club=10.40_55.40_55.40_90.40")
+  page.show(:head_to_head)
+  page.click(".splits button:nth-child(2)")
+  page.point_at(10, 40)
+  expect page.count(".token.ben.sitting-out") == 1
+  expect caption(page).ends_with(". If Farid stayed home, Ben would still win.")
+  for name in ["ada", "ben"] { page.click(".standing .{name} input") }
+  page.point_at(10, 40)
+  expect caption(page).ends_with(". If Farid stayed home, Cleo would still win.")
+}
+
+// Farid and Fiona are nearest to Cleo, and Gita to Ben.
+fn editing_three_voters() -> Section {
+  page = finale("{three}&club=80.20_80.60_50.60")
+  page.tab.click("Edit the club")
+  page
+}
+
+// All that follows Farid's ballot.
+fn answer(page: Section) -> Text {
+  rest = caption(page).cut_text(" If Farid stayed home, ").1 else panic("it has an answer")
+  rest.replace(" Drag any member to move them.", "")
+}
+
+const tie = "That count has a tie, which the alphabet settles."
+
+test "the answer follows a candidate or a member who's being dragged" {
+  set_time_limit(120s)
+  page = editing_three_voters()
+  expect answer(page) == "Ben would win instead of Cleo. {tie}"
+  page.pick_up("ben")
+  page.point_at(5, 5)
+
+  // Gita is as near to Ada as to Cleo, so her vote goes to Ada.
+  expect answer(page) == "Ada would win instead of Cleo. {tie}"
+  page.tab.press("escape")
+  page.tab.pointer_up()
+  expect answer(page) == "Ben would win instead of Cleo. {tie}"
+
+  page.tab.hover(page.handle_of("Farid"))
+  page.tab.pointer_down()
+  page.point_at(50, 10)
+  expect answer(page) == "Ben would still win. {tie}"
+}
+
+test "the answer follows the reach, who's standing and who else is at home" {
+  set_time_limit(120s)
+  page = editing_three_voters()
+  page.show(:approval)
+  expect answer(page) == "Ben would win instead of Cleo. {tie}"
+  page.tab.type(page.find(".reach input"), "40")
+  expect answer(page) == "Ben would still win. {tie}"
+  page.click(".standing .ben input")
+  expect answer(page) == "Cleo would still win."
+  page.tab.type("Member to edit", "Fiona")
+  page.press("Send Fiona home")
+  page.tab.type("Member to edit", "Farid")
+  expect answer(page) == "Ada would win instead of Cleo. {tie}"
+}
+
+fn tallies_shades_and_link(page: Section) -> List<Text> {
+  // This leaves the pointer and the focus where they are.
+  page.tab.fire_event(page.find(".share"), "click")
+  page.texts(":is(.outcome, .findings, .turnout, .headcount)") + [
+    "{page.count(".at-home")} at home",
+    page.attribute(".winning-ground .full", "d"),
+    page.attribute(".winning-ground .pale", "d"),
+    page.tab.copied() else panic("the link was copied"),
+  ]
+}
+
+test "reading captions sends nobody home, and changes no tally, shade or link" {
+  set_time_limit(120s)
+  page = finale("{three}&club=80.20_80.60_50.60_10.10")
+  page.click(".scouting .ben")
+  wait(2s)
+  before = tallies_shades_and_link(page)
+  page.tab.press_in(page.find(".token.cleo"), "tab")
+  for _ in 0..4 {
+    expect caption(page).contains("stayed home")
+    page.tab.press("right")
+  }
+
+  page.point_at(80, 20)
+  expect answer(page) == "Ada would win instead of Cleo. {tie}"
+  expect tallies_shades_and_link(page) == before
 }
