@@ -105,6 +105,9 @@
 .findings > header > p { width: 100% }
 
 .worksheet { width: 54rem; max-width: calc(100vw - 1rem); background: var(--sheet) }
+/* A long title wraps, and Close stays at the top right. */
+.worksheet > header { flex-wrap: nowrap }
+.worksheet > header > button { flex: none; align-self: start }
 .worksheet > * + *, .worksheet [role="tabpanel"] > * + *, .match-points > * + * { margin-top: 0.8rem }
 .worksheet h3 { font: 700 1.4rem var(--font-serif) }
 .worksheet .ballot { white-space: nowrap }

@@ -92,3 +92,18 @@ test "on a phone, the first screen's worksheet shows all five tabs whole" {
     expect not page.tab.overflows_horizontally(page.find(":is(dialog, [role=tablist], [role=tab])"))
   }
 }
+
+test "on a phone, Close stays at the top right, beside the longest title" {
+  set_time_limit(120s)
+  page = counted("head_to_head")
+  page.click(".check")
+  for width in [320, 360, 390, 430] {
+    page.tab.resize(width, 800)
+    header = page.tab.bounding_box(page.find("dialog header"))
+    close = page.tab.bounding_box(page.find("dialog header button"))
+    expect (close.y - header.y).abs() < 1.0
+    expect (close.x + close.width - header.x - header.width).abs() < 1.0
+    expect not close.overlaps(page.tab.bounding_box(page.find("dialog h3")))
+    expect not page.tab.overflows_horizontally(page.find(":is(dialog, dialog header *)"))
+  }
+}
