@@ -155,6 +155,16 @@ test "the page fits a phone, even with a candidate at the map's edge" {
   expect not page.tab.overflows_horizontally(css(".outcome > *"))
 }
 
+test "on the narrowest phones, every tile shows its method's whole name, and its figure" {
+  set_time_limit(120s)
+  page = top()
+  expect page.texts(".outcome")[4] == "Head-to-head Ben 2 wins"
+  for width in [320, 340, 359, 360] {
+    page.tab.resize(width, 640)
+    expect not page.tab.overflows_horizontally(css("html, .outcome > *"))
+  }
+}
+
 test "a tile on a phone has room to say that it's tied" {
   page = top()
   page.tab.resize(360, 740)

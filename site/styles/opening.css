@@ -29,6 +29,11 @@
   width: 100%;
 }
 
+/* "Head-to-head" and "17 approvals" need more than a fifth of the narrowest phones. */
+@media (width < 22.5rem) {
+  .outcomes, .outcomes[role="tablist"] { grid-template-columns: repeat(3, minmax(0, 5fr)) repeat(2, minmax(0, 6fr)); width: auto; margin-inline: -0.75rem }
+}
+
 .outcomes > a { text-decoration: none }
 
 .outcome {
