@@ -1,5 +1,6 @@
 // What the essay tells its reader will hold wherever the candidates and members stand. These are
 // worded without the counting rules, so a slip in one of those would break a proof here.
+import ./absence
 import ./club { MemberNumber }
 import ./count { Count, everyone_votes_once, first_choices }
 import ./election { Candidate, Election, prefers }
@@ -78,6 +79,18 @@ spec fn with_member_moved(lineup: Lineup, number: MemberNumber, to: Point) -> Li
   var moved = lineup
   moved.club.move(number, to)
   moved
+}
+
+// A caption's recount leaves out one ballot, even if other members share that spot, and has the
+// map's own candidates and reach.
+pub proof fn only_one_member_stays_home(lineup: Lineup, number: MemberNumber) {
+  require not lineup.club.members[number].is_home and lineup.club.can_send_home(number)
+
+  spec before = lineup.election()
+  spec after = absence.once_home(lineup, number)
+  claim after.candidates == before.candidates and after.reach == before.reach
+  spec others = lineup.club.members[..number] + lineup.club.members[number + 1..]
+  claim after.voters == others.filter(it => not it.is_home).map(it => it.at)
 }
 
 pub proof fn approval_has_no_spoilers(election: Election, loser: Candidate) {

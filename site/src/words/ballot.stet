@@ -5,6 +5,7 @@ import ../rules/count { Marking }
 import ../rules/election { Election }
 import ../rules/lineup { Lineup }
 import ../rules/method { Method }
+import ../rules/ties
 import ./phrases
 
 pub fn caption(election: Election, member: Member, marking: Marking?) -> Text {
@@ -17,6 +18,22 @@ const tie_notice = " That count has a tie, which the alphabet settles."
 
 // Says who would win if this member stayed home, unless they're at home already.
 pub fn if_home(method: Method, lineup: Lineup, number: MemberNumber) -> Text? {
+  spec who = lineup.club.members[number].name
+  spec after = absence.once_home(lineup, number)
+  spec was = method.winner(lineup.election())
+  spec would_be = method.winner(after)
+  spec ending = if ties.in_count(method, after).size > 0 { tie_notice } else { "" }
+  claim (result is none) == lineup.club.members[number].is_home
+  claim if result is some(words) {
+    if not lineup.club.can_send_home(number) {
+      words == "{who} is the only voter, and can’t stay home."
+    } else if would_be == was {
+      words == "If {who} stayed home, {was.label} would still win.{ending}"
+    } else {
+      words == "If {who} stayed home, {would_be.label} would win instead of {was.label}.{ending}"
+    }
+  }
+
   member = lineup.club.members[number]
   if member.is_home { return none }
   recount = absence.recount(method, lineup, number)
