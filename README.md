@@ -47,20 +47,20 @@ The rules are in site/src/rules, which has no vars or views. No proof says what 
 | Every method counts the same voters | Any lineup's election has just the members who aren't at home, and so does each of its rounds, matches, recounts and shaded spots. Moving a member who's at home changes neither the election nor the list of voters. | That the views show that election, and name only those voters |
 | Tallies are whole numbers that can be checked by hand | A ballot gives a vote to its highest name that's in the count, a point for each name ranked lower, or a tick to each name within reach. Each member is in the one pile for their ballot. A pile gives its size times what that ballot gives, and the piles add up to the totals. First choices add up to the number of voters. Every pair meets exactly once, and a win is a match with the higher figure. | Laying the piles, match points and totals out as tables, bars and dots |
 | Each method elects by its own count | A method's tally has the right total for everyone who's left. Its winner has the highest, and is the earliest name with it. Each round of a runoff drops whoever has the fewest votes, and it ends as soon as there's a majority or at most two are left. | The verdicts and their figures |
-| A draw is half a win for each | A match is drawn exactly when its two figures are equal, and then neither side beats the other. In a count with a draw, each total is 2 for a win and 1 for a draw, and otherwise it's the wins. Every drawn match is found, and no other. There's a notice that ends with the rule exactly when a head-to-head count has a draw. | The names and figures in that notice, where it shows, the words "wins" and "match points", and how a draw is pictured |
+| A draw is half a win for each | A match is drawn exactly when its two figures are equal, and then neither side beats the other. In a count with a draw, each total is 2 for a win and 1 for a draw, and otherwise it's the wins. Every drawn match is found, and no other. The map's own head-to-head count gets a notice with the rule exactly when it has a draw. | The names and figures in that notice, where it shows, the words "wins" and "match points", and how a draw is pictured |
 | A spoiler is found by a recount | Someone gets a spoiler's report exactly when they stood, they lost, and a recount without them has another winner. | The report's names and figures, and the tag on the map |
 | Ties are announced with their rule | A tie for first, or over who's dropped, is found exactly when that total is shared. Each gets a notice that gives the rule and says who wins or is dropped, in the count and in every loser's recount. No such notice is made up. Losers who aren't spoilers, and whose recounts have the same tie, share one notice, which names each of them. With no notice, the winner is strictly ahead and everyone who was dropped was strictly last. There's a notice about ballots exactly when some member who votes is equally near to two candidates. | The other names and the figures in a notice, and the order of the names and notices |
-| The shading shows each win, and its ties | In any row of the map, a spot gets a shade exactly when the candidate would win there, and never both shades. It's pale exactly when that method's count then has a tie to announce. With the full shade, the candidate ends strictly ahead. | Sweeping every row, drawing the spots, the key, and "can't win from anywhere". The colors were checked only by eye |
-| A caption names the winner with that member at home | The answer is, word for word, the form that names who wins on the same lineup once that member is sent home, and who wins now. That count has every other voter, even on the same spot, and the same candidates and reach. The sentence on a tie follows exactly when that count has one to announce. The last voter, and only they, can't stay home, and only a member at home gets no answer. | That the map passes it the shown method and the right member, that it follows a drag, that reading it changes nothing, and the room that's kept for it |
-| A link reopens the same map | Any club's code reads back as that same club. A list of spots is refused exactly when it has over 45 entries or no voter, and those past its end are at home in their usual spots. | The candidates' code, refusing unreadable text, and putting the two codes into an address and taking them out |
-| Each disagreement is explained | Of the methods that are compared, each one with another winner is listed under that winner. No other method is. | The explanations and their figures |
+| The shading shows each win, and its ties | In any row of the map, a spot gets a shade exactly when the candidate would win there, and never both shades. It's pale exactly when that method's count then has a tie for first or over who's dropped. With the full shade, the candidate ends strictly ahead, though a tied ballot may have helped. | Sweeping every row, drawing the spots, the key, and "can't win from anywhere". The colors were checked only by eye |
+| A caption names the winner with that member at home | The answer names whoever wins once that member is sent home, and says rightly whether that's a change, and from whom. That count keeps every other voter, even one on the same spot, and the same candidates and reach. A tie is mentioned exactly when that count has one for first or over who's dropped. Every voter gets an answer, and only the last voter is told that they can't stay home. | That the map passes it the shown method and the right member, that it follows a drag, and the room that's kept for it. That reading it changes nothing is tested with the mouse and keyboard, and REVIEWS.md has a tap that breaks it |
+| A link reopens the same map | The club that the page writes for a link reads back as that same club. Once a link's spots have been read, they're refused exactly when there are over 45 or nobody votes, and members past the last one are at home in their usual spots. | The candidates, who has withdrawn and the reach. Reading a club that's typed by hand, and refusing unreadable text or a spot off the map. Putting it all into an address, and taking it out |
+| Each disagreement is explained | Of the methods that are compared, each one with another winner is listed under that winner. No other method is. | Which methods each map compares, and the explanations and their figures |
 
 It's also proved that:
 
 - the winner is always someone who's standing, and somebody always is;
 - moving, withdrawing or bringing back one candidate changes nobody else, and nor does moving a member, sending them home or bringing them back;
 - a club always has the same 45 members, and at least one of them votes;
-- unless they're the last, withdrawing a candidate leaves just those whom a recount without them has;
+- withdrawing a candidate leaves the same candidates as the recount without them, and the last one can't withdraw;
 - the first choice of more than half the voters wins both plurality and the runoff;
 - a candidate who beats every rival wins head-to-head;
 - no loser's withdrawal changes who wins on approval;
