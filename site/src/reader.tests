@@ -1,5 +1,5 @@
 // What a reader does and sees in one section of the page, which is named by its id.
-import test_tabs { BrowserTab, css, open_tab }
+import test_tabs { BrowserTab, css, open_blank_tab, open_tab }
 import ./rules/method { Method }
 
 pub data Section { tab: BrowserTab, id: Text }
@@ -27,6 +27,14 @@ pub fn counted(id: Str) -> Section {
 
 pub fn finale(address: Str) -> Section { Section { tab: open_tab(address), id: "all" } }
 
+pub fn on_a_phone(id: Str, address: Str, width: Int) -> Section {
+  tab = open_blank_tab()
+  tab.add_touch_screen()
+  tab.resize(width, 800)
+  tab.visit(address)
+  Section { tab, id }
+}
+
 // Ada, Ben and Cleo stand in a row, at (20, 40), (50, 40) and (80, 40).
 pub const three = "/?map=25_20.40_50.40_80.40_0.0.out_0.0.out"
 
@@ -51,6 +59,36 @@ pub fn Section.drag(self, name: Str, x: Int, y: Int) {
   @pick_up(name)
   @point_at(x, y)
   @tab.pointer_up()
+}
+
+pub type Pointer = finger | mouse
+
+// Presses the middle of something on the map, passes through points that are so many pixels across
+// and down from there, and lets go.
+pub fn Section.press_along(self, pointer: Pointer, target: Str, path: [(F64, F64)]) {
+  @tab.hover(target)
+  sheet = @find(".sheet")
+  (map, box) = (@tab.bounding_box(sheet), @tab.bounding_box(target))
+  (x, y) = (box.x + box.width / 2.0 - map.x, box.y + box.height / 2.0 - map.y)
+  match pointer {
+    :finger => {
+      @tab.finger_down(sheet, x, y)
+      for (across, down) in path { @tab.finger_move(sheet, x + across, y + down) }
+      @tab.finger_up()
+    }
+    :mouse => {
+      @tab.point_at(sheet, x, y)
+      @tab.pointer_down()
+      for (across, down) in path { @tab.point_at(sheet, x + across, y + down) }
+      @tab.pointer_up()
+    }
+  }
+}
+
+pub fn Section.copy_link(self) -> Text {
+  // This leaves the pointer and the focus where they are.
+  @tab.fire_event(@find(".share"), "click")
+  @tab.copied() else panic("the link was copied")
 }
 
 // These two need the last map's switch to be on.
