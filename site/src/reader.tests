@@ -35,6 +35,13 @@ pub fn on_a_phone(id: Str, address: Str, width: Int) -> Section {
   Section { tab, id }
 }
 
+// Skips every guess, which gives seven maps whose candidates can be dragged.
+pub fn every_map(tab: BrowserTab) -> List<Section> {
+  chapters = Method.all.map(method => Section { tab, id: method.name })
+  for chapter in chapters { chapter.click(".skip") }
+  [Section { tab, id: "top" }] + chapters + [Section { tab, id: "all" }]
+}
+
 // Ada, Ben and Cleo stand in a row, at (20, 40), (50, 40) and (80, 40).
 pub const three = "/?map=25_20.40_50.40_80.40_0.0.out_0.0.out"
 
