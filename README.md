@@ -31,6 +31,8 @@ It's written in Stet, whose pages are experimental. It has no server, saves noth
 - **A caption says whether that vote matters,** on a chapter's map once the guess is made or skipped, and on the last map. The ballot is followed by "If Milo stayed home, Cleo would win instead of Esme." or "If Farid stayed home, Esme would still win." That's the shown method's whole count, whichever round or match is picked, with just that member at home and all else as it is on the map, even during a drag. The last voter's ballot is followed by "Farid is the only voter, and can't stay home." Nothing is added for a member at home, or on the first screen. Reading a caption changes nothing.
 - **A tie in a caption's count is announced too,** since the brief has every tie announced. If that count has a tie for first or over who's dropped, the answer is followed by "That count has a tie, which the alphabet settles." As with the shading, a drawn match or a tied ballot doesn't bring that on.
 - **A caption keeps room** for the longest that it can be, so it shows in full, and nothing moves as captions come and go. Picking up a candidate clears a ballot that was pointed at, while the last map's selected member stays in the caption.
+- **A tap or a click on a map moves nobody,** and changes no tally, shade or link. That's any press that stays within 8 pixels of where it began, in a straight line, or 4 with a mouse. It still selects a member. Once it goes farther it's a drag, which can come back to end one pace from its start.
+- **A member under a candidate can't be tapped,** but is still in the worksheet's count.
 - **On a phone,** each cell of a worksheet reads as one sum, with the products lined up down the column, and its Close button stays at the top right. The first screen's five tabs show whole, and so do the methods' names on the tiles, down to 320 pixels.
 - **Only the last map's club can change.** Its changes stay when the switch goes off, and Reset leaves them alone. **Usual club**, **Two camps**, **One crowd** and **Committee** each replace the whole club and nothing else, with the switch on or off.
 - **A member at home** keeps their spot, casts no ballot, and is drawn as a faint ring. The last voter can't be sent home. Where voters share a spot, the map shows how many, leaving out anyone who's at home.
@@ -51,7 +53,7 @@ The rules are in site/src/rules, which has no vars or views. No proof says what 
 | A spoiler is found by a recount | Someone gets a spoiler's report exactly when they stood, they lost, and a recount without them has another winner. | The report's names and figures, and the tag on the map |
 | Ties are announced with their rule | A tie for first, or over who's dropped, is found exactly when that total is shared. Each gets a notice that gives the rule and says who wins or is dropped, in the count and in every loser's recount. No such notice is made up. Losers who aren't spoilers, and whose recounts have the same tie, share one notice, which names each of them. With no notice, the winner is strictly ahead and everyone who was dropped was strictly last. There's a notice about ballots exactly when some member who votes is equally near to two candidates. | The other names and the figures in a notice, and the order of the names and notices |
 | The shading shows each win, and its ties | In any row of the map, a spot gets a shade exactly when the candidate would win there, and never both shades. It's pale exactly when that method's count then has a tie for first or over who's dropped. With the full shade, the candidate ends strictly ahead, though a tied ballot may have helped. | Sweeping every row, drawing the spots, the key, and "can't win from anywhere". The colors were checked only by eye |
-| A caption names the winner with that member at home | The answer names whoever wins once that member is sent home, and says rightly whether that's a change, and from whom. That count keeps every other voter, even one on the same spot, and the same candidates and reach. A tie is mentioned exactly when that count has one for first or over who's dropped. Every voter gets an answer, and only the last voter is told that they can't stay home. | That the map passes it the shown method and the right member, that it follows a drag, and the room that's kept for it. That reading it changes nothing is tested with the mouse and keyboard, and REVIEWS.md has a tap that breaks it |
+| A caption names the winner with that member at home | The answer names whoever wins once that member is sent home, and says rightly whether that's a change, and from whom. That count keeps every other voter, even one on the same spot, and the same candidates and reach. A tie is mentioned exactly when that count has one for first or over who's dropped. Every voter gets an answer, and only the last voter is told that they can't stay home. | That the map passes it the shown method and the right member, that it follows a drag, and the room that's kept for it. That reading it changes nothing, by mouse, touch or keyboard |
 | A link reopens the same map | The club that the page writes for a link reads back as that same club. Once a link's spots have been read, they're refused exactly when there are over 45 or nobody votes, and members past the last one are at home in their usual spots. | The candidates, who has withdrawn and the reach. Reading a club that's typed by hand, and refusing unreadable text or a spot off the map. Putting it all into an address, and taking it out |
 | Each disagreement is explained | Of the methods that are compared, each one with another winner is listed under that winner. No other method is. | Which methods each map compares, and the explanations and their figures |
 
@@ -76,7 +78,7 @@ The tests compare the page with a teller who counts paper ballots and uses none 
 - On 240 of the club's maps, every voter's caption has to give the answer that she gets without their paper, under each method.
 - On a few maps with ties, draws and spoilers, the first screen, the last map and their worksheets are read back in Chromium.
 
-Dragging, the keyboard, guessing, the layout, the drawings, the puzzles, Reset and the four ready-made clubs are only tested.
+Dragging, telling a tap from a drag, the keyboard, guessing, the layout, the drawings, the puzzles, Reset and the four ready-made clubs are only tested.
 
 ## The code
 

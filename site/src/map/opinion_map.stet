@@ -18,8 +18,24 @@ pub const selected_handle = "selected-member"
 
 type Piece = candidate(Name) | member(MemberNumber)
 
-// A drag that's under way. The offsets are from the piece's middle to the pointer, in pixels.
-data Grip { piece: Piece, start: Point, pointer: Int, offset_x: F64, offset_y: F64 }
+// A press on a piece. It's a tap until it first slips too far, and a drag from then on.
+data Grip {
+  piece: Piece,
+  start: Point,
+  pointer: Int,
+  // Where the press began, in pixels from the window's corner.
+  pressed_x: F64,
+  pressed_y: F64,
+  // From the piece's middle to the pointer, in pixels.
+  offset_x: F64,
+  offset_y: F64,
+  is_drag: Bool = false,
+}
+
+fn Grip.is_still_a_tap(self, event: PointerEvent) -> Bool {
+  most_pixels = if event.touch or event.pen { 8.0 } else { 4.0 }
+  not @is_drag and (event.client_x - @pressed_x).hypot(event.client_y - @pressed_y) <= most_pixels
+}
 
 // The member whose ballot is in the caption.
 data Inspection { number: MemberNumber, is_by_keys: Bool = false }
@@ -77,6 +93,8 @@ pub view OpinionMap(
       piece,
       start,
       pointer: event.id,
+      pressed_x: event.client_x,
+      pressed_y: event.client_y,
       offset_x: event.x - event.width / 2.0,
       offset_y: event.y - event.height / 2.0,
     }
@@ -84,7 +102,8 @@ pub view OpinionMap(
 
   fn drag(event: PointerEvent) {
     held = @grip else return
-    if held.pointer != event.id { return }
+    if held.pointer != event.id or held.is_still_a_tap(event) { return }
+    @grip = Grip { ..held, is_drag: true }
     scale = F64(point.width) / event.width
     to = point.nearest((event.x - held.offset_x) * scale, (event.y - held.offset_y) * scale)
     place(held.piece, to)
