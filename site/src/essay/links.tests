@@ -1,6 +1,7 @@
 // Opening a link in a tab that has been used already.
-import test_tabs { css }
-import ../reader { finale, three }
+import random
+import test_tabs { css, wait }
+import ../reader { Section, finale, three }
 
 with test_tabs
 
@@ -26,4 +27,80 @@ test "a tile and Back keep the reader's changes, and the link then brings its cl
   page.tab.visit(link)
   expect page.count(".token") == 3 and page.texts(".turnout") == ["4 of the 45 members vote"]
   expect page.totals(:plurality) == [3, 1, 0]
+}
+
+test "a damaged link warns each time that it's opened" {
+  link = "/?map=25_68.11_82#all"
+  warning = "That link’s map couldn’t be read, so here is the usual one."
+  page = finale(link)
+  page.tab.click("Dismiss")
+  wait(1s)
+  expect not page.tab.is_visible(warning)
+  page.tab.visit(link)
+  expect page.tab.is_visible(warning)
+}
+
+// The candidates, reach and club, as the page would put them in a link.
+fn link_to(page: Section) -> Text {
+  "/?{page.copy_link().cut('?').1 else panic("a link has a query")}"
+}
+
+type Change = candidate | standing | reach | member | club
+
+fn make(page: Section, change: Change) {
+  match change {
+    :candidate => page.tab.press_in(page.find(".token.ada"), "down")
+    :standing => page.tab.press_in(page.find(".standing .ben input"), "space")
+    :reach => {
+      page.show(:approval)
+      page.tab.press_in(page.find(".reach input"), "right")
+    }
+    :member => {
+      if page.count(".handle") == 0 { page.tab.press_in("Edit the club", "space") }
+      page.tab.press_in(page.handle_of("Farid"), "right")
+    }
+    :club => page.press(if page.count(".at-home") == 0 { "Committee" } else { "Two camps" })
+  }
+}
+
+// Ways to follow tiles, and go Back and Forward, with the map changed at some point on the way.
+const journeys: List<Text> = [
+  "change",
+  "change runoff",
+  "change runoff back",
+  "runoff change back",
+  "runoff back change forward",
+  "runoff back change forward back",
+  "runoff points change back back",
+  "change runoff change back change",
+]
+
+fn travel(page: Section, journey: Str, change: Change) {
+  for step in journey.words() {
+    before = link_to(page)
+    match step {
+      "change" => make(page, change)
+      "back" => page.tab.back()
+      "forward" => page.tab.forward()
+      else => page.tab.click(css("a[href='#{step}']"))
+    }
+
+    expect (link_to(page) != before) == (step == "change")
+  }
+}
+
+test "a link shows its map whatever the tab showed before, and tiles and Back change nothing" {
+  set_time_limit(240s)
+  var dice = random.new(2)
+  page = finale(each(Text("/"), "{three}&club=10.40_55.40#all"))
+  var links: List<Text> = [link_to(page)]
+  for i, journey in journeys {
+    link = links[dice.below(links.size)]
+    page.tab.visit(link)
+    expect link_to(page) == link
+    travel(page, journey, Change.all[i % Change.all.size])
+    links.push(link_to(page))
+    page.tab.visit(link)
+    expect link_to(page) == link
+  }
 }
