@@ -37,7 +37,10 @@ It's written in Stet, whose pages are experimental. It has no server, saves noth
 - **Only the last map's club can change.** Its changes stay when the switch goes off, and Reset leaves them alone. **Usual club**, **Two camps**, **One crowd** and **Committee** each replace the whole club and nothing else, with the switch on or off.
 - **A member at home** keeps their spot, casts no ballot, and is drawn as a faint ring. The last voter can't be sent home. Where voters share a spot, the map shows how many, leaving out anyone who's at home.
 - **A link** has `club` only if the club has changed, as in `&club=12.19_14.37.home_…`, with the members in alphabetical order. Those past the end of a shorter list are at home in their usual spots. Without `club` it has the usual club, and without `map` the usual candidates. If either is unreadable, or the club has over 45 entries, a spot off the map or no voter, a warning comes with the usual candidates and club.
-- **A reload** forgets the guesses and the maps, and **Reset** and **Show me** can't be undone. Only the last map can be kept, as a link.
+- **A link that's cut short may open a smaller club,** with no warning, since a short list is accepted.
+- **Opening a link shows the map that it was copied from, in any tab,** whatever that tab showed before. Following a first-screen tile, and Back and Forward from it, keep the reader's changes. An address with only a `#` part, such as `#all`, is like a tile, and just scrolls a page that's open.
+- **The address** keeps a link until the last map is first changed, and then loses all but its `#` part. A link that couldn't be read goes at once.
+- **A reload** shows the link's map if it's still in the address, and otherwise the usual one. It forgets the guesses and every change to a map, and **Reset** and **Show me** can't be undone. Only the last map can be kept, as a link.
 
 ## The rules that it keeps
 
@@ -54,7 +57,7 @@ The rules are in site/src/rules, which has no vars or views. No proof says what 
 | Ties are announced with their rule | A tie for first, or over who's dropped, is found exactly when that total is shared. Each gets a notice that gives the rule and says who wins or is dropped, in the count and in every loser's recount. No such notice is made up. Losers who aren't spoilers, and whose recounts have the same tie, share one notice, which names each of them. With no notice, the winner is strictly ahead and everyone who was dropped was strictly last. There's a notice about ballots exactly when some member who votes is equally near to two candidates. | The other names and the figures in a notice, and the order of the names and notices |
 | The shading shows each win, and its ties | In any row of the map, a spot gets a shade exactly when the candidate would win there, and never both shades. It's pale exactly when that method's count then has a tie for first or over who's dropped. With the full shade, the candidate ends strictly ahead, though a tied ballot may have helped. | Sweeping every row, drawing the spots, the key, and "can't win from anywhere". The colors were checked only by eye |
 | A caption names the winner with that member at home | The answer names whoever wins once that member is sent home, and says rightly whether that's a change, and from whom. That count keeps every other voter, even one on the same spot, and the same candidates and reach. A tie is mentioned exactly when that count has one for first or over who's dropped. Every voter gets an answer, and only the last voter is told that they can't stay home. | That the map passes it the shown method and the right member, that it follows a drag, and the room that's kept for it. That reading it changes nothing, by mouse, touch or keyboard |
-| A link reopens the same map | The club that the page writes for a link reads back as that same club. Once a link's spots have been read, they're refused exactly when there are over 45 or nobody votes, and members past the last one are at home in their usual spots. | The candidates, who has withdrawn and the reach. Reading a club that's typed by hand, and refusing unreadable text or a spot off the map. Putting it all into an address, and taking it out |
+| A link reopens the same map | The club that the page writes for a link reads back as that same club. Once a link's spots have been read, they're refused exactly when there are over 45 or nobody votes, and members past the last one are at home in their usual spots. | The candidates, who has withdrawn and the reach. Reading a club that's typed by hand, and refusing unreadable text or a spot off the map. Putting it all into an address, taking it out, and opening it in a tab that's in use |
 | Each disagreement is explained | Of the methods that are compared, each one with another winner is listed under that winner. No other method is. | Which methods each map compares, and the explanations and their figures |
 
 It's also proved that:

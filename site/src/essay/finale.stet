@@ -19,12 +19,28 @@ pub view Finale() {
   var selected: MemberNumber? = none
 
   task open_shared_map {
-    // The router could read this, but it would take over the scrolling after a reload.
-    query = URLSearchParams(window.location.search)
-    if map_code.parse_link(query.get("map"), query.get("club"), setups.finale()) is some(shared) {
+    if map_in_address() is some(shared) {
       @lineup = shared
     } else {
       toasts.show("That link’s map couldn’t be read, so here is the usual one.", kind: :warning)
+    }
+  }
+
+  // A browser only scrolls when it's given the address that it has already. So a link stays in the
+  // address just while its map is shown, and opening it at any other time loads the page afresh.
+  // This has to start after the task above.
+  task drop_stale_link {
+    restart on @lineup
+
+    loop {
+      address = URL(window.location.href)
+      if address.search != "" and map_in_address() != @lineup {
+        address.search = ""
+        window.history.replace_state(none, "", address)
+      }
+
+      // Back and Forward can bring the link back.
+      await Window.wait_for(["popstate"])
     }
   }
 
@@ -72,6 +88,12 @@ pub view Finale() {
       </tabs.Panel>
     </div>
   </section>
+}
+
+fn map_in_address() -> Lineup? {
+  // The router could read this, but it would take over the scrolling after a reload.
+  query = URLSearchParams(window.location.search)
+  map_code.parse_link(query.get("map"), query.get("club"), setups.finale())
 }
 
 action copy_link(lineup: Lineup) {

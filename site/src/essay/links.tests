@@ -29,6 +29,16 @@ test "a tile and Back keep the reader's changes, and the link then brings its cl
   expect page.totals(:plurality) == [3, 1, 0]
 }
 
+test "a reload shows a link's map until it's changed, and then the usual one" {
+  page = finale("{three}#all")
+  page.tab.reload()
+  expect page.tab.address() == "{three}#all" and page.count(".token") == 3
+  page.tab.press_in(page.find(".token.ada"), "down")
+  expect page.tab.address() == "/#all"
+  page.tab.reload()
+  expect page.totals(:plurality) == [13, 10, 4, 11, 7]
+}
+
 test "a damaged link warns each time that it's opened" {
   link = "/?map=25_68.11_82#all"
   warning = "That link’s map couldn’t be read, so here is the usual one."
