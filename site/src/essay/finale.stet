@@ -26,22 +26,14 @@ pub view Finale() {
     }
   }
 
-  // A browser only scrolls when it's given the address that it has already. So a link stays in the
-  // address just while its map is shown, and opening it at any other time loads the page afresh.
   // This has to start after the task above.
-  task drop_stale_link {
+  task keep_address_true {
     restart on @lineup
 
-    loop {
-      address = URL(window.location.href)
-      if address.search != "" and map_in_address() != @lineup {
-        address.search = ""
-        window.history.replace_state(none, "", address)
-      }
+    drop_stale_link(@lineup)
 
-      // Back and Forward can bring the link back.
-      await Window.wait_for(["popstate"])
-    }
+    // Back and Forward can bring the link back.
+    window.on_popstate(_ => drop_stale_link(@lineup))
   }
 
   <section class="chapter" id="all">
@@ -94,6 +86,15 @@ fn map_in_address() -> Lineup? {
   // The router could read this, but it would take over the scrolling after a reload.
   query = URLSearchParams(window.location.search)
   map_code.parse_link(query.get("map"), query.get("club"), setups.finale())
+}
+
+// A browser only scrolls when it's given the address that it has already. So a link stays in the
+// address just while its map is shown, and opening it at any other time loads the page afresh.
+fn drop_stale_link(shown: Lineup) {
+  address = URL(window.location.href)
+  if address.search == "" or map_in_address() == shown { return }
+  address.search = ""
+  window.history.replace_state(none, "", address)
 }
 
 action copy_link(lineup: Lineup) {
