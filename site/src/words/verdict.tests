@@ -60,8 +60,8 @@ fn checked_verdicts(election: Election) -> List<Text> {
   said
 }
 
-fn head_to_head(voters: [Point], places: [Point; 4]) -> Text {
-  candidates = List.filled_by(4, i => Candidate { name: Name.all[i], at: places[i] })
+fn head_to_head(voters: [Point], places: [Point]) -> Text {
+  candidates = List.filled_by(places.size, i => Candidate { name: Name.all[i], at: places[i] })
   checked_verdicts(Election { voters, candidates, reach: 25 })[4]
 }
 
@@ -73,6 +73,14 @@ test "a winner can both lose and draw, and no circle is blamed while somebody is
   ]
   expect head_to_head(voters, [Point(40, 10), Point(80, 50), Point(30, 20), Point(70, 70)])
     == "Ada is elected with 3 match points out of 6. Ada loses 2–4 to Cleo, and draws 3–3 with Dev."
+}
+
+test "no circle is blamed if the winner is in none, though everybody loses a match" {
+  // Ben beats Cleo, who beats Dev, who beats Ben. Ada beats Dev and Esme, and neither beats Cleo.
+  voters = [Point(10, 0), Point(40, 50), Point(40, 70), Point(70, 40), Point(10, 20), Point(80, 30)]
+  places = [Point(10, 20), Point(30, 80), Point(80, 60), Point(60, 0), Point(0, 70)]
+  expect head_to_head(voters, places)
+    == "Ada is elected with 5 match points out of 8. Ada loses 2–4 to Cleo, and draws 3–3 with Ben."
 }
 
 test "every figure in a verdict is the teller's" (
