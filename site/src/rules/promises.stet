@@ -55,6 +55,23 @@ pub proof fn whoever_beats_every_rival_wins(election: Election, champion: Candid
   }
 }
 
+// A circle is named as the reason why the winner didn't win every match, so they have to be in it.
+pub proof fn a_circle_begins_with_the_winner(election: Election) {
+  claim if matches.circle(election) is some((a, b, c)) {
+    a.name == Method.head_to_head.winner(election)
+      and [a, b, c].all(it => election.candidates.has(it))
+      and matches.support(election, a, b) > matches.support(election, b, a)
+      and matches.support(election, b, c) > matches.support(election, c, b)
+      and matches.support(election, c, a) > matches.support(election, a, c)
+  }
+
+  if matches.circle(election) is some((a, b, c)) {
+    matches.everyone_takes_a_side(election, a, b)
+    matches.everyone_takes_a_side(election, b, c)
+    matches.everyone_takes_a_side(election, c, a)
+  }
+}
+
 // The alphabet has no say in a match: each of the two gets the same from a draw.
 pub proof fn a_draw_is_neither_won_nor_lost(election: Election, one: Candidate, other: Candidate) {
   require one.name != other.name

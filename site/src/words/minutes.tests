@@ -118,24 +118,22 @@ fn tournament(teller: Teller, winner: Name) -> Text {
 
   total = counted(teller.score(:head_to_head, winner), unit(:head_to_head, teller.has_draw()))
   most = if teller.has_draw() { 2 * rivals.size } else { rivals.size }
-  "{circle(teller)}{winner.label} is elected with {total} out of {most}. {winner.label} {setbacks}."
+  "{circle(teller, winner)}{winner.label} is elected with {total} out of {most}. {winner.label} {setbacks}."
 }
 
-fn circle(teller: Teller) -> Text {
+// She lists every circle of three that begins with the winner, and reads out the first by name.
+fn circle(teller: Teller, winner: Name) -> Text {
   if not teller.standing.all(it => teller.standing.any(rival => teller.beats(rival, it))) {
     return ""
   }
 
-  for a in teller.standing {
-    for b in teller.standing.filter(it => teller.beats(a, it)) {
-      c = teller.standing.first_where(it => teller.beats(b, it) and teller.beats(it, a))
-        else continue
-      steps = series([defeat(teller, a, b), defeat(teller, b, c), defeat(teller, c, a)])
-      return "Nobody beats everybody, because the majorities run in a circle: {steps}. "
-    }
-  }
-
-  ""
+  (second, third) = teller.standing
+    .flat_map(one => teller.standing.map(other => (one, other)))
+    .filter(it => teller.beats(winner, it.0) and teller.beats(it.0, it.1) and teller.beats(it.1, winner))
+    .min_by(it => "{it.0.label} {it.1.label}")
+    else return ""
+  steps = [defeat(teller, winner, second), defeat(teller, second, third), defeat(teller, third, winner)]
+  "Nobody beats everybody, because the majorities run in a circle: {series(steps)}. "
 }
 
 fn defeat(teller: Teller, winner: Name, loser: Name) -> Text {

@@ -1,3 +1,4 @@
+import random
 import ../rules/election { Name }
 import ../rules/lineup { Lineup }
 import ../rules/point { Point }
@@ -81,6 +82,21 @@ test "no circle is blamed if the winner is in none, though everybody loses a mat
   places = [Point(10, 20), Point(30, 80), Point(80, 60), Point(60, 0), Point(0, 70)]
   expect head_to_head(voters, places)
     == "Ada is elected with 5 match points out of 8. Ada loses 2–4 to Cleo, and draws 3–3 with Ben."
+}
+
+// Circles are common when the candidates huddle in the middle of the club.
+test "every circle is the teller's, whoever wins" {
+  set_time_limit(120s)
+  var dice = random.new(3), winners = Set<Name>()
+  for _ in 0..600 {
+    election =
+      Lineup(List.filled_by(5, _ => Point(dice.between(45, 55), dice.between(35, 45)))).election()
+    said = verdict(:head_to_head, election)
+    expect said == minutes.verdict(Teller(election), :head_to_head, election.reach)
+    if said.contains("circle") { winners.add(Method.head_to_head.winner(election)) }
+  }
+
+  expect winners.size == 5
 }
 
 test "every figure in a verdict is the teller's" (
