@@ -21,7 +21,8 @@ It's written in Stet, whose pages are experimental. It has no server, saves noth
 - **The runoff** drops the last candidate, round by round, until someone has more than half. It isn't a single runoff between the top two.
 - **A member approves** of everyone within a reach that the reader sets, from 10 to 60 paces, including its edge. A member with nobody that near leaves the ballot blank. So approval has no spoilers here, and the essay says why.
 - **A majority** is more than half of those who vote.
-- **Head-to-head** goes to whoever has the most wins, even if nobody wins every match. The verdict then says who beat the winner or drew with them. It blames a circle of majorities only if every candidate loses a match.
+- **Head-to-head** goes to whoever has the most wins, even if nobody wins every match. The verdict then says who beat the winner or drew with them.
+- **A circle of majorities** that a verdict names has three candidates and begins with the winner, and each of its steps is a match that was really won. Of several, it's the one whose second name, and then third, is earliest in the alphabet. No circle is named if the winner is in no circle of three, or if somebody is unbeaten.
 - **A drawn match** is half a win for each, and the alphabet doesn't settle it. A count or recount with a draw is scored in match points, 2 for a win and 1 for a draw, and any other in wins. One notice names a count's draws, wherever its ties are announced. Recounts don't repeat it. A draw has no arrow on the map, and the worksheet adds up the match points.
 - **The tie rule** favors the name that's earlier in the alphabet. It wins a tie for first, survives a tie for last, and is ranked higher by a member who's equally near to both.
 - **A tie is announced** if it's for first, over who's dropped, or on a ballot. That includes the recount without each loser, whether or not it finds a spoiler. Equal totals that decide nothing, such as Ben's and Cleo's 63 in the points chapter, aren't announced. A spoiler's report names everyone who shares second place in its recount.
@@ -53,6 +54,7 @@ The rules are in site/src/rules, which has no vars or views. No proof says what 
 | Tallies are whole numbers that can be checked by hand | A ballot gives a vote to its highest name that's in the count, a point for each name ranked lower, or a tick to each name within reach. Each member is in the one pile for their ballot. A pile gives its size times what that ballot gives, and the piles add up to the totals. First choices add up to the number of voters. Every pair meets exactly once, and a win is a match with the higher figure. | Laying the piles, match points and totals out as tables, bars and dots |
 | Each method elects by its own count | A method's tally has the right total for everyone who's left. Its winner has the highest, and is the earliest name with it. Each round of a runoff drops whoever has the fewest votes, and it ends as soon as there's a majority or at most two are left. | The verdicts and their figures |
 | A draw is half a win for each | A match is drawn exactly when its two figures are equal, and then neither side beats the other. In a count with a draw, each total is 2 for a win and 1 for a draw, and otherwise it's the wins. Every drawn match is found, and no other. The map's own head-to-head count gets a notice with the rule exactly when it has a draw. | The names and figures in that notice, where it shows, the words "wins" and "match points", and how a draw is pictured |
+| A verdict's circle includes the winner | The circle that's found begins with the head-to-head winner, and each of its three steps is a match with the higher figure. One is found whenever the winner is in a circle of three, and it's the earliest by its second name and then its third. | Putting it into the verdict, with its figures, and leaving it out when somebody is unbeaten |
 | A spoiler is found by a recount | Someone gets a spoiler's report exactly when they stood, they lost, and a recount without them has another winner. | The report's names and figures, and the tag on the map |
 | Ties are announced with their rule | A tie for first, or over who's dropped, is found exactly when that total is shared. Each gets a notice that gives the rule and says who wins or is dropped, in the count and in every loser's recount. No such notice is made up. Losers who aren't spoilers, and whose recounts have the same tie, share one notice, which names each of them. With no notice, the winner is strictly ahead and everyone who was dropped was strictly last. There's a notice about ballots exactly when some member who votes is equally near to two candidates. | The other names and the figures in a notice, and the order of the names and notices |
 | The shading shows each win, and its ties | In any row of the map, a spot gets a shade exactly when the candidate would win there, and never both shades. It's pale exactly when that method's count then has a tie for first or over who's dropped. With the full shade, the candidate ends strictly ahead, though a tied ballot may have helped. | Sweeping every row, drawing the spots, the key, and "can't win from anywhere". The colors were checked only by eye |

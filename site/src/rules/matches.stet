@@ -129,17 +129,31 @@ spec fn is_between(bout: Election, one: Candidate, other: Candidate) -> Bool {
   bout.candidates.size == 2 and bout.candidates[0] == one and bout.candidates[1] == other
 }
 
-// Finds three candidates who each beat the next, as in rock, paper, scissors.
+// Finds three candidates who each beat the next, as in rock, paper, scissors, beginning with the
+// winner. Of several, it takes the one whose second name, and then third, is earliest.
 pub fn circle(election: Election) -> (Candidate, Candidate, Candidate)? {
+  spec first = election.candidate(standings(election).leader().name)
   claim if result is some((a, b, c)) {
     beats(election, a, b) and beats(election, b, c) and beats(election, c, a)
   }
 
-  for a in election.candidates {
-    for b in election.candidates {
-      if election.candidates.first_where(c => is_circle(election, a, b, c)) is some(third) {
-        return (a, b, third)
+  claim if result is some((a, b, c)) {
+    a == first and election.candidates.has(b) and election.candidates.has(c)
+  }
+
+  claim every second in election.candidates {
+    every third in election.candidates {
+      if is_circle(election, first, second, third) {
+        result is some((_, b, c))
+          and (b.name.is_before(second.name) or (b == second and not third.name.is_before(c.name)))
       }
+    }
+  }
+
+  winner = election.candidate(standings(election).leader().name)
+  for b in election.candidates {
+    if election.candidates.first_where(c => is_circle(election, winner, b, c)) is some(c) {
+      return (winner, b, c)
     }
   }
 
