@@ -4,7 +4,7 @@ import widgets/toasts
 import ./bench/pile_table { PileTable }
 import ./essay/chapter { Chapter }
 import ./essay/closing { Closing }
-import ./essay/finale { Finale }
+import ./essay/finale { BrowserCopier, Copier, Finale }
 import ./essay/opening { Opening }
 import ./rules/method { Method }
 
@@ -14,6 +14,8 @@ must only panic explicitly
 must terminate
 
 const config = site.Config { base: "./" }
+
+with Copier = BrowserCopier {}
 
 view Page() {
   <main>

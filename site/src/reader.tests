@@ -1,5 +1,5 @@
 // What a reader does and sees in one section of the page, which is named by its id.
-import test_tabs { BrowserTab, css, open_blank_tab, open_tab }
+import test_tabs { BoundingBox, BrowserTab, css, open_blank_tab, open_tab }
 import ./rules/method { Method }
 
 pub data Section { tab: BrowserTab, id: Text }
@@ -122,4 +122,9 @@ pub fn Section.place_of(self, name: Str) -> (F64, F64) {
 fn percent(style: Str, property: Str) -> F64 {
   rest = style.cut_text("{property}: ").1 else panic("a token is placed by its style")
   rest.cut('%').0.to_float() else panic("a token's place is a percentage")
+}
+
+pub fn is_inside(inner: BoundingBox, outer: BoundingBox) -> Bool {
+  inner.x >= outer.x and inner.x + inner.width <= outer.x + outer.width
+    and inner.y >= outer.y and inner.y + inner.height <= outer.y + outer.height
 }

@@ -97,11 +97,24 @@ fn drop_stale_link(shown: Lineup) {
   window.history.replace_state(none, "", address)
 }
 
+// The clipboard is behind a port of our own, since a test can't have the browser's refuse.
+pub port Copier {
+  copy_text(text: Str) within forever -> copied | refused
+}
+
+pub data BrowserCopier {}
+
+pub BrowserCopier is Copier {
+  fn copy_text(self, text: Str) -> Copier.copy_text {
+    if await Clipboard.write(text) { :copied } else { :refused }
+  }
+}
+
 action copy_link(lineup: Lineup) {
   skip if running
 
   link = "{window.origin}{window.location.pathname}?{map_code.write_query(lineup)}#all"
-  if await Clipboard.write(link) {
+  if await Copier.copy_text(link) is :copied {
     toasts.show("The link is copied.", kind: :success)
   } else {
     toasts.show("This browser wouldn’t copy it. The link is {link}", duration: 0s)
