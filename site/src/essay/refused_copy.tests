@@ -1,6 +1,8 @@
 // If the browser won't copy a link, its notice is the only way to keep the map.
+import random
 import test_tabs { BoundingBox, css, wait }
 import ../reader { Section, finale, is_inside }
+import ../rules/club
 import ./finale as last_map { Copier }
 
 type Refusing {}
@@ -43,4 +45,30 @@ test "a link that couldn't be copied shows whole, opens the same map, and can be
 
   friend = finale("/?{link.cut('?').1 else ""}")
   expect friend.texts(".outcome") == page.texts(".outcome") and refused_link(friend) == link
+}
+
+// A link with every figure as long as it can be, and with so many members at home.
+fn long_address(at_home: Size) -> Text {
+  seats = List.filled_by(club.size, i => "100.80{if i < at_home { ".home" } else { "" }}")
+  "/?map=60_100.80_100.80.out_100.80.out_100.80.out_100.80.out&club={seats.join("_")}"
+}
+
+const addresses: List<Text> = ["/", long_address(0), long_address(club.size - 1)]
+
+test "the newest notice and its × are in any window, for any link, however many came before" {
+  set_time_limit(120s)
+  var dice = random.new(4)
+  page = finale(addresses[each(0..addresses.size)])
+  drawn = List.filled_by(5, _ => (dice.between(320, 1920), dice.between(320, 1080)))
+  for (width, height) in [(320, 568), (568, 320), (320, 320)] + drawn {
+    page.tab.resize(width, height)
+    _ = refused_link(page)
+    expect_in_window(page, width, height)
+  }
+
+  for left in reverse 0..8 {
+    page.tab.click(css(".toast:last-child button"))
+    wait(1s)
+    expect page.tab.count(css(".toast")) == left
+  }
 }
