@@ -38,6 +38,7 @@ It's written in Stet, whose pages are experimental. It has no server, saves noth
 - **Only the last map's club can change.** Its changes stay when the switch goes off, and Reset leaves them alone. **Usual club**, **Two camps**, **One crowd** and **Committee** each replace the whole club and nothing else, with the switch on or off.
 - **A member at home** keeps their spot, casts no ballot, and is drawn as a faint ring. The last voter can't be sent home. Where voters share a spot, the map shows how many, leaving out anyone who's at home.
 - **A link** has `club` only if the club has changed, as in `&club=12.19_14.37.home_…`, with the members in alphabetical order. Those past the end of a shorter list are at home in their usual spots. Without `club` it has the usual club, and without `map` the usual candidates. If either is unreadable, or the club has over 45 entries, a spot off the map or no voter, a warning comes with the usual candidates and club.
+- **If the browser won't copy a link,** a notice has all of it to read and select, with its × in reach, from 320 pixels wide. It stays until it's closed, and its text scrolls if the window is too short.
 - **A link that's cut short may open a smaller club,** with no warning, since a short list is accepted.
 - **Opening a link shows the map that it was copied from, in any tab,** whatever that tab showed before. Following a first-screen tile, and Back and Forward from it, keep the reader's changes. An address with only a `#` part, such as `#all`, is like a tile, and just scrolls a page that's open.
 - **The address** keeps a link until the last map is first changed, and then loses all but its `#` part. A link that couldn't be read goes at once.

@@ -41,3 +41,8 @@ main {
   margin-inline: auto;
   padding: 0 clamp(1.25rem, 4vw, 2.5rem) 5rem;
 }
+
+/* A notice can hold a link, which is long and has no spaces. It scrolls if the window is too short
+   for it, and older notices give way at the top. */
+.toasts:popover-open { display: flex; flex-direction: column; justify-content: flex-end }
+.toast > span { max-height: calc(100dvh - 4rem); overflow-y: auto; overflow-wrap: anywhere }
