@@ -1,6 +1,7 @@
 // A candidate on the map's edge hangs over it, and so does their tag.
-import test_tabs
-import ../reader { Section, on_a_phone }
+import random
+import test_tabs { BoundingBox, css, open_tab }
+import ../reader { Section, every_map, finale, is_inside, on_a_phone }
 
 with test_tabs
 
@@ -22,4 +23,53 @@ test "a spoiler on the bottom edge leaves all of a caption clear" {
     "Farid’s ranking, in paces: Ada 28.02, Ben 60.44, Cleo 82.81. If Farid stayed home"
   )
   expect not covers_caption(page)
+}
+
+// The narrowest, a phone on its side, the largest map in each layout, and some that are drawn.
+fn windows() -> List<(Int, Int)> {
+  var dice = random.new(5)
+  drawn = List.filled_by(4, _ => (dice.between(320, 1400), dice.between(320, 1200)))
+  [(320, 640), (390, 800), (844, 390), (895, 1600), (1920, 1200)] + drawn
+}
+
+fn expect_all_readable(page: Section, width: Int) {
+  expect not covers_caption(page)
+  column = BoundingBox { x: 0.0, y: -1.0e6, width: F64(width), height: 2.0e6 }
+  for box in page.tab.bounding_boxes(page.find(":is(.token, .token .tag)")) {
+    expect is_inside(box, column)
+  }
+}
+
+test "on every map, in any window, candidates on the bottom edge are clear of the caption" {
+  set_time_limit(240s)
+  tab = open_tab("/")
+  tab.resize(1280, 2400)
+  pages = every_map(tab)
+  for page in pages {
+    tab.hover(page.find("figcaption"))
+    for (name, x) in [("ada", 0), ("ben", 50), ("cleo", 100)] { page.drag(name, x, 80) }
+  }
+
+  for (width, height) in windows() {
+    tab.resize(width, height)
+    for page in pages { expect_all_readable(page, width) }
+  }
+}
+
+const rim: List<(Int, Int)> = [(0, 0), (100, 0), (1, 40), (99, 40), (0, 80), (50, 80), (100, 80)]
+
+test "all round the map, in any window, a spoiler's tag is whole, and clear of the caption" {
+  set_time_limit(240s)
+  (x, y) = rim[each(0..rim.size)]
+
+  // Ada has three votes to two each, and Cleo's voters would rather have Ben than her.
+  (ada, cleo) = (if y == 0 { "50.70" } else { "50.10" }, "{x}.{y}")
+  club = [ada, ada, ada, "50.40", "50.40", cleo, cleo].join("_")
+  page = finale("/?map=25_{ada}_50.40_{cleo}_0.0.out_0.0.out&club={club}")
+  expect page.texts(".token.cleo .tag") == ["Spoiler"]
+  for (width, height) in windows() {
+    page.tab.resize(width, height)
+    expect_all_readable(page, width)
+    expect not page.tab.overflows_horizontally(css("html"))
+  }
 }
