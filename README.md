@@ -32,6 +32,7 @@ It's written in Stet, whose pages are experimental. It has no server, saves noth
 - **A caption says whether that vote matters,** on a chapter's map once the guess is made or skipped, and on the last map. The ballot is followed by "If Milo stayed home, Cleo would win instead of Esme." or "If Farid stayed home, Esme would still win." That's the shown method's whole count, whichever round or match is picked, with just that member at home and all else as it is on the map, even during a drag. The last voter's ballot is followed by "Farid is the only voter, and can't stay home." Nothing is added for a member at home, or on the first screen. Reading a caption changes nothing.
 - **A tie in a caption's count is announced too,** since the brief has every tie announced. If that count has a tie for first or over who's dropped, the answer is followed by "That count has a tie, which the alphabet settles." As with the shading, a drawn match or a tied ballot doesn't bring that on.
 - **A caption keeps room** for the longest that it can be, so it shows in full, and nothing moves as captions come and go. Picking up a candidate clears a ballot that was pointed at, while the last map's selected member stays in the caption.
+- **No candidate or tag covers a caption,** on any map, from 320 pixels wide. A candidate can stand on any edge, with their name and tag readable.
 - **A tap or a click on a map moves nobody,** and changes no tally, shade or link. That's any press that stays within 8 pixels of where it began, in a straight line, or 4 with a mouse. It still selects a member. Once it goes farther it's a drag, which can come back to end one pace from its start.
 - **A member under a candidate can't be tapped,** but is still in the worksheet's count.
 - **On a phone,** each cell of a worksheet reads as one sum, with the products lined up down the column, and its Close button stays at the top right. The first screen's five tabs show whole, and so do the methods' names on the tiles, down to 320 pixels.
@@ -82,9 +83,10 @@ The tests compare the page with a teller who counts paper ballots and uses none 
 - On those too, wherever the opposite tie rule would change a count's or a recount's winner, a tie has to be announced.
 - On the club's maps, an explanation has to mention the alphabet if its loser would have won with the tie rule on their side.
 - On 240 of the club's maps, every voter's caption has to give the answer that she gets without their paper, under each method.
+- On 600 maps with the candidates huddled together, where circles are common, the head-to-head verdict has to be hers.
 - On a few maps with ties, draws and spoilers, the first screen, the last map and their worksheets are read back in Chromium.
 
-Dragging, telling a tap from a drag, the keyboard, guessing, the layout, the drawings, the puzzles, Reset and the four ready-made clubs are only tested.
+Dragging, telling a tap from a drag, the keyboard, guessing, the layout, the drawings, the puzzles, Reset and the four ready-made clubs are only tested. So is the notice of a refused copy, with a stand-in for the clipboard. Selecting its link was checked only by hand.
 
 ## The code
 

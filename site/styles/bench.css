@@ -27,7 +27,7 @@
   .bench .sheet { max-width: 56svh }
 
   /* What's scrolled into view has to clear the map and its caption. */
-  .bench :is(.findings, .club-controls, .tools) :not(dialog *) { scroll-margin-top: calc(min(100vw - 2.5rem, 56svh) * 0.8 + 8rem) }
+  .bench :is(.findings, .club-controls, .tools) :not(dialog *) { scroll-margin-top: calc(min(100vw - 2.5rem, 56svh) * 0.8 + 9.1rem) }
 }
 
 .findings { display: grid; grid-template-columns: minmax(0, 1fr); gap: 1rem; align-content: start }
@@ -80,6 +80,10 @@
 }
 
 .token .tag { position: absolute; top: 92%; left: 50%; translate: -50%; font-size: max(0.5rem, 1.5cqw); pointer-events: none }
+
+/* A tag is wider than its token, so at the map's side it would leave a phone's screen. */
+.token .tag.at-left { left: 0; translate: 0 }
+.token .tag.at-right { left: 100%; translate: -100% }
 
 .finding { display: grid; gap: 0.5rem; padding-top: 0.9rem; border-top: 1px solid var(--rule); outline: none }
 .finding .link { font: 0.875rem var(--font-sans) }
@@ -155,7 +159,7 @@
 
 /* The map gives up some room, so that all that's pinned with it fits in the window. */
 @media (width >= 56rem) {
-  .opinion-map:has(+ .club-controls) .sheet { max-width: max(20rem, (100svh - 20.25rem) * 1.25) }
+  .opinion-map:has(+ .club-controls) .sheet { max-width: max(20rem, (100svh - 21.65rem) * 1.25) }
 }
 
 @media (width < 40rem) {

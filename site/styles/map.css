@@ -4,7 +4,7 @@
 .sheet {
   position: relative;
   /* The whole map has to fit in the window, or a drag couldn't cross it. */
-  max-width: max(20rem, (100svh - 13rem) * 1.25);
+  max-width: max(20rem, (100svh - 14.4rem) * 1.25);
   margin-inline: auto;
   container-type: inline-size;
   user-select: none;
@@ -141,7 +141,8 @@
 /* The caption keeps room for the longest ballot, so that nothing jumps as one comes and goes. */
 .opinion-map figcaption {
   min-height: 2lh;
-  margin-top: 0.7rem;
+  /* A candidate on the bottom edge hangs this far below it, with their tag. */
+  margin-top: max(1.8rem, 5.4cqw);
   color: var(--faint-ink);
   font-size: inherit;
   line-height: 1.35;
