@@ -161,13 +161,11 @@ test "the answer follows the reach, who's standing and who else is at home" {
 }
 
 fn tallies_shades_and_link(page: Section) -> List<Text> {
-  // This leaves the pointer and the focus where they are.
-  page.tab.fire_event(page.find(".share"), "click")
   page.texts(":is(.outcome, .findings, .turnout, .headcount)") + [
     "{page.count(".at-home")} at home",
     page.attribute(".winning-ground .full", "d"),
     page.attribute(".winning-ground .pale", "d"),
-    page.tab.copied() else panic("the link was copied"),
+    page.copy_link(),
   ]
 }
 
