@@ -125,6 +125,8 @@ fn percent(style: Str, property: Str) -> F64 {
 }
 
 pub fn is_inside(inner: BoundingBox, outer: BoundingBox) -> Bool {
-  inner.x >= outer.x and inner.x + inner.width <= outer.x + outer.width
-    and inner.y >= outer.y and inner.y + inner.height <= outer.y + outer.height
+  inner.x >= outer.x
+    and inner.x + inner.width <= outer.x + outer.width
+    and inner.y >= outer.y
+    and inner.y + inner.height <= outer.y + outer.height
 }

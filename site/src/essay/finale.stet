@@ -97,7 +97,7 @@ fn drop_stale_link(shown: Lineup) {
   window.history.replace_state(none, "", address)
 }
 
-// The clipboard is behind a port of our own, since a test can't have the browser's refuse.
+// The tests' browser always allows a copy, so a test answers this port to refuse one.
 pub port Copier {
   copy_text(text: Str) within forever -> copied | refused
 }

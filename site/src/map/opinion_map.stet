@@ -278,7 +278,13 @@ view Token(candidate: Candidate, is_crowned: Bool = false, is_spoiler: Bool = fa
     if is_crowned { <span class="crown"><Icon name={icons.crown}/></span> }
     {candidate.name.label}
     if is_spoiler {
-      <span class="tag" class.at-left={candidate.at.x < 3} class.at-right={candidate.at.x > point.width - 3}>"Spoiler"</span>
+      <span
+        class="tag"
+        class.at-left={candidate.at.x < 3}
+        class.at-right={candidate.at.x > point.width - 3}
+      >
+        "Spoiler"
+      </span>
     }
   </button>
 }

@@ -128,11 +128,17 @@ fn circle(teller: Teller, winner: Name) -> Text {
   }
 
   (second, third) = teller.standing
-    .flat_map(one => teller.standing.map(other => (one, other)))
-    .filter(it => teller.beats(winner, it.0) and teller.beats(it.0, it.1) and teller.beats(it.1, winner))
-    .min_by(it => "{it.0.label} {it.1.label}")
+      .flat_map(one => teller.standing.map(other => (one, other)))
+      .filter(
+        it => teller.beats(winner, it.0) and teller.beats(it.0, it.1) and teller.beats(it.1, winner)
+      )
+      .min_by(it => "{it.0.label} {it.1.label}")
     else return ""
-  steps = [defeat(teller, winner, second), defeat(teller, second, third), defeat(teller, third, winner)]
+  steps = [
+    defeat(teller, winner, second),
+    defeat(teller, second, third),
+    defeat(teller, third, winner),
+  ]
   "Nobody beats everybody, because the majorities run in a circle: {series(steps)}. "
 }
 
