@@ -143,7 +143,9 @@ pub fn circle(election: Election) -> (Candidate, Candidate, Candidate)? {
 
   claim every second in election.candidates {
     every third in election.candidates {
-      if is_circle(election, first, second, third) {
+      if beats(election, first, second)
+          and beats(election, second, third)
+          and beats(election, third, first) {
         result is some((_, b, c))
           and (b.name.is_before(second.name) or (b == second and not third.name.is_before(c.name)))
       }
