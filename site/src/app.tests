@@ -1,12 +1,10 @@
-import test_tabs { css, open_tab }
-import ./reader { Section }
+import test_tabs { css }
+import ./reader { first_screen, section }
 
 with test_tabs
 
-fn top() -> Section { Section { tab: open_tab("/"), id: "top" } }
-
 test "a candidate follows the pointer until it's let go, and stays on the map" {
-  page = top()
+  page = first_screen()
   page.drag("ada", 50, 20)
   page.point_at(5, 5)
   expect page.place_of("ada") == (50.0, 20.0)
@@ -15,20 +13,20 @@ test "a candidate follows the pointer until it's let go, and stays on the map" {
 }
 
 test "the arrow keys move a candidate one pace, or five with Shift" {
-  page = top()
+  page = first_screen()
   page.tab.press_in(page.find(".token.ben"), "left")
   page.tab.press("shift+up")
   expect page.place_of("ben") == (62.0, 57.0)
 }
 
 test "Alt and Left, the browser's Back, doesn't move a candidate" {
-  page = top()
+  page = first_screen()
   page.tab.press_in(page.find(".token.ben"), "alt+left")
   expect page.place_of("ben") == (63.0, 62.0)
 }
 
 test "every arrow with Alt, Ctrl or Meta is left to the browser" {
-  page = top()
+  page = first_screen()
   for held in ["alt", "ctrl", "meta"] {
     for arrow in ["left", "right", "up", "down", "shift+up"] {
       page.tab.press_in(page.find(".token.ben"), "{held}+{arrow}")
@@ -38,7 +36,7 @@ test "every arrow with Alt, Ctrl or Meta is left to the browser" {
 }
 
 test "Escape puts back a candidate who's being dragged" {
-  page = top()
+  page = first_screen()
   page.pick_up("ada")
   page.point_at(50, 20)
   page.tab.press("escape")
@@ -48,7 +46,7 @@ test "Escape puts back a candidate who's being dragged" {
 }
 
 test "a second finger doesn't disturb a drag, and an interrupted drag is undone" {
-  page = top()
+  page = first_screen()
   map = page.find(".sheet > svg")
   middle = page.tab.bounding_box(page.find(".token.ada")).width / 2.0
   page.tab.finger_down(page.find(".token.ada"), middle, middle)
@@ -62,12 +60,12 @@ test "a second finger doesn't disturb a drag, and an interrupted drag is undone"
 }
 
 test "each dot has the color of the nearest candidate" {
-  page = top()
+  page = first_screen()
   expect ["ada", "ben", "cleo"].map(name => page.count(".whole.{name}")) == [17, 13, 15]
 }
 
 test "a territory ends halfway to the next candidate" {
-  page = top()
+  page = first_screen()
   page.drag("ada", 20, 40)
   page.drag("ben", 50, 40)
   page.drag("cleo", 90, 40)
@@ -77,7 +75,7 @@ test "a territory ends halfway to the next candidate" {
 }
 
 test "pointing at a member shows their ballot" {
-  page = top()
+  page = first_screen()
   page.point_at(12, 19)
   expect page.texts("figcaption")
     == ["Farid’s ranking, in paces: Ada 20.00, Ben 66.71, Cleo 70.21."]
@@ -89,7 +87,7 @@ test "pointing at a member shows their ballot" {
 }
 
 test "the keyboard can read a member's ballot too" {
-  page = top()
+  page = first_screen()
   page.tab.press_in(page.find(".token.cleo"), "tab")
   expect page.texts("figcaption") == [
     "Farid’s ranking, in paces: Ada 20.00, Ben 66.71, Cleo 70.21. The arrow keys pick another member.",
@@ -100,7 +98,7 @@ test "the keyboard can read a member's ballot too" {
 }
 
 test "the first screen shows every winner, every disagreement and any tie" {
-  page = top()
+  page = first_screen()
   expect page.texts(".outcome b") == ["Ada", "Cleo", "Ben", "Cleo", "Ben"]
   page.click("summary")
   expect page.texts(".disagreement strong") == [
@@ -120,7 +118,7 @@ test "the first screen shows every winner, every disagreement and any tie" {
 }
 
 test "the first screen announces tied ballots" {
-  page = top()
+  page = first_screen()
   expect page.count(".tie") == 0
   page.drag("cleo", 63, 62)
 
@@ -129,7 +127,7 @@ test "the first screen announces tied ballots" {
 }
 
 test "the essay invites the reader to change the club, on the last map alone" {
-  page = top()
+  page = first_screen()
   page.tab.click(css("#plurality .skip"))
   expect page.tab.has_text(css(".opening + .essay"), "until the last map, where you can move them")
   expect page.tab.has_text(css("#all .essay"), "turn on “Edit the club”")
@@ -137,27 +135,27 @@ test "the essay invites the reader to change the club, on the last map alone" {
 }
 
 test "the closing words score the guesses that were made, and not those that were skipped" {
-  page = Section { tab: open_tab("/"), id: "closing" }
+  page = section("closing")
   expect page.count(".score") == 0
-  Section { ..page, id: "plurality" }.click(".choice.ada")
-  Section { ..page, id: "runoff" }.click(".choice.ada")
-  Section { ..page, id: "points" }.click(".skip")
+  page.chapter(:plurality).click(".choice.ada")
+  page.chapter(:runoff).click(".choice.ada")
+  page.chapter(:points).click(".skip")
   expect page.texts(".score")[0].starts_with("You called 1 of 2 elections correctly,")
 }
 
 test "the page fits a phone, even with a candidate at the map's edge" {
   set_time_limit(120s)
-  page = top()
+  page = first_screen()
   page.tab.resize(360, 740)
   page.drag("ben", 100, 40)
-  for method in Method.all { Section { ..page, id: method.name }.click(".skip") }
+  for method in Method.all { page.chapter(method).click(".skip") }
   expect not page.tab.overflows_horizontally(css("html"))
   expect not page.tab.overflows_horizontally(css(".outcome > *"))
 }
 
 test "on the narrowest phones, every tile shows its method's whole name, and its figure" {
   set_time_limit(120s)
-  page = top()
+  page = first_screen()
   expect page.texts(".outcome")[4] == "Head-to-head Ben 2 wins"
   for width in [320, 340, 359, 360] {
     page.tab.resize(width, 640)
@@ -166,7 +164,7 @@ test "on the narrowest phones, every tile shows its method's whole name, and its
 }
 
 test "a tile on a phone has room to say that it's tied" {
-  page = top()
+  page = first_screen()
   page.tab.resize(360, 740)
   page.drag("cleo", 63, 62)
   expect page.texts(".outcome")[3] == "Approval Ben 15 approvals Tied"
@@ -174,7 +172,7 @@ test "a tile on a phone has room to say that it's tied" {
 }
 
 test "the page can be scrolled after a reload has made it shorter" {
-  page = top()
+  page = first_screen()
   page.tab.resize(1280, 800)
   page.click("summary")
   page.tab.hover(css("#closing p:last-child"))
@@ -185,5 +183,5 @@ test "the page can be scrolled after a reload has made it shorter" {
 
 test "clicking about at random breaks nothing" {
   set_time_limit(120s)
-  open_tab("/").run_random_steps(60)
+  first_screen().tab.run_random_steps(60)
 }

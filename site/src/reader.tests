@@ -18,14 +18,19 @@ pub fn Section.click(self, selector: Str) { @tab.click(@find(selector)) }
 
 pub fn Section.press(self, button: Str) { @tab.click(css("#{@id} button", text: button)) }
 
+// Opens the page in a new tab. A chapter's id is its method's name.
+pub fn section(id: Str, address: Str = "/") -> Section { Section { tab: open_tab(address), id } }
+
+pub fn first_screen() -> Section { section("top") }
+
 // Opens a chapter, and skips its guess.
 pub fn counted(id: Str) -> Section {
-  chapter = Section { tab: open_tab("/"), id }
+  chapter = section(id)
   chapter.click(".skip")
   chapter
 }
 
-pub fn finale(address: Str) -> Section { Section { tab: open_tab(address), id: "all" } }
+pub fn finale(address: Str) -> Section { section("all", address: address) }
 
 pub fn on_a_phone(id: Str, address: Str, width: Int) -> Section {
   tab = open_blank_tab()
@@ -35,16 +40,22 @@ pub fn on_a_phone(id: Str, address: Str, width: Int) -> Section {
   Section { tab, id }
 }
 
+// Another section in the same tab.
+pub fn Section.other(self, id: Str) -> Section { Section { tab: @tab, id } }
+
+pub fn Section.chapter(self, method: Method) -> Section { @other(method.name) }
+
 // Skips every guess, which gives seven maps whose candidates can be dragged.
-pub fn every_map(tab: BrowserTab) -> List<Section> {
-  chapters = Method.all.map(method => Section { tab, id: method.name })
+pub fn Section.every_map(self) -> List<Section> {
+  chapters = Method.all.map(method => @chapter(method))
   for chapter in chapters { chapter.click(".skip") }
-  [Section { tab, id: "top" }] + chapters + [Section { tab, id: "all" }]
+  [@other("top")] + chapters + [@other("all")]
 }
 
 // Ada, Ben and Cleo stand in a row, at (20, 40), (50, 40) and (80, 40).
 pub const three = "/?map=25_20.40_50.40_80.40_0.0.out_0.0.out"
 
+// Picks a method's tab, on the last map or in the first screen's worksheet.
 pub fn Section.show(self, method: Method) { @click("[role=tab]:nth-child({Int(method) + 1})") }
 
 // Opens a method's tab, and reads the figure at the end of each bar.

@@ -1,5 +1,5 @@
-import test_tabs { open_tab }
-import ../reader { Section, counted }
+import test_tabs
+import ../reader { Section, counted, finale, first_screen }
 
 with test_tabs
 
@@ -18,9 +18,9 @@ test "a spoiler is named, and withdrawing her gives the recount that was promise
 
 test "any chapter can be cut down to one candidate, who can't withdraw, and then reset" {
   set_time_limit(120s)
-  tab = open_tab("/")
+  top = first_screen()
   for method in Method.all {
-    page = Section { tab, id: method.name }
+    page = top.chapter(method)
     page.click(".skip")
     names = ["ada", "cleo", "dev"].filter(name => page.count(".token.{name}") == 1)
     for name in names { page.click(".standing .{name} input") }
@@ -45,18 +45,26 @@ test "the match that's picked stays picked when somebody else withdraws" {
   expect page.texts(".splits [aria-pressed=true]") == ["Ada 28 Dev 17"]
 }
 
+fn expect_picked_or_first(page: Section, picked: Text) {
+  offered = page.texts(".splits button")
+  expect page.texts(".splits [aria-pressed=true]")
+    == [if offered.has(picked) { picked } else { offered[0] }]
+}
+
 test "what's showing is what was picked, or else the first, whatever else is changed" {
   set_time_limit(120s)
-  page = Section { tab: open_tab("/"), id: "all" }
-  page.click("[role=tab]:nth-child(5)")
+  page = finale("/")
+  page.show(:head_to_head)
   picked = page.texts(".splits button")[each(1, 5, 9)]
   page.press(picked)
-  boxes = Name.all.flat_map(it => List.filled(2, ".standing .{it.name} input"))
-  for control in boxes + ["[role=tab]:nth-child(2)", "[role=tab]:nth-child(5)"] {
-    page.click(control)
-    offered = page.texts(".splits button")
-    expect page.texts(".splits [aria-pressed=true]")
-      == [if offered.has(picked) { picked } else { offered[0] }]
+  for box in Name.all.flat_map(it => List.filled(2, ".standing .{it.name} input")) {
+    page.click(box)
+    expect_picked_or_first(page, picked)
+  }
+
+  for method in [Method.runoff, :head_to_head] {
+    page.show(method)
+    expect_picked_or_first(page, picked)
   }
 }
 
@@ -104,12 +112,12 @@ test "the page says so when the recounts find no spoiler" {
 }
 
 test "a tie in a method that's being compared is announced too" {
-  page = Section { tab: open_tab("/?map=25_66.23_41.27_71.48_0.0.out_0.0.out"), id: "all" }
+  page = finale("/?map=25_66.23_41.27_71.48_0.0.out_0.0.out")
   expect page.texts(".comparison .tie .tag") == ["Head-to-head tie"]
 }
 
 test "a tie that keeps a loser from being a spoiler is announced" {
-  page = Section { tab: open_tab("/?map=25_57.16_50.12_26.44_14.38_26.67"), id: "all" }
+  page = finale("/?map=25_57.16_50.12_26.44_14.38_26.67")
   expect page.texts(".spoilers p") == [
     "Nobody is a spoiler. Recount without each loser in turn, and Ada still wins.",
     "Recount tie If Dev withdraws, Ada and Cleo tie for first, with 17 votes each. The club’s rule favors the name that comes earlier in the alphabet, so Ada wins.",
@@ -119,15 +127,15 @@ test "a tie that keeps a loser from being a spoiler is announced" {
 const rule = "The club’s rule favors the name that comes earlier in the alphabet"
 
 test "a tie that three recounts share is said once, and the count's own notice stays" {
-  page = Section { tab: open_tab("/?map=25_42.11_55.35_52.25_53.62_70.32"), id: "all" }
-  page.click("[role=tab]:nth-child(4)")
+  page = finale("/?map=25_42.11_55.35_52.25_53.62_70.32")
+  page.show(:approval)
   tie = "Ben and Esme tie for first, with 20 approvals each. {rule}, so Ben wins."
   expect page.texts(".findings > .tie").has("Tie {tie}")
   expect page.texts(".spoilers .tie") == ["Recount tie If Ada, Cleo or Dev withdraws, {tie}"]
 }
 
 test "recount ties on different totals stay apart, each in the place of its first" {
-  page = Section { tab: open_tab("/?map=25_75.39_57.23_22.30_61.56_76.33"), id: "all" }
+  page = finale("/?map=25_75.39_57.23_22.30_61.56_76.33")
   expect page.texts(".spoilers .tie") == [
     "Recount tie If Ada or Esme withdraws, Cleo and Dev tie for first, with 14 votes each. {rule}, so Cleo wins.",
     "Recount tie If Ben withdraws, Cleo and Dev tie for first, with 15 votes each. {rule}, so Cleo wins.",
@@ -135,8 +143,8 @@ test "recount ties on different totals stay apart, each in the place of its firs
 }
 
 test "the alphabet doesn't pick a leader in a round that elects nobody" {
-  page = Section { tab: open_tab("/?map=25_57.16_50.12_26.44_14.38.out_26.67"), id: "all" }
-  page.click("[role=tab]:nth-child(2)")
+  page = finale("/?map=25_57.16_50.12_26.44_14.38.out_26.67")
+  page.show(:runoff)
   expect page.texts(".splits button:first-child .name:not(.behind)") == ["Ada 17", "Cleo 17"]
 }
 
@@ -146,16 +154,16 @@ fn explanation_against(page: Section, heading: Str) -> Text {
 }
 
 test "an explanation gives both gains in points, and then the totals" {
-  page = Section { tab: open_tab("/"), id: "all" }
-  page.click("[role=tab]:nth-child(3)")
+  page = finale("/")
+  page.show(:points)
   expect explanation_against(page, "Runoff would elect Ben.").ends_with(
     "Cleo gains 54 points on Ben from 20 members, and Ben gains 47 points on Cleo from 25 members, so it ends 101 to 94."
   )
 }
 
 test "an approval tie is settled straight after its totals" {
-  page = Section { tab: open_tab("/?map=25_42.11_55.35_52.25_53.62_70.32"), id: "all" }
-  page.click("[role=tab]:nth-child(4)")
+  page = finale("/?map=25_42.11_55.35_52.25_53.62_70.32")
+  page.show(:approval)
   expect explanation_against(page, "would elect Esme.").ends_with(
     "gives Ben 20 ticks to Esme’s 20. That leaves them level, so the alphabet decides. Of the 14 who would rather have Esme, 7 ticked both or neither."
   )

@@ -1,12 +1,12 @@
 // The map is pinned while the rest of the bench scrolls.
-import test_tabs { open_tab }
-import ../reader { Section }
+import test_tabs
+import ../reader { Section, finale, section }
 import ../rules/method { Method }
 
 with test_tabs
 
 fn opened(id: Str, width: Int, height: Int) -> Section {
-  page = Section { tab: open_tab("/"), id }
+  page = section(id)
   page.tab.resize(width, height)
   page
 }
@@ -41,9 +41,9 @@ const windows: List<(Int, Int)> = [(360, 640), (800, 900), (1280, 800)]
 test "every chapter's result is in sight after the guess, in any window" {
   set_time_limit(120s)
   (width, height) = windows[each(0..windows.size)]
-  tab = opened("top", width, height).tab
+  top = opened("top", width, height)
   for i, method in Method.all {
-    page = Section { tab, id: method.name }
+    page = top.chapter(method)
     scroll(page, ".choices", 20.0 + 80.0 * F64(i))
     page.click(if i % 2 == 0 { ".choice.ada" } else { ".skip" })
     expect is_in_sight(page, ".findings > header")
@@ -77,9 +77,10 @@ test "the map holds still when a drag solves the puzzle under it" {
 
 test "while a candidate is held, nothing that comes or goes under the map moves it" {
   set_time_limit(120s)
-  tab = opened("top", each(900, 1280), 800).tab
+  top = opened("top", each(900, 1280), 800)
+  tab = top.tab
   for method in Method.all {
-    page = Section { tab, id: method.name }
+    page = top.chapter(method)
     page.click(".skip")
 
     // The map rests on the foot of its column, where its own height matters.
@@ -112,8 +113,8 @@ test "a press that ends outside the bench doesn't leave its height held" {
 }
 
 test "the longest ballot doesn't push what's under the map" {
-  page = Section { tab: open_tab("/?map=60_5.5_45.5_5.75_35.70_50.5"), id: "all" }
-  page.click("[role=tab]:nth-child(4)")
+  page = finale("/?map=60_5.5_45.5_5.75_35.70_50.5")
+  page.show(:approval)
   for width in [360, 500, 800, 900, 1100, 1280] {
     page.tab.resize(width, 800)
     page.tab.focus(page.find(".token.esme"))
@@ -130,7 +131,7 @@ const longest_caption =
 
 test "the longest caption shows in full, in the room that's kept for it, in any window" {
   set_time_limit(120s)
-  page = Section { tab: open_tab(longest_caption), id: "all" }
+  page = finale(longest_caption)
   page.show(:approval)
 
   // These include the narrowest window for each number of lines.
@@ -150,7 +151,7 @@ test "the longest caption shows in full, in the room that's kept for it, in any 
 
 test "the map holds still as a caption comes and goes, when it rests on the foot of its column" {
   set_time_limit(120s)
-  page = Section { tab: open_tab(longest_caption), id: "all" }
+  page = finale(longest_caption)
   page.tab.resize(each(900, 1280), 800)
   page.show(:approval)
   boxes = page.tab.bounding_boxes(page.find(":is(.bench, .pinned)"))

@@ -1,6 +1,6 @@
 // Sets up maps with ties and spoilers, and compares the screen with the teller's papers.
-import test_tabs { open_tab }
-import ../reader { Section }
+import test_tabs
+import ../reader { Section, finale, first_screen }
 import ../rules/club
 import ../rules/election { Election, Name }
 import ../rules/lineup { Lineup }
@@ -49,10 +49,10 @@ test "the screen agrees with the teller, under every method" {
   set_time_limit(120s)
   map = map_with(Feature.all[each(0..Feature.all.size)])
   by_hand = Teller(map.election())
-  page = Section { tab: open_tab("/?{map_code.write_query(map)}"), id: "all" }
+  page = finale("/?{map_code.write_query(map)}")
   read_outcomes(page, by_hand)
-  for i, method in Method.all {
-    page.click("[role=tab]:nth-child({i + 1})")
+  for method in Method.all {
+    page.show(method)
     expect page.texts(".verdict") == [minutes.verdict(by_hand, method, map.reach)]
     read_tallies(page, by_hand, method)
     read_spoilers(page, by_hand, method)
@@ -75,7 +75,7 @@ fn tied_trios() -> List<Election> {
 
 test "the first screen agrees with the teller, whichever method has a tie" {
   set_time_limit(120s)
-  page = Section { tab: open_tab("/"), id: "top" }
+  page = first_screen()
   for election in tied_trios() {
     for it in election.candidates { page.drag(it.name.name, it.at.x, it.at.y) }
 
@@ -86,8 +86,8 @@ test "the first screen agrees with the teller, whichever method has a tie" {
     read_every_disagreement(page, by_hand)
 
     page.click(".check")
-    for i, method in Method.all {
-      page.click("[role=tab]:nth-child({i + 1})")
+    for method in Method.all {
+      page.show(method)
       read_worksheet(page, by_hand, method, club.usual_members)
     }
 
@@ -97,7 +97,7 @@ test "the first screen agrees with the teller, whichever method has a tie" {
 
 test "nothing on the first screen is cut off, at any width and whichever method has a tie" {
   set_time_limit(120s)
-  page = Section { tab: open_tab("/"), id: "top" }
+  page = first_screen()
   for election in tied_trios() {
     for it in election.candidates { page.drag(it.name.name, it.at.x, it.at.y) }
     for width in [360, 600, 900, 1280] {

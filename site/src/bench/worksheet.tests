@@ -1,5 +1,5 @@
-import test_tabs { open_tab }
-import ../reader { Section, counted }
+import test_tabs
+import ../reader { Section, counted, finale, first_screen }
 
 with test_tabs
 
@@ -37,17 +37,17 @@ test "blank ballots have a pile of their own" {
 }
 
 test "the first screen's approvals can be checked by hand" {
-  page = Section { tab: open_tab("/"), id: "top" }
+  page = first_screen()
   expect page.texts(".outcome")[3] == "Approval Cleo 17 approvals" and page.count(".check") == 1
   page.click(".check")
-  page.click("[role=tab]:nth-child(4)")
+  page.show(:approval)
   expect page.texts("tbody tr").last() == "Total 45 14 15 17"
 }
 
 fn points_worksheet(address: Str, width: Int) -> Section {
-  page = Section { tab: open_tab(address), id: "all" }
+  page = finale(address)
   page.tab.resize(width, 800)
-  page.click("[role=tab]:nth-child(3)")
+  page.show(:points)
   page.click(".check")
   page
 }
@@ -84,7 +84,7 @@ test "on a phone, every sum breaks before its product, and the products line up"
 }
 
 test "on a phone, the first screen's worksheet shows all five tabs whole" {
-  page = Section { tab: open_tab("/"), id: "top" }
+  page = first_screen()
   page.click(".check")
   expect page.texts("[role=tab]") == ["Plurality", "Runoff", "Points", "Approval", "Head-to-head"]
   for width in [390, 360, 320] {

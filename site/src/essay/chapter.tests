@@ -1,11 +1,11 @@
 // The figures here were worked out apart from the page, from the members' places.
-import test_tabs { open_tab }
-import ../reader { Section, counted }
+import test_tabs
+import ../reader { counted, section }
 
 with test_tabs
 
 test "nothing is given away or moved before the guess" {
-  page = Section { tab: open_tab("/"), id: "plurality" }
+  page = section("plurality")
   giveaways = ":is(.whole, .territory, .crown, .bars)"
   page.tab.press_in(page.find(".token.ada"), "left")
   expect page.count(giveaways) == 0 and page.place_of("ada") == (35.0, 35.0)
@@ -13,13 +13,13 @@ test "nothing is given away or moved before the guess" {
   expect page.count(giveaways) == 45 + 3 + 1 + 1
   expect page.texts(".feedback") == ["You guessed Ben, but the count says otherwise."]
   expect page.texts("h3") == ["Ada is president"] and page.count(".token.ada .crown") == 1
-  expect Section { ..page, id: "runoff" }.texts("h3") == ["Who will win?"]
+  expect page.chapter(:runoff).texts("h3") == ["Who will win?"]
   page.press("Withdraw Cleo")
   expect page.texts(".feedback") == ["You guessed Ben, but Ada won in the first lineup."]
 }
 
 test "a guess can be made on the map, and is only judged against the first lineup" {
-  page = Section { tab: open_tab("/"), id: "points" }
+  page = section("points")
   page.click(".token.dev")
   expect page.texts(".feedback") == ["You guessed Dev, and you’re right."]
   page.click(".standing .dev input")

@@ -64,7 +64,7 @@ test "moving Fiona changes the last map alone, and outlasts the switch and Reset
   page.click(".reset")
   expect_fiona_moved(page)
   for id in "top plurality runoff points approval head_to_head".words() {
-    expect Section { ..page, id }.members_at(14, 37) == 1
+    expect page.other(id).members_at(14, 37) == 1
   }
 
   page.press("Usual club")

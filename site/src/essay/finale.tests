@@ -20,7 +20,7 @@ test "five methods elect five presidents, until one candidate moves to the middl
 test "each method's tab explains its disagreement with all four others" {
   page = finale("/")
   for i, name in Name.all {
-    page.click("[role=tab]:nth-child({i + 1})")
+    page.show(Method.all[i])
     expect page.texts("h3") == ["{name.label} is president"]
     expect page.count(".disagreement") == 4 and page.count(".member") == 45
   }

@@ -1,7 +1,7 @@
 // A candidate on the map's edge hangs over it, and so does their tag.
 import random
-import test_tabs { BoundingBox, css, open_tab }
-import ../reader { Section, every_map, finale, is_inside, on_a_phone }
+import test_tabs { BoundingBox, css }
+import ../reader { Section, finale, first_screen, is_inside, on_a_phone }
 
 with test_tabs
 
@@ -42,16 +42,16 @@ fn expect_all_readable(page: Section, width: Int) {
 
 test "on every map, in any window, candidates on the bottom edge are clear of the caption" {
   set_time_limit(240s)
-  tab = open_tab("/")
-  tab.resize(1280, 2400)
-  pages = every_map(tab)
+  top = first_screen()
+  top.tab.resize(1280, 2400)
+  pages = top.every_map()
   for page in pages {
-    tab.hover(page.find("figcaption"))
+    page.tab.hover(page.find("figcaption"))
     for (name, x) in [("ada", 0), ("ben", 50), ("cleo", 100)] { page.drag(name, x, 80) }
   }
 
   for (width, height) in windows() {
-    tab.resize(width, height)
+    top.tab.resize(width, height)
     for page in pages { expect_all_readable(page, width) }
   }
 }

@@ -1,4 +1,4 @@
-import test_tabs { css, open_tab }
+import test_tabs { css }
 import ../reader { Section, finale, three }
 
 with test_tabs
@@ -16,8 +16,8 @@ test "the keyboard shows all that pointing does, for every member" {
   set_time_limit(120s)
 
   // These candidates cover no member, and approval has the fullest caption.
-  page = Section { tab: open_tab("/?map=40_5.5_95.5_5.75_95.75_50.5"), id: "all" }
-  page.click("[role=tab]:nth-child(4)")
+  page = finale("/?map=40_5.5_95.5_5.75_95.75_50.5")
+  page.show(:approval)
   page.tab.press_in(page.find(".token.esme"), "tab")
   var by_keys = List<List<Text>>()
   for _ in club.usual_members {

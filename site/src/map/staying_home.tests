@@ -1,8 +1,8 @@
 // What a caption says would happen if its member stayed home. The first six tests have the
 // owner's figures.
-import test_tabs { open_tab, wait }
+import test_tabs { wait }
 import ../essay/setups
-import ../reader { Section, counted, finale, three }
+import ../reader { Section, counted, finale, first_screen, three }
 import ../rules/method { Method }
 import ../rules/teller { Teller }
 import ../words/minutes
@@ -27,8 +27,7 @@ test "a chapter's caption says who would win, and the first screen's doesn't" {
   expect farid(page)
     == "Farid’s ranking, in paces: Ada 28.02, Ben 60.44, Cleo 75.07. If Farid stayed home, Ada would still win."
   expect page.texts(".total") == ["20 votes", "18 votes", "7 votes"]
-  expect farid(Section { ..page, id: "top" })
-    == "Farid’s ranking, in paces: Ada 20.00, Ben 66.71, Cleo 70.21."
+  expect farid(page.other("top")) == "Farid’s ranking, in paces: Ada 20.00, Ben 66.71, Cleo 70.21."
 }
 
 test "the keyboard gets the answer too, after the approvals" {
@@ -88,12 +87,12 @@ test "the only voter can't stay home, under any method" {
 
 test "a finger gets the answer in every chapter, for that chapter's method" {
   set_time_limit(120s)
-  tab = open_tab("/")
-  tab.resize(390, 800)
+  top = first_screen()
+  top.tab.resize(390, 800)
   for method in Method.all {
-    page = Section { tab, id: method.name }
-    tab.tap(page.find(if method == :points { ".choice.ada" } else { ".skip" }))
-    tab.tap(page.find(".member[transform^='translate(12 19)']"))
+    page = top.chapter(method)
+    page.tab.tap(page.find(if method == :points { ".choice.ada" } else { ".skip" }))
+    page.tab.tap(page.find(".member[transform^='translate(12 19)']"))
     by_hand = Teller(setups.introducing(method).election())
     expect caption(page).ends_with(". {minutes.if_home(by_hand, method, "Farid", 0)}")
   }

@@ -1,7 +1,7 @@
 // A finger or a mouse is seldom quite still, so a press that slips a little isn't a drag.
 import random
-import test_tabs { open_tab }
-import ../reader { Pointer, Section, every_map, finale, on_a_phone }
+import test_tabs
+import ../reader { Pointer, Section, finale, first_screen, on_a_phone }
 import ../rules/club
 
 with test_tabs
@@ -98,18 +98,18 @@ test "on every map, a press moves someone just if it goes over 8 pixels, or 4 wi
   var dice = random.new(8)
 
   // A pace is under 4 pixels here, so a slip that was taken for a drag would show.
-  tab = if pointer == :finger { on_a_phone("top", "/", 390).tab } else { open_tab("/") }
-  tab.resize(390, 800)
-  for page in every_map(tab) {
+  top = if pointer == :finger { on_a_phone("top", "/", 390) } else { first_screen() }
+  top.tab.resize(390, 800)
+  for page in top.every_map() {
     name = ["ada", "ben", "cleo"][dice.below(3)]
     check_presses(page, pointer, page.find(".token.{name}"), edit dice)
   }
 
-  page = Section { tab, id: "all" }
-  tab.click("Edit the club")
+  page = top.other("all")
+  page.tab.click("Edit the club")
   for _ in 0..3 {
     name = club.usual_members[dice.below(club.size)].name
-    tab.type("Member to edit", name)
+    page.tab.type("Member to edit", name)
     check_presses(page, pointer, page.handle_of(name), edit dice)
   }
 }

@@ -1,4 +1,4 @@
-import test_tabs { open_tab, wait }
+import test_tabs { wait }
 import ../reader { Section, counted, finale, three }
 
 with test_tabs
@@ -50,8 +50,8 @@ test "a key gives both shades and the tie rule, just while the shading is on" {
   set_time_limit(120s)
 
   // Everyone approves of Ada, so the best that Ben can do is to tie.
-  page = Section { tab: open_tab("/?map=60_50.40_0.79_0.0.out_0.0.out_0.0.out"), id: "all" }
-  page.click("[role=tab]:nth-child(4)")
+  page = finale("/?map=60_50.40_0.79_0.0.out_0.0.out_0.0.out")
+  page.show(:approval)
   expect page.count(".shading-key") == 0
   page.click(".scouting .ben")
   wait(1s)
@@ -86,8 +86,8 @@ test "a candidate who can only win by a tie isn't told that they can't win" {
   set_time_limit(120s)
 
   // Everyone approves of Ben, so the best that Ada can do is to tie.
-  page = Section { tab: open_tab("/?map=60_0.79_50.40_0.0.out_0.0.out_0.0.out"), id: "all" }
-  page.click("[role=tab]:nth-child(4)")
+  page = finale("/?map=60_0.79_50.40_0.0.out_0.0.out_0.0.out")
+  page.show(:approval)
   (full, pale) = shaded(page, "ada")
   expect full.is_empty() and pale.has((50, 40)) and page.count(".map-note") == 0
 }
