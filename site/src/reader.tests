@@ -103,18 +103,45 @@ pub fn Section.press_along(self, pointer: Pointer, target: Str, path: [(F64, F64
   }
 }
 
-pub fn Section.copy_link(self) -> Text {
-  // This leaves the pointer and the focus where they are.
-  @tab.fire_event(@find(".share"), "click")
-  @tab.copied() else panic("the link was copied")
+// A whole link without its site, as `finale` and `visit` take it.
+pub fn address_of(link: Str) -> Text { "/?{link.cut('?').1 else panic("a link has a query")}" }
+
+// The address that's on the clipboard.
+pub fn Section.copied_address(self) -> Text {
+  address_of(@tab.copied() else panic("a link was copied"))
 }
 
-// These two need the last map's switch to be on.
+// Copies a link to the last map, and leaves the pointer and the focus where they are.
+pub fn Section.copy_link(self) -> Text {
+  @tab.fire_event(@find(".share"), "click")
+  @copied_address()
+}
+
+pub const edit_switch = "Edit the club"
+
+pub fn Section.set_editing(self, is_on: Bool) {
+  if @tab.is_checked(edit_switch) != is_on { @tab.click(edit_switch) }
+}
+
+// Opens the last map, and turns its switch on.
+pub fn editing(address: Str) -> Section {
+  page = finale(address)
+  page.set_editing(true)
+  page
+}
+
+// The next four need the last map's switch to be on.
+pub fn Section.select(self, member: Str) { @tab.type("Member to edit", member) }
+
 pub fn Section.handle_of(self, member: Str) -> Text { @find(".handle[aria-label='Move {member}']") }
 
-pub fn Section.drag_member(self, member: Str, x: Int, y: Int) {
+pub fn Section.pick_up_member(self, member: Str) {
   @tab.hover(@handle_of(member))
   @tab.pointer_down()
+}
+
+pub fn Section.drag_member(self, member: Str, x: Int, y: Int) {
+  @pick_up_member(member)
   @point_at(x, y)
   @tab.pointer_up()
 }

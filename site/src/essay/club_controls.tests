@@ -1,15 +1,10 @@
 // The figures here are the owner's.
 import test_tabs
-import ../reader { Section, finale, three }
+import ../reader { Section, editing, finale, three }
 import ../rules/map_code
 import ../rules/method { Method }
 
 with test_tabs
-
-fn copied_query(page: Section) -> Text {
-  page.click(".share")
-  "{(page.tab.copied() else "").cut('?').1 else ""}"
-}
 
 test "the committee's nine ballots elect three different candidates" {
   page = finale("/")
@@ -24,24 +19,19 @@ test "the committee's nine ballots elect three different candidates" {
   expect page.texts(".outcome")[4] == "Head-to-head Cleo 4 wins"
   page.press("Two camps")
   expect page.texts(".turnout") == ["45 of the 45 members vote"]
-  expect copied_query(page).starts_with("map=25_68.11_82.62_18.44_10.25_26.61&club=")
+  expect page.copy_link().starts_with("/?map=25_68.11_82.62_18.44_10.25_26.61&club=")
 }
 
 test "each button replaces the whole club, and nothing else" {
-  map = "map=40_1.2_3.4.out_5.6_7.8_9.10"
-  page = finale("/?{map}&club=60.40")
+  map = "/?map=40_1.2_3.4.out_5.6_7.8_9.10"
+  page = finale("{map}&club=60.40")
   for preset in [Preset.two_camps, :committee, :one_crowd] {
     page.press(preset.label)
-    expect copied_query(page) == "{map}&club={map_code.write_club(clubs.of(preset))}#all"
+    expect page.copy_link() == "{map}&club={map_code.write_club(clubs.of(preset))}#all"
   }
 
   page.press("Usual club")
-  expect copied_query(page) == "{map}#all"
-}
-
-fn select(page: Section, member: Str) {
-  page.tab.click("Edit the club")
-  page.tab.type("Member to edit", member)
+  expect page.copy_link() == "{map}#all"
 }
 
 fn expect_fiona_moved(page: Section) {
@@ -53,12 +43,12 @@ fn expect_fiona_moved(page: Section) {
 
 test "moving Fiona changes the last map alone, and outlasts the switch and Reset" {
   set_time_limit(120s)
-  page = finale("/")
-  select(page, "Fiona")
+  page = editing("/")
+  page.select("Fiona")
   page.press("Move by arrow keys")
   for _ in 0..4 { page.tab.press("shift+down") }
   expect_fiona_moved(page)
-  page.tab.click("Edit the club")
+  page.set_editing(false)
   expect_fiona_moved(page)
   page.tab.press_in(page.find(".token.ada"), "shift+down")
   page.click(".reset")
@@ -68,14 +58,13 @@ test "moving Fiona changes the last map alone, and outlasts the switch and Reset
   }
 
   page.press("Usual club")
-  expect page.texts(".spread") == ["5 different winners"]
-    and not copied_query(page).contains("club")
+  expect page.texts(".spread") == ["5 different winners"] and not page.copy_link().contains("club")
 }
 
 test "with Luis at home, Esme draws twice and wins on match points" {
   set_time_limit(120s)
-  page = finale("/")
-  select(page, "Luis")
+  page = editing("/")
+  page.select("Luis")
   page.press("Send Luis home")
   expect page.texts(".turnout") == ["44 of the 45 members vote"]
   expect page.totals(:plurality) == [13, 10, 4, 11, 6]
@@ -98,8 +87,8 @@ test "with Luis at home, Esme draws twice and wins on match points" {
 
 test "the last voter can't be sent home, and a member at home has no tied ballot" {
   set_time_limit(120s)
-  page = finale("{three}&club=60.40_35.40.home")
-  select(page, "Farid")
+  page = editing("{three}&club=60.40_35.40.home")
+  page.select("Farid")
   expect page.texts(".turnout") == ["1 of the 45 members votes"]
   expect page.tab.is_disabled("Send Farid home")
   for method in Method.all {
@@ -113,7 +102,7 @@ test "the last voter can't be sent home, and a member at home has no tied ballot
   expect page.texts(".findings > .tie").map(it => "{it.cut('.').0}")
     == ["Tie Ben and Cleo tie for first, with 1 approval each"]
 
-  page.tab.type("Member to edit", "Fiona (at home)")
+  page.select("Fiona (at home)")
   page.press("Bring Fiona back")
   expect page.totals(:plurality) == [1, 1, 0] and page.texts("h3") == ["Ada is president"]
   expect page.texts(".findings > .tie").map(it => "{it.cut('.').0}") == [
@@ -124,8 +113,8 @@ test "the last voter can't be sent home, and a member at home has no tied ballot
 
 test "a link keeps where a member at home stands, though that changes no figure" {
   set_time_limit(120s)
-  page = finale("/")
-  select(page, "Luis")
+  page = editing("/")
+  page.select("Luis")
   page.press("Send Luis home")
   page.drag_member("Fiona", 14, 57)
   page.click(".standing .dev input")
@@ -133,10 +122,11 @@ test "a link keeps where a member at home stands, though that changes no figure"
   page.drag_member("Luis", 0, 0)
   expect page.texts(":is(.outcome, .findings)") == figures
 
-  friend = finale("/?{copied_query(page)}")
+  friend = finale(page.copy_link())
   expect friend.texts(":is(.outcome, .findings)") == figures
   expect friend.members_at(14, 57) == 1 and friend.count(".token.dev") == 0
-  select(friend, "Luis (at home)")
+  friend.set_editing(true)
+  friend.select("Luis (at home)")
   friend.press("Bring Luis back")
   expect friend.members_at(0, 0) == 1 and friend.count(".at-home") == 0
 }
@@ -146,7 +136,8 @@ test "the controls, a tile in match points and their worksheet all fit a phone" 
   page = finale("/")
   page.tab.resize(360, 740)
   height = page.tab.bounding_box(page.find(".outcomes")).height
-  select(page, "Luis")
+  page.set_editing(true)
+  page.select("Luis")
   page.press("Send Luis home")
   expect page.tab.bounding_box(page.find(".outcomes")).height.round() == height.round()
   page.show(:head_to_head)

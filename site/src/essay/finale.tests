@@ -50,10 +50,10 @@ test "a copied link opens the same map" {
   page.tab.press_in(page.find(".token.ada"), "shift+down")
   page.click(".standing .cleo input")
   page.click(".share")
-  (_, query) = (page.tab.copied() else "").cut('?')
-  expect query == "map=25_68.16_82.62_18.44.out_10.25_26.61#all"
+  link = page.copied_address()
+  expect link == "/?map=25_68.16_82.62_18.44.out_10.25_26.61#all"
 
-  friend = finale("/?{query else ""}")
+  friend = finale(link)
   expect friend.place_of("ada") == (68.0, 16.0) and friend.count(".token") == 4
   expect friend.texts(".outcome") == page.texts(".outcome")
   expect friend.tab.bounding_box(friend.find("h2")).y < 400.0

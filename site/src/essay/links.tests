@@ -50,11 +50,6 @@ test "a damaged link warns each time that it's opened" {
   expect page.tab.is_visible(warning)
 }
 
-// The candidates, reach and club, as the page would put them in a link.
-fn link_to(page: Section) -> Text {
-  "/?{page.copy_link().cut('?').1 else panic("a link has a query")}"
-}
-
 type Change = candidate | standing | reach | member | club
 
 fn make(page: Section, change: Change) {
@@ -66,7 +61,7 @@ fn make(page: Section, change: Change) {
       page.tab.press_in(page.find(".reach input"), "right")
     }
     :member => {
-      if page.count(".handle") == 0 { page.tab.press_in("Edit the club", "space") }
+      page.set_editing(true)
       page.tab.press_in(page.handle_of("Farid"), "right")
     }
     :club => page.press(if page.count(".at-home") == 0 { "Committee" } else { "Two camps" })
@@ -87,7 +82,7 @@ const journeys: List<Text> = [
 
 fn travel(page: Section, journey: Str, change: Change) {
   for step in journey.words() {
-    before = link_to(page)
+    before = page.copy_link()
     match step {
       "change" => make(page, change)
       "back" => page.tab.back()
@@ -95,7 +90,7 @@ fn travel(page: Section, journey: Str, change: Change) {
       else => page.tab.click(css("a[href='#{step}']"))
     }
 
-    expect (link_to(page) != before) == (step == "change")
+    expect (page.copy_link() != before) == (step == "change")
   }
 }
 
@@ -103,14 +98,14 @@ test "a link shows its map whatever the tab showed before, and tiles and Back ch
   set_time_limit(240s)
   var dice = random.new(2)
   page = finale(each(Text("/"), "{three}&club=10.40_55.40#all"))
-  var links: List<Text> = [link_to(page)]
+  var links: List<Text> = [page.copy_link()]
   for i, journey in journeys {
     link = links[dice.below(links.size)]
     page.tab.visit(link)
-    expect link_to(page) == link
+    expect page.copy_link() == link
     travel(page, journey, Change.all[i % Change.all.size])
-    links.push(link_to(page))
+    links.push(page.copy_link())
     page.tab.visit(link)
-    expect link_to(page) == link
+    expect page.copy_link() == link
   }
 }

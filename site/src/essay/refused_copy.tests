@@ -1,7 +1,7 @@
 // If the browser won't copy a link, its notice is the only way to keep the map.
 import random
 import test_tabs { BoundingBox, css, wait }
-import ../reader { Section, finale, is_inside }
+import ../reader { Section, address_of, finale, is_inside }
 import ../rules/club
 import ./finale as last_map { Copier }
 
@@ -43,7 +43,7 @@ test "a link that couldn't be copied shows whole, opens the same map, and can be
   wait(1s)
   expect page.tab.count(css(".toast")) == 0
 
-  friend = finale("/?{link.cut('?').1 else ""}")
+  friend = finale(address_of(link))
   expect friend.texts(".outcome") == page.texts(".outcome") and refused_link(friend) == link
 }
 

@@ -1,21 +1,15 @@
 // Moving members on the last map, by mouse, touch and keyboard.
 import test_tabs
-import ../reader { Section, finale, three }
+import ../reader { edit_switch, editing, finale, three }
 
 with test_tabs
-
-fn editing(address: Str) -> Section {
-  page = finale(address)
-  page.tab.click("Edit the club")
-  page
-}
 
 test "a member can be dragged just while the switch is on, and stays on the map" {
   page = editing("/")
   page.drag_member("Luis", -3, 70)
   page.drag("ada", 50, 20)
   expect page.members_at(0, 70) == 1 and page.place_of("ada") == (50.0, 20.0)
-  page.tab.click("Edit the club")
+  page.set_editing(false)
   page.point_at(12, 19)
   page.tab.pointer_down()
   page.point_at(5, 5)
@@ -25,8 +19,7 @@ test "a member can be dragged just while the switch is on, and stays on the map"
 
 test "Escape puts back a member who's being dragged" {
   page = editing("/")
-  page.tab.hover(page.handle_of("Fiona"))
-  page.tab.pointer_down()
+  page.pick_up_member("Fiona")
   page.point_at(50, 20)
   expect page.members_at(50, 20) == 1
   page.tab.press("escape")
@@ -38,10 +31,9 @@ test "Escape puts back a member who's being dragged" {
 test "a member who's held when the switch goes off is let go of" {
   page = editing("/")
   page.tab.resize(1280, 2400)
-  page.tab.hover(page.handle_of("Fiona"))
-  page.tab.pointer_down()
+  page.pick_up_member("Fiona")
   page.point_at(-3, 40)
-  page.tab.press_in("Edit the club", "space")
+  page.tab.press_in(edit_switch, "space")
   page.tab.pointer_up()
   page.drag("ada", 50, 20)
   expect page.place_of("ada") == (50.0, 20.0) and page.members_at(0, 40) == 1
@@ -50,7 +42,7 @@ test "a member who's held when the switch goes off is let go of" {
 test "a finger moves a member, sends them home and brings them back, whatever a second one does" {
   page = finale("/")
   page.tab.resize(390, 800)
-  page.tab.tap("Edit the club")
+  page.tab.tap(edit_switch)
   map = page.find(".sheet > svg")
   middle = page.tab.bounding_box(page.handle_of("Zoe")).width / 2.0
   page.tab.finger_down(page.handle_of("Zoe"), middle, middle)
@@ -71,7 +63,7 @@ test "a finger moves a member, sends them home and brings them back, whatever a 
 
 test "the keyboard alone moves a member, sends them home and brings them back" {
   page = finale("/")
-  page.tab.press_in("Edit the club", "space")
+  page.tab.press_in(edit_switch, "space")
   for key in "tab down tab enter tab enter right shift+down alt+left".words() {
     page.tab.press(key)
   }
@@ -84,7 +76,7 @@ test "the keyboard alone moves a member, sends them home and brings them back" {
 
 test "a member who's under a candidate and another member can be picked by name, and dragged" {
   page = editing("{three}&club=5.5_50.40_50.40")
-  page.tab.type("Member to edit", "Fiona")
+  page.select("Fiona")
   page.drag_member("Fiona", 90, 70)
   expect page.texts("figcaption")[0].starts_with("Fiona’s ranking, in paces: Cleo 31.62,")
   expect page.members_at(50, 40) == 1 and page.place_of("ben") == (50.0, 40.0)

@@ -2,7 +2,7 @@
 // owner's figures.
 import test_tabs { wait }
 import ../essay/setups
-import ../reader { Section, counted, finale, first_screen, three }
+import ../reader { Section, counted, editing, finale, first_screen, three }
 import ../rules/method { Method }
 import ../rules/teller { Teller }
 import ../words/minutes
@@ -43,7 +43,7 @@ test "once Fiona has moved, Milo decides the points, and sending him home bears 
   page.show(:points)
   page.point_at(46, 70)
   expect caption(page).ends_with(". If Milo stayed home, Cleo would still win.")
-  page.tab.click("Edit the club")
+  page.set_editing(true)
   page.drag_member("Fiona", 14, 57)
   expect caption_of(page, "Milo")
     .contains(". If Milo stayed home, Cleo would win instead of Esme. Drag")
@@ -52,7 +52,7 @@ test "once Fiona has moved, Milo decides the points, and sending him home bears 
   expect caption_of(page, "Milo").contains(". If Milo stayed home, Ada would still win. Drag")
 
   page.show(:points)
-  page.tab.type("Member to edit", "Milo")
+  page.select("Milo")
   page.press("Send Milo home")
   expect page.totals(:points) == [94, 92, 98, 59, 97] and page.texts("h3") == ["Cleo is president"]
   expect caption_of(page, "Milo")
@@ -69,8 +69,8 @@ test "the answer is for the whole runoff, whichever round is picked" {
 test "of three members on one spot, only the one who's picked stays home" {
   page = finale("{three}&club=10.40_10.40_10.40_55.40")
   expect page.totals(:plurality) == [3, 1, 0]
-  page.tab.click("Edit the club")
-  page.tab.type("Member to edit", "Fiona")
+  page.set_editing(true)
+  page.select("Fiona")
   expect caption(page).contains(". If Fiona stayed home, Ada would still win. Drag")
 }
 
@@ -111,11 +111,7 @@ test "the answer is for all the matches, whichever is picked, and for a candidat
 }
 
 // Farid and Fiona are nearest to Cleo, and Gita to Ben.
-fn editing_three_voters() -> Section {
-  page = finale("{three}&club=80.20_80.60_50.60")
-  page.tab.click("Edit the club")
-  page
-}
+const three_voters = "{three}&club=80.20_80.60_50.60"
 
 // All that follows Farid's ballot.
 fn answer(page: Section) -> Text {
@@ -127,7 +123,7 @@ const tie = "That count has a tie, which the alphabet settles."
 
 test "the answer follows a candidate or a member who's being dragged" {
   set_time_limit(120s)
-  page = editing_three_voters()
+  page = editing(three_voters)
   expect answer(page) == "Ben would win instead of Cleo. {tie}"
   page.pick_up("ben")
   page.point_at(5, 5)
@@ -138,24 +134,23 @@ test "the answer follows a candidate or a member who's being dragged" {
   page.tab.pointer_up()
   expect answer(page) == "Ben would win instead of Cleo. {tie}"
 
-  page.tab.hover(page.handle_of("Farid"))
-  page.tab.pointer_down()
+  page.pick_up_member("Farid")
   page.point_at(50, 10)
   expect answer(page) == "Ben would still win. {tie}"
 }
 
 test "the answer follows the reach, who's standing and who else is at home" {
   set_time_limit(120s)
-  page = editing_three_voters()
+  page = editing(three_voters)
   page.show(:approval)
   expect answer(page) == "Ben would win instead of Cleo. {tie}"
   page.tab.type(page.find(".reach input"), "40")
   expect answer(page) == "Ben would still win. {tie}"
   page.click(".standing .ben input")
   expect answer(page) == "Cleo would still win."
-  page.tab.type("Member to edit", "Fiona")
+  page.select("Fiona")
   page.press("Send Fiona home")
-  page.tab.type("Member to edit", "Farid")
+  page.select("Farid")
   expect answer(page) == "Ada would win instead of Cleo. {tie}"
 }
 

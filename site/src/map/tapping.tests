@@ -6,20 +6,20 @@ import ../rules/club
 
 with test_tabs
 
-fn editing_the_runoff(pointer: Pointer) -> Section {
+fn runoff_for(pointer: Pointer) -> Section {
   page = if pointer == :finger { on_a_phone("all", "/", 390) } else { finale("/") }
   page.show(:runoff)
-  page.tab.click("Edit the club")
   page
 }
 
 test "a tap or a click that slips selects Leila, and leaves her where she is" {
   set_time_limit(120s)
   pointer = each(Pointer.finger, Pointer.mouse)
-  page = editing_the_runoff(pointer)
+  page = runoff_for(pointer)
+  page.set_editing(true)
   slips: List<F64> = if pointer == :finger { [2.0, 7.0] } else { [3.0] }
   for slip in slips {
-    page.tab.type("Member to edit", "Farid")
+    page.select("Farid")
     page.press_along(pointer, page.handle_of("Leila"), [(slip, 0.0)])
     expect page.attribute(".handle.selected", "aria-label") == "Move Leila"
     expect page.texts("figcaption")[0].contains("If Leila stayed home, Ben would still win.")
@@ -30,7 +30,8 @@ test "a tap or a click that slips selects Leila, and leaves her where she is" {
 
 test "a drag can come back, and end one pace from its start" {
   set_time_limit(120s)
-  page = editing_the_runoff(:finger)
+  page = runoff_for(:finger)
+  page.set_editing(true)
   pace = page.tab.bounding_box(page.find(".sheet")).width / 100.0
   page.press_along(:finger, page.handle_of("Leila"), [(30.0, 0.0), (pace, 0.0)])
   expect page.members_at(40, 19) == 1
@@ -106,10 +107,10 @@ test "on every map, a press moves someone just if it goes over 8 pixels, or 4 wi
   }
 
   page = top.other("all")
-  page.tab.click("Edit the club")
+  page.set_editing(true)
   for _ in 0..3 {
     name = club.usual_members[dice.below(club.size)].name
-    page.tab.type("Member to edit", name)
+    page.select(name)
     check_presses(page, pointer, page.handle_of(name), edit dice)
   }
 }

@@ -99,7 +99,7 @@ test "a draw alone doesn't make a spot pale, and a change of club redraws the sh
   (full, pale) = shaded(page, "ben")
   expect (full.size, pale.size) == (1961, 0) and full.has((60, 40)) and not full.has((10, 40))
 
-  page.tab.click("Edit the club")
+  page.set_editing(true)
   page.drag_member("Zoe", 60, 60)  // She's at home.
   expect spots(page, "full") == full
   page.press("Bring Zoe back")
