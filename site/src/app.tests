@@ -77,8 +77,7 @@ test "a territory ends halfway to the next candidate" {
 test "pointing at a member shows their ballot" {
   page = first_screen()
   page.point_at(12, 19)
-  expect page.texts("figcaption")
-    == ["Farid’s ranking, in paces: Ada 20.00, Ben 66.71, Cleo 70.21."]
+  expect page.caption() == "Farid’s ranking, in paces: Ada 20.00, Ben 66.71, Cleo 70.21."
   expect page.count(".sightline") == 3
   ends = ["x1", "y1", "x2", "y2"].map(name => page.attribute(".sightline.cleo", name))
   expect ends == ["12", "19", "75", "50"]
@@ -89,9 +88,8 @@ test "pointing at a member shows their ballot" {
 test "the keyboard can read a member's ballot too" {
   page = first_screen()
   page.tab.press_in(page.find(".token.cleo"), "tab")
-  expect page.texts("figcaption") == [
-    "Farid’s ranking, in paces: Ada 20.00, Ben 66.71, Cleo 70.21. The arrow keys pick another member.",
-  ]
+  expect page.caption()
+    == "Farid’s ranking, in paces: Ada 20.00, Ben 66.71, Cleo 70.21. The arrow keys pick another member."
   expect page.count(".sightline") == 3
   page.tab.press("tab")
   expect page.count(".sightline") == 0

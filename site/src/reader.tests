@@ -64,6 +64,10 @@ pub fn Section.totals(self, method: Method) -> List<Int> {
   @texts(".total").map(it => it.cut(' ').0.to_int() else panic("a total begins with its figure"))
 }
 
+// `point_at` doesn't scroll, and can't reach a spot that's off the screen. This window is tall
+// enough for a whole map and the controls under it.
+pub fn Section.use_tall_window(self) { @tab.resize(1280, 2400) }
+
 pub fn Section.point_at(self, x: Int, y: Int) {
   @tab.point_at(@find(".sheet > svg"), F64(x), F64(y))
 }
@@ -146,9 +150,14 @@ pub fn Section.drag_member(self, member: Str, x: Int, y: Int) {
   @tab.pointer_up()
 }
 
-// How many members are drawn on a spot.
-pub fn Section.members_at(self, x: Int, y: Int) -> Int {
-  @count(".member[transform^='translate({x} {y})']")
+// Selects the members who are drawn on a spot.
+pub fn dot_at(x: Int, y: Int) -> Text { ".member[transform^='translate({x} {y})']" }
+
+pub fn Section.members_at(self, x: Int, y: Int) -> Int { @count(dot_at(x, y)) }
+
+pub fn Section.caption(self) -> Text {
+  [only] = @texts("figcaption") else panic("a section has one map")
+  only
 }
 
 // Where a token is drawn, in the map's own units.

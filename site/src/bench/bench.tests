@@ -97,7 +97,7 @@ test "methods that elect the same rival share a paragraph" {
 
 test "a candidate who withdraws in the middle of a drag is let go of" {
   page = counted("plurality")
-  page.tab.resize(1280, 2400)
+  page.use_tall_window()
   page.pick_up("cleo")
   page.point_at(-3, 40)
   page.tab.press_in(page.find(".standing .cleo input"), "space")

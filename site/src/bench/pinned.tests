@@ -120,7 +120,7 @@ test "the longest ballot doesn't push what's under the map" {
     page.tab.focus(page.find(".token.esme"))
     before = page.tab.bounding_box(page.find("figcaption")).height
     page.tab.press("tab")
-    expect page.texts("figcaption")[0].contains("Approves of Ada, Ben, Cleo, Dev and Esme.")
+    expect page.caption().contains("Approves of Ada, Ben, Cleo, Dev and Esme.")
     expect page.tab.bounding_box(page.find("figcaption")).height.round() == before.round()
   }
 }
@@ -140,7 +140,7 @@ test "the longest caption shows in full, in the room that's kept for it, in any 
     page.tab.focus(page.find(".token.esme"))
     before = page.tab.bounding_boxes(page.find(":is(.sheet, figcaption)"))
     for key in "tab home right right right right".words() { page.tab.press(key) }
-    expect page.texts("figcaption")[0].ends_with(
+    expect page.caption().ends_with(
       "Cleo 81.939. Approves of Ada, Ben, Dev and Esme. If Hamish stayed home, Cleo would win instead of Esme. That count has a tie, which the alphabet settles. The arrow keys pick another member."
     )
     after = page.tab.bounding_boxes(page.find(":is(.sheet, figcaption)"))
@@ -160,7 +160,7 @@ test "the map holds still as a caption comes and goes, when it rests on the foot
   before = page.tab.bounding_box(page.find(".sheet"))
   for (x, name) in [(84, "Hamish"), (60, "Each dot"), (84, "Hamish")] {
     page.point_at(x, 71)
-    expect page.texts("figcaption")[0].starts_with(name)
+    expect page.caption().starts_with(name)
     expect page.tab.bounding_box(page.find(".sheet")) == before
   }
 }

@@ -6,7 +6,7 @@ import ../rules/election { Election, Name }
 import ../rules/lineup { Lineup }
 import ../rules/map_code
 import ../rules/method { Method }
-import ../rules/samples { club_maps, reshaped_maps }
+import ../rules/samples { club_maps, sample_maps }
 import ../rules/teller { Paper, Teller }
 import ../words/minutes
 
@@ -40,9 +40,8 @@ fn has_feature(by_hand: Teller, feature: Feature) -> Bool {
 }
 
 fn map_with(feature: Feature) -> Lineup {
-  (club_maps(200) + reshaped_maps(200)).first_where(
-    it => has_feature(Teller(it.election()), feature)
-  ) else panic("the sample maps have every feature")
+  sample_maps().first_where(it => has_feature(Teller(it.election()), feature))
+    else panic("the sample maps have every feature")
 }
 
 test "the screen agrees with the teller, under every method" {

@@ -1,6 +1,6 @@
 // The figures here were worked out apart from the page, from the members' places.
 import test_tabs
-import ../reader { counted, section }
+import ../reader { counted, dot_at, section }
 
 with test_tabs
 
@@ -54,7 +54,7 @@ test "points are shown as totals, and as slices of each member's dot" {
   page = counted("points")
   expect page.texts(".total") == ["57 points", "63 points", "63 points", "87 points"]
   expect page.attribute(".dev .fill", "style").starts_with("width: 64.4")
-  farid = ".member[transform^='translate(12 19)']"
+  farid = dot_at(12, 19)
   expect ["ada", "dev", "cleo"].map(
     name => page.attribute("{farid} .slice.{name}", "stroke-dasharray")
   ) == ["3 6", "2 6", "1 6"]
@@ -68,7 +68,7 @@ test "approval's rings and totals follow the reach" {
   page.tab.type(page.find(".reach input"), "30")
   expect ["cx", "cy", "r"].map(name => page.attribute(".ring.ben", name)) == ["72", "54", "30"]
   page.point_at(33, 29)
-  expect page.texts("figcaption")[0].ends_with(
+  expect page.caption().ends_with(
     "Approves of Ada and Cleo. If Lars stayed home, Ada would still win. That count has a tie, which the alphabet settles."
   )
   expect page.texts(".total") == ["24 approvals", "22 approvals", "24 approvals"]

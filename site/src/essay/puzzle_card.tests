@@ -27,7 +27,7 @@ test "Show me sets up the circle of majorities, and its tie is announced" {
 
 test "a win at the first count isn't put down to surviving the early rounds" {
   page = counted("runoff")
-  page.tab.resize(1280, 2400)
+  page.use_tall_window()
   page.drag("ben", 100, 80)
   page.drag("dev", 0, 80)
   expect page.texts(".figures") == ["Round 1 Ada 19 Ben 0 Cleo 26 Dev 0"]
@@ -38,7 +38,7 @@ test "a win at the first count isn't put down to surviving the early rounds" {
 
 test "a majority that loses on the tie rule isn't said to be outvoted" {
   page = counted("points")
-  page.tab.resize(1280, 2400)
+  page.use_tall_window()
   page.drag("ada", 35, 72)
   page.drag("dev", 39, 47)
   page.drag("cleo", 48, 59)

@@ -1,7 +1,7 @@
 // A candidate on the map's edge hangs over it, and so does their tag.
 import random
 import test_tabs { BoundingBox, css }
-import ../reader { Section, finale, first_screen, is_inside, on_a_phone }
+import ../reader { Section, dot_at, finale, first_screen, is_inside, on_a_phone }
 
 with test_tabs
 
@@ -16,10 +16,10 @@ test "a spoiler on the bottom edge leaves all of a caption clear" {
   page.click(".skip")
   pace = page.tab.bounding_box(page.find(".sheet")).width / 100.0
   page.press_along(:finger, page.find(".token.cleo"), [(0.0, 11.0 * pace)])
-  page.tab.tap(page.find(".member[transform^='translate(12 19)']"))
+  page.tab.tap(page.find(dot_at(12, 19)))
   expect page.place_of("cleo") == (68.0, 80.0) and page.texts(".token.cleo .tag") == ["Spoiler"]
   expect page.texts(".total") == ["20 votes", "19 votes", "6 votes"]
-  expect page.texts("figcaption")[0].starts_with(
+  expect page.caption().starts_with(
     "Farid’s ranking, in paces: Ada 28.02, Ben 60.44, Cleo 82.81. If Farid stayed home"
   )
   expect not covers_caption(page)
@@ -43,7 +43,7 @@ fn expect_all_readable(page: Section, width: Int) {
 test "on every map, in any window, candidates on the bottom edge are clear of the caption" {
   set_time_limit(240s)
   top = first_screen()
-  top.tab.resize(1280, 2400)
+  top.use_tall_window()
   pages = top.every_map()
   for page in pages {
     page.tab.hover(page.find("figcaption"))

@@ -30,7 +30,7 @@ test "Escape puts back a member who's being dragged" {
 
 test "a member who's held when the switch goes off is let go of" {
   page = editing("/")
-  page.tab.resize(1280, 2400)
+  page.use_tall_window()
   page.pick_up_member("Fiona")
   page.point_at(-3, 40)
   page.tab.press_in(edit_switch, "space")
@@ -69,15 +69,15 @@ test "the keyboard alone moves a member, sends them home and brings them back" {
   }
 
   expect page.members_at(15, 42) == 1
-  expect page.texts("figcaption")[0].starts_with("Fiona is at home")
+  expect page.caption().starts_with("Fiona is at home")
   for key in "tab tab tab enter".words() { page.tab.press(key) }
-  expect page.texts("figcaption")[0].starts_with("Fiona’s ranking, in paces: Cleo 3.61,")
+  expect page.caption().starts_with("Fiona’s ranking, in paces: Cleo 3.61,")
 }
 
 test "a member who's under a candidate and another member can be picked by name, and dragged" {
   page = editing("{three}&club=5.5_50.40_50.40")
   page.select("Fiona")
   page.drag_member("Fiona", 90, 70)
-  expect page.texts("figcaption")[0].starts_with("Fiona’s ranking, in paces: Cleo 31.62,")
+  expect page.caption().starts_with("Fiona’s ranking, in paces: Cleo 31.62,")
   expect page.members_at(50, 40) == 1 and page.place_of("ben") == (50.0, 40.0)
 }

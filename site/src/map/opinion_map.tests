@@ -6,7 +6,7 @@ with test_tabs
 // The caption, and where the lines to the candidates begin.
 fn inspection(page: Section) -> List<Text> {
   [
-    page.texts("figcaption")[0].replace(" The arrow keys pick another member.", ""),
+    page.caption().replace(" The arrow keys pick another member.", ""),
     page.attribute(".sightline.ada", "x1"),
     page.attribute(".sightline.ada", "y1"),
   ]
@@ -36,10 +36,10 @@ test "a member at home is a ring with no ballot, unlike a voter who leaves it bl
   page.show(:approval)
   expect page.count(".at-home") == 44 and page.count(".blank") == 1 and page.count(".whole") == 0
   page.point_at(35, 40)
-  expect page.texts("figcaption") == ["Fiona is at home, and casts no ballot."]
+  expect page.caption() == "Fiona is at home, and casts no ballot."
   expect page.count(".sightline") == 0
   page.point_at(50, 75)
-  expect page.texts("figcaption")[0]
+  expect page.caption()
     .ends_with("Approves of nobody. Farid is the only voter, and can’t stay home.")
 }
 
@@ -48,7 +48,7 @@ test "the map shows how many voters share a spot, and leaves out those at home" 
   expect page.texts(".headcount") == ["2"]
   expect page.attribute(".headcount", "style") == "left: 10%; top: 50%;"
   page.point_at(90, 40)
-  expect page.texts("figcaption")[0].starts_with("Gwen’s ranking")
+  expect page.caption().starts_with("Gwen’s ranking")
 }
 
 test "a member in the map's corner can be pointed at, and a crowd there fits a phone" {
@@ -56,6 +56,6 @@ test "a member in the map's corner can be pointed at, and a crowd there fits a p
   page.tab.resize(360, 740)
   page.show(:approval)
   page.point_at(0, 80)
-  expect page.texts("figcaption")[0].starts_with("Zoe’s ranking")
+  expect page.caption().starts_with("Zoe’s ranking")
   expect page.texts(".headcount") == ["44"] and not page.tab.overflows_horizontally(css("html"))
 }

@@ -2,24 +2,22 @@
 // owner's figures.
 import test_tabs { wait }
 import ../essay/setups
-import ../reader { Section, counted, editing, finale, first_screen, three }
+import ../reader { Section, counted, dot_at, editing, finale, first_screen, three }
 import ../rules/method { Method }
 import ../rules/teller { Teller }
 import ../words/minutes
 
 with test_tabs
 
-fn caption(page: Section) -> Text { page.texts("figcaption")[0] }
-
 fn farid(page: Section) -> Text {
   page.point_at(12, 19)
-  caption(page)
+  page.caption()
 }
 
 // This needs the last map's switch to be on.
 fn caption_of(page: Section, member: Str) -> Text {
   page.tab.hover(page.handle_of(member))
-  caption(page)
+  page.caption()
 }
 
 test "a chapter's caption says who would win, and the first screen's doesn't" {
@@ -33,7 +31,7 @@ test "a chapter's caption says who would win, and the first screen's doesn't" {
 test "the keyboard gets the answer too, after the approvals" {
   page = counted("approval")
   page.tab.press_in(page.find(".token.cleo"), "tab")
-  expect caption(page)
+  expect page.caption()
     == "Farid’s ranking, in paces: Cleo 27.59, Ada 39.05, Ben 69.46. Approves of nobody. If Farid stayed home, Cleo would still win. The arrow keys pick another member."
 }
 
@@ -42,7 +40,7 @@ test "once Fiona has moved, Milo decides the points, and sending him home bears 
   page = finale("/")
   page.show(:points)
   page.point_at(46, 70)
-  expect caption(page).ends_with(". If Milo stayed home, Cleo would still win.")
+  expect page.caption().ends_with(". If Milo stayed home, Cleo would still win.")
   page.set_editing(true)
   page.drag_member("Fiona", 14, 57)
   expect caption_of(page, "Milo")
@@ -71,7 +69,7 @@ test "of three members on one spot, only the one who's picked stays home" {
   expect page.totals(:plurality) == [3, 1, 0]
   page.set_editing(true)
   page.select("Fiona")
-  expect caption(page).contains(". If Fiona stayed home, Ada would still win. Drag")
+  expect page.caption().contains(". If Fiona stayed home, Ada would still win. Drag")
 }
 
 test "the only voter can't stay home, under any method" {
@@ -80,7 +78,7 @@ test "the only voter can't stay home, under any method" {
     page.show(method)
     page.point_at(60, 40)
     approvals = if method == :approval { " Approves of Ben and Cleo." } else { "" }
-    expect caption(page)
+    expect page.caption()
       == "Farid’s ranking, in paces: Ben 10.00, Cleo 20.00, Ada 40.00.{approvals} Farid is the only voter, and can’t stay home."
   }
 }
@@ -92,9 +90,9 @@ test "a finger gets the answer in every chapter, for that chapter's method" {
   for method in Method.all {
     page = top.chapter(method)
     page.tab.tap(page.find(if method == :points { ".choice.ada" } else { ".skip" }))
-    page.tab.tap(page.find(".member[transform^='translate(12 19)']"))
+    page.tab.tap(page.find(dot_at(12, 19)))
     by_hand = Teller(setups.introducing(method).election())
-    expect caption(page).ends_with(". {minutes.if_home(by_hand, method, "Farid", 0)}")
+    expect page.caption().ends_with(". {minutes.if_home(by_hand, method, "Farid", 0)}")
   }
 }
 
@@ -104,10 +102,10 @@ test "the answer is for all the matches, whichever is picked, and for a candidat
   page.click(".splits button:nth-child(2)")
   page.point_at(10, 40)
   expect page.count(".token.ben.sitting-out") == 1
-  expect caption(page).ends_with(". If Farid stayed home, Ben would still win.")
+  expect page.caption().ends_with(". If Farid stayed home, Ben would still win.")
   for name in ["ada", "ben"] { page.click(".standing .{name} input") }
   page.point_at(10, 40)
-  expect caption(page).ends_with(". If Farid stayed home, Cleo would still win.")
+  expect page.caption().ends_with(". If Farid stayed home, Cleo would still win.")
 }
 
 // Farid and Fiona are nearest to Cleo, and Gita to Ben.
@@ -115,7 +113,7 @@ const three_voters = "{three}&club=80.20_80.60_50.60"
 
 // All that follows Farid's ballot.
 fn answer(page: Section) -> Text {
-  rest = caption(page).cut_text(" If Farid stayed home, ").1 else panic("it has an answer")
+  rest = page.caption().cut_text(" If Farid stayed home, ").1 else panic("it has an answer")
   rest.replace(" Drag any member to move them.", "")
 }
 
@@ -171,7 +169,7 @@ test "reading captions sends nobody home, and changes no tally, shade or link" {
   before = tallies_shades_and_link(page)
   page.tab.press_in(page.find(".token.cleo"), "tab")
   for _ in 0..4 {
-    expect caption(page).contains("stayed home")
+    expect page.caption().contains("stayed home")
     page.tab.press("right")
   }
 

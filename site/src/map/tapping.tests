@@ -22,7 +22,7 @@ test "a tap or a click that slips selects Leila, and leaves her where she is" {
     page.select("Farid")
     page.press_along(pointer, page.handle_of("Leila"), [(slip, 0.0)])
     expect page.attribute(".handle.selected", "aria-label") == "Move Leila"
-    expect page.texts("figcaption")[0].contains("If Leila stayed home, Ben would still win.")
+    expect page.caption().contains("If Leila stayed home, Ben would still win.")
     expect page.texts(".figures")[0] == "Round 1 Ada 13 Ben 10 Cleo 4 Dev 11 Esme 7"
     expect not page.copy_link().contains("club")
   }

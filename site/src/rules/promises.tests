@@ -1,5 +1,5 @@
 // Compares the rules with a teller who counts paper ballots, and who shares no code with them.
-import ./samples { Spot, club_maps, from_spots, reshaped_maps }
+import ./samples { Spot, from_spots, sample_maps }
 import ./spoilers
 import ./teller { Teller }
 
@@ -25,5 +25,5 @@ test "the teller finds the same winners, spoilers and totals" (
 }
 
 test "the teller agrees on the club's own maps" {
-  for lineup in club_maps(200) + reshaped_maps(200) { compare_with_teller(lineup.election()) }
+  for lineup in sample_maps() { compare_with_teller(lineup.election()) }
 }

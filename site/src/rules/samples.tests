@@ -76,3 +76,7 @@ pub fn reshaped_maps(size: Size) -> List<Lineup> {
 
   maps
 }
+
+// The maps on which the teller checks the page: 200 with the usual club, and 200 with a changed
+// one.
+pub fn sample_maps() -> List<Lineup> { club_maps(200) + reshaped_maps(200) }

@@ -2,7 +2,7 @@ import ../rules/camps
 import ../rules/election { Name }
 import ../rules/lineup { Lineup }
 import ../rules/point { Point }
-import ../rules/samples { Spot, club_maps, from_spots, on_a_line, reshaped_maps }
+import ../rules/samples { Spot, from_spots, on_a_line, sample_maps }
 import ../rules/spoilers
 import ../rules/teller { Teller, alphabet }
 import ./minutes
@@ -111,7 +111,7 @@ test "every figure in an explanation is the teller's" (
 }
 
 test "every kind of explanation comes up on the club's maps, with the teller's figures" {
-  said = (club_maps(200) + reshaped_maps(200)).flat_map(map => checked_explanations(map.election()))
+  said = sample_maps().flat_map(map => checked_explanations(map.election()))
   kinds = [
     "only first choices", "runoff drops", "more than half", "are passed on", "how far apart",
     "lower places", "both or neither", "draw votes away", "every match counts", "alphabet decides",
@@ -122,7 +122,7 @@ test "every kind of explanation comes up on the club's maps, with the teller's f
 
 // This takes no view of where ties arise, or of how the minutes word them.
 test "whoever would have won with the tie rule on their side is told that it decided" {
-  for map in club_maps(200) + reshaped_maps(200) {
+  for map in sample_maps() {
     election = map.election()
     by_hand = Teller(election)
     for method in Method.all {

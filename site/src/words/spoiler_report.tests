@@ -1,7 +1,7 @@
 import ../rules/election { Candidate }
 import ../rules/lineup { Lineup }
 import ../rules/point { Point }
-import ../rules/samples { Spot, club_maps, from_spots, on_a_line, reshaped_maps }
+import ../rules/samples { Spot, club_maps, from_spots, on_a_line, sample_maps }
 import ../rules/spoilers
 import ../rules/teller { Teller, alphabet }
 import ./minutes
@@ -74,7 +74,7 @@ test "every figure and tie in a recount is the teller's" (
 }
 
 test "every figure and tie in a recount is the teller's, on the club's maps" {
-  for map in club_maps(200) + reshaped_maps(200) { check_reports(map.election()) }
+  for map in sample_maps() { check_reports(map.election()) }
 }
 
 // Swaps Ada with Esme, and Ben with Dev.

@@ -1,6 +1,6 @@
 import ../rules/lineup { Lineup }
 import ../rules/point { Across, Point }
-import ../rules/samples { Spot, club_maps, from_spots, on_a_line, reshaped_maps }
+import ../rules/samples { Spot, from_spots, on_a_line, sample_maps }
 import ../rules/teller { Teller, alphabet }
 import ./minutes
 
@@ -48,11 +48,11 @@ test "every tie on the way to a winner is announced" (
 }
 
 test "every tie on the way to a winner is announced, on the club's maps" {
-  for map in club_maps(200) + reshaped_maps(200) { check_notices(map.election()) }
+  for map in sample_maps() { check_notices(map.election()) }
 }
 
 test "the tied ballots are just those that the opposite rule would change" {
-  for map in club_maps(200) + reshaped_maps(200) {
+  for map in sample_maps() {
     election = map.election()
     (usual, contrary) = (Teller(election), Teller(election, on_ballots: alphabet.reversed()))
     var changed = List<Text>()

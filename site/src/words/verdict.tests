@@ -2,7 +2,7 @@ import random
 import ../rules/election { Name }
 import ../rules/lineup { Lineup }
 import ../rules/point { Point }
-import ../rules/samples { Spot, club_maps, from_spots, on_a_line, reshaped_maps }
+import ../rules/samples { Spot, from_spots, on_a_line, sample_maps }
 import ../rules/teller { Teller }
 import ./minutes
 
@@ -113,7 +113,7 @@ test "a total of four figures has a comma" {
 }
 
 test "every kind of verdict comes up on the club's maps, with the teller's figures" {
-  said = (club_maps(200) + reshaped_maps(200)).flat_map(map => checked_verdicts(map.election()))
+  said = sample_maps().flat_map(map => checked_verdicts(map.election()))
   kinds = [
     "unopposed", "outright", "although", "first count", "passing", "no votes to pass", "round 4",
     "coming fourth", "blank", "every match", "circle", "loses", "draws",
