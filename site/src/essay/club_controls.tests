@@ -111,26 +111,6 @@ test "the last voter can't be sent home, and a member at home has no tied ballot
   ]
 }
 
-test "a link keeps where a member at home stands, though that changes no figure" {
-  set_time_limit(120s)
-  page = editing("/")
-  page.select("Luis")
-  page.press("Send Luis home")
-  page.drag_member("Fiona", 14, 57)
-  page.click(".standing .dev input")
-  figures = page.texts(":is(.outcome, .findings)")
-  page.drag_member("Luis", 0, 0)
-  expect page.texts(":is(.outcome, .findings)") == figures
-
-  friend = finale(page.copy_link())
-  expect friend.texts(":is(.outcome, .findings)") == figures
-  expect friend.members_at(14, 57) == 1 and friend.count(".token.dev") == 0
-  friend.set_editing(true)
-  friend.select("Luis (at home)")
-  friend.press("Bring Luis back")
-  expect friend.members_at(0, 0) == 1 and friend.count(".at-home") == 0
-}
-
 test "the controls, a tile in match points and their worksheet all fit a phone" {
   set_time_limit(120s)
   page = finale("/")

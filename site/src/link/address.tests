@@ -1,9 +1,34 @@
-// Opening a link in a tab that has been used already.
+// Opening a link, in a new tab or in one that has been used already.
 import random
 import test_tabs { css, wait }
 import ../reader { Section, finale, three }
 
 with test_tabs
+
+const warning = "That link’s map couldn’t be read, so here is the usual one."
+
+test "a link with a club and no map has the usual candidates, and Reset keeps its club" {
+  page = finale("/?club=60.40")
+  expect page.totals(:plurality) == [1, 0, 0, 0, 0] and page.tab.is_disabled(page.find(".reset"))
+  page.click(".standing .ada input")
+  page.click(".reset")
+  expect page.totals(:plurality) == [1, 0, 0, 0, 0]
+}
+
+test "a damaged link says so, and shows the usual map" {
+  page = finale("/?map=25_68.11_82")
+  expect page.tab.is_visible(warning)
+  expect page.texts(".spread") == ["5 different winners"]
+}
+
+test "if either part of a link is damaged, both the candidates and the club are the usual ones" {
+  too_many = List.filled(46, Text("60.40")).join("_")
+  clubs: List<Text> = ["", "60.40.home", "101.40", "60.40_x", too_many]
+  addresses = clubs.map(it => "{three}&club={it}") + ["/?map=25_68.11_82&club=60.40"]
+  page = finale(addresses[each(0..addresses.size)])
+  expect page.tab.is_visible(warning)
+  expect page.totals(:plurality) == [13, 10, 4, 11, 7]
+}
 
 test "a link brings its map back after Reset" {
   page = finale("{three}#all")
@@ -41,7 +66,6 @@ test "a reload shows a link's map until it's changed, and then the usual one" {
 
 test "a damaged link warns each time that it's opened" {
   link = "/?map=25_68.11_82#all"
-  warning = "That link’s map couldn’t be read, so here is the usual one."
   page = finale(link)
   page.tab.click("Dismiss")
   wait(1s)
