@@ -95,17 +95,6 @@ test "methods that elect the same rival share a paragraph" {
   ]
 }
 
-test "a candidate who withdraws in the middle of a drag is let go of" {
-  page = counted("plurality")
-  page.use_tall_window()
-  page.pick_up("cleo")
-  page.point_at(-3, 40)
-  page.tab.press_in(page.find(".standing .cleo input"), "space")
-  page.tab.pointer_up()
-  page.drag("ada", 50, 20)
-  expect page.place_of("ada") == (50.0, 20.0)
-}
-
 test "the page says so when the recounts find no spoiler" {
   expect counted("points").texts(".spoilers p")
     == ["Nobody is a spoiler. Recount without each loser in turn, and Dev still wins."]

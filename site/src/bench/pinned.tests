@@ -164,3 +164,13 @@ test "the map holds still as a caption comes and goes, when it rests on the foot
     expect page.tab.bounding_box(page.find(".sheet")) == before
   }
 }
+
+test "the map holds still during a drag, while the prose beside it shrinks" {
+  page = finale("/")
+  page.tab.hover(page.find(".disagreement:last-of-type"))
+  page.pick_up("esme")
+  before = page.tab.bounding_box(page.find(".sheet"))
+  page.point_at(34, 48)
+  expect page.count(".disagreement") == 0
+  expect page.tab.bounding_box(page.find(".sheet")) == before
+}

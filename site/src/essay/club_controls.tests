@@ -1,4 +1,4 @@
-// The figures here are the owner's.
+// How each change to the last map's club is counted.
 import test_tabs
 import ../reader { Section, editing, finale, three }
 import ../rules/map_code

@@ -1,5 +1,5 @@
-import test_tabs
-import ../reader { finale }
+import test_tabs { css }
+import ../reader { finale, first_screen }
 
 with test_tabs
 
@@ -45,12 +45,10 @@ test "the circle begins with a winner whom the alphabet picked, and the tie is a
     .contains("circle: Dev beats Cleo 26–19, Cleo beats Esme 28–17 and Esme beats Dev 28–17. ")
 }
 
-test "the map holds still during a drag, while the prose beside it shrinks" {
-  page = finale("/")
-  page.tab.hover(page.find(".disagreement:last-of-type"))
-  page.pick_up("esme")
-  before = page.tab.bounding_box(page.find(".sheet"))
-  page.point_at(34, 48)
-  expect page.count(".disagreement") == 0
-  expect page.tab.bounding_box(page.find(".sheet")) == before
+test "the essay invites the reader to change the club, on the last map alone" {
+  page = first_screen()
+  page.tab.click(css("#plurality .skip"))
+  expect page.tab.has_text(css(".opening + .essay"), "until the last map, where you can move them")
+  expect page.tab.has_text(css("#all .essay"), "turn on “Edit the club”")
+  expect page.tab.count(css(".club-controls")) == 1
 }

@@ -1,5 +1,4 @@
-// What a caption says would happen if its member stayed home. The first six tests have the
-// owner's figures.
+// What a caption says would happen if its member stayed home.
 import test_tabs { wait }
 import ../essay/setups
 import ../reader { Section, counted, dot_at, editing, finale, first_screen, three }

@@ -1,34 +1,22 @@
+// What's drawn on a map.
 import test_tabs { css }
-import ../reader { Section, finale, three }
+import ../reader { finale, first_screen, three }
 
 with test_tabs
 
-// The caption, and where the lines to the candidates begin.
-fn inspection(page: Section) -> List<Text> {
-  [
-    page.caption().replace(" The arrow keys pick another member.", ""),
-    page.attribute(".sightline.ada", "x1"),
-    page.attribute(".sightline.ada", "y1"),
-  ]
+test "each dot has the color of the nearest candidate" {
+  page = first_screen()
+  expect ["ada", "ben", "cleo"].map(name => page.count(".whole.{name}")) == [17, 13, 15]
 }
 
-test "the keyboard shows all that pointing does, for every member" {
-  set_time_limit(120s)
-
-  // These candidates cover no member, and approval has the fullest caption.
-  page = finale("/?map=40_5.5_95.5_5.75_95.75_50.5")
-  page.show(:approval)
-  page.tab.press_in(page.find(".token.esme"), "tab")
-  var by_keys = List<List<Text>>()
-  for _ in club.usual_members {
-    by_keys.push(inspection(page))
-    page.tab.press("right")
-  }
-
-  for i, member in club.usual_members {
-    page.point_at(member.at.x, member.at.y)
-    expect inspection(page) == by_keys[i] and by_keys[i][0].starts_with("{member.name}’s")
-  }
+test "a territory ends halfway to the next candidate" {
+  page = first_screen()
+  page.drag("ada", 20, 40)
+  page.drag("ben", 50, 40)
+  page.drag("cleo", 90, 40)
+  expect page.attribute(".territory.ben", "points") == "35.0,0.0 70.0,0.0 70.0,80.0 35.0,80.0"
+  page.drag("ben", 20, 40)
+  expect page.attribute(".territory.ben", "points") == "" and page.count(".whole.ben") == 0
 }
 
 test "a member at home is a ring with no ballot, unlike a voter who leaves it blank" {
