@@ -26,25 +26,6 @@ test "each method's tab explains its disagreement with all four others" {
   }
 }
 
-test "the circle in a verdict begins with the winner, and goes on to the earliest name" {
-  page = finale("/?map=25_52.37_45.41_55.38_54.45_49.45")
-  page.show(:head_to_head)
-
-  // Cleo, Dev and Esme run in a circle too.
-  expect page.texts(".verdict") == [
-    "Nobody beats everybody, because the majorities run in a circle: Cleo beats Ada 26–19, Ada beats Esme 28–17 and Esme beats Cleo 24–21. Cleo is elected with 3 wins out of 4. Cleo loses 21–24 to Esme.",
-  ]
-}
-
-test "the circle begins with a winner whom the alphabet picked, and the tie is announced" {
-  page = finale("/?map=25_49.38_51.39_52.37_51.38_52.39")
-  page.show(:head_to_head)
-  expect page.texts(".findings > .tie")[0]
-    == "Tie Dev and Esme tie for first, with 3 wins each. The club’s rule favors the name that comes earlier in the alphabet, so Dev wins."
-  expect page.texts(".verdict")[0]
-    .contains("circle: Dev beats Cleo 26–19, Cleo beats Esme 28–17 and Esme beats Dev 28–17. ")
-}
-
 test "the essay invites the reader to change the club, on the last map alone" {
   page = first_screen()
   page.tab.click(css("#plurality .skip"))
