@@ -50,3 +50,18 @@ test "a tile on a phone has room to say that it's tied" {
   expect page.texts(".outcome")[3] == "Approval Ben 15 approvals Tied"
   expect not page.tab.overflows_horizontally(css(".outcome > *"))
 }
+
+test "when all five methods elect Ada, the first screen says that they don't disagree" {
+  page = first_screen()
+  page.use_tall_window()
+  page.click("summary")
+  page.drag("ada", 50, 40)
+  expect page.texts(".outcome") == [
+    "Plurality Ada 24 votes",
+    "Runoff Ada 24 votes",
+    "Points Ada 61 points",
+    "Approval Ada 18 approvals",
+    "Head-to-head Ada 2 wins",
+  ]
+  expect page.count(".tie") == 0 and page.texts("details p") == ["Just now, they don’t."]
+}

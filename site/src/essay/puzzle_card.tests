@@ -48,3 +48,20 @@ test "a majority that loses on the tie rule isn't said to be outvoted" {
     "That’s it. A majority can be held to a tie, if the minority ranks its favorite low enough.",
   ]
 }
+
+test "a longer reach solves the approval puzzle while everyone stands, and Reset undoes it all" {
+  page = counted("approval")
+  page.tab.type(page.find(".reach input"), "35")
+  expect page.texts(".reach span") == ["Reach: 35 paces"] and page.count(".solved") == 1
+  expect page.texts(".total") == ["36 approvals", "26 approvals", "29 approvals"]
+
+  page.click(".standing .ben input")
+  prompt = "Try this. Make Ada president without moving anybody."
+  expect page.texts("h3") == ["Ada is president"] and page.count(".solved") == 0
+  expect page.texts(".puzzle") == ["{prompt} Everyone has to be standing. Show me"]
+
+  page.click(".reset")
+  expect page.texts(".reach span") == ["Reach: 25 paces"]
+  expect page.texts(".total") == ["14 approvals", "15 approvals", "18 approvals"]
+  expect page.texts(".puzzle") == ["{prompt} Show me"]
+}

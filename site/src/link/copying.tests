@@ -37,3 +37,17 @@ test "a link keeps where a member at home stands, though that changes no figure"
   friend.press("Bring Luis back")
   expect friend.members_at(0, 0) == 1 and friend.count(".at-home") == 0
 }
+
+test "a link's reach is counted and copied, until Reset takes the link out of the address" {
+  link = "/?map=40_68.11_82.62_18.44_10.25_26.61#all"
+  page = finale(link)
+  expect page.totals(:approval) == [22, 23, 25, 15, 22]
+  expect page.texts("h3") == ["Cleo is president"]
+  page.press("Copy a link to this map")
+  expect page.copied_address() == link and page.tab.is_visible("The link is copied.")
+
+  page.click(".reset")
+  expect page.texts(".reach span") == ["Reach: 25 paces"]
+  expect page.totals(:approval) == [10, 6, 10, 12, 7] and page.texts("h3") == ["Dev is president"]
+  expect page.tab.address() == "/#all"
+}

@@ -1,6 +1,6 @@
 // Whose ballot a caption shows. staying_home.tests has its answer about who would win.
 import test_tabs
-import ../reader { Section, finale, first_screen }
+import ../reader { Section, editing, finale, first_screen }
 import ../rules/club
 
 with test_tabs
@@ -52,4 +52,33 @@ test "the keyboard shows all that pointing does, for every member" {
     page.point_at(member.at.x, member.at.y)
     expect inspection(page) == by_keys[i] and by_keys[i][0].starts_with("{member.name}’s")
   }
+}
+
+fn with_zoe_selected() -> Section {
+  page = editing("/")
+  page.use_tall_window()
+  page.tab.click(page.handle_of("Zoe"))
+  page
+}
+
+test "a member who's pointed at takes the caption from the selected one, and then gives it back" {
+  page = with_zoe_selected()
+  page.tab.hover(page.handle_of("Milo"))
+  expect page.caption().starts_with("Milo’s ranking") and page.texts(".home") == ["Send Zoe home"]
+  page.point_at(60, 78)
+  expect page.caption()
+    == "Zoe’s ranking, in paces: Ada 29.83, Ben 33.24, Esme 72.01, Cleo 74.33, Dev 81.15. If Zoe stayed home, Ada would still win. Drag any member to move them."
+}
+
+test "once the switch is off, the caption says what the dots show under each method" {
+  page = with_zoe_selected()
+  page.tab.hover(page.handle_of("Milo"))
+  page.point_at(60, 78)
+  page.set_editing(false)
+  invitation = "Drag a candidate, or point at a member to read their ballot."
+  expect page.caption() == "Each dot shows who gets its vote. {invitation}"
+  page.show(:points)
+  expect page.caption() == "Each dot is sliced by the points it gives. {invitation}"
+  page.show(:approval)
+  expect page.caption() == "Each dot ticks every ring that it’s in. {invitation}"
 }

@@ -81,3 +81,13 @@ test "a member who's under a candidate and another member can be picked by name,
   expect page.caption().starts_with("Fiona’s ranking, in paces: Cleo 31.62,")
   expect page.members_at(50, 40) == 1 and page.place_of("ben") == (50.0, 40.0)
 }
+
+test "turning the switch on selects Farid, whoever was selected before" {
+  page = editing("/")
+  page.select("Zoe")
+  page.set_editing(false)
+  expect page.count(":is(.handle, .member-controls)") == 0
+  page.set_editing(true)
+  expect page.texts(".home") == ["Send Farid home"]
+  expect page.attribute(".handle.selected", "aria-label") == "Move Farid"
+}

@@ -47,3 +47,25 @@ test "a member in the map's corner can be pointed at, and a crowd there fits a p
   expect page.caption().starts_with("Zoe’s ranking")
   expect page.texts(".headcount") == ["44"] and not page.tab.overflows_horizontally(css("html"))
 }
+
+test "a headcount is drawn above its spot, unless that's near the top edge" {
+  page = finale("/?club=30.4_30.4_70.5_70.5_70.5")
+  expect page.texts(".turnout") == ["5 of the 45 members vote"]
+  expect page.texts(".headcount") == ["2", "3"]
+  map = page.tab.bounding_box(page.find(".sheet"))
+  pace = map.width / 100.0
+  headcounts = page.tab.bounding_boxes(page.find(".headcount"))
+  expect headcounts[0].y > map.y + 4.0 * pace
+  expect headcounts[1].y + headcounts[1].height < map.y + 5.0 * pace
+}
+
+test "two candidates who stand too close have no arrow between them" {
+  page = finale("/?map=25_20.40_29.40_80.40_0.0.out_0.0.out")
+  expect page.totals(:head_to_head) == [0, 2, 1] and page.texts(".figures")[0] == "Ada 8 Ben 37"
+  expect page.count(".arrow") == 2
+  expect page.count(".arrow.ben.to-cleo") == 1 and page.count(".arrow.cleo.to-ada") == 1
+
+  page.tab.press_in(page.find(".token.ben"), "right")
+  expect page.place_of("ben") == (30.0, 40.0) and page.texts(".figures")[0] == "Ada 10 Ben 35"
+  expect page.count(".arrow") == 3 and page.count(".arrow.ben.to-ada") == 1
+}
