@@ -7,7 +7,7 @@ import ../rules/lineup { Lineup }
 import ../rules/method { Method }
 import ../rules/point { Point }
 import ../rules/spoilers { Spoiler }
-import ../words/ballot
+import ../words/caption { Hint }
 import ../words/prose { Prose }
 import ./layers
 
@@ -59,9 +59,12 @@ pub view OpinionMap(
   live is_editing = selected is not none
   live captioned_number = @inspected?.number else selected
   live captioned = @captioned_number.map(number => @lineup.club.members[number])
-  live if_home = match (method, @captioned_number) {
-    (some(shown), some(number)) => ballot.if_home(shown, @lineup, number)
-    else => none
+  live hint: Hint? = if @is_editing {
+    :drag_members
+  } else if @inspected?.is_by_keys == true {
+    :pick_by_keys
+  } else {
+    none
   }
 
   // A piece that's taken off the map while it's held never hears that it was let go.
@@ -187,18 +190,30 @@ pub view OpinionMap(
         />
       }
     </div>
-    <figcaption class.with-answer={method is not none}>
-      if @captioned is some(member) {
-        <Prose text={ballot.caption(@election, member, count?.marking)}/>
-        if @if_home is some(answer) { <Prose text=" {answer}"/> }
-        if @inspected?.is_by_keys == true { " The arrow keys pick another member." }
-        if @is_editing { " Drag any member to move them." }
-      } else {
-        if count is some(shown) { "{legend(shown.marking)} " }
-        "Drag a candidate, or point at a member to read their ballot."
-      }
-    </figcaption>
+    <Caption
+      lineup={@lineup}
+      number={@captioned_number}
+      marking={count?.marking}
+      method={method}
+      hint={@hint}
+    />
   </figure>
+}
+
+view Caption(
+  lineup: Lineup,
+  number: MemberNumber?,
+  marking: Marking?,
+  method: Method?,
+  hint: Hint?,
+) {
+  <figcaption class.with-answer={method is not none}>
+    if number is some(shown) {
+      <Prose text={caption.of_member(lineup, shown, marking, method, hint)}/>
+    } else {
+      {caption.invitation(marking)}
+    }
+  </figcaption>
 }
 
 // The map before a guess. It gives nothing away, and its candidates are picked and not dragged.
@@ -217,7 +232,7 @@ pub view StillMap(lineup: Lineup, on.pick: Name) {
         />
       }
     </div>
-    <figcaption>"Guess the winner, and then the candidates are yours to move."</figcaption>
+    <figcaption>{caption.before_guess}</figcaption>
   </figure>
 }
 
@@ -252,12 +267,6 @@ view Headcounts(voters: [Point]) {
       "{sharing.size}"
     </span>
   }
-}
-
-table legend(marking: Marking) -> Str {
-  :first_choice => "Each dot shows who gets its vote."
-  :points       => "Each dot is sliced by the points it gives."
-  :approval     => "Each dot ticks every ring that it’s in."
 }
 
 table direction_of(key: Str) -> (Int, Int)? {

@@ -1,4 +1,4 @@
-// Puts one member's ballot into words.
+// Every sentence of a map's caption.
 import ../rules/absence
 import ../rules/club { Member, MemberNumber }
 import ../rules/count { Marking }
@@ -8,7 +8,46 @@ import ../rules/method { Method }
 import ../rules/ties
 import ./phrases
 
-pub fn caption(election: Election, member: Member, marking: Marking?) -> Text {
+pub const before_guess = "Guess the winner, and then the candidates are yours to move."
+
+// For when no ballot is shown. There's no marking if head-to-head has no match to count.
+pub fn invitation(marking: Marking?) -> Text {
+  start = if marking is some(shown) { "{legend(shown)} " } else { "" }
+  "{start}Drag a candidate, or point at a member to read their ballot."
+}
+
+table legend(marking: Marking) -> Str {
+  :first_choice => "Each dot shows who gets its vote."
+  :points       => "Each dot is sliced by the points it gives."
+  :approval     => "Each dot ticks every ring that it’s in."
+}
+
+// What can be done next, after a ballot.
+pub type Hint = pick_by_keys | drag_members
+
+// A member's ballot. With a `method`, it goes on to say who would win by it if they stayed home.
+pub fn of_member(
+  lineup: Lineup,
+  number: MemberNumber,
+  marking: Marking?,
+  method: Method?,
+  hint: Hint?,
+) -> Text {
+  var words = ballot(lineup.election(), lineup.club.members[number], marking)
+  if method is some(shown) and if_home(shown, lineup, number) is some(answer) {
+    words.add(" {answer}")
+  }
+
+  if hint is some(it) { words.add(" {advice(it)}") }
+  words
+}
+
+table advice(hint: Hint) -> Str {
+  :pick_by_keys => "The arrow keys pick another member."
+  :drag_members => "Drag any member to move them."
+}
+
+fn ballot(election: Election, member: Member, marking: Marking?) -> Text {
   if member.is_home { return "{member.name} is at home, and casts no ballot." }
   if marking != :approval { return ranking(election, member) }
   "{ranking(election, member)} {approvals(election, member)}"
@@ -17,7 +56,7 @@ pub fn caption(election: Election, member: Member, marking: Marking?) -> Text {
 const tie_notice = " That count has a tie, which the alphabet settles."
 
 // Says who would win if this member stayed home, unless they're at home already.
-pub fn if_home(method: Method, lineup: Lineup, number: MemberNumber) -> Text? {
+fn if_home(method: Method, lineup: Lineup, number: MemberNumber) -> Text? {
   spec who = lineup.club.members[number].name
   spec after = absence.once_home(lineup, number)
   spec was = method.winner(lineup.election())
