@@ -1,8 +1,8 @@
 // A map to experiment on, and beside it the count and the words that follow it.
+import ../map/editing { Editing }
 import ../map/layers
 import ../map/opinion_map { OpinionMap }
 import ../map/winning_ground { WinningGround }
-import ../rules/club { MemberNumber }
 import ../rules/count { Count }
 import ../rules/election { Name }
 import ../rules/lineup { Lineup }
@@ -22,8 +22,7 @@ pub view Bench(
   compared: [Method],
   edit lineup: Lineup,
   start: Lineup,
-  selected: MemberNumber? = none,
-  on.select: MemberNumber,
+  edit editing: Editing = :off,
   above_result: view(),
   above_tools: view(),
   below_map: view(),
@@ -43,8 +42,7 @@ pub view Bench(
           lineup={edit @lineup}
           count={@counts.get(@showing)}
           scouted={@scouted}
-          selected={selected}
-          on.select={on.select(value)}
+          editing={edit @editing}
         />
         above_tools()
         <div class="tools">
@@ -80,8 +78,7 @@ view CountedMap(
   edit lineup: Lineup,
   count: Count?,
   scouted: Name?,
-  selected: MemberNumber?,
-  on.select: MemberNumber,
+  edit editing: Editing,
 ) {
   live election = @lineup.election()
 
@@ -91,8 +88,7 @@ view CountedMap(
     method={method}
     crowned={method.winner(@election)}
     spoilers={spoilers.find(method, @election)}
-    selected={selected}
-    on.select={on.select(value)}
+    editing={edit @editing}
   >
     view under_members() {
       if scouted is some(name) and @election.is_standing(name) {

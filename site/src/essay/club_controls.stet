@@ -1,27 +1,26 @@
 // The controls that change the last map's club.
-import ../map/opinion_map
+import ../map/editing { Editing, selected_handle }
 import ../rules/club { Club, MemberNumber }
 import ./clubs { Preset }
 
 must not panic
 
-// A member is `selected` just while the switch is on.
-pub view ClubControls(edit club: Club, edit selected: MemberNumber?) {
+pub view ClubControls(edit club: Club, edit editing: Editing) {
   <div class="club-controls">
     <div class="chips">
       <label>
         <input
           type="checkbox"
           role="switch"
-          checked={@selected is not none}
-          on.change={@selected = if checked { 0 } else { none }}
+          checked={@editing != :off}
+          on.change={@editing = Editing.switched(checked)}
         />
         "Edit the club"
       </label>
       <p class="turnout" aria-live="polite">{turnout(@club.voters().size)}</p>
     </div>
-    if @selected is some(number) {
-      <MemberControls club={edit @club} number={number} on.select={@selected = value}/>
+    if @editing is :on(selected) {
+      <MemberControls club={edit @club} number={selected} on.select={@editing = :on(value)}/>
     }
     <div class="chips presets" role="group" aria-label="Replace the whole club">
       for preset in Preset.all {
@@ -48,7 +47,7 @@ view MemberControls(edit club: Club, number: MemberNumber, on.select: MemberNumb
     >
       if @member.is_home { "Bring {@member.name} back" } else { "Send {@member.name} home" }
     </button>
-    <button class="small by-keys" on.click={Window.focus(opinion_map.selected_handle)}>
+    <button class="small by-keys" on.click={Window.focus(selected_handle)}>
       "Move by arrow keys"
     </button>
     if @is_last_voter { <span>"The last voter can’t be sent home."</span> }

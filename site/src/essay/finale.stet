@@ -4,7 +4,7 @@ import icons { Icon }
 import widgets/tabs
 import widgets/toasts
 import ../bench/bench { Bench }
-import ../rules/club { MemberNumber }
+import ../map/editing { Editing }
 import ../rules/election { Name }
 import ../rules/lineup { Lineup }
 import ../rules/map_code
@@ -16,7 +16,7 @@ import ./setups
 pub view Finale() {
   var lineup = setups.finale()
   var method = Method.plurality
-  var selected: MemberNumber? = none
+  var editing = Editing.off
 
   task open_shared_map {
     if map_in_address() is some(shared) {
@@ -65,11 +65,10 @@ pub view Finale() {
           compared={Method.all.filter(it => it != @method)}
           lineup={edit @lineup}
           start={setups.finale()}
-          selected={@selected}
-          on.select={@selected = value}
+          editing={edit @editing}
         >
           view above_tools() {
-            <ClubControls club={edit @lineup.club} selected={edit @selected}/>
+            <ClubControls club={edit @lineup.club} editing={edit @editing}/>
           }
           view below_map() {
             <button class="small share" on.click={copy_link(@lineup)}>

@@ -9,12 +9,10 @@ import ../rules/point { Point }
 import ../rules/spoilers { Spoiler }
 import ../words/caption { Hint }
 import ../words/prose { Prose }
+import ./editing { Editing }
 import ./layers
 
 must not panic
-
-// The id of the selected member's handle.
-pub const selected_handle = "selected-member"
 
 type Piece = candidate(Name) | member(MemberNumber)
 
@@ -40,24 +38,22 @@ fn Grip.is_still_a_tap(self, event: PointerEvent) -> Bool {
 // The member whose ballot is in the caption.
 data Inspection { number: MemberNumber, is_by_keys: Bool = false }
 
-// While the club is being edited, one member is always `selected`, and otherwise none is. With a
-// `method`, a caption also says who would win by it if that member stayed home.
+// With a `method`, a caption also says who would win by it if that member stayed home.
 pub view OpinionMap(
   edit lineup: Lineup,
   count: Count?,
   method: Method? = none,
   crowned: Name? = none,
   spoilers: [Spoiler] = [],
-  selected: MemberNumber? = none,
-  on.select: MemberNumber,
+  edit editing: Editing = :off,
   under_members: view(),
   over_members: view(),
 ) {
   var grip: Grip? = none
   var inspected: Inspection? = none
   live election = @lineup.election()
-  live is_editing = selected is not none
-  live captioned_number = @inspected?.number else selected
+  live is_editing = @editing != :off
+  live captioned_number = @inspected?.number else @editing.selected()
   live captioned = @captioned_number.map(number => @lineup.club.members[number])
   live hint: Hint? = if @is_editing {
     :drag_members
@@ -76,7 +72,7 @@ pub view OpinionMap(
 
   // After a touch, a member stays in the caption until something else takes it.
   task follow_selection {
-    restart on selected
+    restart on @editing
 
     @inspected = none
   }
@@ -91,7 +87,7 @@ pub view OpinionMap(
   fn pick_up(piece: Piece, start: Point, event: PointerEvent) {
     if event.button != 0 or @grip is not none { return }
     @inspected = none
-    if piece is :member(number) { on.select(number) }
+    if piece is :member(number) { @editing = :on(number) }
     @grip = Grip {
       piece,
       start,
@@ -169,14 +165,14 @@ pub view OpinionMap(
         />
       }
       <Headcounts voters={@election.voters}/>
-      if @is_editing {
+      if @editing is :on(selected) {
         for number, member in @lineup.club.members {
           <Handle
             member={member}
             is_selected={selected == number}
             on.pointerenter={@inspected = Inspection { number }}
             on.pointerleave={@inspected = none}
-            on.focus={on.select(number)}
+            on.focus={@editing = :on(number)}
             on.pointerdown={pick_up(:member(number), member.at, event)}
             on.pointermove={}
             on.keydown={nudge(:member(number), member.at, event)}
@@ -303,7 +299,7 @@ view Token(candidate: Candidate, is_crowned: Bool = false, is_spoiler: Bool = fa
 view Handle(member: Member, is_selected: Bool, ...button) {
   <button
     ...
-    id={if is_selected { selected_handle }}
+    id={if is_selected { editing.selected_handle }}
     class="plain handle"
     class.selected={is_selected}
     class.voting={not member.is_home}
