@@ -11,29 +11,10 @@ import ../words/caption { Hint }
 import ../words/prose { Prose }
 import ./editing { Editing }
 import ./layers
+import ./moving { DragArea, Movable, Move, Piece, mover }
+import ./placing { percent_across, percent_down }
 
 must not panic
-
-type Piece = candidate(Name) | member(MemberNumber)
-
-// A press on a piece. It's a tap until it first slips too far, and a drag from then on.
-data Grip {
-  piece: Piece,
-  start: Point,
-  pointer: Int,
-  // Where the press began, in pixels from the window's corner.
-  pressed_x: F64,
-  pressed_y: F64,
-  // From the piece's middle to the pointer, in pixels.
-  offset_x: F64,
-  offset_y: F64,
-  is_drag: Bool = false,
-}
-
-fn Grip.is_still_a_tap(self, event: PointerEvent) -> Bool {
-  most_pixels = if event.touch or event.pen { 8.0 } else { 4.0 }
-  not @is_drag and (event.client_x - @pressed_x).hypot(event.client_y - @pressed_y) <= most_pixels
-}
 
 // The member whose ballot is in the caption.
 data Inspection { number: MemberNumber, is_by_keys: Bool = false }
@@ -49,7 +30,6 @@ pub view OpinionMap(
   under_members: view(),
   over_members: view(),
 ) {
-  var grip: Grip? = none
   var inspected: Inspection? = none
   live election = @lineup.election()
   live is_editing = @editing != :off
@@ -63,11 +43,13 @@ pub view OpinionMap(
     none
   }
 
+  live moves = mover(on.pick_up: pick_up(value), on.move: place(value))
+
   // A piece that's taken off the map while it's held never hears that it was let go.
   task release_removed {
     restart on @lineup.withdrawn, @is_editing
 
-    @grip = none
+    @moves.let_go()
   }
 
   // After a touch, a member stays in the caption until something else takes it.
@@ -77,59 +59,20 @@ pub view OpinionMap(
     @inspected = none
   }
 
-  fn place(piece: Piece, to: Point) {
-    match piece {
-      :candidate(name) => @lineup.move(name, to)
-      :member(number) => @lineup.club.move(number, to)
-    }
-  }
-
-  fn pick_up(piece: Piece, start: Point, event: PointerEvent) {
-    if event.button != 0 or @grip is not none { return }
+  fn pick_up(piece: Piece) {
     @inspected = none
     if piece is :member(number) { @editing = :on(number) }
-    @grip = Grip {
-      piece,
-      start,
-      pointer: event.id,
-      pressed_x: event.client_x,
-      pressed_y: event.client_y,
-      offset_x: event.x - event.width / 2.0,
-      offset_y: event.y - event.height / 2.0,
+  }
+
+  fn place(move: Move) {
+    match move.piece {
+      :candidate(name) => @lineup.move(name, move.to)
+      :member(number) => @lineup.club.move(number, move.to)
     }
-  }
-
-  fn drag(event: PointerEvent) {
-    held = @grip else return
-    if held.pointer != event.id or held.is_still_a_tap(event) { return }
-    @grip = Grip { ..held, is_drag: true }
-    scale = F64(point.width) / event.width
-    to = point.nearest((event.x - held.offset_x) * scale, (event.y - held.offset_y) * scale)
-    place(held.piece, to)
-  }
-
-  fn put_back() {
-    held = @grip.take() else return
-    place(held.piece, held.start)
-  }
-
-  fn nudge(piece: Piece, from: Point, event: KeyEvent) {
-    if event.alt or event.ctrl or event.meta { return }
-    (across, down) = direction_of(event.key) else return
-    event.prevent_default()
-    paces = if event.shift { 5 } else { 1 }
-    place(piece, point.nearest(F64(from.x + across * paces), F64(from.y + down * paces)))
   }
 
   <figure class="opinion-map">
-    <div
-      class="sheet"
-      class.editing={@is_editing}
-      on.pointermove={drag(event)}
-      on.pointerup={if @grip?.pointer == event.id { @grip = none }}
-      on.pointercancel={if @grip?.pointer == event.id { put_back() }}
-      on.keydown.escape={put_back()}
-    >
+    <DragArea moves={@moves} class="sheet" class.editing={@is_editing}>
       <Ground>
         <g class="terrain">
           if count is some(shown) { <layers.Catchments count={shown}/> }
@@ -151,31 +94,24 @@ pub view OpinionMap(
       </Ground>
       for candidate in @election.candidates {
         <Token
+          moves={@moves}
           candidate={candidate}
           is_crowned={crowned == candidate.name}
           is_spoiler={spoilers.any(it => it.name == candidate.name)}
-          class.sitting-out={
-            count is some(shown) and not shown.election.is_standing(candidate.name)
-          }
-          class.held={@grip?.piece == :candidate(candidate.name)}
-          aria-label="Move {candidate.name.label}"
-          on.pointerdown={pick_up(:candidate(candidate.name), candidate.at, event)}
-          on.pointermove={}
-          on.keydown={nudge(:candidate(candidate.name), candidate.at, event)}
+          is_sitting_out={count is some(shown) and not shown.election.is_standing(candidate.name)}
         />
       }
       <Headcounts voters={@election.voters}/>
       if @editing is :on(selected) {
         for number, member in @lineup.club.members {
           <Handle
+            moves={@moves}
+            number={number}
             member={member}
             is_selected={selected == number}
             on.pointerenter={@inspected = Inspection { number }}
             on.pointerleave={@inspected = none}
             on.focus={@editing = :on(number)}
-            on.pointerdown={pick_up(:member(number), member.at, event)}
-            on.pointermove={}
-            on.keydown={nudge(:member(number), member.at, event)}
           />
         }
       } else {
@@ -185,7 +121,7 @@ pub view OpinionMap(
           on.leave={@inspected = none}
         />
       }
-    </div>
+    </DragArea>
     <Caption
       lineup={@lineup}
       number={@captioned_number}
@@ -221,11 +157,15 @@ pub view StillMap(lineup: Lineup, on.pick: Name) {
         for member in lineup.club.members { <layers.Dot member={member} count={none}/> }
       </Ground>
       for candidate in lineup.candidates {
-        <Token
-          candidate={candidate}
+        <button
+          class="plain token {candidate.name.name}"
           aria-label="Guess {candidate.name.label}"
+          style.left="{percent_across(candidate.at)}%"
+          style.top="{percent_down(candidate.at)}%"
           on.click={on.pick(candidate.name)}
-        />
+        >
+          {candidate.name.label}
+        </button>
       }
     </div>
     <figcaption>{caption.before_guess}</figcaption>
@@ -265,20 +205,21 @@ view Headcounts(voters: [Point]) {
   }
 }
 
-table direction_of(key: Str) -> (Int, Int)? {
-  "ArrowLeft"  => (-1, 0)
-  "ArrowRight" => (1, 0)
-  "ArrowUp"    => (0, -1)
-  "ArrowDown"  => (0, 1)
-  else         => none
-}
-
-view Token(candidate: Candidate, is_crowned: Bool = false, is_spoiler: Bool = false, ...button) {
-  <button
-    ...
+view Token(
+  moves: mover,
+  candidate: Candidate,
+  is_crowned: Bool,
+  is_spoiler: Bool,
+  is_sitting_out: Bool,
+) {
+  <Movable
+    moves={moves}
+    piece={:candidate(candidate.name)}
+    at={candidate.at}
     class="plain token {candidate.name.name}"
-    style.left="{percent_across(candidate.at)}%"
-    style.top="{percent_down(candidate.at)}%"
+    class.sitting-out={is_sitting_out}
+    class.held={moves.held == :candidate(candidate.name)}
+    aria-label="Move {candidate.name.label}"
   >
     if is_crowned { <span class="crown"><Icon name={icons.crown}/></span> }
     {candidate.name.label}
@@ -291,23 +232,24 @@ view Token(candidate: Candidate, is_crowned: Bool = false, is_spoiler: Bool = fa
         "Spoiler"
       </span>
     }
-  </button>
+  </Movable>
 }
 
 // An unseen button over a member's dot. Only the selected member's is in the tab order, and it lies
 // over everything else, so that a member who's covered can be picked by name and then moved.
-view Handle(member: Member, is_selected: Bool, ...button) {
-  <button
+view Handle(moves: mover, number: MemberNumber, member: Member, is_selected: Bool, ...Movable) {
+  <Movable
     ...
+    moves={moves}
+    piece={:member(number)}
+    at={member.at}
     id={if is_selected { editing.selected_handle }}
     class="plain handle"
     class.selected={is_selected}
     class.voting={not member.is_home}
     tabindex={if is_selected { 0 } else { -1 }}
     aria-label="Move {member.name}"
-    style.left="{percent_across(member.at)}%"
-    style.top="{percent_down(member.at)}%"
-  ></button>
+  />
 }
 
 const last_member = club.size - 1
@@ -335,7 +277,3 @@ view MemberCursor(club: Club, on.reach: MemberNumber, on.leave) {
     />
   </span>
 }
-
-fn percent_across(place: Point) -> F64 { F64(place.x) * 100.0 / F64(point.width) }
-
-fn percent_down(place: Point) -> F64 { F64(place.y) * 100.0 / F64(point.height) }
