@@ -1,23 +1,20 @@
 // The opinion map, and the candidates and members that are dragged across it.
 import icons { Icon }
 import ../rules/club { Club, Member, MemberNumber }
-import ../rules/count { Count, Marking }
+import ../rules/count { Count }
 import ../rules/election { Candidate, Name }
 import ../rules/lineup { Lineup }
 import ../rules/method { Method }
 import ../rules/point { Point }
 import ../rules/spoilers { Spoiler }
-import ../words/caption { Hint }
-import ../words/prose { Prose }
+import ../words/caption
 import ./editing { Editing }
+import ./inspection { Caption, MemberCursor, inspection }
 import ./layers
 import ./moving { DragArea, Movable, Move, Piece, mover }
 import ./placing { percent_across, percent_down }
 
 must not panic
-
-// The member whose ballot is in the caption.
-data Inspection { number: MemberNumber, is_by_keys: Bool = false }
 
 // With a `method`, a caption also says who would win by it if that member stayed home.
 pub view OpinionMap(
@@ -30,19 +27,10 @@ pub view OpinionMap(
   under_members: view(),
   over_members: view(),
 ) {
-  var inspected: Inspection? = none
   live election = @lineup.election()
   live is_editing = @editing != :off
-  live captioned_number = @inspected?.number else @editing.selected()
-  live captioned = @captioned_number.map(number => @lineup.club.members[number])
-  live hint: Hint? = if @is_editing {
-    :drag_members
-  } else if @inspected?.is_by_keys == true {
-    :pick_by_keys
-  } else {
-    none
-  }
-
+  live inspected = inspection(@editing)
+  live captioned = @inspected.member.map(number => @lineup.club.members[number])
   live moves = mover(on.pick_up: pick_up(value), on.move: place(value))
 
   // A piece that's taken off the map while it's held never hears that it was let go.
@@ -52,15 +40,8 @@ pub view OpinionMap(
     @moves.let_go()
   }
 
-  // After a touch, a member stays in the caption until something else takes it.
-  task follow_selection {
-    restart on @editing
-
-    @inspected = none
-  }
-
   fn pick_up(piece: Piece) {
-    @inspected = none
+    @inspected.clear()
     if piece is :member(number) { @editing = :on(number) }
   }
 
@@ -86,8 +67,8 @@ pub view OpinionMap(
           <layers.Dot
             member={@lineup.club.members[number]}
             count={count}
-            on.pointerenter={@inspected = Inspection { number }}
-            on.pointerleave={if not event.touch { @inspected = none }}
+            on.pointerenter={@inspected.point_at(number)}
+            on.pointerleave={if not event.touch { @inspected.clear() }}
           />
         }
         over_members()
@@ -109,43 +90,17 @@ pub view OpinionMap(
             number={number}
             member={member}
             is_selected={selected == number}
-            on.pointerenter={@inspected = Inspection { number }}
-            on.pointerleave={@inspected = none}
+            on.pointerenter={@inspected.point_at(number)}
+            on.pointerleave={@inspected.clear()}
             on.focus={@editing = :on(number)}
           />
         }
       } else {
-        <MemberCursor
-          club={@lineup.club}
-          on.reach={@inspected = Inspection { number: value, is_by_keys: true }}
-          on.leave={@inspected = none}
-        />
+        <MemberCursor inspected={@inspected} club={@lineup.club}/>
       }
     </DragArea>
-    <Caption
-      lineup={@lineup}
-      number={@captioned_number}
-      marking={count?.marking}
-      method={method}
-      hint={@hint}
-    />
+    <Caption inspected={@inspected} lineup={@lineup} marking={count?.marking} method={method}/>
   </figure>
-}
-
-view Caption(
-  lineup: Lineup,
-  number: MemberNumber?,
-  marking: Marking?,
-  method: Method?,
-  hint: Hint?,
-) {
-  <figcaption class.with-answer={method is not none}>
-    if number is some(shown) {
-      <Prose text={caption.of_member(lineup, shown, marking, method, hint)}/>
-    } else {
-      {caption.invitation(marking)}
-    }
-  </figcaption>
 }
 
 // The map before a guess. It gives nothing away, and its candidates are picked and not dragged.
@@ -250,30 +205,4 @@ view Handle(moves: mover, number: MemberNumber, member: Member, is_selected: Boo
     tabindex={if is_selected { 0 } else { -1 }}
     aria-label="Move {member.name}"
   />
-}
-
-const last_member = club.size - 1
-
-// The keyboard's way to point at a member. It's an unseen slider, with a ring where it has got to.
-view MemberCursor(club: Club, on.reach: MemberNumber, on.leave) {
-  var number: MemberNumber = 0
-  live member = club.members[@number]
-
-  <span
-    class="member-cursor"
-    style.left="{percent_across(@member.at)}%"
-    style.top="{percent_down(@member.at)}%"
-  >
-    <input
-      type="range"
-      min="0"
-      max={last_member}
-      aria-label="Member whose ballot is shown"
-      aria-valuetext={@member.name}
-      value={edit @number}
-      on.focus={on.reach(@number)}
-      on.input={on.reach(@number)}
-      on.blur={on.leave()}
-    />
-  </span>
 }
