@@ -1,6 +1,6 @@
 // A chapter introduces one method, asks for a guess, and then hands the reader the map.
 import ../bench/bench { Bench }
-import ../map/opinion_map { StillMap }
+import ../map/still_map { StillMap }
 import ../rules/election { Name }
 import ../rules/lineup { Lineup }
 import ../rules/method { Method }

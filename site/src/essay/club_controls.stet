@@ -1,5 +1,6 @@
 // The controls that change the last map's club.
-import ../map/editing { Editing, selected_handle }
+import ../map/editing { Editing }
+import ../map/pieces
 import ../rules/club { Club, MemberNumber }
 import ./clubs { Preset }
 
@@ -47,7 +48,7 @@ view MemberControls(edit club: Club, number: MemberNumber, on.select: MemberNumb
     >
       if @member.is_home { "Bring {@member.name} back" } else { "Send {@member.name} home" }
     </button>
-    <button class="small by-keys" on.click={Window.focus(selected_handle)}>
+    <button class="small by-keys" on.click={Window.focus(pieces.selected_handle)}>
       "Move by arrow keys"
     </button>
     if @is_last_voter { <span>"The last voter can’t be sent home."</span> }

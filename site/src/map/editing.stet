@@ -12,6 +12,3 @@ pub fn Editing.switched(is_on: Bool) -> Editing {
 pub fn Editing.selected(self) -> MemberNumber? {
   if self is :on(number) { number } else { none }
 }
-
-// The id of the selected member's handle.
-pub const selected_handle = "selected-member"

@@ -1,10 +1,21 @@
 // The drawings that make up a map, from the bottom to the top.
-import ../rules/club { Member }
+import ../rules/club { Club, Member, MemberNumber }
 import ../rules/count { Count }
 import ../rules/election { Election, Name }
 import ../rules/matches
 import ../rules/point { Point }
+import ./placing { percent_across, percent_down }
 import ./territory
+
+pub view Ground(children: view()) {
+  <svg
+    viewBox="0 0 {point.width} {point.height}"
+    role="img"
+    aria-label="A map of the opinions of {club.size} members"
+  >
+    children()
+  </svg>
+}
 
 pub view Grid() {
   <g class="grid">
@@ -50,6 +61,12 @@ pub view Sightlines(election: Election, voter: Point) {
       y2={candidate.at.y}
     />
   }
+}
+
+// Nobody at home covers a voter.
+pub fn from_the_bottom(club: Club) -> List<MemberNumber> {
+  numbers: List<MemberNumber> = List.filled_by(club.members.size, number => number)
+  numbers.sorted_by(number => not club.members[number].is_home)
 }
 
 // A voter's dot is a pie, shared among the candidates as that voter's marks are. A member at home
@@ -115,5 +132,22 @@ pub view Arrows(election: Election) {
         d="M 0 -0.3 H {tip - 2.6} v -1 L {tip} 0 l -2.6 1.3 v -1 H 0 Z"
       />
     }
+  }
+}
+
+// Says how many voters share a spot. These lie over the tokens, so that a candidate can't hide one.
+pub view Headcounts(voters: [Point]) {
+  for spot, sharing in voters.group_by(it => it) key "{spot.x} {spot.y}" {
+    if sharing.size == 1 { continue }
+    <span
+      class="headcount"
+      class.below={spot.y < 5}
+      role="img"
+      aria-label="{sharing.size} voters share ({spot.x}, {spot.y})"
+      style.left="{percent_across(spot)}%"
+      style.top="{percent_down(spot)}%"
+    >
+      "{sharing.size}"
+    </span>
   }
 }
