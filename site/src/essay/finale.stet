@@ -84,7 +84,7 @@ pub view Finale() {
 fn map_in_address() -> Lineup? {
   // The router could read this, but it would take over the scrolling after a reload.
   query = URLSearchParams(window.location.search)
-  map_code.parse_link(query.get("map"), query.get("club"), setups.finale())
+  map_code.parse_query(query.get("map"), query.get("club"), setups.finale())
 }
 
 // A browser only scrolls when it's given the address that it has already. So a link stays in the

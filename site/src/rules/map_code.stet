@@ -1,6 +1,6 @@
-// Writes a lineup of all five candidates as a short text for a link, and reads it back. In
-// "25_68.11_82.62.out_…", the reach comes first, and then each candidate's place. A club has a
-// code of its own, "12.19_14.37.home_…", with each member's place in alphabetical order.
+// Writes the two codes in a link, and reads them back. The one for `map=` has all five candidates:
+// in "25_68.11_82.62.out_…", the reach comes first, and then each candidate's place. The one for
+// `club=`, "12.19_14.37.home_…", has each member's place in alphabetical order.
 import ./club { Club, Member, Seat }
 import ./election { Name, Reach }
 import ./lineup { Lineup }
@@ -8,14 +8,14 @@ import ./point { Across, Down, Point }
 
 must not panic
 
-pub fn write(lineup: Lineup) -> Text {
+fn write_map(lineup: Lineup) -> Text {
   places = lineup.candidates.map(
     it => "{it.at.x}.{it.at.y}{if lineup.is_standing(it.name) { "" } else { ".out" }}"
   )
   "{lineup.reach}_{places.join("_")}"
 }
 
-pub fn parse(code: Str) -> Lineup? {
+fn parse_map(code: Str) -> Lineup? {
   (reach, some(rest)) = code.cut('_') else return none
   parts = rest.split('_').list()
   places = parts.filter_map(part => parse_place(part.strip_suffix(".out") else part))
@@ -90,14 +90,14 @@ proof fn a_seat_reads_back(member: Member) {
 
 // The part of a link that comes after its "?".
 pub fn write_query(lineup: Lineup) -> Text {
-  map = "map={write(lineup)}"
+  map = "map={write_map(lineup)}"
   if lineup.club == club.usual() { map } else { "{map}&club={write_club(lineup.club)}" }
 }
 
 // A code that a link leaves out is as it is in `usual`. One that's unreadable spoils the link.
-pub fn parse_link(map_code: Text?, club_code: Text?, usual: Lineup) -> Lineup? {
-  var lineup = if map_code is some(code) { try parse(code) } else { usual }
-  if club_code is some(code) { lineup.club = try parse_club(code) }
+pub fn parse_query(map_part: Text?, club_part: Text?, usual: Lineup) -> Lineup? {
+  var lineup = if map_part is some(code) { try parse_map(code) } else { usual }
+  if club_part is some(code) { lineup.club = try parse_club(code) }
   lineup
 }
 
@@ -110,7 +110,7 @@ test "a code gives back the same election" (places: [Point; 5], gone: List<Name>
   var lineup = Lineup(places)
   lineup.reach = reach
   for name in gone { lineup.withdraw(name) }
-  expect parse(write(lineup))?.election() == lineup.election()
+  expect parse_map(write_map(lineup))?.election() == lineup.election()
 }
 
 test "a code is read as it's written, or else refused" {
@@ -119,12 +119,12 @@ test "a code is read as it's written, or else refused" {
   ]
   (reach, place) = (each(9, 10, 60, 61), each("0.0", "100.80", "101.80", "100.81", "-1.0"))
   code = "{reach}_{endings.map(it => "{place}{it}").join("_")}"
-  if parse(code) is some(lineup) { expect write(lineup) == code }
+  if parse_map(code) is some(lineup) { expect write_map(lineup) == code }
 }
 
-expect parse(each("", "25_1.1", "25_1.1_2.2_3.3_4.4_5.81", "9_1.1_2.2_3.3_4.4_5.5")) is none
-expect parse("25_1.1.out_2.2.out_3.3.out_4.4.out_5.5.out") is none
-expect parse("25_1.1.home_2.2_3.3_4.4_5.5") is none
+expect parse_map(each("", "25_1.1", "25_1.1_2.2_3.3_4.4_5.81", "9_1.1_2.2_3.3_4.4_5.5")) is none
+expect parse_map("25_1.1.out_2.2.out_3.3.out_4.4.out_5.5.out") is none
+expect parse_map("25_1.1.home_2.2_3.3_4.4_5.5") is none
 
 test "a link gives back the same club and candidates" (
   places: [Point; 5],
@@ -142,8 +142,8 @@ test "a link gives back the same club and candidates" (
   var lineup = Lineup(places).with_club(changed)
   lineup.withdraw(gone)
   query = write_query(lineup)
-  (map, club_code) = query.cut_text("&club=")
-  expect parse_link(map.strip_prefix("map="), club_code, Lineup([Point(0, 0)])) == lineup
+  (map, club_part) = query.cut_text("&club=")
+  expect parse_query(map.strip_prefix("map="), club_part, Lineup([Point(0, 0)])) == lineup
 }
 
 test "members past the end of a short code are at home in their usual spots" {
