@@ -4,8 +4,9 @@ import widgets/toasts
 import ./bench/pile_table { PileTable }
 import ./essay/chapter { Chapter }
 import ./essay/closing { Closing }
-import ./essay/finale { BrowserCopier, Copier, Finale }
+import ./essay/finale { Finale }
 import ./essay/opening { Opening }
+import ./link/copying { BrowserCopier, Copier }
 import ./rules/method { Method }
 
 // The toasts and the data table aren't proved never to panic, so this can't say `must not panic`.

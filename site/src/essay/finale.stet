@@ -1,41 +1,22 @@
 // The last map, where all five methods count at once.
-import browser
-import icons { Icon }
 import widgets/tabs
-import widgets/toasts
 import ../bench/bench { Bench }
+import ../link/address
+import ../link/copying { CopyLinkButton }
 import ../map/editing { Editing }
 import ../rules/election { Name }
 import ../rules/lineup { Lineup }
-import ../rules/map_code
 import ../rules/method { Method }
 import ./club_controls { ClubControls }
 import ./outcome { Outcome }
 import ./setups
 
 pub view Finale() {
-  var lineup = setups.finale()
+  var lineup = address.starting_map()
   var method = Method.plurality
   var editing = Editing.off
 
-  task open_shared_map {
-    if map_in_address() is some(shared) {
-      @lineup = shared
-    } else {
-      toasts.show("That link’s map couldn’t be read, so here is the usual one.", kind: :warning)
-    }
-  }
-
-  // This has to start after the task above.
-  task keep_address_true {
-    restart on @lineup
-
-    drop_stale_link(@lineup)
-
-    // Back and Forward can bring the link back.
-    window.on_popstate(_ => drop_stale_link(@lineup))
-  }
-
+  <address.DropStaleLink shown={@lineup}/>
   <section class="chapter" id="all">
     <div class="essay">
       <p class="kicker">"6 · All five at once"</p>
@@ -70,54 +51,11 @@ pub view Finale() {
           view above_tools() {
             <ClubControls club={edit @lineup.club} editing={edit @editing}/>
           }
-          view below_map() {
-            <button class="small share" on.click={copy_link(@lineup)}>
-              <Icon name={icons.link}/> "Copy a link to this map"
-            </button>
-          }
+          view below_map() { <CopyLinkButton lineup={@lineup}/> }
         </Bench>
       </tabs.Panel>
     </div>
   </section>
-}
-
-fn map_in_address() -> Lineup? {
-  // The router could read this, but it would take over the scrolling after a reload.
-  query = URLSearchParams(window.location.search)
-  map_code.parse_query(query.get("map"), query.get("club"), setups.finale())
-}
-
-// A browser only scrolls when it's given the address that it has already. So a link stays in the
-// address just while its map is shown, and opening it at any other time loads the page afresh.
-fn drop_stale_link(shown: Lineup) {
-  address = URL(window.location.href)
-  if address.search == "" or map_in_address() == shown { return }
-  address.search = ""
-  window.history.replace_state(none, "", address)
-}
-
-// The tests' browser always allows a copy, so a test answers this port to refuse one.
-pub port Copier {
-  copy_text(text: Str) within forever -> copied | refused
-}
-
-pub data BrowserCopier {}
-
-pub BrowserCopier is Copier {
-  fn copy_text(self, text: Str) -> Copier.copy_text {
-    if await Clipboard.write(text) { :copied } else { :refused }
-  }
-}
-
-action copy_link(lineup: Lineup) {
-  skip if running
-
-  link = "{window.origin}{window.location.pathname}?{map_code.write_query(lineup)}#all"
-  if await Copier.copy_text(link) is :copied {
-    toasts.show("The link is copied.", kind: :success)
-  } else {
-    toasts.show("This browser wouldn’t copy it. The link is {link}", duration: 0s)
-  }
 }
 
 fn spread(lineup: Lineup) -> Text {

@@ -1,9 +1,9 @@
 // If the browser won't copy a link, its notice is the only way to keep the map.
 import random
 import test_tabs { BoundingBox, css, wait }
-import ../essay/finale as last_map { Copier }
 import ../reader { Section, address_of, finale, is_inside }
 import ../rules/club
+import ./copying { Copier }
 
 type Refusing {}
 
