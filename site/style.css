@@ -3,6 +3,8 @@
 @import "./styles/opening.css";
 @import "./styles/map.css";
 @import "./styles/bench.css";
+@import "./styles/worksheet.css";
+@import "./styles/club_controls.css";
 
 @palette { color: #7a5c2e; gray: warm; buttons: ink }
 
@@ -26,6 +28,20 @@
 .cleo { --hue: light-dark(#eaa514, #ecc04f); --hue-text: light-dark(#946200, #ecc04f); --on-hue: #26211a }
 .dev { --hue: light-dark(#0c7b62, #4fd1ad) }
 .esme { --hue: light-dark(#9440ab, #dc9af0) }
+
+.name { color: var(--hue-text); font-weight: 700 }
+
+.tag {
+  padding: 0.15em 0.5em;
+  border-radius: 4px;
+  background: var(--ink);
+  color: var(--paper);
+  font: 700 0.7rem var(--font-sans);
+  letter-spacing: 0.06em;
+  text-transform: uppercase;
+  vertical-align: 0.12em;
+  white-space: nowrap;
+}
 
 html, body {
   background: var(--paper);

@@ -31,6 +31,8 @@
 }
 
 .findings { display: grid; grid-template-columns: minmax(0, 1fr); gap: 1rem; align-content: start }
+.findings > header { display: flex; flex-wrap: wrap; align-items: center; justify-content: space-between; gap: 0.2rem 1rem }
+.findings > header > p { width: 100% }
 .findings h3 { font: 700 clamp(1.45rem, 3vw, 2rem) / 1.15 var(--font-serif) }
 .findings p { font: 1.08rem / 1.45 var(--font-serif) }
 .findings .feedback { margin-bottom: 0.2rem; font-style: italic }
@@ -67,24 +69,6 @@
 
 .reach { grid-template-columns: 8rem 1fr; align-items: center }
 
-.tag {
-  padding: 0.15em 0.5em;
-  border-radius: 4px;
-  background: var(--ink);
-  color: var(--paper);
-  font: 700 0.7rem var(--font-sans);
-  letter-spacing: 0.06em;
-  text-transform: uppercase;
-  vertical-align: 0.12em;
-  white-space: nowrap;
-}
-
-.token .tag { position: absolute; top: 92%; left: 50%; translate: -50%; font-size: max(0.5rem, 1.5cqw); pointer-events: none }
-
-/* A tag is wider than its token, so at the map's side it would leave a phone's screen. */
-.token .tag.at-left { left: 0; translate: 0 }
-.token .tag.at-right { left: 100%; translate: -100% }
-
 .finding { display: grid; gap: 0.5rem; padding-top: 0.9rem; border-top: 1px solid var(--rule); outline: none }
 .finding .link { font: 0.875rem var(--font-sans) }
 
@@ -105,40 +89,10 @@
 .chips input { margin: 0 }
 .standing input:checked { border-color: var(--hue); background-color: var(--hue) }
 
-.findings > header, .worksheet > header { display: flex; flex-wrap: wrap; align-items: center; justify-content: space-between; gap: 0.2rem 1rem }
-.findings > header > p { width: 100% }
-
-.worksheet { width: 54rem; max-width: calc(100vw - 1rem); background: var(--sheet) }
-/* A long title wraps, and Close stays at the top right. */
-.worksheet > header { flex-wrap: nowrap }
-.worksheet > header > button { flex: none; align-self: start }
-.worksheet > * + *, .worksheet [role="tabpanel"] > * + *, .match-points > * + * { margin-top: 0.8rem }
-.worksheet h3 { font: 700 1.4rem var(--font-serif) }
-.worksheet .ballot { white-space: nowrap }
-.worksheet .ballot small { display: block; color: var(--faint-ink); white-space: normal }
-.worksheet tr:has(small:empty) td { border-top: 2px solid var(--ink); font-weight: 700 }
-.worksheet :is(.factors, .product) { white-space: nowrap }
-
-/* Five sums don't fit side by side, so each has a ruled column, with its product on a second line. */
-@media (width < 56rem) {
-  .worksheet .factors { display: block; color: var(--faint-ink); word-spacing: -0.15em }
-  .worksheet .product { display: block; font-weight: 700; word-spacing: -0.15em }
-  .worksheet table:has(.product) :is(th, td):nth-child(n + 3) { width: 11.3%; border-left: 1px solid var(--rule) }
-}
-
 @media (width < 40rem) {
   .controls { align-items: end; margin-block: 0.6rem }
   .chips > span { width: 100% }
   .standing { flex: 1 }
-  .worksheet { padding-inline: 0.9rem }
-  .worksheet :is(th, td) { min-width: 0; padding-inline: 0.25rem; font-size: 0.75rem; white-space: normal }
-  .worksheet .ballot { white-space: normal }
-  .worksheet .ballot small { display: none }
-}
-
-@media (width < 22.5rem) {
-  .worksheet { padding-inline: 0.625rem }
-  .worksheet :is(th, td) { padding-inline: 0.15rem }
 }
 
 .scouting { column-gap: 0.35rem }
@@ -151,21 +105,3 @@
 .shading-key small { display: block; color: var(--faint-ink); font-size: inherit }
 
 .share { margin-top: 0.7rem }
-
-.club-controls { display: grid; gap: 0.4rem; margin-bottom: 0.3rem; padding-bottom: 0.6rem; border-bottom: 1px solid var(--rule) }
-.club-controls label { gap: 0.5rem }
-.presets, .member-controls { column-gap: 0.35rem }
-.member-controls select { width: 10.5rem; min-height: 0; height: 2rem; padding-block: 0 }
-
-/* The map gives up some room, so that all that's pinned with it fits in the window. */
-@media (width >= 56rem) {
-  .opinion-map:has(+ .club-controls) .sheet { max-width: max(20rem, (100svh - 21.65rem) * 1.25) }
-}
-
-@media (width < 40rem) {
-  .club-controls button { padding-inline: 0.4rem; font-size: 0.75rem }
-}
-
-@media (hover: none) and (pointer: coarse) {
-  .member-controls .by-keys { display: none }
-}

@@ -71,6 +71,12 @@
 .crown { position: absolute; inset: -50% 20% auto; color: light-dark(#26211a, #ffd95e); pointer-events: none }
 .crown svg { display: block; width: 100%; height: auto; fill: #ffd95e; stroke-width: 1.5 }
 
+.token .tag { position: absolute; top: 92%; left: 50%; translate: -50%; font-size: max(0.5rem, 1.5cqw); pointer-events: none }
+
+/* A tag is wider than its token, so at the map's side it would leave a phone's screen. */
+.token .tag.at-left { left: 0; translate: 0 }
+.token .tag.at-right { left: 100%; translate: -100% }
+
 .arrow { fill: var(--hue); stroke: var(--sheet); stroke-width: 0.15; pointer-events: none }
 
 .token.held {
@@ -158,8 +164,6 @@
 @container (width < 44em) { .opinion-map .with-answer { min-height: 4lh } }
 @container (width < 34em) { .opinion-map .with-answer { min-height: 5lh } }
 @container (width < 28em) { .opinion-map .with-answer { min-height: 6lh } }
-
-.name { color: var(--hue-text); font-weight: 700 }
 
 @media (prefers-reduced-motion: no-preference) {
   .token:not(.held) { transition: left 0.25s, top 0.25s }
