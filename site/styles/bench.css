@@ -3,7 +3,7 @@
 @media (width >= 56rem) {
   .bench { display: grid; grid-template-columns: minmax(0, 4fr) minmax(0, 3fr) }
   .map-column { height: var(--held-height) }
-  .pinned { --held-height: auto; position: sticky; top: 1.5rem; height: var(--held-height) }
+  .pinned { --held-height: auto; position: sticky; top: var(--room-above-pinned-map); height: var(--held-height) }
 }
 
 /* On a narrow screen the count comes straight after the map, and scrolls under it. */
@@ -24,10 +24,17 @@
     background: var(--paper);
   }
 
-  .bench .sheet { max-width: 56svh }
+  .bench {
+    --widest-map: 56svh;
+    /* Up to that, the map is as wide as the page inside its margins. It's 0.8 times as high. */
+    --map-height: calc(min(100vw - 2.5rem, var(--widest-map)) * 0.8);
+    --pinned-height: calc(var(--map-height) + var(--room-above-caption) + var(--narrow-caption-height) + var(--narrow-rim-height));
+  }
+
+  .bench .sheet { max-width: var(--widest-map) }
 
   /* What's scrolled into view has to clear the map and its caption. */
-  .bench :is(.findings, .club-controls, .tools) :not(dialog *) { scroll-margin-top: calc(min(100vw - 2.5rem, 56svh) * 0.8 + 9.1rem) }
+  .bench :is(.findings, .club-controls, .tools) :not(dialog *) { scroll-margin-top: var(--pinned-height) }
 }
 
 .findings { display: grid; grid-template-columns: minmax(0, 1fr); gap: 1rem; align-content: start }

@@ -3,9 +3,10 @@
 .presets, .member-controls { column-gap: 0.35rem }
 .member-controls select { width: 10.5rem; min-height: 0; height: 2rem; padding-block: 0 }
 
-/* The map gives up some room, so that all that's pinned with it fits in the window. */
+/* The map gives up the room that these controls take. In a narrow column the caption and the controls
+   wrap, so at 900 by 700, for one, what's pinned is still taller than the window. */
 @media (width >= 56rem) {
-  .opinion-map:has(+ .club-controls) .sheet { max-width: max(20rem, (100svh - 21.65rem) * 1.25) }
+  .opinion-map:has(+ .club-controls) .sheet { max-width: max(20rem, (100svh - var(--height-around-map) - var(--club-controls-height)) * 1.25) }
 }
 
 @media (width < 40rem) {

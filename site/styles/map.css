@@ -1,10 +1,34 @@
+/* What shares the window's height with a map. The map's size, and how far the page scrolls to clear
+   it, are worked out from these. */
+:root {
+  /* A candidate on the bottom edge hangs this far below it, with their tag. */
+  --room-above-caption: 1.8rem;
+  --room-above-pinned-map: 1.5rem;
+
+  /* The rest are allowances, which set nothing's height. Measure again if what they cover grows. */
+
+  /* Three lines, and the little more that a large map's tokens hang down. */
+  --wide-caption-height: 3.8rem;
+  /* Six lines, on a phone. */
+  --narrow-caption-height: 6.1rem;
+  /* The padding and the rule round a phone's pinned map, and a little to spare. */
+  --narrow-rim-height: 1.2rem;
+  /* A chapter's two rows of controls, and its puzzle. */
+  --tools-height: 7.3rem;
+  /* The last map's three rows for the club, with the switch on. */
+  --club-controls-height: 7.25rem;
+
+  --height-around-map: calc(var(--room-above-pinned-map) + var(--room-above-caption) + var(--wide-caption-height) + var(--tools-height));
+}
+
 /* The font is the caption's. It's set here so that a container query can measure a line in ems. */
 .opinion-map { width: 100%; margin: 0; container-type: inline-size; font-size: clamp(0.75rem, 3vw, 0.875rem) }
 
 .sheet {
   position: relative;
-  /* The whole map has to fit in the window, or a drag couldn't cross it. */
-  max-width: max(20rem, (100svh - 14.4rem) * 1.25);
+  /* The whole map has to fit in the window, or a drag couldn't cross it. It's 1.25 times as wide
+     as it's high. */
+  max-width: max(20rem, (100svh - var(--height-around-map)) * 1.25);
   margin-inline: auto;
   container-type: inline-size;
   user-select: none;
@@ -147,8 +171,8 @@
 /* The caption keeps room for the longest ballot, so that nothing jumps as one comes and goes. */
 .opinion-map figcaption {
   min-height: 2lh;
-  /* A candidate on the bottom edge hangs this far below it, with their tag. */
-  margin-top: max(1.8rem, 5.4cqw);
+  /* Tokens grow with a large map, and so does the room for them. */
+  margin-top: max(var(--room-above-caption), 5.4cqw);
   color: var(--faint-ink);
   font-size: inherit;
   line-height: 1.35;
