@@ -16,10 +16,7 @@ pub view Verdict(method: Method, lineup: Lineup) {
   live election = lineup.election()
 
   <p class="verdict"><Prose text={verdict(method, @election)}/></p>
-  if tie_notices.on_draws(method, @election) is some(notice) {
-    <TieNotice label="Draw" text={notice}/>
-  }
-  for notice in tie_notices.in_count(method, @election) { <TieNotice label="Tie" text={notice}/> }
+  <DrawsAndTies method={method} election={@election} draw_label="Draw" tie_label="Tie"/>
   <TiedBallots lineup={lineup}/>
 }
 
@@ -103,13 +100,17 @@ pub view EveryDisagreement(election: Election) {
   </details>
 }
 
+// The draws and ties of several methods, each labeled with its method.
 pub view Ties(methods: [Method], election: Election) {
   for method in methods {
-    if tie_notices.on_draws(method, election) is some(notice) {
-      <TieNotice label="{phrases.title(method)} draw" text={notice}/>
-    }
-    for notice in tie_notices.in_count(method, election) {
-      <TieNotice label="{phrases.title(method)} tie" text={notice}/>
-    }
+    title = phrases.title(method)
+    <DrawsAndTies method={method} election={election} draw_label="{title} draw" tie_label="{title} tie"/>
   }
+}
+
+view DrawsAndTies(method: Method, election: Election, draw_label: Str, tie_label: Str) {
+  if tie_notices.on_draws(method, election) is some(notice) {
+    <TieNotice label={draw_label} text={notice}/>
+  }
+  for notice in tie_notices.in_count(method, election) { <TieNotice label={tie_label} text={notice}/> }
 }

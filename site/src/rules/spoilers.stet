@@ -26,15 +26,9 @@ pub fn find(method: Method, election: Election) -> List<Spoiler> {
     }
   }
 
-  winner = method.winner(election)
-  var found = List<Spoiler>()
-  for candidate in election.candidates {
-    if candidate.name == winner { continue }
-    winner_without = method.winner(election.without(candidate.name))
-    if winner_without != winner { found.push(Spoiler { name: candidate.name, winner_without }) }
-  }
-
-  found
+  recounts(method, election)
+    .filter(it => it.changes_winner)
+    .map(it => Spoiler { name: it.without, winner_without: it.winner })
 }
 
 // The losers who aren't spoilers.
@@ -53,12 +47,20 @@ pub fn cleared(method: Method, election: Election) -> List<Name> {
     }
   }
 
-  winner = method.winner(election)
-  var names = List<Name>()
+  recounts(method, election).filter(it => not it.changes_winner).map(it => it.without)
+}
+
+data Recount { without: Name, winner: Name, changes_winner: Bool }
+
+// One for each loser, in alphabetical order.
+fn recounts(method: Method, election: Election) -> List<Recount> {
+  elected = method.winner(election)
+  var held = List<Recount>()
   for candidate in election.candidates {
-    if candidate.name == winner { continue }
-    if method.winner(election.without(candidate.name)) == winner { names.push(candidate.name) }
+    if candidate.name == elected { continue }
+    winner = method.winner(election.without(candidate.name))
+    held.push(Recount { without: candidate.name, winner, changes_winner: winner != elected })
   }
 
-  names
+  held
 }
