@@ -7,8 +7,7 @@ import ../rules/matches
 import ../rules/method { Method }
 import ../rules/runoff
 import ../rules/ties
-import ./phrases { amount, members, votes }
-import ./verdict { match_score }
+import ./phrases { amount, match_score, members, votes }
 
 pub fn explain(method: Method, camp: Camp, election: Election) -> Text {
   require election.is_standing(camp.winner)

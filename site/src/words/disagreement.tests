@@ -7,6 +7,7 @@ import ../rules/spoilers
 import ../rules/teller { Teller, alphabet }
 import ./minutes
 import ./spoiler_report
+import ./verdict
 
 fn case_against(loser: Name, method: Method, election: Election) -> Text {
   case_for(method, election, election.candidate(method.winner(election)), election.candidate(loser))

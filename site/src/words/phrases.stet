@@ -1,5 +1,5 @@
 // Small pieces of English that the essay's sentences are built from.
-import ../rules/election { Election, Name }
+import ../rules/election { Candidate, Election, Name }
 import ../rules/matches
 import ../rules/method { Method }
 
@@ -83,3 +83,8 @@ pub fn titles(methods: [Method]) -> Text {
 }
 
 expect titles([:plurality, :head_to_head]) == "Plurality and head-to-head"
+
+// The two figures of a match, with `one`'s first.
+pub fn match_score(election: Election, one: Candidate, other: Candidate) -> Text {
+  "{matches.support(election, one, other)}–{matches.support(election, other, one)}"
+}

@@ -6,7 +6,7 @@ import ../rules/matches
 import ../rules/method { Method }
 import ../rules/runoff
 import ../rules/tally { Score }
-import ./phrases { amount, listed, votes }
+import ./phrases { amount, listed, match_score, votes }
 
 pub fn verdict(method: Method, election: Election) -> Text {
   winner = method.tally(election).leader()
@@ -106,19 +106,26 @@ fn by_matches(election: Election, winner: Score) -> Text {
   }
 
   most = rivals.size * matches.worth_of_a_win(election)
-  end = "{winner.name.label} is elected with {amount(:head_to_head, election, winner.total)} "
+  outcome = "{winner.name.label} is elected with {amount(:head_to_head, election, winner.total)} "
     + "out of {most}. {setbacks(election, champion)}"
+  if circle(election) is some(reason) { "{reason} {outcome}" } else { outcome }
+}
 
+// Blames the winner's circle of majorities, if they're in one.
+fn circle(election: Election) -> Text? {
   // If somebody is unbeaten, then a draw is what stops them, and not a circle among the others.
-  if election.candidates.any(it => victors_over(election, it).is_empty()) { return end }
-  (a, b, c) = matches.circle(election) else return end
-  steps = [(a, b), (b, c), (c, a)].map(
-    ((
-      one,
-      other,
-    )) => "{one.name.label} beats {other.name.label} {match_score(election, one, other)}"
-  )
-  "Nobody beats everybody, because the majorities run in a circle: {listed(steps)}. {end}"
+  if election.candidates.any(it => victors_over(election, it).is_empty()) { return none }
+  (first, second, third) = try matches.circle(election)
+  steps = [
+    victory(election, first, second),
+    victory(election, second, third),
+    victory(election, third, first),
+  ]
+  "Nobody beats everybody, because the majorities run in a circle: {listed(steps)}."
+}
+
+fn victory(election: Election, winner: Candidate, loser: Candidate) -> Text {
+  "{winner.name.label} beats {loser.name.label} {match_score(election, winner, loser)}"
 }
 
 fn victors_over(election: Election, candidate: Candidate) -> List<Candidate> {
@@ -136,8 +143,4 @@ fn setbacks(election: Election, winner: Candidate) -> Text {
   if not lost.is_empty() { clauses.push("loses {listed(lost)}") }
   if not drawn.is_empty() { clauses.push("draws {listed(drawn)}") }
   "{winner.name.label} {clauses.join(", and ")}."
-}
-
-pub fn match_score(election: Election, one: Candidate, other: Candidate) -> Text {
-  "{matches.support(election, one, other)}–{matches.support(election, other, one)}"
 }
