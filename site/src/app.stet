@@ -1,7 +1,7 @@
 // An essay in which five voting methods count the same voters.
 import site
 import widgets/toasts
-import ./bench/pile_table { PileTable }
+import ./bench/worksheet_table { WorksheetTable }
 import ./essay/chapter { Chapter }
 import ./essay/closing { Closing }
 import ./essay/finale { Finale }
@@ -20,7 +20,7 @@ with Copier = BrowserCopier {}
 
 view Page() {
   <main>
-    <Opening pile_table={PileTable}/>
+    <Opening draw_table={WorksheetTable}/>
     for method in Method.all { <Chapter method={method}/> }
     <Finale/>
     <Closing/>

@@ -13,8 +13,8 @@ import ./check_by_hand { CheckByHand }
 import ./commentary
 import ./controls { Controls, Scouting }
 import ./pick { Pick }
-import ./pile_table { PileTable }
 import ./tallies
+import ./worksheet_table { WorksheetTable }
 
 // `...header` goes to the heading that names the winner.
 pub view Bench(
@@ -56,7 +56,12 @@ pub view Bench(
       <header ...>
         above_result()
         <h3 aria-live="polite"><Prose text="{method.winner(@election).label} is president"/></h3>
-        <CheckByHand method={method} lineup={@lineup} picked={edit @picked} pile_table={PileTable}/>
+        <CheckByHand
+          method={method}
+          lineup={@lineup}
+          picked={edit @picked}
+          draw_table={WorksheetTable}
+        />
       </header>
       if method != :runoff { <tallies.Bars method={method} election={@election}/> }
       <tallies.Splits method={method} counts={@counts} picked={edit @picked} is_beside_map={true}/>

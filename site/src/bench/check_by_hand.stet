@@ -8,18 +8,23 @@ import ../words/phrases
 import ./match_points { MatchPoints }
 import ./pick { Pick }
 import ./tallies
-import ./worksheet { Sheet, Worksheet }
+import ./worksheet { TableData, Worksheet }
 
 must not panic
 
-pub view CheckByHand(method: Method, lineup: Lineup, edit picked: Pick, pile_table: view(Sheet)) {
+pub view CheckByHand(
+  method: Method,
+  lineup: Lineup,
+  edit picked: Pick,
+  draw_table: view(TableData),
+) {
   <Opener method={method} lineup={lineup}>
-    <Sheets method={method} lineup={lineup} picked={edit @picked} pile_table={pile_table}/>
+    <Worksheets method={method} lineup={lineup} picked={edit @picked} draw_table={draw_table}/>
   </Opener>
 }
 
 // Where no method has been chosen, the reader chooses one in the dialog.
-pub view CheckAnyMethod(lineup: Lineup, pile_table: view(Sheet)) {
+pub view CheckAnyMethod(lineup: Lineup, draw_table: view(TableData)) {
   var method = Method.plurality
   var picked = Pick.first
 
@@ -34,7 +39,7 @@ pub view CheckAnyMethod(lineup: Lineup, pile_table: view(Sheet)) {
       view label(tab) { {phrases.title(tab)} }
     </tabs.Tabs>
     <tabs.Panel id="checked">
-      <Sheets method={@method} lineup={lineup} picked={edit @picked} pile_table={pile_table}/>
+      <Worksheets method={@method} lineup={lineup} picked={edit @picked} draw_table={draw_table}/>
     </tabs.Panel>
   </Opener>
 }
@@ -61,14 +66,14 @@ view Opener(method: Method, lineup: Lineup, children: view()) {
 }
 
 // The reader can pick another round or match without leaving the dialog.
-view Sheets(method: Method, lineup: Lineup, edit picked: Pick, pile_table: view(Sheet)) {
+view Worksheets(method: Method, lineup: Lineup, edit picked: Pick, draw_table: view(TableData)) {
   live counts = method.counts(lineup.election())
 
   if method == :head_to_head {
-    <MatchPoints election={lineup.election()} pile_table={pile_table}/>
+    <MatchPoints election={lineup.election()} draw_table={draw_table}/>
   }
   <tallies.Splits method={method} counts={@counts} picked={edit @picked}/>
   if @counts.get(@picked.position(method, @counts)) is some(count) {
-    <Worksheet lineup={lineup} count={count} pile_table={pile_table}/>
+    <Worksheet lineup={lineup} count={count} draw_table={draw_table}/>
   }
 }

@@ -104,7 +104,12 @@ pub view EveryDisagreement(election: Election) {
 pub view Ties(methods: [Method], election: Election) {
   for method in methods {
     title = phrases.title(method)
-    <DrawsAndTies method={method} election={election} draw_label="{title} draw" tie_label="{title} tie"/>
+    <DrawsAndTies
+      method={method}
+      election={election}
+      draw_label="{title} draw"
+      tie_label="{title} tie"
+    />
   }
 }
 
@@ -112,5 +117,7 @@ view DrawsAndTies(method: Method, election: Election, draw_label: Str, tie_label
   if tie_notices.on_draws(method, election) is some(notice) {
     <TieNotice label={draw_label} text={notice}/>
   }
-  for notice in tie_notices.in_count(method, election) { <TieNotice label={tie_label} text={notice}/> }
+  for notice in tie_notices.in_count(method, election) {
+    <TieNotice label={tie_label} text={notice}/>
+  }
 }

@@ -2,23 +2,23 @@
 import extra/data_table
 import ../rules/election { Candidate, Election }
 import ../rules/matches
-import ./worksheet { Cell, Line, Sheet }
+import ./worksheet { Cell, Line, TableData }
 
 must not panic
 
-pub view MatchPoints(election: Election, pile_table: view(Sheet)) {
+pub view MatchPoints(election: Election, draw_table: view(TableData)) {
   if not matches.has_draw(election) { return }
   <div class="match-points">
     <p>"Each match below gives 2 match points to its winner, or 1 to each side if it’s drawn."</p>
-    pile_table(sheet_of(election))
+    draw_table(table_of(election))
   </div>
 }
 
-fn sheet_of(election: Election) -> Sheet {
+fn table_of(election: Election) -> TableData {
   (held, drawn) = (matches.all(election).size, matches.drawn(election).size)
   wins = election.candidates.map(it => cell_of(it, matches.wins(election, it), 2))
   draws = election.candidates.map(it => cell_of(it, matches.draws(election, it), 1))
-  Sheet {
+  TableData {
     label: "Match points",
     lines: [
       Line { heading: "Won", detail: "2 match points a win", size: held - drawn, cells: wins },

@@ -14,12 +14,17 @@ pub data Cell { key name: Name, factors: Text? = none, figure: Text }
 pub data Line { heading: Text, detail: Text = "", size: Int, cells: List<Cell> }
 pub Line is fields.Fields
 
-// All that the data table needs.
-pub data Sheet { label: Text, lines: List<Line>, columns: List<Column>, one_page: data_table.Query }
+// One of a worksheet's tables, with all that Stet's data table needs to draw it.
+pub data TableData {
+  label: Text,
+  lines: List<Line>,
+  columns: List<Column>,
+  one_page: data_table.Query,
+}
 
 // `lineup` has everyone who's on the ballot, and `count` may be among only some of them.
-// `pile_table` is passed in, since a file that imports it can't say `must not panic`.
-pub view Worksheet(lineup: Lineup, count: Count, pile_table: view(Sheet)) {
+// `draw_table` is passed in, since a file that imports it can't say `must not panic`.
+pub view Worksheet(lineup: Lineup, count: Count, draw_table: view(TableData)) {
   live lines = piles.sort(lineup.club.voters(), lineup.election(), count.marking)
       .map(pile => line_of(pile, count))
     + [total_of(count.election.voters.size, count.tally())]
@@ -28,7 +33,7 @@ pub view Worksheet(lineup: Lineup, count: Count, pile_table: view(Sheet)) {
   live one_page = data_table.Query { page_size: count.election.voters.size + 1 }
 
   <p>{instructions(count.marking)}</p>
-  pile_table(Sheet {
+  draw_table(TableData {
     label: "Piles of ballots",
     lines: @lines,
     columns: columns_of("Ballot", "Members", count.election),

@@ -1,7 +1,7 @@
 // The first screen, and the words that explain the map.
 import ../bench/check_by_hand { CheckAnyMethod }
 import ../bench/commentary
-import ../bench/worksheet { Sheet }
+import ../bench/worksheet { TableData }
 import ../map/opinion_map { OpinionMap }
 import ../rules/club
 import ../rules/count { first_choices }
@@ -12,7 +12,7 @@ import ./setups
 
 must not panic
 
-pub view Opening(pile_table: view(Sheet)) {
+pub view Opening(draw_table: view(TableData)) {
   var lineup = setups.opening()
   live election = @lineup.election()
 
@@ -34,7 +34,7 @@ pub view Opening(pile_table: view(Sheet)) {
       <commentary.Ties methods={Method.all} election={@election}/>
       <commentary.TiedBallots lineup={@lineup}/>
       <commentary.EveryDisagreement election={@election}/>
-      <CheckAnyMethod lineup={@lineup} pile_table={pile_table}/>
+      <CheckAnyMethod lineup={@lineup} draw_table={draw_table}/>
     </div>
   </header>
   <div class="essay">
