@@ -26,9 +26,14 @@ pub fn find(method: Method, election: Election) -> List<Spoiler> {
     }
   }
 
-  recounts(method, election)
-    .filter(it => it.changes_winner)
-    .map(it => Spoiler { name: it.without, winner_without: it.winner })
+  var found = List<Spoiler>()
+  for it in recounts(method, election) {
+    if it.changes_winner {
+      found.push(Spoiler { name: it.without, winner_without: it.winner })
+    }
+  }
+
+  found
 }
 
 // The losers who aren't spoilers.
@@ -54,6 +59,20 @@ data Recount { without: Name, winner: Name, changes_winner: Bool }
 
 // One for each loser, in alphabetical order.
 fn recounts(method: Method, election: Election) -> List<Recount> {
+  claim every it in result {
+    election.candidates.size >= (if it.changes_winner { 3 } else { 2 })
+      and election.is_standing(it.without)
+      and it.without != method.winner(election)
+      and it.winner == method.winner(election.without(it.without))
+      and it.changes_winner == (it.winner != method.winner(election))
+  }
+
+  claim every loser in election.candidates {
+    if loser.name != method.winner(election) {
+      any it in result { it.without == loser.name }
+    }
+  }
+
   elected = method.winner(election)
   var held = List<Recount>()
   for candidate in election.candidates {
