@@ -50,6 +50,8 @@ pub proof fn marks_follow_the_ranking(election: Election, voter: Point, place: I
   claim Count { election, marking: :first_choice }.marks(voter, ballot[place]) == Int(place == 0)
   claim Count { election, marking: :points }.marks(voter, ballot[place]) == ballot.size - 1 - place
 
+  prove election.favorite(voter) == ballot[0]
+
   named = ballot[place]
   prove election.rivals_below(voter, named) == ballot.count(it => prefers(voter, named, it))
   prove ballot[..place + 1].count(it => prefers(voter, named, it)) == 0

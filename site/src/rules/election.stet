@@ -64,7 +64,6 @@ pub fn Election.favorite(self, voter: Point) -> Candidate {
 // A voter's ballot, from the nearest candidate to the farthest.
 pub fn Election.ranking(self, voter: Point) -> List<Candidate> {
   claim is_permutation(result, @candidates)
-  claim every place in 1..result.size { not prefers(voter, result[place], result[place - 1]) }
   claim every i, one in result {
     every j, other in result { prefers(voter, one, other) == (i < j) }
   }

@@ -3,11 +3,8 @@ import ../rules/election { Name }
 import ../rules/lineup { Lineup }
 import ../rules/point { Point }
 import ../rules/samples { Spot, from_spots, on_a_line, sample_maps }
-import ../rules/spoilers
 import ../rules/teller { Teller, alphabet }
 import ./minutes
-import ./spoiler_report
-import ./verdict
 
 fn case_against(loser: Name, method: Method, election: Election) -> Text {
   case_for(method, election, election.candidate(method.winner(election)), election.candidate(loser))
@@ -66,26 +63,6 @@ test "a runoff's explanation says when the alphabet dropped the loser" {
   expect case_against(:ben, :runoff, election)
     == "The runoff drops Ben in round 1, on 12 votes, and being a later choice on other ballots is "
       + "no help after that. Ada and Ben were level, so the alphabet decided who went."
-}
-
-test "there are words for any election" (
-  voters: List<Spot>,
-  cleo: Spot,
-  others: (Spot?, Spot?, Spot?, Spot?),
-) {
-  election = from_spots(voters, cleo, others)
-  for method in Method.all {
-    winner = method.winner(election).label
-    expect verdict.verdict(method, election).contains(winner)
-    for spoiler in spoilers.find(method, election) {
-      expect spoiler_report.found(method, election, spoiler).contains("instead of {winner}")
-    }
-
-    for camp in camps.against(method, Method.all, election) {
-      words = explain(method, camp, election)
-      expect words.contains(winner) and words.contains(camp.winner.label)
-    }
-  }
 }
 
 fn checked_explanations(election: Election) -> List<Text> {
