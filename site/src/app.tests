@@ -1,6 +1,6 @@
 // The page as a whole. Each part's own tests are in its folder, and reader.tests has their helpers.
 import test_tabs { css }
-import ./reader { first_screen }
+import ./reader { finale, first_screen }
 
 with test_tabs
 
@@ -27,4 +27,13 @@ test "the page can be scrolled after a reload has made it shorter" {
 test "clicking about at random breaks nothing" {
   set_time_limit(120s)
   first_screen().tab.run_random_steps(60)
+}
+
+test "the example in README.md goes as it says" {
+  page = finale("/?map=25_35.35_70.36_68.69_0.0.out_0.0.out#all")
+  expect page.texts(".total") == ["20 votes", "18 votes", "7 votes"]
+  expect page.texts("h3") == ["Ada is president"] and page.texts(".token.cleo .tag") == ["Spoiler"]
+  page.press("Withdraw Cleo")
+  expect page.texts(".total") == ["21 votes", "24 votes"]
+    and page.texts("h3") == ["Ben is president"]
 }
