@@ -1,11 +1,13 @@
-// Whose ballot a map is showing, and the caption that shows it.
+// Whose ballot a map is showing, and the lines and the caption that show it.
 import ../rules/club { Club, MemberNumber }
 import ../rules/count { Marking }
+import ../rules/election { Election }
 import ../rules/lineup { Lineup }
 import ../rules/method { Method }
 import ../words/caption { Hint }
 import ../words/prose { Prose }
 import ./editing { Editing }
+import ./layers
 import ./placing { percent_across, percent_down }
 
 data Pointed { number: MemberNumber, is_by_keys: Bool = false }
@@ -33,6 +35,13 @@ pub helper inspection(editing: Editing) {
   pub fn reach_by_keys(number: MemberNumber) { @pointed = Pointed { number, is_by_keys: true } }
 
   pub fn clear() { @pointed = none }
+}
+
+// This is a view of its own so that pointing at a member doesn't redraw the rest of the map.
+pub view BallotLines(inspected: inspection, club: Club, election: Election) {
+  if inspected.member is some(number) and not club.members[number].is_home {
+    <layers.Sightlines election={election} voter={club.members[number].at}/>
+  }
 }
 
 pub view Caption(inspected: inspection, lineup: Lineup, marking: Marking?, method: Method?) {

@@ -5,7 +5,7 @@ import ../rules/lineup { Lineup }
 import ../rules/method { Method }
 import ../rules/spoilers { Spoiler }
 import ./editing { Editing }
-import ./inspection { Caption, MemberCursor, inspection }
+import ./inspection { BallotLines, Caption, MemberCursor, inspection }
 import ./layers
 import ./moving { DragArea, Move, Piece, mover }
 import ./pieces { Handles, Token }
@@ -26,7 +26,6 @@ pub view OpinionMap(
   live election = @lineup.election()
   live is_editing = @editing != :off
   live inspected = inspection(@editing)
-  live captioned = @inspected.member.map(number => @lineup.club.members[number])
   live moves = mover(on.pick_up: pick_up(value), on.move: place(value))
 
   // A piece that's taken off the map while it's held never hears that it was let go.
@@ -56,9 +55,7 @@ pub view OpinionMap(
           under_members()
         </g>
         <layers.Grid/>
-        if @captioned is some(member) and not member.is_home {
-          <layers.Sightlines election={@election} voter={member.at}/>
-        }
+        <BallotLines inspected={@inspected} club={@lineup.club} election={@election}/>
         for number in layers.from_the_bottom(@lineup.club) {
           <layers.Dot
             member={@lineup.club.members[number]}
