@@ -82,3 +82,23 @@ test "once the switch is off, the caption says what the dots show under each met
   page.show(:approval)
   expect page.caption() == "Each dot ticks every ring that it’s in. {invitation}"
 }
+
+test "the votes and the selected member's caption follow a drag, and Escape takes both back" {
+  page = with_zoe_selected()
+  page.pick_up("ada")
+  page.point_at(50, 40)
+  expect page.texts(".total") == ["21 votes", "9 votes", "3 votes", "10 votes", "2 votes"]
+  expect page.caption()
+    == "Zoe’s ranking, in paces: Ben 33.24, Ada 42.20, Esme 72.01, Cleo 74.33, Dev 81.15. If Zoe stayed home, Ada would still win. Drag any member to move them."
+
+  page.tab.press("escape")
+  expect page.texts(".total") == ["13 votes", "10 votes", "4 votes", "11 votes", "7 votes"]
+  expect page.caption().starts_with("Zoe’s ranking, in paces: Ada 29.83, Ben 33.24")
+
+  page.tab.pointer_up()
+  page.pick_up_member("Zoe")
+  page.point_at(50, 40)
+  expect page.texts(".total") == ["12 votes", "10 votes", "4 votes", "11 votes", "8 votes"]
+  expect page.caption()
+    == "Zoe’s ranking, in paces: Esme 31.89, Cleo 32.25, Ada 34.13, Ben 38.83, Dev 42.72. If Zoe stayed home, Ada would still win. Drag any member to move them."
+}
