@@ -4,10 +4,13 @@
 // machine, with some words from a gesture's title to time only the ones that match.
 import { execSync } from "node:child_process";
 import { scratchFolder, serve, withChromium } from "../test/chromium.mjs";
-import { drags } from "../test/gestures.mjs";
+import { drags, pointings } from "../test/gestures.mjs";
 
 // Each is the commit whose speed those gestures have to keep.
-const baselines = [{ commit: "d53647c", gestures: drags }];
+const baselines = [
+  { commit: "d53647c", gestures: drags },
+  { commit: "6a0f6a7", gestures: pointings },
+];
 
 const rounds = 8;
 const movesATurn = 10;

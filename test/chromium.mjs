@@ -7,12 +7,11 @@ import { createServer } from "node:http";
 import { tmpdir } from "node:os";
 import { extname, join } from "node:path";
 
+const scratch = mkdtempSync(join(tmpdir(), "same-voters-"));
+process.on("exit", () => rmSync(scratch, { recursive: true, force: true, maxRetries: 5 }));
+
 // Makes a folder that's removed when the script ends.
-export function scratchFolder() {
-  const folder = mkdtempSync(join(tmpdir(), "same-voters-"));
-  process.on("exit", () => rmSync(folder, { recursive: true, force: true, maxRetries: 5 }));
-  return folder;
-}
+export function scratchFolder() { return mkdtempSync(join(scratch, "folder-")); }
 
 const contentTypes = { ".html": "text/html", ".js": "text/javascript", ".css": "text/css" };
 
@@ -31,11 +30,13 @@ export async function serve(folder) {
 
 // Starts Chromium, gives `work` a function that opens an address in a tab, and then closes it.
 export async function withChromium(flags, work) {
-  // Its sandbox won't start as root, and it only ever loads this project's own page.
-  const usualFlags = ["--headless", "--no-sandbox", "--remote-debugging-pipe"];
+  const usualFlags = ["--headless", "--remote-debugging-pipe", `--user-data-dir=${scratchFolder()}`];
+
+  // Chromium's sandbox won't start as root.
+  if (process.getuid() === 0 || process.env.STET_NO_BROWSER_SANDBOX) usualFlags.push("--no-sandbox");
   const chromium = spawn(
     process.env.CHROME_PATH ?? process.env.CHROME ?? "chromium",
-    [...usualFlags, `--user-data-dir=${scratchFolder()}`, ...flags],
+    [...usualFlags, ...flags],
     { stdio: ["ignore", "ignore", "ignore", "pipe", "pipe"] },
   );
 

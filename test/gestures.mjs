@@ -4,7 +4,8 @@
 const middleOf = box => ({ x: box.x + box.width / 2, y: box.y + box.height / 2 });
 
 // A map is named by its section's id.
-async function showMap(tab, { id, isEditing }) {
+async function showMap(tab, { id, hasGuess, isEditing }) {
+  if (hasGuess) await tab.click(`#${id} .skip`);
   if (isEditing) await tab.click(`#${id} [role=switch]`);
   await tab.scrollTo(`#${id} .sheet`);
 }
@@ -45,11 +46,33 @@ function drag(map, name, { moves, earlierDrags = 0 }) {
   };
 }
 
+// Goes round all the members twice.
+function pointing(map) {
+  return {
+    title: `Point at members on ${map.title}`,
+    async begin(tab) {
+      await showMap(tab, map);
+      const dots = (await tab.boxes(`#${map.id} .member`)).map(middleOf);
+      return [...dots, ...dots];
+    },
+  };
+}
+
+const methods = ["plurality", "runoff", "points", "approval", "head_to_head"];
+const earlierMaps = [
+  { id: "top", title: "the first screen" },
+  ...methods.map(id => ({ id, title: `the ${id} map`, hasGuess: true })),
+];
+
 const lastMap = { id: "all", title: "the last map" };
 const editedMap = { id: "all", title: "the last map with its switch on", isEditing: true };
 
 export const drags = [
+  ...earlierMaps.map(map => drag(map, "Cleo", { moves: 100 })),
   drag(lastMap, "Cleo", { moves: 200 }),
   drag(lastMap, "Cleo", { moves: 200, earlierDrags: 2 }),
+  drag(editedMap, "Cleo", { moves: 100 }),
   drag(editedMap, "Farid", { moves: 100 }),
 ];
+
+export const pointings = [...earlierMaps, lastMap, editedMap].map(pointing);
