@@ -15,12 +15,17 @@ data Pointed { number: MemberNumber, is_by_keys: Bool = false }
 // A member who's pointed at comes before the one who's selected.
 pub helper inspection(editing: Editing) {
   var pointed: Pointed? = none
-  pub live member = @pointed?.number else editing.selected()
 
-  pub live hint: Hint? = match editing {
-    :on(_) => :drag_members
-    :off if @pointed?.is_by_keys == true => :pick_by_keys
-    :off => none
+  // These two aren't live values, since one that reads a helper's argument, in a view that's passed
+  // the helper, slows every drag. test/moves_stay_optimized.mjs catches that.
+  pub fn member() -> MemberNumber? { @pointed?.number else editing.selected() }
+
+  pub fn hint() -> Hint? {
+    match editing {
+      :on(_) => :drag_members
+      :off if @pointed?.is_by_keys == true => :pick_by_keys
+      :off => none
+    }
   }
 
   // After a touch, a member stays in the caption until something else takes it.
@@ -39,15 +44,15 @@ pub helper inspection(editing: Editing) {
 
 // This is a view of its own so that pointing at a member doesn't redraw the rest of the map.
 pub view BallotLines(inspected: inspection, club: Club, election: Election) {
-  if inspected.member is some(number) and not club.members[number].is_home {
+  if inspected.member() is some(number) and not club.members[number].is_home {
     <layers.Sightlines election={election} voter={club.members[number].at}/>
   }
 }
 
 pub view Caption(inspected: inspection, lineup: Lineup, marking: Marking?, method: Method?) {
   <figcaption class.with-answer={method is not none}>
-    if inspected.member is some(number) {
-      <Prose text={caption.of_member(lineup, number, marking, method, inspected.hint)}/>
+    if inspected.member() is some(number) {
+      <Prose text={caption.of_member(lineup, number, marking, method, inspected.hint())}/>
     } else {
       {caption.invitation(marking)}
     }
