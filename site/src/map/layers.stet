@@ -1,5 +1,5 @@
 // The drawings that make up a map, from the bottom to the top.
-import ../rules/club { Club, Member, MemberNumber }
+import ../rules/club { Club, MemberNumber }
 import ../rules/count { Count }
 import ../rules/election { Election, Name }
 import ../rules/matches
@@ -63,28 +63,23 @@ pub view Sightlines(election: Election, voter: Point) {
   }
 }
 
-// Nobody at home covers a voter.
-pub fn from_the_bottom(club: Club) -> List<MemberNumber> {
-  numbers: List<MemberNumber> = List.filled_by(club.members.size, number => number)
-  numbers.sorted_by(number => not club.members[number].is_home)
-}
-
-// A voter's dot is a pie, shared among the candidates as that voter's marks are. A member at home
-// is an empty ring.
-pub view Dot(member: Member, count: Count?, ...g) {
-  <g ... class="member" transform="translate({member.at.x} {member.at.y}) scale(0.1)">
-    <circle class="touch-area" r="26"/>
-    if member.is_home {
-      <circle class="at-home" r="16"/>
-    } else {
-      <circle class="blank" r="18"/>
-      if count is some(shown) { <Slices voter={member.at} count={shown}/> }
-    }
-  </g>
-}
+// All that's drawn of one member. A dot is given only this, and not the whole count, so that a move
+// redraws just the dots that it changes.
+pub data DotData { key number: MemberNumber, at: Point, is_home: Bool, shares: List<Share> }
 
 // A candidate's part of a dot. It begins after `start` of the `whole` marks that the voter gave.
-data Share { key name: Name, marks: Int, start: Size, whole: Int }
+pub data Share { key name: Name, marks: Int, start: Size, whole: Int }
+
+// Nobody at home covers a voter.
+pub fn dots_from_the_bottom(club: Club, count: Count?) -> List<DotData> {
+  dots = List.filled_by(club.members.size, number => {
+    member = club.members[number]
+    shares = if not member.is_home and count is some(it) { shares_of(member.at, it) } else { [] }
+    DotData { number, at: member.at, is_home: member.is_home, shares }
+  })
+
+  dots.sorted_by(dot => not dot.is_home)
+}
 
 fn shares_of(voter: Point, count: Count) -> List<Share> {
   whole = count.election.candidates.sum(it => count.marks(voter, it))
@@ -101,8 +96,22 @@ fn shares_of(voter: Point, count: Count) -> List<Share> {
   shares
 }
 
-view Slices(voter: Point, count: Count) {
-  for share in shares_of(voter, count) {
+// A voter's dot is a pie, shared among the candidates as that voter's marks are. A member at home
+// is an empty ring.
+pub view Dot(dot: DotData, ...g) {
+  <g ... class="member" transform="translate({dot.at.x} {dot.at.y}) scale(0.1)">
+    <circle class="touch-area" r="26"/>
+    if dot.is_home {
+      <circle class="at-home" r="16"/>
+    } else {
+      <circle class="blank" r="18"/>
+      <Slices shares={dot.shares}/>
+    }
+  </g>
+}
+
+view Slices(shares: [Share]) {
+  for share in shares {
     if share.marks == share.whole {
       <circle class="whole {share.name.name}" r="18"/>
       <text class="{share.name.name}">{share.name.label.first_bytes(1)}</text>

@@ -56,11 +56,10 @@ pub view OpinionMap(
         </g>
         <layers.Grid/>
         <BallotLines inspected={@inspected} club={@lineup.club} election={@election}/>
-        for number in layers.from_the_bottom(@lineup.club) {
+        for dot in layers.dots_from_the_bottom(@lineup.club, count) {
           <layers.Dot
-            member={@lineup.club.members[number]}
-            count={count}
-            on.pointerenter={@inspected.point_at(number)}
+            dot={dot}
+            on.pointerenter={@inspected.point_at(dot.number)}
             on.pointerleave={if not event.touch { @inspected.clear() }}
           />
         }

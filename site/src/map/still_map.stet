@@ -12,7 +12,7 @@ pub view StillMap(lineup: Lineup, on.pick: Name) {
     <div class="sheet">
       <layers.Ground>
         <layers.Grid/>
-        for member in lineup.club.members { <layers.Dot member={member} count={none}/> }
+        for dot in layers.dots_from_the_bottom(lineup.club, none) { <layers.Dot dot={dot}/> }
       </layers.Ground>
       for candidate in lineup.candidates {
         <button
