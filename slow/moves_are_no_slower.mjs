@@ -76,13 +76,14 @@ for (const { commit, gestures } of baselines) {
   if (chosen.length === 0) continue;
   const oldSite = await build(checkOut(commit));
   console.log(`Milliseconds a move, at ${commit} and now, and the difference:`);
-  await withChromium([], async openTab => {
+  await withChromium(async openTab => {
     for (const gesture of chosen) {
       const { before, now, noise } = await compare(openTab, oldSite, newSite, gesture);
       const isSlower = now - before > noise;
       if (isSlower) process.exitCode = 1;
       const figures = [before, now, now - before].map(it => it.toFixed(2).padStart(6)).join("");
-      console.log(`${figures} ± ${noise.toFixed(2)}  ${isSlower ? "SLOWER" : "ok    "}  ${gesture.title}`);
+      const verdict = isSlower ? "SLOWER" : "ok    ";
+      console.log(`${figures} ± ${noise.toFixed(2)}  ${verdict}  ${gesture.title}`);
     }
   });
 }

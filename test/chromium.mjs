@@ -28,23 +28,26 @@ export async function serve(folder) {
   return `http://127.0.0.1:${server.address().port}/`;
 }
 
-// Starts Chromium, gives `work` a function that opens an address in a tab, and then closes it.
-export async function withChromium(flags, work) {
-  const usualFlags = ["--headless", "--remote-debugging-pipe", `--user-data-dir=${scratchFolder()}`];
+// Root can't have Chromium's sandbox. Anyone else turns it off in the same way as for stet.
+export const hasSandbox = process.getuid() !== 0 && !process.env.STET_NO_BROWSER_SANDBOX;
 
-  // Chromium's sandbox won't start as root.
-  if (process.getuid() === 0 || process.env.STET_NO_BROWSER_SANDBOX) usualFlags.push("--no-sandbox");
+// Runs Chromium in a folder until `work` is done. That gets a function which opens a tab.
+export async function withChromium(work, { folder = scratchFolder(), flags = [] } = {}) {
+  const usualFlags = ["--headless", "--remote-debugging-pipe", `--user-data-dir=${folder}/profile`];
+  if (!hasSandbox) usualFlags.push("--no-sandbox");
   const chromium = spawn(
     process.env.CHROME_PATH ?? process.env.CHROME ?? "chromium",
     [...usualFlags, ...flags],
-    { stdio: ["ignore", "ignore", "ignore", "pipe", "pipe"] },
+    { cwd: folder, stdio: ["ignore", "ignore", "ignore", "pipe", "pipe"] },
   );
 
   const send = connect(chromium.stdio[3], chromium.stdio[4]);
   try {
-    return await work(address => Tab.open(send, address));
+    await work(address => Tab.open(send, address));
   } finally {
-    await Promise.all([once(chromium, "exit"), send("Browser.close")]);
+    // It may exit without a reply.
+    send("Browser.close");
+    await once(chromium, "exit");
   }
 }
 
@@ -68,6 +71,8 @@ function connect(requests, replies) {
 }
 
 class Tab {
+  #heldButton = "none";
+
   // Each tab has a window and a process of its own, so that none is hidden or warmed up by another.
   static async open(send, url) {
     const context = await send("Target.createBrowserContext");
@@ -125,12 +130,20 @@ class Tab {
   }
 
   // Each of these waits until the page has handled it, so that no two moves are merged.
-  moveMouse(to) { return this.#mouse("mouseMoved", to); }
-  pressMouse(at) { this.button = "left"; return this.#mouse("mousePressed", at); }
-  releaseMouse(at) { return this.#mouse("mouseReleased", at).then(() => { this.button = "none"; }); }
+  moveMouse(to) { return this.#mouse("mouseMoved", to, this.#heldButton); }
 
-  #mouse(type, { x, y }) {
-    return this.send("Input.dispatchMouseEvent", { type, x, y, button: this.button });
+  pressMouse(at) {
+    this.#heldButton = "left";
+    return this.#mouse("mousePressed", at, "left");
+  }
+
+  releaseMouse(at) {
+    this.#heldButton = "none";
+    return this.#mouse("mouseReleased", at, "left");
+  }
+
+  #mouse(type, { x, y }, button) {
+    return this.send("Input.dispatchMouseEvent", { type, x, y, button });
   }
 
   // The milliseconds of CPU that the page's tasks have taken so far. Chromium's totals for script,
