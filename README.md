@@ -49,6 +49,7 @@ These add to the brief in SPEC.md.
 - The shading covers just the spots where the candidate would win, and is pale where the shown method's count would have a tie. A key gives both shades and the tie rule. A candidate "can't win from anywhere" only if there's neither shade.
 - A member under a candidate can't be tapped, but is still counted in the worksheet.
 - **Reset** and **Show me** can't be undone.
+- On every map, a move in a drag takes no longer than at commit d53647c, and pointing at a member no longer than at 6a0f6a7.
 
 ### Captions
 
@@ -105,13 +106,16 @@ Stet's data table and toasts aren't proved never to panic, so neither are the fi
 
 Dragging, taps, the keyboard, guessing, the layout, the puzzles, Reset and the ready-made clubs are only tested. So is the notice of a refused copy, with a stand-in for the clipboard. Selecting its link was checked only by hand.
 
+Speed is only measured, with a mouse in Chromium. The script in slow/ times drags and pointing on every map against those two commits. It depends on a clock, so `stet test` leaves it out. A script in test/ needs no clock, and checks for one cause of slow moves: Chromium optimizing the same code over and over.
+
 The tests also compare the page with a teller, who counts paper ballots and uses none of its counting code. Verdicts, spoilers' reports, explanations and notices of tied totals or draws have to match her minutes word for word, on generated elections and on 400 maps of the club. Wherever the opposite tie rule would change a winner, a tie has to be announced. She also checks every caption's answer on 240 maps, the head-to-head verdict on 600 where circles are common, and the whole screen on a few.
 
 ## Working on it
 
     stet prove
-    stet test --scripts   # needs Chromium
-    stet release          # writes the site to site/dist
+    stet test --scripts            # needs Chromium
+    slow/moves_are_no_slower.mjs   # after a change to the map, on an idle machine: 15 minutes
+    stet release                   # writes the site to site/dist
 
 | In site/src | What it has |
 |-|-|
