@@ -47,11 +47,17 @@ if (hasSandbox) {
   process.exit();
 }
 
-const site = await serve(process.env.SITE);
-for (const gesture of [...drags, ...pointings]) {
-  const { name, times } = mostDiscarded(await logOf(site, gesture));
-  const isTooOften = times > mostDiscards;
-  if (isTooOften) process.exitCode = 1;
-  const verdict = isTooOften ? "FAILED" : "ok    ";
-  console.log(`${verdict}  ${gesture.title}: ${times} discards of ${name}`);
+async function checkEach(site, gestures) {
+  for (const gesture of gestures) {
+    const { name, times } = mostDiscarded(await logOf(site, gesture));
+    const isTooOften = times > mostDiscards;
+    if (isTooOften) process.exitCode = 1;
+    const verdict = isTooOften ? "FAILED" : "ok    ";
+    console.log(`${verdict}  ${gesture.title}: ${times} discards of ${name}`);
+  }
 }
+
+// Nothing is timed, so two browsers can share the work.
+const site = await serve(process.env.SITE);
+const remaining = [...drags, ...pointings].values();
+await Promise.all([checkEach(site, remaining), checkEach(site, remaining)]);
